@@ -1,0 +1,17 @@
+// Weights, money and counts, all exact. The limits on what one request may state are far above a
+// factory's needs, and keep totals from overflowing.
+
+// To the gram. Every ingredient is weighed, since proportions need a common unit.
+pub type Kg = Decimal(3)
+
+pub type Usd = Decimal(2)
+
+// The price of a kilogram or of a tub, which may need fractions of a cent.
+pub type Rate = Decimal(4)
+
+pub type Weight = Kg where 0 <= it <= 100_000
+pub type PositiveWeight = Kg where 0 < it <= 100_000
+pub type Cost = Usd where 0 <= it <= 10_000_000
+pub type Price = Rate where 0 <= it <= 10_000
+pub type Tubs = Int where 0 <= it <= 1_000_000
+pub type PositiveTubs = Int where 1 <= it <= 1_000_000

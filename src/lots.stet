@@ -1,0 +1,157 @@
+// The books of one delivery: where its weight has gone, and who pays for it.
+import sql { Row }
+import ./amounts { Cost, Kg, PositiveWeight, Usd, Weight }
+import ./shares
+
+pub type Lot {
+  pub readonly kg: PositiveWeight,
+  pub readonly cost: Cost,
+  pub readonly used: Weight,       // Drawn, and not returned.
+  pub readonly most_used: Weight,  // The highest that `used` has been.
+  pub readonly lost: Weight,       // Missing at the last count.
+}
+  claim @used + @lost <= @kg
+  claim @used <= @most_used <= @kg
+
+pub Lot is Row
+
+pub fn Lot.new(kg: PositiveWeight, cost: Cost) -> Lot {
+  Lot { kg, cost, used: 0, most_used: 0, lost: 0 }
+}
+
+pub fn Lot.on_shelf(self) -> Kg { @kg - @used - @lost }
+
+// ## Movements
+// Each returns none if the books don't allow it.
+
+pub fn Lot.after_draw(self, drawn: Weight) -> Lot? {
+  claim (result is not none) == (drawn + @used + @lost <= @kg)
+  claim if result is some(after) { after.used == @used + drawn and after.lost == @lost }
+
+  if drawn > @on_shelf() { return none }
+  Lot { ..self, used: @used + drawn, most_used: max(@most_used, @used + drawn) }
+}
+
+pub fn Lot.after_return(self, returned: Weight) -> Lot? {
+  claim (result is not none) == (returned <= @used)
+  claim if result is some(after) { after.used == @used - returned and after.lost == @lost }
+
+  if returned > @used { return none }
+  Lot { ..self, used: @used - returned }
+}
+
+// A count replaces the last one, so goods that turn up again are no longer lost.
+pub fn Lot.after_count(self, counted: Weight) -> Lot? {
+  claim (result is not none) == (counted + @used <= @kg)
+  claim if result is some(after) { after.on_shelf() == counted and after.used == @used }
+
+  if counted > @kg - @used { return none }
+  Lot { ..self, lost: @kg - @used - counted }
+}
+
+// ## Charges
+
+pub data Charge { goods: Usd, storeroom_loss: Usd }
+
+// What a batch pays for using `own`, where the batches before it used `before`.
+pub fn Lot.charge(self, before: Weight, own: Weight) -> Charge {
+  require before + own <= @used
+  claim result.goods >= 0 and result.storeroom_loss >= 0
+  claim if own == 0 { result.goods == 0 and result.storeroom_loss == 0 }
+
+  // The goods cost what the delivery did for that weight, to within a cent.
+  claim (result.goods.units * @kg.units - @cost.units * own.units).abs() < @kg.units
+
+  if own == 0 { return Charge { goods: 0, storeroom_loss: 0 } }
+  Charge {
+    goods: share_of(@cost, before, own, @kg),
+    storeroom_loss: share_of(@chargeable_loss(), before, own, @kg - @lost),
+  }
+}
+
+// No more is charged than the weight that never left the storeroom. Anything lost beyond that had
+// been returned unused, which no batch may pay for.
+fn Lot.chargeable_loss(self) -> Usd {
+  share_of(@cost, @kg - @lost, min(@lost, @kg - @most_used), @kg)
+}
+
+fn share_of(cost: Usd, before: Kg, own: Kg, whole: Kg) -> Usd {
+  Usd.units(shares.portion(cost.units, before.units, own.units, whole.units))
+}
+
+// Where the delivery's cost stands.
+pub data Balance { charged: Charge, on_shelf: Usd, loss_not_charged: Usd }
+
+pub fn Lot.balance(self) -> Balance {
+  claim result.charged.goods
+      + result.charged.storeroom_loss
+      + result.on_shelf
+      + result.loss_not_charged
+    == @cost
+  claim result.on_shelf >= 0 and result.loss_not_charged >= 0
+  claim result.charged == @charge(0, @used)
+
+  charged = @charge(0, @used)
+  Balance {
+    charged,
+    on_shelf: share_of(@cost, @used, @on_shelf(), @kg),
+    loss_not_charged: share_of(@cost, @kg - @lost, @lost, @kg) - charged.storeroom_loss,
+  }
+}
+
+// ## What follows for the batches
+
+// Drawing too much and returning the excess costs each batch just what the right draw would have.
+pub proof fn a_return_undoes_its_draw(
+  lot: Lot,
+  kept: Weight,
+  returned: Weight,
+  before: Weight,
+  own: Weight,
+) {
+  require kept + returned <= lot.on_shelf() and before + own <= lot.used + kept
+  claim lot.after_draw(kept + returned) is some(drawn)
+    and drawn.after_return(returned) is some(corrected)
+    and lot.after_draw(kept) is some(exact)
+    and corrected.charge(before, own) == exact.charge(before, own)
+}
+
+// Whatever a later count finds, the batches pay for none of what was returned, but for a cent of
+// rounding.
+pub proof fn returned_goods_are_free_even_if_lost(lot: Lot, returned: Weight, counted: Weight) {
+  claim if lot.after_return(returned) is some(back) and back.after_count(counted) is some(after) {
+    charged = after.charge(0, after.used)
+    paid = charged.goods.units + charged.storeroom_loss.units
+    (paid - 1) * lot.kg.units < lot.cost.units * (lot.kg.units - returned.units)
+  }
+
+  if lot.after_return(returned) is some(back) and back.after_count(counted) is some(after) {
+    prove after.most_used - after.used >= returned
+    only_used_and_untouched_goods_are_charged(after, returned)
+  }
+}
+
+proof fn only_used_and_untouched_goods_are_charged(lot: Lot, returned: Weight) {
+  require returned <= lot.most_used - lot.used
+
+  spec charged = lot.charge(0, lot.used)
+  claim (charged.goods.units + charged.storeroom_loss.units - 1) * lot.kg.units
+    < lot.cost.units * (lot.kg.units - returned.units)
+
+  spec untouched = min(lot.lost, lot.kg - lot.most_used).units
+  prove charged.goods.units * lot.kg.units <= lot.cost.units * lot.used.units
+  prove charged.storeroom_loss <= lot.chargeable_loss()
+  prove (lot.chargeable_loss().units - 1) * lot.kg.units < lot.cost.units * untouched
+  prove lot.cost.units * (lot.used.units + untouched)
+    <= lot.cost.units * (lot.kg.units - returned.units)
+}
+
+// The batches so far and the next one pay together what one batch would for all of it. So however
+// many there are, their charges come to the balance's.
+pub proof fn charges_add_up(lot: Lot, before: Weight, own: Weight) {
+  require before + own <= lot.used
+  claim lot.charge(0, before).goods + lot.charge(before, own).goods
+    == lot.charge(0, before + own).goods
+  claim lot.charge(0, before).storeroom_loss + lot.charge(before, own).storeroom_loss
+    == lot.charge(0, before + own).storeroom_loss
+}

@@ -1,12 +1,14 @@
 // Who is calling, and which tables they may reach. A statement takes each table from one of these
 // functions, and one that gives the right to write asks for a caller who has that job.
 
+import error
 import json { Json }
 import keys
 import sql { Row }
 import server/auth
 import server/http { MaybeStaff, SignedIn, Staff }
 import server/tables
+import server/verbs
 
 // ## Callers
 
@@ -16,6 +18,24 @@ pub Role is Json
 pub Role is Row
 
 pub type Controller = Staff<Text>
+pub type Employee = SignedIn<Text>
+
+pub check Buyer { pub readonly account_id: Int }
+
+pub Buyer is verbs.Caller<Text> {
+  checks = ["buyer"]
+  fn admit(take by: Employee, _given: (), edit _tx: verbs.NoDatabase) -> Buyer {
+    Buyer { account_id: account_doing(:buyer, by) }
+  }
+}
+
+// The controller may stand in for anyone.
+fn account_doing(job: Role, by: Employee) -> Int {
+  claim if by.role != Int(job) and by.role != Int(Role.controller) { fails }
+
+  if by.role != Int(job) and by.role != Int(Role.controller) { fail error.forbidden() }
+  by.id.to_int() else panic("sign_in gives an account's number as its id")
+}
 
 // The first migration adds this account, which is a controller.
 const admin_id: Str = "1"
@@ -41,6 +61,8 @@ pub fn sign_in(request: http.SignInRequest, admin_token: keys.Key) -> auth.SignI
 // ## Tables
 // There's one factory, so its rows have no owner.
 
+pub type Writable<T> = sql.Writable<T, sql.Everyone>
+
 pub type Accounts {}
 
 Accounts is tables.OfMember {
@@ -48,13 +70,24 @@ Accounts is tables.OfMember {
   member_column = "id"
 }
 
-pub fn accounts(controller: Controller) -> sql.Writable<Accounts, sql.Everyone> {
+pub fn accounts(controller: Controller) -> Writable<Accounts> {
   Accounts.whole().for_staff(controller)
 }
 
 pub type Ingredients {}
 Ingredients is tables.Shared { name = "ingredient" }
 
-pub fn ingredients_to_add(_: Controller) -> sql.Writable<Ingredients, sql.Everyone> {
-  Ingredients.rows()
-}
+pub fn ingredients() -> sql.Rows<Ingredients> { Ingredients.rows().read_only() }
+pub fn ingredients_to_write(_: Controller) -> Writable<Ingredients> { Ingredients.rows() }
+
+pub type Soups {}
+Soups is tables.Shared { name = "soup" }
+
+pub fn soups() -> sql.Rows<Soups> { Soups.rows().read_only() }
+pub fn soups_to_write(_: Controller) -> Writable<Soups> { Soups.rows() }
+
+pub type Suppliers {}
+Suppliers is tables.Shared { name = "supplier" }
+
+pub fn suppliers() -> sql.Rows<Suppliers> { Suppliers.rows().read_only() }
+pub fn suppliers_to_write(_: Buyer) -> Writable<Suppliers> { Suppliers.rows() }

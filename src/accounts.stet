@@ -1,15 +1,17 @@
 // The controller adds accounts, and hands out their tokens.
 import json { Json }
+import sql { Row }
 import server/auth
-import server/db { Tx }
+import server/db { Page, Tx }
 import server/http { Created, Staff }
 import server/row
 import server/verbs { Verbs }
 import ./access { Controller, Role }
-import ./catalog { Added, Name }
+import ./catalog { Added, Name, Paging }
 
 pub fn add_routes(edit router: http.Router<Text>) {
   router.change("POST /accounts", add_account)
+  router.read("GET /accounts", list_accounts)
 
   // A token is never stored, so a retry can't be sent the same one. It gets a new one.
   router.change("POST /accounts/:id/token", replace_token, key: :ignored)
@@ -22,6 +24,12 @@ fn add_account(controller: Controller, edit tx: Tx, new: NewAccount) -> Created<
     insert into {access.accounts(controller)} (name, role) values ({new.name}, {new.role})
     returning *
     """)))
+}
+
+data Account is Json, Row { id: Int, name: Text, role: Role }
+
+fn list_accounts(controller: Controller, paging: Paging) -> Page<Account> {
+  db.page<Account>(access.accounts(controller), "id", paging.page())
 }
 
 // The account's last token stops working. `must_change` fails with 404 if no row matches.

@@ -25,5 +25,12 @@ pub Migrations is db.Schema {
       "create_ingredient",
       "create table ingredient (id bigserial primary key, name text not null unique)",
     ),
+    db.step(
+      "create_soup_and_supplier",
+      """
+        create table soup (id bigserial primary key, name text not null unique);
+        create table supplier (id bigserial primary key, name text not null unique)
+        """,
+    ),
   ]
 }

@@ -1,0 +1,30 @@
+// Helpers for the scenes, which run the real server beside an empty database.
+import json
+import keys { FakeKeys }
+import server/db { Schema }
+import server/scenarios { TestClient, as_user }
+import server/test_db
+import ./access { Role }
+import ./database
+import ./main as server
+
+const admin_token: Str = "the admin's token for tests"
+
+// The test database accepts any client, so its password is empty.
+pub fn test_keys() -> FakeKeys {
+  FakeKeys.with_keys([("DATABASE_URL", "".bytes), ("ADMIN_TOKEN", admin_token.bytes)])
+}
+
+pub fn with_server(scene: fn()) { test_db.run(server.main, database.Migrations.steps, scene) }
+
+fn with_token(name: Str, token: Str) -> TestClient {
+  as_user(name).with_header("authorization", "Bearer {token}")
+}
+
+pub fn controller() -> TestClient { with_token("controller", admin_token) }
+
+pub fn hire(name: Str, role: Role) -> TestClient {
+  body = json.object().text("name", name).text("role", role.name).finish()
+  id = controller().post("/accounts", body).int_at("id")
+  with_token(name, controller().post("/accounts/{id}/token", "").text_at("token"))
+}

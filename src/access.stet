@@ -91,3 +91,15 @@ Suppliers is tables.Shared { name = "supplier" }
 
 pub fn suppliers() -> sql.Rows<Suppliers> { Suppliers.rows().read_only() }
 pub fn suppliers_to_write(_: Buyer) -> Writable<Suppliers> { Suppliers.rows() }
+
+pub type Recipes {}
+Recipes is tables.Shared { name = "recipe" }
+
+pub fn recipes() -> sql.Rows<Recipes> { Recipes.rows().read_only() }
+pub fn recipes_to_write(_: Controller) -> Writable<Recipes> { Recipes.rows() }
+
+pub type RecipeLines {}
+RecipeLines is tables.Shared { name = "recipe_line" }
+
+pub fn recipe_lines() -> sql.Rows<RecipeLines> { RecipeLines.rows().read_only() }
+pub fn recipe_lines_to_write(_: Controller) -> Writable<RecipeLines> { RecipeLines.rows() }

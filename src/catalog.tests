@@ -1,9 +1,9 @@
-import keys
+import keys { KeyChecks }
 import server/scenarios { anonymous }
 import ./factory { controller, hire, test_keys, with_server }
 
 with scenarios
-with Keys, keys.KeyChecks = test_keys()
+with Keys, KeyChecks = test_keys()
 
 test "a name is taken once in each list" {
   with_server(() => {

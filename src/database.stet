@@ -32,5 +32,22 @@ pub Migrations is db.Schema {
         create table supplier (id bigserial primary key, name text not null unique)
         """,
     ),
+    db.step(
+      "create_recipe",
+      """
+        create table recipe (
+          id bigserial primary key,
+          soup_id bigint not null references soup,
+          effective_from date not null,
+          tubs bigint not null check (tubs > 0));
+        create index recipe_by_date on recipe (soup_id, effective_from, id);
+        create table recipe_line (
+          recipe_id bigint not null references recipe,
+          ingredient_id bigint not null references ingredient,
+          kg numeric(9, 3) not null check (kg > 0),
+          price_per_kg numeric(9, 4) not null check (price_per_kg >= 0),
+          primary key (recipe_id, ingredient_id))
+        """,
+    ),
   ]
 }

@@ -5,8 +5,10 @@ import server/db { Schema }
 import server/scenarios { TestClient, as_user }
 import server/test_db
 import ./access { Role }
+import ./amounts { PositiveWeight, Price }
 import ./database
 import ./main as server
+import ./variance { Line }
 
 const admin_token: Str = "the admin's token for tests"
 
@@ -27,4 +29,42 @@ pub fn hire(name: Str, role: Role) -> TestClient {
   body = json.object().text("name", name).text("role", role.name).finish()
   id = controller().post("/accounts", body).int_at("id")
   with_token(name, controller().post("/accounts/{id}/token", "").text_at("token"))
+}
+
+// The ids that `open_factory` hands out.
+pub const carrot = 1
+pub const cream = 2
+pub const parsnip = 3
+pub const carrot_soup = 1
+pub const dale_farm = 1
+pub const bargain_veg = 2
+
+pub data Factory { buyer: TestClient, cook: TestClient, packer: TestClient }
+
+// From 2027-01-01, 100 tubs of carrot soup take 80 kg of carrots at $1 and 20 kg of cream at $4.
+pub fn open_factory() -> Factory {
+  for name in ["carrot", "cream", "parsnip"] { _ = add_named("/ingredients", name) }
+  for name in ["Dale Farm", "Bargain Veg"] { _ = add_named("/suppliers", name) }
+  _ = add_named("/soups", "carrot soup")
+  _ = add_recipe(carrot_soup, "2027-01-01", [(carrot, 80, 1), (cream, 20, 4)])
+  Factory { buyer: hire("bea", :buyer), cook: hire("cal", :cook), packer: hire("pat", :packer) }
+}
+
+pub fn add_named(path: Str, name: Str) -> Int {
+  controller().post(path, json.object().put("name", name).finish()).int_at("id")
+}
+
+// Each line is an ingredient, its weight for 100 tubs, and its price.
+pub fn add_recipe(soup_id: Int, from: Str, lines: [(Int, PositiveWeight, Price)]) -> Int {
+  body = json.object()
+    .put("soup_id", soup_id)
+    .put("effective_from", from)
+    .put("tubs", 100)
+    .put("lines", lines.map(((id, kg, price)) => Line {
+      ingredient_id: id,
+      kg,
+      price_per_kg: price,
+    }))
+
+  controller().post("/recipes", body.finish()).int_at("id")
 }

@@ -103,3 +103,9 @@ RecipeLines is tables.Shared { name = "recipe_line" }
 
 pub fn recipe_lines() -> sql.Rows<RecipeLines> { RecipeLines.rows().read_only() }
 pub fn recipe_lines_to_write(_: Controller) -> Writable<RecipeLines> { RecipeLines.rows() }
+
+pub type Receipts {}
+Receipts is tables.Shared { name = "receipt" }
+
+pub fn receipts() -> sql.Rows<Receipts> { Receipts.rows().read_only() }
+pub fn receipts_to_write(_: Buyer) -> Writable<Receipts> { Receipts.rows() }

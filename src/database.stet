@@ -49,5 +49,23 @@ pub Migrations is db.Schema {
           primary key (recipe_id, ingredient_id))
         """,
     ),
+    db.step(
+      "create_receipt",
+      """
+        create table receipt (
+          id bigserial primary key,
+          supplier_id bigint not null references supplier,
+          ingredient_id bigint not null references ingredient,
+          received_on date not null,
+          kg numeric(9, 3) not null check (kg > 0),
+          cost numeric(10, 2) not null check (cost >= 0),
+          used numeric(9, 3) not null default 0 check (used >= 0),
+          most_used numeric(9, 3) not null default 0 check (most_used between used and kg),
+          lost numeric(9, 3) not null default 0 check (lost >= 0),
+          recorded_by bigint not null references account,
+          constraint not_overdrawn check (used + lost <= kg));
+        create index receipt_by_ingredient on receipt (ingredient_id, id)
+        """,
+    ),
   ]
 }

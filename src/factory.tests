@@ -5,7 +5,7 @@ import server/db { Schema }
 import server/scenarios { TestClient, as_user }
 import server/test_db
 import ./access { Role }
-import ./amounts { PositiveWeight, Price }
+import ./amounts { Kg, PositiveWeight, Price, Usd }
 import ./database
 import ./main as server
 import ./variance { Line }
@@ -67,4 +67,18 @@ pub fn add_recipe(soup_id: Int, from: Str, lines: [(Int, PositiveWeight, Price)]
     }))
 
   controller().post("/recipes", body.finish()).int_at("id")
+}
+
+pub fn delivery(ingredient_id: Int, kg: Kg, cost: Usd, supplier_id: Int) -> Text {
+  json.object()
+    .put("supplier_id", supplier_id)
+    .put("ingredient_id", ingredient_id)
+    .put("received_on", "2027-02-01")
+    .put("kg", kg)
+    .put("cost", cost)
+    .finish()
+}
+
+pub fn Factory.receive(self, ingredient: Int, kg: Kg, cost: Usd, supplier: Int = dale_farm) -> Int {
+  @buyer.post("/receipts", delivery(ingredient, kg, cost, supplier)).int_at("id")
 }

@@ -12,12 +12,14 @@ import ./access { Role }
 import ./accounts
 import ./catalog
 import ./database
+import ./receipts
 import ./recipes
 
 fn add_routes(edit router: http.Router<Text>) {
   accounts.add_routes(edit router)
   catalog.add_routes(edit router)
   recipes.add_routes(edit router)
+  receipts.add_routes(edit router)
   router.health("/healthz", () => true)
 }
 

@@ -1,0 +1,98 @@
+// A receipt is one delivery of one ingredient. Its row holds that delivery's books.
+import error
+import json { Json }
+import sql { Row }
+import server/db { Page, Tx }
+import server/http { Created }
+import server/row
+import server/verbs { Verbs }
+import ./access { Buyer, Employee }
+import ./amounts { Cost, Day, Kg, PositiveWeight, Usd }
+import ./catalog { Added, Entry, Paging }
+import ./lots { Lot }
+
+pub fn add_routes(edit router: http.Router<Text>) {
+  router.change("POST /receipts", add_receipt)
+  router.read("GET /receipts", list_receipts)
+  router.query("GET /receipts/:id", show_receipt)
+}
+
+pub data Receipt is Row {
+  id: Int,
+  supplier_id: Int,
+  ingredient_id: Int,
+  received_on: Day,
+  lot: Lot,
+}
+
+data ReceiptView is Json {
+  id: Int,
+  supplier_id: Int,
+  ingredient_id: Int,
+  received_on: Day,
+  kg: Kg,
+  cost: Usd,
+  used_kg: Kg,
+  lost_kg: Kg,
+  on_shelf_kg: Kg,
+}
+
+fn Receipt.view(self) -> ReceiptView {
+  ReceiptView {
+    id: @id,
+    supplier_id: @supplier_id,
+    ingredient_id: @ingredient_id,
+    received_on: @received_on,
+    kg: @lot.kg,
+    cost: @lot.cost,
+    used_kg: @lot.used,
+    lost_kg: @lot.lost,
+    on_shelf_kg: @lot.on_shelf(),
+  }
+}
+
+// `cost` is for the whole delivery, as on the invoice.
+data Delivery is Json {
+  supplier_id: Int,
+  ingredient_id: Int,
+  received_on: Day,
+  kg: PositiveWeight,
+  cost: Cost,
+}
+
+fn Delivery.check_references(self, edit tx: Tx) {
+  supplier = tx.find<Entry>(access.suppliers(), @supplier_id)
+  _ = error.check_field("supplier_id", supplier, "isn't a supplier")
+  ingredient = tx.find<Entry>(access.ingredients(), @ingredient_id)
+  _ = error.check_field("ingredient_id", ingredient, "isn't an ingredient")
+}
+
+fn add_receipt(buyer: Buyer, edit tx: Tx, new: Delivery) -> Created<Added> {
+  new.check_references(edit tx)
+  Created(row.required(tx.execute_one<Added>("""
+    insert into {access.receipts_to_write(buyer)}
+      (supplier_id, ingredient_id, received_on, kg, cost, recorded_by)
+    values ({new.supplier_id}, {new.ingredient_id}, {new.received_on}, {new.kg}, {new.cost},
+      {buyer.account_id})
+    returning id
+    """)))
+}
+
+data Filter is http.Query {
+  ingredient_id: Int? = none,
+  supplier_id: Int? = none,
+  in_stock: Bool? = none,
+}
+
+fn list_receipts(_: Employee, filter: Filter, paging: Paging) -> Page<ReceiptView> {
+  var rows = access.receipts()
+  if filter.ingredient_id is some(id) { rows = rows.where("ingredient_id = {id}") }
+  if filter.supplier_id is some(id) { rows = rows.where("supplier_id = {id}") }
+  if filter.in_stock is some(wanted) { rows = rows.where("(used + lost < kg) = {wanted}") }
+  page = db.page<Receipt>(rows, "id", paging.page())
+  Page { items: page.items.map(receipt => receipt.view()), next: page.next }
+}
+
+fn show_receipt(_: Employee, edit tx: Tx, id: Int) -> ReceiptView {
+  error.found(tx.find<Receipt>(access.receipts(), id)).view()
+}

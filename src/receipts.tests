@@ -1,0 +1,35 @@
+import keys { KeyChecks }
+import server/scenarios
+import ./factory {
+  bargain_veg, carrot, cream, dale_farm, delivery, open_factory, test_keys, with_server,
+}
+
+with scenarios
+with Keys, KeyChecks = test_keys()
+
+test "a delivery goes on the shelf, where a cook can find it" {
+  with_server(() => {
+    plant = open_factory()
+    id = plant.receive(carrot, 100.5, 99.99)
+    _ = plant.receive(cream, 20, 80, bargain_veg)
+
+    shown = plant.cook.get("/receipts/{id}")
+    expect shown.json_at("on_shelf_kg") == "100.500" and shown.json_at("cost") == "99.99"
+    expect plant.cook.get("/receipts?ingredient_id={carrot}").int_at("items.size") == 1
+    expect plant.cook.get("/receipts?supplier_id={bargain_veg}").int_at("items.0.id") == id + 1
+    expect plant.cook.get("/receipts?in_stock=true").int_at("items.size") == 2
+    expect plant.cook.get("/receipts?in_stock=false").int_at("items.size") == 0
+  })
+}
+
+test "a delivery needs a weight, a cost, and a known supplier and ingredient" {
+  with_server(() => {
+    buyer = open_factory().buyer
+    expect buyer.post("/receipts", delivery(carrot, 0, 1, dale_farm)).status() == 400
+    expect buyer.post("/receipts", delivery(carrot, 1, -1, dale_farm)).status() == 400
+    expect buyer.post("/receipts", delivery(99, 1, 1, dale_farm)).text_at("field")
+      == "ingredient_id"
+    expect buyer.post("/receipts", delivery(carrot, 1, 1, 99)).text_at("field") == "supplier_id"
+    expect buyer.get("/receipts/1").status() == 404
+  })
+}

@@ -29,6 +29,24 @@ pub Buyer is verbs.Caller<Text> {
   }
 }
 
+pub check Cook { pub readonly account_id: Int }
+
+pub Cook is verbs.Caller<Text> {
+  checks = ["cook"]
+  fn admit(take by: Employee, _given: (), edit _tx: verbs.NoDatabase) -> Cook {
+    Cook { account_id: account_doing(:cook, by) }
+  }
+}
+
+pub check Packer { pub readonly account_id: Int }
+
+pub Packer is verbs.Caller<Text> {
+  checks = ["packer"]
+  fn admit(take by: Employee, _given: (), edit _tx: verbs.NoDatabase) -> Packer {
+    Packer { account_id: account_doing(:packer, by) }
+  }
+}
+
 // The controller may stand in for anyone.
 fn account_doing(job: Role, by: Employee) -> Int {
   claim if by.role != Int(job) and by.role != Int(Role.controller) { fails }
@@ -109,3 +127,10 @@ Receipts is tables.Shared { name = "receipt" }
 
 pub fn receipts() -> sql.Rows<Receipts> { Receipts.rows().read_only() }
 pub fn receipts_to_write(_: Buyer) -> Writable<Receipts> { Receipts.rows() }
+
+pub type Batches {}
+Batches is tables.Shared { name = "batch" }
+
+pub fn batches() -> sql.Rows<Batches> { Batches.rows().read_only() }
+pub fn batches_to_write(_: Cook) -> Writable<Batches> { Batches.rows() }
+pub fn batches_to_count(_: Packer) -> Writable<Batches> { Batches.rows() }

@@ -67,5 +67,19 @@ pub Migrations is db.Schema {
         create index receipt_by_ingredient on receipt (ingredient_id, id)
         """,
     ),
+    db.step(
+      "create_batch",
+      """
+        create table batch (
+          id bigserial primary key,
+          soup_id bigint not null references soup,
+          made_on date not null,
+          planned_tubs bigint not null check (planned_tubs > 0),
+          recorded_by bigint not null references account,
+          tubs bigint check (tubs >= 0),
+          counted_by bigint references account);
+        create index batch_by_day on batch (made_on)
+        """,
+    ),
   ]
 }

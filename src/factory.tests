@@ -82,3 +82,19 @@ pub fn delivery(ingredient_id: Int, kg: Kg, cost: Usd, supplier_id: Int) -> Text
 pub fn Factory.receive(self, ingredient: Int, kg: Kg, cost: Usd, supplier: Int = dale_farm) -> Int {
   @buyer.post("/receipts", delivery(ingredient, kg, cost, supplier)).int_at("id")
 }
+
+pub fn Factory.start_batch(
+  self,
+  planned_tubs: Int = 100,
+  made_on: Str = "2027-03-01",
+  soup_id: Int = carrot_soup,
+) -> Int {
+  body =
+    json.object().put("soup_id", soup_id).put("made_on", made_on).put("planned_tubs", planned_tubs)
+  @cook.post("/batches", body.finish()).int_at("id")
+}
+
+pub fn Factory.pack(self, batch: Int, tubs: Int) {
+  expect @packer.put("/batches/{batch}/tubs", json.object().put("tubs", tubs).finish()).status()
+    == 200
+}

@@ -1,9 +1,9 @@
 // Divides grams or cents among several parties, so that rounding never makes or loses one.
-//
-// The parties stand in a row. Each gets the rounded-down share of everyone up to and including
-// itself, less that of those before it. So a share can be worked out without knowing the others.
+import ./amounts { Kg }
 
 // The part of `total` that goes to a party of weight `own`, who stands after `before` of `whole`.
+// It gets the rounded-down share of everyone up to and including itself, less that of those before
+// it. So one party's part can be worked out without listing the others.
 pub fn portion(total: Size, before: Size, own: Size, whole: Int) -> Size {
   require before + own <= whole and whole > 0
   claim result == total * (before + own) / whole - total * before / whole
@@ -21,26 +21,14 @@ fn up_to(total: Size, weight: Int, whole: Int) -> Int {
   total.mul_div(weight, whole, :floor) else panic("a part of the total fits, as the total does")
 }
 
-// A share of `total` for each weight.
-pub fn split(total: Size, weights: [Size]) -> List<Size> {
-  require weights.sum() > 0
-  claim result.size == weights.size and result.sum() == total
-  claim if total <= weights.sum() {
-    every at in 0..weights.size { result[at] <= weights[at] }
+// A share of `total` for each weight. Odd grams go to those who are closest to earning them.
+pub fn split(total: Kg, weights: [Int]) -> List<Kg> {
+  require total >= 0 and weights.all(weight => weight >= 0) and weights.sum() > 0
+  claim result.size == weights.size and result.sum(share => share.units) == total.units
+  claim every share in result { share >= 0 }
+  claim if total.units <= weights.sum() {
+    every at in 0..weights.size { result[at].units <= weights[at] }
   }
 
-  whole = weights.sum()
-  var shares = List<Size>(), before = 0
-  for at, weight in weights {
-    invariant before == weights[..at].sum() and shares.size == at
-    invariant shares.sum() == total * before / whole
-    invariant if total <= whole {
-      every done in 0..at { shares[done] <= weights[done] }
-    }
-
-    shares.push(portion(total, before, weight, whole))
-    before += weight
-  }
-
-  shares
+  total.split_by_weights(weights) else panic("some weight is positive")
 }

@@ -1,9 +1,9 @@
-expect split(100, [1, 1, 1]) == [33, 33, 34]
+expect split(0.1, [1, 1, 1]) == [0.034, 0.033, 0.033]
 expect split(90, [2, 0, 1]) == [60, 0, 30]
-expect split(1, [5, 5]) == [0, 1]
+expect split(0.001, [5, 5]) == [0.001, 0]
 expect split(0, [7]) == [0]
 
-test "a share doesn't depend on how those before it are divided" (total: u16, a: u8, b: u8, c: u8) {
-  last = Int(c) + 1
-  expect split(total, [a, b, last])[2] == split(total, [Int(a) + b, last])[1]
-}
+// Weights that were themselves rounded still give round shares.
+expect split(90, [66_666_667, 33_333_334]) == [60, 30]
+
+expect [0, 1, 2].map(before => portion(100, before, 1, 3)) == [33, 33, 34]

@@ -127,6 +127,7 @@ Receipts is tables.Shared { name = "receipt" }
 
 pub fn receipts() -> sql.Rows<Receipts> { Receipts.rows().read_only() }
 pub fn receipts_to_write(_: Buyer) -> Writable<Receipts> { Receipts.rows() }
+pub fn receipts_to_draw_on(_: Cook) -> Writable<Receipts> { Receipts.rows() }
 
 pub type Batches {}
 Batches is tables.Shared { name = "batch" }
@@ -134,3 +135,15 @@ Batches is tables.Shared { name = "batch" }
 pub fn batches() -> sql.Rows<Batches> { Batches.rows().read_only() }
 pub fn batches_to_write(_: Cook) -> Writable<Batches> { Batches.rows() }
 pub fn batches_to_count(_: Packer) -> Writable<Batches> { Batches.rows() }
+
+pub type Draws {}
+Draws is tables.Shared { name = "draw" }
+
+pub fn draws() -> sql.Rows<Draws> { Draws.rows().read_only() }
+pub fn draws_to_write(_: Cook) -> Writable<Draws> { Draws.rows() }
+
+pub type Shares {}
+Shares is tables.Shared { name = "share" }
+
+pub fn shares() -> sql.Rows<Shares> { Shares.rows().read_only() }
+pub fn shares_to_write(_: Cook) -> Writable<Shares> { Shares.rows() }

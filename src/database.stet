@@ -1,5 +1,6 @@
 // The tables.
 import server/db
+import server/db_rules
 import server/idempotency_sql
 
 pub type Migrations {}
@@ -80,6 +81,38 @@ pub Migrations is db.Schema {
           counted_by bigint references account);
         create index batch_by_day on batch (made_on)
         """,
+    ),
+    db.step(
+      "create_draw",
+      """
+        create table draw (
+          id bigserial primary key,
+          receipt_id bigint not null references receipt,
+          kg numeric(9, 3) not null check (kg > 0),
+          recorded_by bigint not null references account,
+          recorded_at timestamptz not null default now(),
+          unique (id, receipt_id));
+        create table share (
+          draw_id bigint not null,
+          receipt_id bigint not null,
+          batch_id bigint not null references batch,
+          drawn_kg numeric(9, 3) not null,
+          returned_kg numeric(9, 3) not null default 0 check (returned_kg between 0 and drawn_kg),
+          primary key (draw_id, batch_id),
+          foreign key (draw_id, receipt_id) references draw (id, receipt_id));
+        create index share_by_receipt on share (receipt_id, batch_id);
+        create index share_by_batch on share (batch_id)
+        """,
+    ),
+    db_rules.always(
+      "draw_is_all_assigned",
+      "draw",
+      "kg = (select sum(drawn_kg) from share where draw_id = draw.id)",
+    ),
+    db_rules.always(
+      "receipt_agrees_with_draws",
+      "receipt",
+      "used = (select coalesce(sum(drawn_kg - returned_kg), 0) from share where receipt_id = receipt.id)",
     ),
   ]
 }

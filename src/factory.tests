@@ -2,7 +2,7 @@
 import json
 import keys { FakeKeys }
 import server/db { Schema }
-import server/scenarios { TestClient, as_user }
+import server/scenarios { Reply, TestClient, as_user }
 import server/test_db
 import ./access { Role }
 import ./amounts { Kg, PositiveWeight, Price, Usd }
@@ -97,4 +97,13 @@ pub fn Factory.start_batch(
 pub fn Factory.pack(self, batch: Int, tubs: Int) {
   expect @packer.put("/batches/{batch}/tubs", json.object().put("tubs", tubs).finish()).status()
     == 200
+}
+
+pub fn Factory.draw(self, receipt: Int, kg: Kg, batches: [Int]) -> Reply {
+  body = json.object().put("receipt_id", receipt).put("kg", kg).put("batch_ids", batches)
+  @cook.post("/draws", body.finish())
+}
+
+pub fn Factory.on_shelf(self, receipt: Int) -> Kg {
+  Kg.read(@cook.get("/receipts/{receipt}").json_at("on_shelf_kg")) else panic("it's a weight")
 }

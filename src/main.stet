@@ -13,6 +13,7 @@ import ./accounts
 import ./batches
 import ./catalog
 import ./database
+import ./draws
 import ./receipts
 import ./recipes
 
@@ -22,6 +23,7 @@ fn add_routes(edit router: http.Router<Text>) {
   recipes.add_routes(edit router)
   receipts.add_routes(edit router)
   batches.add_routes(edit router)
+  draws.add_routes(edit router)
   router.health("/healthz", () => true)
 }
 

@@ -6,7 +6,7 @@ import server/db { Page, Tx }
 import server/http { Created }
 import server/row
 import server/verbs { Verbs }
-import ./access { Buyer, Employee }
+import ./access { Buyer, Employee, Receipts, Writable }
 import ./amounts { Cost, Day, Kg, PositiveWeight, Usd }
 import ./catalog { Added, Entry, Paging }
 import ./lots { Lot }
@@ -23,6 +23,15 @@ pub data Receipt is Row {
   ingredient_id: Int,
   received_on: Day,
   lot: Lot,
+}
+
+// Every change to a delivery or its draws takes this lock first, and reads the rest afterward.
+pub fn lock(edit tx: Tx, books: Writable<Receipts>, id: Int) -> Receipt? {
+  tx.find_for_update<Receipt>(books, id)
+}
+
+pub fn Receipt.save_lot(self, edit tx: Tx, books: Writable<Receipts>, lot: Lot) {
+  tx.save(books, self, Receipt { ..self, lot })
 }
 
 data ReceiptView is Json {

@@ -1,0 +1,96 @@
+// A draw takes goods from one delivery, for one batch or for several that share them.
+import error
+import json { Json }
+import sql { Row }
+import server/db { Tx }
+import server/http { Created }
+import server/row
+import server/verbs { Verbs }
+import ./access { Cook, Employee }
+import ./amounts { Kg, PositiveWeight, Weight }
+import ./batches { Batch }
+import ./receipts
+import ./recipes
+import ./shares
+
+pub fn add_routes(edit router: http.Router<Text>) {
+  router.change("POST /draws", add_draw)
+  router.query("GET /draws/:id", show_draw)
+}
+
+// One batch's part of a draw.
+pub data Share is Json, Row { batch_id: Int, drawn_kg: Weight, returned_kg: Weight }
+  where returned_kg <= drawn_kg
+
+data Heading is Row { id: Int, receipt_id: Int, kg: Kg }
+data Draw is Json { id: Int, receipt_id: Int, kg: Kg, shares: List<Share> }
+
+fn show_draw(_: Employee, edit tx: Tx, id: Int) -> Draw { load(edit tx, id) }
+
+fn load(edit tx: Tx, id: Int) -> Draw {
+  heading = error.found(tx.find<Heading>(access.draws(), id))
+  held = tx.all<Share>("select * from {access.shares()} where draw_id = {id} order by batch_id")
+  Draw { id, receipt_id: heading.receipt_id, kg: heading.kg, shares: held }
+}
+
+// ## Drawing
+
+type BatchIds = List<Int> where 1 <= it.size <= 100, "must have 1 to 100 batches"
+
+data NewDraw is Json { receipt_id: Int, kg: PositiveWeight, batch_ids: BatchIds }
+data NewShare is Row { draw_id: Int, receipt_id: Int, batch_id: Int, drawn_kg: Kg }
+
+fn add_draw(cook: Cook, edit tx: Tx, new: NewDraw) -> Created<Draw> {
+  sharing = tx.all<Batch>(
+    "select * from {batches.all()} listed where id = any({new.batch_ids}) order by id"
+  )
+  error.check(sharing.size == new.batch_ids.size, "Each batch has to exist, and be named once.")
+
+  books = access.receipts_to_draw_on(cook)
+  locked = receipts.lock(edit tx, books, new.receipt_id)
+  receipt = error.check_field("receipt_id", locked, "isn't a receipt")
+  lot = receipt.lot.after_draw(new.kg)
+    else fail error.conflict("That's more than is on the shelf.", code: "not_on_shelf")
+  receipt.save_lot(edit tx, books, lot)
+
+  parts = shares.split(new.kg, needs(edit tx, sharing, receipt.ingredient_id))
+  id = row.required(tx.execute_one<Int>("""
+    insert into {access.draws_to_write(cook)} (receipt_id, kg, recorded_by)
+    values ({receipt.id}, {new.kg}, {cook.account_id}) returning id
+    """))
+  _ = tx.insert_all(
+    access.shares_to_write(cook),
+    List.filled_by(sharing.size, at => {
+      NewShare {
+        draw_id: id,
+        receipt_id: receipt.id,
+        batch_id: sharing[at].id,
+        drawn_kg: parts[at],
+      }
+    }),
+  )
+
+  Created(load(edit tx, id))
+}
+
+// How much of the ingredient each batch needs, compared with the others. If it's in none of their
+// recipes, that goes by their size.
+fn needs(edit tx: Tx, sharing: [Batch], ingredient_id: Int) -> List<Int> {
+  planned = sharing.filter_map(batch => {
+    standard = recipes.standard(edit tx, batch.recipe_id)
+    line = try standard.line_for(ingredient_id)
+
+    // In milligrams, so that a pinch of spice still counts.
+    (line.kg.units * 1000 * batch.planned_tubs).ceil_div(standard.tubs)
+  })
+
+  if planned.is_empty() { return sharing.map(batch => Int(batch.planned_tubs)) }
+  if planned.size < sharing.size {
+    fail error.conflict(
+      "Only some of those batches' recipes have that ingredient. Draw for the others separately.",
+      code: "not_in_every_recipe",
+    )
+  }
+
+  planned
+}

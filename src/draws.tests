@@ -1,0 +1,74 @@
+import keys { KeyChecks }
+import tasks
+import server/scenarios { Reply }
+import ./factory {
+  add_named, add_recipe, carrot, cream, open_factory, parsnip, test_keys, with_server,
+}
+
+with scenarios
+with Keys, KeyChecks = test_keys()
+
+fn shares_in(reply: Reply) -> List<Share> {
+  json.try_decode<List<Share>>(reply.json_at("shares")) else panic("a draw has shares")
+}
+
+fn drawn(reply: Reply) -> List<Kg> { shares_in(reply).map(share => Kg(share.drawn_kg)) }
+
+test "a shared draw is assigned by what each batch's recipe calls for" {
+  with_server(() => {
+    plant = open_factory()
+    broth = add_named("/soups", "broth")
+    _ = add_recipe(broth, "2027-01-01", [(carrot, 10, 1)])
+
+    // These need 80, 40 and 30 kg of carrots.
+    all = [plant.start_batch(100), plant.start_batch(50), plant.start_batch(300, soup_id: broth)]
+    carrots = plant.receive(carrot, 500, 500)
+    expect drawn(plant.draw(carrots, 165, all)) == [88, 44, 33]
+    expect drawn(plant.draw(carrots, 1, all.reversed())) == [0.533, 0.267, 0.2]
+    expect drawn(plant.cook.get("/draws/1")) == [88, 44, 33]
+    expect plant.on_shelf(carrots) == 334
+
+    // No recipe has parsnips, and only one has cream.
+    expect drawn(plant.draw(plant.receive(parsnip, 9, 9), 9, all)) == [2, 1, 6]
+    creams = plant.receive(cream, 9, 9)
+    expect plant.draw(creams, 9, all).text_at("code") == "not_in_every_recipe"
+    expect plant.on_shelf(creams) == 9
+  })
+}
+
+test "a draw needs known batches, and goods on the shelf" {
+  with_server(() => {
+    plant = open_factory()
+    (carrots, batch) = (plant.receive(carrot, 10, 10), plant.start_batch())
+    expect plant.draw(carrots, 1, []).status() == 400
+    expect plant.draw(carrots, 1, [batch, batch]).status() == 400
+    expect plant.draw(carrots, 1, [batch, 99]).status() == 400
+    expect plant.draw(carrots, 0, [batch]).status() == 400
+    expect plant.draw(99, 1, [batch]).status() == 400
+    expect plant.draw(carrots, 10.001, [batch]).text_at("code") == "not_on_shelf"
+    expect plant.draw(carrots, 10, [batch]).status() == 201
+    expect plant.cook.get("/receipts?in_stock=true").int_at("items.size") == 0
+  })
+}
+
+test "cooks who draw at once don't take more than there is" {
+  with_server(() => {
+    plant = open_factory()
+    (carrots, batch) = (plant.receive(carrot, 100, 100), plant.start_batch())
+    statuses = tasks.map_index(5, _ => plant.draw(carrots, 30, [batch]).status())
+    expect statuses.sorted() == [201, 201, 201, 409, 409]
+    expect plant.on_shelf(carrots) == 10
+  })
+}
+
+test "a draw that is retried under its key is made once, whatever fails" {
+  set_time_limit(5m)
+  with_server(() => {
+    var plant = open_factory()
+    (carrots, batch) = (plant.receive(carrot, 100, 100), plant.start_batch())
+    plant.cook = plant.cook.with_header("idempotency-key", "first sack")
+    _ = simulate(() => plant.draw(carrots, 30, [batch]))
+    expect plant.draw(carrots, 30, [batch]).status() == 201
+    expect plant.on_shelf(carrots) == 70
+  })
+}

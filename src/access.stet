@@ -147,3 +147,9 @@ Shares is tables.Shared { name = "share" }
 
 pub fn shares() -> sql.Rows<Shares> { Shares.rows().read_only() }
 pub fn shares_to_write(_: Cook) -> Writable<Shares> { Shares.rows() }
+
+pub type Returns {}
+Returns is tables.Shared { name = "draw_return" }
+
+pub fn returns() -> sql.Rows<Returns> { Returns.rows().read_only() }
+pub fn returns_to_write(_: Cook) -> Writable<Returns> { Returns.rows() }

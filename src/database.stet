@@ -114,5 +114,27 @@ pub Migrations is db.Schema {
       "receipt",
       "used = (select coalesce(sum(drawn_kg - returned_kg), 0) from share where receipt_id = receipt.id)",
     ),
+    db.step(
+      "create_draw_return",
+      """
+        create table draw_return (
+          id bigserial primary key,
+          draw_id bigint not null references draw,
+          batch_id bigint,
+          kg numeric(9, 3) not null check (kg > 0),
+          recorded_by bigint not null references account,
+          recorded_at timestamptz not null default now(),
+          foreign key (draw_id, batch_id) references share);
+        create index return_by_draw on draw_return (draw_id)
+        """,
+    ),
+    db_rules.always(
+      "returns_are_all_credited",
+      "draw",
+      """
+        (select coalesce(sum(kg), 0) from draw_return where draw_id = draw.id)
+          = (select sum(returned_kg) from share where draw_id = draw.id)
+        """,
+    ),
   ]
 }

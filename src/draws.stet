@@ -1,4 +1,5 @@
-// A draw takes goods from one delivery, for one batch or for several that share them.
+// A draw takes goods from one delivery, for one batch or for several that share them. A return
+// puts some of them back.
 import error
 import json { Json }
 import sql { Row }
@@ -16,6 +17,7 @@ import ./shares
 pub fn add_routes(edit router: http.Router<Text>) {
   router.change("POST /draws", add_draw)
   router.query("GET /draws/:id", show_draw)
+  router.change("POST /draws/:id/returns", add_return)
 }
 
 // One batch's part of a draw.
@@ -93,4 +95,54 @@ fn needs(edit tx: Tx, sharing: [Batch], ingredient_id: Int) -> List<Int> {
   }
 
   planned
+}
+
+// ## Returning
+
+// With no batch named, the return is credited to all that share the draw.
+data NewReturn is Json { kg: PositiveWeight, batch_id: Int? = none }
+
+fn add_return(cook: Cook, edit tx: Tx, id: Int, new: NewReturn) -> Created<Draw> {
+  books = access.receipts_to_draw_on(cook)
+  receipt_id = error.found(tx.find<Heading>(access.draws(), id)).receipt_id
+  receipt = row.required(receipts.lock(edit tx, books, receipt_id))
+
+  credited = load(edit tx, id).shares
+    .filter(share => { new.batch_id is none or new.batch_id == share.batch_id })
+  error.check(not credited.is_empty(), "That batch has no share in this draw.")
+  parts = credit(credited, new.kg)
+    else fail error.conflict("That's more than is still out.", code: "more_than_drawn")
+
+  for at, share in credited {
+    tx.must_change("""
+      update {access.shares_to_write(cook)} set returned_kg = returned_kg + {parts[at]}
+      where draw_id = {id} and batch_id = {share.batch_id}
+      """)
+  }
+
+  lot = receipt.lot.after_return(new.kg) else panic("a receipt's used weight includes this draw's")
+  receipt.save_lot(edit tx, books, lot)
+  tx.execute("""
+    insert into {access.returns_to_write(cook)} (draw_id, batch_id, kg, recorded_by)
+    values ({id}, {new.batch_id}, {new.kg}, {cook.account_id})
+    """)
+
+  Created(load(edit tx, id))
+}
+
+// How much of a return comes off each share, in proportion to what it still holds.
+fn credit(held: [Share], returned: PositiveWeight) -> List<Kg>? {
+  claim (result is not none)
+    == (returned.units <= held.sum(share => share.drawn_kg.units - share.returned_kg.units))
+  claim if result is some(parts) {
+    parts.size == held.size and parts.sum(part => part.units) == returned.units
+  }
+
+  claim if result is some(parts) {
+    every at in 0..held.size { 0 <= parts[at] <= held[at].drawn_kg - held[at].returned_kg }
+  }
+
+  still_out = held.map(share => share.drawn_kg.units - share.returned_kg.units)
+  if returned.units > still_out.sum() { return none }
+  shares.split(returned, still_out)
 }

@@ -1,6 +1,8 @@
 import keys { KeyChecks }
 import tasks
+import server/db
 import server/scenarios { Reply }
+import server/test_db
 import ./factory {
   add_named, add_recipe, carrot, cream, open_factory, parsnip, test_keys, with_server,
 }
@@ -70,5 +72,55 @@ test "a draw that is retried under its key is made once, whatever fails" {
     _ = simulate(() => plant.draw(carrots, 30, [batch]))
     expect plant.draw(carrots, 30, [batch]).status() == 201
     expect plant.on_shelf(carrots) == 70
+  })
+}
+
+fn returned(reply: Reply) -> List<Kg> { shares_in(reply).map(share => Kg(share.returned_kg)) }
+
+test "a return is credited to the batch that it names, or else to all by what they hold" {
+  with_server(() => {
+    plant = open_factory()
+    (large, small, other) = (plant.start_batch(200), plant.start_batch(100), plant.start_batch())
+    carrots = plant.receive(carrot, 100, 100)
+    draw = plant.draw(carrots, 90, [large, small]).int_at("id")
+
+    expect returned(plant.put_back(draw, 9)) == [6, 3]
+    expect plant.put_back(draw, 27.001, small).text_at("code") == "more_than_drawn"
+    expect returned(plant.put_back(draw, 27, small)) == [6, 30]
+    expect returned(plant.put_back(draw, 4)) == [10, 30]
+    expect plant.on_shelf(carrots) == 50
+
+    expect plant.put_back(draw, 50.001).text_at("code") == "more_than_drawn"
+    expect plant.put_back(draw, 1, other).status() == 400
+    expect plant.put_back(draw, -1).status() == 400
+    expect plant.put_back(99, 1).status() == 404
+  })
+}
+
+test "cooks who return at once don't put back more than was drawn" {
+  with_server(() => {
+    plant = open_factory()
+    (carrots, batch) = (plant.receive(carrot, 100, 100), plant.start_batch())
+    _ = plant.draw(carrots, 50, [batch])
+    draw = plant.draw(carrots, 25, [batch]).int_at("id")
+    statuses = tasks.map_index(4, _ => plant.put_back(draw, 10).status())
+    expect statuses.sorted() == [201, 201, 409, 409]
+    expect plant.on_shelf(carrots) == 45
+  })
+}
+
+test "the database refuses books that don't agree, whoever writes them" {
+  with_server(() => {
+    plant = open_factory()
+    _ = plant.draw(plant.receive(carrot, 100, 100), 50, [plant.start_batch()])
+    with db.Pool = db.new_pool(), db.Db = test_db.of_scene() {
+      expect db.execute("update receipt set recorded_by = 1") succeeds
+      expect db.execute("update receipt set lost = 51") fails _
+      expect db.execute("update receipt set used = 49") fails _
+      expect db.execute("update draw set kg = 51") fails _
+      expect db.execute(
+        "insert into draw_return (draw_id, kg, recorded_by) values (1, 1, 1)"
+      ) fails _
+    }
   })
 }

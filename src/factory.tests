@@ -107,3 +107,7 @@ pub fn Factory.draw(self, receipt: Int, kg: Kg, batches: [Int]) -> Reply {
 pub fn Factory.on_shelf(self, receipt: Int) -> Kg {
   Kg.read(@cook.get("/receipts/{receipt}").json_at("on_shelf_kg")) else panic("it's a weight")
 }
+
+pub fn Factory.put_back(self, draw: Int, kg: Kg, batch: Int? = none) -> Reply {
+  @cook.post("/draws/{draw}/returns", json.object().put("kg", kg).put("batch_id", batch).finish())
+}

@@ -153,3 +153,8 @@ Returns is tables.Shared { name = "draw_return" }
 
 pub fn returns() -> sql.Rows<Returns> { Returns.rows().read_only() }
 pub fn returns_to_write(_: Cook) -> Writable<Returns> { Returns.rows() }
+
+pub type Counts {}
+Counts is tables.Shared { name = "stock_count" }
+
+pub fn counts_to_write(_: Buyer) -> Writable<Counts> { Counts.rows() }

@@ -136,5 +136,16 @@ pub Migrations is db.Schema {
           = (select sum(returned_kg) from share where draw_id = draw.id)
         """,
     ),
+    db.step(
+      "create_stock_count",
+      """
+        create table stock_count (
+          id bigserial primary key,
+          receipt_id bigint not null references receipt,
+          kg numeric(9, 3) not null check (kg >= 0),
+          recorded_by bigint not null references account,
+          recorded_at timestamptz not null default now())
+        """,
+    ),
   ]
 }

@@ -7,7 +7,7 @@ import server/http { Created }
 import server/row
 import server/verbs { Verbs }
 import ./access { Buyer, Employee, Receipts, Writable }
-import ./amounts { Cost, Day, Kg, PositiveWeight, Usd }
+import ./amounts { Cost, Day, Kg, PositiveWeight, Usd, Weight }
 import ./catalog { Added, Entry, Paging }
 import ./lots { Lot }
 
@@ -15,6 +15,7 @@ pub fn add_routes(edit router: http.Router<Text>) {
   router.change("POST /receipts", add_receipt)
   router.read("GET /receipts", list_receipts)
   router.query("GET /receipts/:id", show_receipt)
+  router.change("POST /receipts/:id/counts", add_count)
 }
 
 pub data Receipt is Row {
@@ -104,4 +105,21 @@ fn list_receipts(_: Employee, filter: Filter, paging: Paging) -> Page<ReceiptVie
 
 fn show_receipt(_: Employee, edit tx: Tx, id: Int) -> ReceiptView {
   error.found(tx.find<Receipt>(access.receipts(), id)).view()
+}
+
+// What's really on the shelf. Whatever the books have beyond that is storeroom loss.
+data Count is Json { kg: Weight }
+
+fn add_count(buyer: Buyer, edit tx: Tx, id: Int, count: Count) -> Created<ReceiptView> {
+  books = access.receipts_to_write(buyer)
+  receipt = error.found(lock(edit tx, books, id))
+  lot = receipt.lot.after_count(count.kg)
+    else fail error.conflict("That's more than was received and not used.", code: "over_receipt")
+
+  receipt.save_lot(edit tx, books, lot)
+  tx.execute("""
+    insert into {access.counts_to_write(buyer)} (receipt_id, kg, recorded_by)
+    values ({id}, {count.kg}, {buyer.account_id})
+    """)
+  Created(Receipt { ..receipt, lot }.view())
 }

@@ -1,4 +1,5 @@
 import keys { KeyChecks }
+import tasks
 import server/scenarios
 import ./factory {
   bargain_veg, carrot, cream, dale_farm, delivery, open_factory, test_keys, with_server,
@@ -31,5 +32,33 @@ test "a delivery needs a weight, a cost, and a known supplier and ingredient" {
       == "ingredient_id"
     expect buyer.post("/receipts", delivery(carrot, 1, 1, 99)).text_at("field") == "supplier_id"
     expect buyer.get("/receipts/1").status() == 404
+  })
+}
+
+test "what a count doesn't find is lost, until it turns up again" {
+  with_server(() => {
+    plant = open_factory()
+    (carrots, batch) = (plant.receive(carrot, 100, 100), plant.start_batch())
+    _ = plant.draw(carrots, 60, [batch])
+
+    expect plant.count(carrots, 25).json_at("lost_kg") == "15.000"
+    expect plant.draw(carrots, 26, [batch]).status() == 409
+    expect plant.count(carrots, 38).json_at("lost_kg") == "2.000"
+    expect plant.count(carrots, 40.001).text_at("code") == "over_receipt"
+    expect plant.count(99, 1).status() == 404
+    expect plant.on_shelf(carrots) == 38
+  })
+}
+
+test "a count and a draw at once act as one after the other" {
+  with_server(() => {
+    plant = open_factory()
+    (carrots, batch) = (plant.receive(carrot, 100, 100), plant.start_batch())
+    statuses = tasks.map_index(2, at => {
+      if at == 0 { return plant.count(carrots, 50).status() }
+      plant.draw(carrots, 60, [batch]).status()
+    })
+
+    expect (statuses[0], statuses[1], plant.on_shelf(carrots)) is (201, 409, 50) | (409, 201, 40)
   })
 }

@@ -3,19 +3,21 @@
 import error
 import json { Json }
 import sql { Row }
-import server/db { Tx }
+import server/db { Page, Tx }
 import server/http { Created }
 import server/row
 import server/verbs { Verbs }
 import ./access { Cook, Employee }
 import ./amounts { Kg, PositiveWeight, Weight }
 import ./batches { Batch }
+import ./catalog { Paging }
 import ./receipts
 import ./recipes
 import ./shares
 
 pub fn add_routes(edit router: http.Router<Text>) {
   router.change("POST /draws", add_draw)
+  router.read("GET /draws", list_draws)
   router.query("GET /draws/:id", show_draw)
   router.change("POST /draws/:id/returns", add_return)
 }
@@ -24,8 +26,20 @@ pub fn add_routes(edit router: http.Router<Text>) {
 pub data Share is Json, Row { batch_id: Int, drawn_kg: Weight, returned_kg: Weight }
   where returned_kg <= drawn_kg
 
-data Heading is Row { id: Int, receipt_id: Int, kg: Kg }
+data Heading is Json, Row { id: Int, receipt_id: Int, kg: Kg }
 data Draw is Json { id: Int, receipt_id: Int, kg: Kg, shares: List<Share> }
+
+data Filter is http.Query { batch_id: Int? = none, receipt_id: Int? = none }
+
+fn list_draws(_: Employee, filter: Filter, paging: Paging) -> Page<Heading> {
+  var rows = access.draws()
+  if filter.receipt_id is some(id) { rows = rows.where("receipt_id = {id}") }
+  if filter.batch_id is some(id) {
+    rows = rows.where("id in (select draw_id from {access.shares()} where batch_id = {id})")
+  }
+
+  db.page<Heading>(rows, "id", paging.page())
+}
 
 fn show_draw(_: Employee, edit tx: Tx, id: Int) -> Draw { load(edit tx, id) }
 

@@ -16,6 +16,7 @@ import ./database
 import ./draws
 import ./receipts
 import ./recipes
+import ./tracing
 
 fn add_routes(edit router: http.Router<Text>) {
   accounts.add_routes(edit router)
@@ -24,6 +25,7 @@ fn add_routes(edit router: http.Router<Text>) {
   receipts.add_routes(edit router)
   batches.add_routes(edit router)
   draws.add_routes(edit router)
+  tracing.add_routes(edit router)
   router.health("/healthz", () => true)
 }
 

@@ -12,6 +12,7 @@ import ./access { Role }
 import ./accounts
 import ./batches
 import ./catalog
+import ./costs
 import ./database
 import ./draws
 import ./receipts
@@ -26,6 +27,7 @@ fn add_routes(edit router: http.Router<Text>) {
   batches.add_routes(edit router)
   draws.add_routes(edit router)
   tracing.add_routes(edit router)
+  costs.add_routes(edit router)
   router.health("/healthz", () => true)
 }
 

@@ -158,3 +158,9 @@ pub type Counts {}
 Counts is tables.Shared { name = "stock_count" }
 
 pub fn counts_to_write(_: Buyer) -> Writable<Counts> { Counts.rows() }
+
+pub type Settings {}
+Settings is tables.Shared { name = "settings" }
+
+pub fn settings() -> sql.Rows<Settings> { Settings.rows().read_only() }
+pub fn settings_to_write(_: Controller) -> Writable<Settings> { Settings.rows() }

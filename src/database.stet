@@ -147,5 +147,14 @@ pub Migrations is db.Schema {
           recorded_at timestamptz not null default now())
         """,
     ),
+    db.step(
+      "create_settings",
+      """
+        create table settings (
+          is_only_row boolean primary key default true check (is_only_row),
+          required_batches bigint not null check (required_batches >= 1));
+        insert into settings (required_batches) values (3)
+        """,
+    ),
   ]
 }

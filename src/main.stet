@@ -17,6 +17,7 @@ import ./database
 import ./draws
 import ./receipts
 import ./recipes
+import ./suppliers
 import ./tracing
 
 fn add_routes(edit router: http.Router<Text>) {
@@ -28,6 +29,7 @@ fn add_routes(edit router: http.Router<Text>) {
   draws.add_routes(edit router)
   tracing.add_routes(edit router)
   costs.add_routes(edit router)
+  suppliers.add_routes(edit router)
   router.health("/healthz", () => true)
 }
 

@@ -1,0 +1,147 @@
+// What each supplier's goods really cost per tub.
+import json { Json }
+import sql { Row }
+import server/db { Tx }
+import server/http
+import server/row
+import server/verbs { Verbs }
+import ./access { Buyer, Controller }
+import ./amounts { Kg, Rate, Usd }
+import ./bargains { Benchmark, FineUsd, Tally }
+import ./batches
+
+pub fn add_routes(edit router: http.Router<Text>) {
+  router.query("GET /supplier-yields", show_yields)
+  router.query("GET /settings", show_settings)
+  router.change("PUT /settings", change_settings)
+}
+
+// ## The required number of batches
+
+type BatchCount = Int where it >= 1
+data Settings is Json, Row { required_batches: BatchCount }
+
+fn load_settings(edit tx: Tx) -> Settings {
+  row.required(tx.one<Settings>("select * from {access.settings()}"))
+}
+
+fn show_settings(_: Buyer, edit tx: Tx) -> Settings { load_settings(edit tx) }
+
+fn change_settings(controller: Controller, edit tx: Tx, new: Settings) -> Settings {
+  stored = access.settings_to_write(controller)
+  tx.must_change("update {stored} set required_batches = {new.required_batches}")
+  new
+}
+
+// ## Adding up
+
+type FineTubs = Decimal(4)
+
+data Supply is Row { ingredient_id: Int, used_kg: Kg, tubs: FineTubs, tally: Tally }
+
+// Only what finished batches kept counts, and only of ingredients that their recipes have. Where
+// a batch mixed suppliers, they share its tubs by weight. Storeroom loss isn't held against them.
+fn supplies(edit tx: Tx, filter: batches.Filter) -> List<Supply> {
+  tx.all<Supply>("""
+    select kept.ingredient_id, kept.supplier_id, count(*) as batches, sum(kept.kg) as used_kg,
+      round(sum(kept.cost), 4) as cost,
+      round(sum(kept.cost) / sum(kept.kg), 4) as price_per_kg,
+      round(sum(kept.tubs), 4) as tubs,
+      round(sum(kept.tubs * recipe_line.kg / recipe.tubs), 6) as allowed_kg,
+      round(sum(kept.kg * recipe_line.price_per_kg) / sum(kept.kg), 4) as standard_price
+    from (
+      select made.recipe_id, receipt.ingredient_id, receipt.supplier_id,
+        sum(drawn_kg - returned_kg) as kg,
+        sum((drawn_kg - returned_kg) * receipt.cost / receipt.kg) as cost,
+        made.tubs * sum(drawn_kg - returned_kg)
+          / sum(sum(drawn_kg - returned_kg)) over (partition by made.id, receipt.ingredient_id)
+          as tubs
+      from {filter.batches()} made
+        join {access.shares()} on share.batch_id = made.id
+        join {access.receipts()} on receipt.id = share.receipt_id
+      where made.tubs is not null and drawn_kg > returned_kg
+      group by made.id, made.tubs, made.recipe_id, receipt.ingredient_id, receipt.supplier_id
+    ) kept
+      join {access.recipes()} on recipe.id = kept.recipe_id
+      join {access.recipe_lines()}
+        on recipe_line.recipe_id = recipe.id and recipe_line.ingredient_id = kept.ingredient_id
+    group by kept.ingredient_id, kept.supplier_id
+    order by kept.ingredient_id, kept.supplier_id
+    """)
+}
+
+// ## The report
+
+type Percent = Decimal(1)
+
+data Report is Json { required_batches: Int, items: List<SupplyView> }
+
+data SupplyView {
+  ingredient_id: Int,
+  supplier_id: Int,
+  batches: Int,
+  used_kg: Kg,
+  price_per_kg: Rate,
+  yield_percent: Percent,  // 100 is just what the recipes allow.
+  cost_per_tub: Rate?,
+  flagged: Bool,
+  beaten_by: Alternative?,
+}
+
+SupplyView is Json { writes_null = true }
+
+// What the same tubs would have cost from another supplier, or with no id, by the recipes.
+data Alternative { supplier_id: Int?, price_per_kg: Rate, cost_per_tub: Rate?, saving: Usd }
+Alternative is Json { writes_null = true }
+
+fn show_yields(_: Buyer, edit tx: Tx, filter: batches.Filter) -> Report {
+  required_batches = load_settings(edit tx).required_batches
+  var items = List<SupplyView>()
+  for _, competing in supplies(edit tx, filter).group_by(supply => supply.ingredient_id) {
+    tallies = competing.map(supply => supply.tally)
+    for supply in competing {
+      items.push(supply.view(bargains.flag(supply.tally, tallies, required_batches)))
+    }
+  }
+
+  Report { required_batches, items }
+}
+
+fn Supply.view(self, better: Benchmark?) -> SupplyView {
+  performance = @tally.performance
+
+  // These are milligrams and grams, so a thousand to one is 100%.
+  yield_percent = Percent.from_ratio(performance.allowed_kg.units, @used_kg.units * 10, :half_up)
+    else panic("some weight was used")
+
+  SupplyView {
+    ingredient_id: @ingredient_id,
+    supplier_id: @tally.supplier_id,
+    batches: @tally.batches,
+    used_kg: @used_kg,
+    price_per_kg: performance.price_per_kg,
+    yield_percent,
+    cost_per_tub: @per_tub(performance.cost),
+    flagged: better is not none,
+    beaten_by: better.map(benchmark => @alternative(benchmark)),
+  }
+}
+
+fn Supply.alternative(self, better: Benchmark) -> Alternative {
+  (own, other) = (@tally.performance, better.performance)
+  cost = other.cost.mul_div(own.allowed_kg.units, other.allowed_kg.units, :half_up)
+    else panic("the better one made tubs, and for less than this one did")
+
+  Alternative {
+    supplier_id: better.supplier_id,
+    price_per_kg: other.price_per_kg,
+    cost_per_tub: @per_tub(cost),
+    saving: Usd.from_decimal(own.cost - cost, :half_up) else panic("fewer places always fit"),
+  }
+}
+
+// None if no tubs were made.
+fn Supply.per_tub(self, cost: FineUsd) -> Rate? {
+  if @tubs == 0 { return none }
+  Rate.from_ratio(cost.units, @tubs.units, :half_up) else panic("the limit on costs lets this fit")
+}

@@ -1,0 +1,101 @@
+import keys { KeyChecks }
+import server/scenarios
+import ./factory {
+  Factory, add_named, add_recipe, bargain_veg, carrot, controller, dale_farm, open_factory, parsnip,
+  test_keys, with_server,
+}
+
+with scenarios
+with Keys, KeyChecks = test_keys()
+
+fn Factory.make(self, receipt: Int, kg: Kg, tubs: Int, soup_id: Int = 1) {
+  batch = @start_batch(soup_id: soup_id)
+  _ = @draw(receipt, kg, [batch])
+  @pack(batch, tubs)
+}
+
+fn Factory.yields(self, query: Str = "") -> List<SupplyView> {
+  json.try_decode<Report>(@buyer.get("/supplier-yields{query}").body)?.items
+    else panic("it's a report")
+}
+
+test "a cheap supplier with a poor yield is flagged at its third batch" {
+  with_server(() => {
+    plant = open_factory()
+    (good, cheap) = (plant.receive(carrot, 999, 999), plant.receive(carrot, 1000, 900, bargain_veg))
+    for _ in 0..3 { plant.make(good, 80, 100) }
+    for _ in 0..2 { plant.make(cheap, 100, 100) }
+
+    // None of these is a third batch: one is unfinished, and one returned everything.
+    (unfinished, unused) = (plant.start_batch(), plant.start_batch())
+    for _ in 0..2 { _ = plant.draw(cheap, 50, [unfinished]) }
+    _ = plant.put_back(plant.draw(cheap, 100, [unused]).int_at("id"), 100)
+    plant.pack(unused, 100)
+    expect plant.yields().map(each => (each.batches, each.flagged)) == [(3, false), (2, false)]
+
+    plant.pack(unfinished, 100)
+    expect plant.yields()[1] == SupplyView {
+      ingredient_id: carrot,
+      supplier_id: bargain_veg,
+      batches: 3,
+      used_kg: 300,
+      price_per_kg: 0.9,
+      yield_percent: 80,
+      cost_per_tub: 0.9,
+      flagged: true,
+      beaten_by: Alternative {
+        supplier_id: dale_farm,
+        price_per_kg: 1,
+        cost_per_tub: 0.8,
+        saving: 30,
+      },
+    }
+
+    expect not plant.yields()[0].flagged
+    expect plant.yields("?to=2027-02-28").is_empty()
+  })
+}
+
+test "the controller sets the required number of batches" {
+  with_server(() => {
+    plant = open_factory()
+    plant.make(plant.receive(carrot, 100, 90, bargain_veg), 100, 0)
+    expect not plant.yields()[0].flagged
+
+    expect controller().put("/settings", `{"required_batches":0}`).status() == 400
+    expect controller().put("/settings", `{"required_batches":1}`).status() == 200
+    expect plant.buyer.get("/settings").int_at("required_batches") == 1
+    expect plant.yields()[0].beaten_by
+      == Alternative { supplier_id: none, price_per_kg: 1, cost_per_tub: none, saving: 90 }
+  })
+}
+
+test "a supplier isn't blamed for a soup that takes more, or for the storeroom" {
+  with_server(() => {
+    plant = open_factory()
+    broth = add_named("/soups", "broth")
+    _ = add_recipe(broth, "2027-01-01", [(carrot, 10, 1)])
+    (good, cheap) = (plant.receive(carrot, 99, 99), plant.receive(carrot, 1000, 900, bargain_veg))
+    for _ in 0..3 {
+      plant.make(good, 10, 100, broth)
+      plant.make(cheap, 80, 100)
+    }
+
+    _ = plant.count(cheap, 0)
+    expect plant.yields().map(each => (each.yield_percent, each.flagged))
+      == [(100, false), (100, false)]
+  })
+}
+
+test "suppliers in one batch share its tubs by weight" {
+  with_server(() => {
+    plant = open_factory()
+    batch = plant.start_batch()
+    _ = plant.draw(plant.receive(carrot, 75, 75), 75, [batch])
+    _ = plant.draw(plant.receive(carrot, 25, 20, bargain_veg), 25, [batch])
+    _ = plant.draw(plant.receive(parsnip, 5, 5), 5, [batch])
+    plant.pack(batch, 100)
+    expect plant.yields().map(each => (each.yield_percent, each.cost_per_tub))
+      == [(80, 1), (80, 0.8)]
+  })
+}

@@ -14,6 +14,7 @@ pub fn add_routes(edit router: http.Router<Text>) {
   router.change("POST /batches", start_batch)
   router.read("GET /batches", list_batches)
   router.query("GET /batches/:id", show_batch)
+  router.change("PUT /batches/:id", correct_batch)
   router.change("PUT /batches/:id/tubs", count_tubs)
 }
 
@@ -43,19 +44,36 @@ pub fn all() -> sql.Rows<Batch> {
 
 pub fn find(edit tx: Tx, id: Int) -> Batch? { tx.find<Batch>(all(), id) }
 
-data NewBatch is Json { soup_id: Int, made_on: Day, planned_tubs: PositiveTubs }
+data Plan is Json { soup_id: Int, made_on: Day, planned_tubs: PositiveTubs }
 
-fn start_batch(cook: Cook, edit tx: Tx, new: NewBatch) -> Created<Batch> {
-  _ = error.check_field("soup_id", tx.find<Entry>(access.soups(), new.soup_id), "isn't a soup")
+fn Plan.check_soup(self, edit tx: Tx) {
+  _ = error.check_field("soup_id", tx.find<Entry>(access.soups(), @soup_id), "isn't a soup")
+}
+
+fn start_batch(cook: Cook, edit tx: Tx, plan: Plan) -> Created<Batch> {
+  plan.check_soup(edit tx)
   id = row.required(tx.execute_one<Int>("""
     insert into {access.batches_to_write(cook)} (soup_id, made_on, planned_tubs, recorded_by)
-    values ({new.soup_id}, {new.made_on}, {new.planned_tubs}, {cook.account_id}) returning id
+    values ({plan.soup_id}, {plan.made_on}, {plan.planned_tubs}, {cook.account_id}) returning id
     """))
+  Created(with_recipe(edit tx, id))
+}
 
-  // Recipes are never removed, so a batch that has one now always will.
-  batch = find(edit tx, id)
+// Draws that have been shared out stay as they are.
+fn correct_batch(cook: Cook, edit tx: Tx, id: Int, plan: Plan) -> Batch {
+  plan.check_soup(edit tx)
+  tx.must_change("""
+    update {access.batches_to_write(cook)}
+    set soup_id = {plan.soup_id}, made_on = {plan.made_on}, planned_tubs = {plan.planned_tubs}
+    where id = {id}
+    """)
+  with_recipe(edit tx, id)
+}
+
+// Recipes are never removed, so a batch that has one when it's saved always will.
+fn with_recipe(edit tx: Tx, id: Int) -> Batch {
+  find(edit tx, id)
     else fail error.conflict("That soup has no recipe in force on that day.", code: "no_recipe")
-  Created(batch)
 }
 
 pub data Filter is http.Query { soup_id: Int? = none, from: Day? = none, to: Day? = none }

@@ -50,3 +50,16 @@ test "a packer counts the tubs, and may count again" {
     expect plant.packer.put("/batches/99/tubs", `{"tubs":1}`).status() == 404
   })
 }
+
+test "a batch can be moved to its right day, if that has a recipe" {
+  with_server(() => {
+    plant = open_factory()
+    june = add_recipe(carrot_soup, "2027-06-01", [(carrot, 90, 1)])
+    path = "/batches/{plant.start_batch()}"
+    to_june = `{"soup_id":1,"made_on":"2027-06-03","planned_tubs":5}`
+    expect plant.cook.put(path, to_june).int_at("recipe_id") == june
+    expect plant.cook.put(path, to_june.replace("2027", "2026")).status() == 409
+    expect plant.cook.get(path).text_at("made_on") == "2027-06-03"
+    expect plant.cook.put("/batches/99", to_june).status() == 404
+  })
+}

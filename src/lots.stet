@@ -49,6 +49,18 @@ pub fn Lot.after_count(self, counted: Weight) -> Lot? {
   Lot { ..self, lost: @kg - @used - counted }
 }
 
+// If a count has found a loss, the shelf is known, so a change of weight is a change of loss.
+pub fn Lot.after_correction(self, kg: PositiveWeight, cost: Cost) -> Lot? {
+  claim (result is not none) == (@used <= kg)
+  claim if result is some(after) {
+    after.kg == kg and after.cost == cost and after.used == @used
+  }
+
+  if kg < @used { return none }
+  lost = if @lost == 0 { Kg(0) } else { max(kg - @used - @on_shelf(), 0) }
+  Lot { kg, cost, used: @used, most_used: min(@most_used, kg), lost }
+}
+
 // ## Charges
 
 pub data Charge { goods: Usd, storeroom_loss: Usd }

@@ -32,3 +32,12 @@ test "goods that turn up again are no longer charged" {
   found = delivery(60, 0, 10).after_count(40) else panic("40 kg were never drawn")
   expect found.charge(0, 60).storeroom_loss == 0
 }
+
+test "a corrected weight changes the loss first, if there is one, and otherwise the shelf" {
+  counted = delivery(60, 0, 30)
+  expect counted.after_correction(110, 200).map(lot => (lot.lost, lot.on_shelf())) == (20, 30)
+  expect counted.after_correction(95, 200).map(lot => (lot.lost, lot.on_shelf())) == (5, 30)
+  expect counted.after_correction(80, 200).map(lot => (lot.lost, lot.on_shelf())) == (0, 20)
+  expect counted.after_correction(59.999, 200) is none
+  expect Lot.new(10, 200).after_correction(100, 200) == Lot.new(100, 200)
+}

@@ -15,6 +15,7 @@ pub fn add_routes(edit router: http.Router<Text>) {
   router.change("POST /receipts", add_receipt)
   router.read("GET /receipts", list_receipts)
   router.query("GET /receipts/:id", show_receipt)
+  router.change("PUT /receipts/:id", correct_receipt)
   router.change("POST /receipts/:id/counts", add_count)
 }
 
@@ -86,6 +87,26 @@ fn add_receipt(buyer: Buyer, edit tx: Tx, new: Delivery) -> Created<Added> {
       {buyer.account_id})
     returning id
     """)))
+}
+
+// For a slip, or an invoice that differs. The batches that used the delivery are restated.
+fn correct_receipt(buyer: Buyer, edit tx: Tx, id: Int, right: Delivery) -> ReceiptView {
+  books = access.receipts_to_write(buyer)
+  receipt = error.found(lock(edit tx, books, id))
+  right.check_references(edit tx)
+  lot = receipt.lot.after_correction(right.kg, right.cost)
+    else fail error.conflict("More than that has been used.", code: "already_used")
+
+  corrected = Receipt {
+    id,
+    supplier_id: right.supplier_id,
+    ingredient_id: right.ingredient_id,
+    received_on: right.received_on,
+    lot,
+  }
+
+  tx.save(books, receipt, corrected)
+  corrected.view()
 }
 
 data Filter is http.Query {

@@ -62,3 +62,21 @@ test "a count and a draw at once act as one after the other" {
     expect (statuses[0], statuses[1], plant.on_shelf(carrots)) is (201, 409, 50) | (409, 201, 40)
   })
 }
+
+test "a corrected receipt restates what its batches pay" {
+  with_server(() => {
+    plant = open_factory()
+    (carrots, batch) = (plant.receive(carrot, 1000, 10), plant.start_batch())
+    _ = plant.draw(carrots, 60, [batch])
+
+    path = "/receipts/{carrots}"
+    expect plant.buyer.put(path, delivery(carrot, 59, 90, dale_farm)).status() == 409
+    expect plant.buyer.put(path, delivery(carrot, 100, 90, 99)).status() == 400
+    expect plant.buyer.put(path, delivery(carrot, 100, 90, bargain_veg)).status() == 200
+    expect plant.on_shelf(carrots) == 40
+
+    trace = plant.cook.get("/batches/{batch}/trace")
+    expect trace.json_at("links.0.goods") == "54.00"
+    expect trace.int_at("links.0.supplier_id") == bargain_veg
+  })
+}

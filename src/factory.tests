@@ -31,7 +31,7 @@ pub fn hire(name: Str, role: Role) -> TestClient {
   with_token(name, controller().post("/accounts/{id}/token", "").text_at("token"))
 }
 
-// The ids that `open_factory` hands out.
+// The ids that `fill_catalog` hands out.
 pub const carrot = 1
 pub const cream = 2
 pub const parsnip = 3
@@ -41,13 +41,21 @@ pub const bargain_veg = 2
 
 pub data Factory { buyer: TestClient, cook: TestClient, packer: TestClient }
 
-// From 2027-01-01, 100 tubs of carrot soup take 80 kg of carrots at $1 and 20 kg of cream at $4.
 pub fn open_factory() -> Factory {
+  fill_catalog()
+  hire_crew()
+}
+
+pub fn hire_crew() -> Factory {
+  Factory { buyer: hire("bea", :buyer), cook: hire("cal", :cook), packer: hire("pat", :packer) }
+}
+
+// From 2027-01-01, 100 tubs of carrot soup take 80 kg of carrots at $1 and 20 kg of cream at $4.
+pub fn fill_catalog() {
   for name in ["carrot", "cream", "parsnip"] { _ = add_named("/ingredients", name) }
   for name in ["Dale Farm", "Bargain Veg"] { _ = add_named("/suppliers", name) }
   _ = add_named("/soups", "carrot soup")
   _ = add_recipe(carrot_soup, "2027-01-01", [(carrot, 80, 1), (cream, 20, 4)])
-  Factory { buyer: hire("bea", :buyer), cook: hire("cal", :cook), packer: hire("pat", :packer) }
 }
 
 pub fn add_named(path: Str, name: Str) -> Int {

@@ -1,5 +1,10 @@
-import server/scenarios { anonymous }
-import ./factory { controller, hire, test_keys, with_server }
+import keys { KeyChecks }
+import server/access_test { Customer }
+import server/request_search
+import server/scenarios { anonymous, kill, start }
+import ./factory {
+  carrot, controller, fill_catalog, hire, hire_crew, open_factory, test_keys, with_server,
+}
 
 with scenarios
 with Keys, KeyChecks = test_keys()
@@ -12,4 +17,79 @@ test "only the controller hands out tokens, and a new token ends the last one" {
     expect controller().post("/accounts/2/token", "").status() == 201
     expect ann.post("/accounts/2/token", "").status() == 401
   })
+}
+
+// Each route that isn't for everyone, and who may call it besides the controller.
+const restricted: List<(Text, Text, Role?)> = [
+  ("POST", "/accounts", none),
+  ("GET", "/accounts", none),
+  ("POST", "/accounts/99/token", none),
+  ("POST", "/ingredients", none),
+  ("POST", "/soups", none),
+  ("POST", "/recipes", none),
+  ("PUT", "/settings", none),
+  ("GET", "/costs", none),
+  ("GET", "/batches/1/cost", none),
+  ("POST", "/suppliers", :buyer),
+  ("POST", "/receipts", :buyer),
+  ("PUT", "/receipts/1", :buyer),
+  ("POST", "/receipts/1/counts", :buyer),
+  ("GET", "/supplier-yields", :buyer),
+  ("GET", "/settings", :buyer),
+  ("POST", "/batches", :cook),
+  ("PUT", "/batches/1", :cook),
+  ("POST", "/draws", :cook),
+  ("POST", "/draws/1/returns", :cook),
+  ("PUT", "/batches/1/tubs", :packer),
+]
+
+test "people do only their own job, and the controller may do any" {
+  with_server(() => {
+    for role in Role.all {
+      person = hire(role.name, role)
+      for (method, path, job) in restricted {
+        body = if method == "GET" { "" } else { "\{}" }
+        is_allowed = role == :controller or job == role
+        expect (person.call(method, path, body).status() == 403) == not is_allowed
+        expect anonymous().call(method, path, body).status() == 401
+      }
+    }
+  })
+}
+
+test "the books outlast a crash" {
+  with_server(() => {
+    plant = open_factory()
+    batch = plant.start_batch()
+    _ = plant.draw(plant.receive(carrot, 100, 90), 85, [batch])
+    plant.pack(batch, 95)
+    report = controller().get("/batches/{batch}/cost").body
+
+    kill()
+    start([])
+    expect controller().get("/batches/{batch}/cost").body == report
+  })
+}
+
+fn with_catalog(scene: fn()) {
+  with_server(() => {
+    fill_catalog()
+    scene()
+  })
+}
+
+// A day's requests, for the search to vary. It calls this for two crews in the same factory.
+fn work_a_day(_name: Str) -> Customer {
+  plant = hire_crew()
+  (carrots, both) = (plant.receive(carrot, 5, 4), [plant.start_batch(1), plant.start_batch(2)])
+  _ = plant.put_back(plant.draw(carrots, 3, both).int_at("id"), 1, both[0])
+  _ = plant.count(carrots, 2)
+  plant.pack(both[1], 2)
+  _ = controller().put("/settings", `{"required_batches":1}`)
+  Customer { people: [controller(), plant.buyer, plant.cook, plant.packer] }
+}
+
+test "no request breaks a rule of the database, or gets a 500" (seed: request_search.Seed) {
+  set_time_limit(5m)
+  request_search.run(with_catalog, seed, work_a_day)
 }

@@ -18,3 +18,21 @@ SPEC.md is a short brief. These are the places where the owner might want anothe
 5. Nobody draws more than is on the shelf, or returns more than they hold, even at the same moment as someone else.
 6. A batch is compared with the recipe that was in force on the day it was made.
 7. People record only what belongs to their job.
+
+## Other rules
+- There's one factory and one currency, and every ingredient is weighed in kilograms. Packaging and labor aren't costed.
+- Everyone who's signed in can see prices, on receipts, recipes and traces.
+- A batch is finished once its tubs are counted, even at zero. A recount replaces the count.
+- A recipe is never edited or removed. A new one with the same date replaces it, and one that's backdated restates the batches that it covers.
+- A batch can't be started on, or moved to, a day when its soup has no recipe.
+- An ingredient that the recipe lacks has no price difference. All that was paid for it is a change of proportions, and its weight counts toward the yield.
+- A shared draw of an ingredient that's in none of the batches' recipes goes by planned tubs. If it's in only some, the draw is refused.
+- A draw's shares are fixed when it's made. Correcting a recipe, a batch or a receipt doesn't move them.
+- A return that names no batch is credited to the draw's batches in proportion to what each still holds.
+- A count replaces the last one. It can't be more than was received and not used, so correct the receipt first.
+- The part of a loss that falls on goods still on the shelf waits for the batches that draw them.
+- Correcting a receipt's weight changes its loss first, if it has one, and otherwise its shelf. It can't go below what has been used.
+- The odd cents of a delivery fall by batch id, so a late draw or return can move one between batches.
+- A receipt's date is only a record. A batch may draw on a delivery that's dated after it.
+- A supplier's figures cover what finished batches kept, of ingredients that their recipes have, within the report's filter. They leave out storeroom loss.
+- A supplier's yield is the weight that the recipes allow for the tubs, over the weight used. So a cook's change of proportions moves it, and a ruined batch counts against all its suppliers. Suppliers of one ingredient in one batch share its tubs by weight.

@@ -138,7 +138,6 @@ pub proof fn returned_goods_are_free_even_if_lost(lot: Lot, returned: Weight, co
   }
 
   if lot.after_return(returned) is some(back) and back.after_count(counted) is some(after) {
-    prove after.most_used - after.used >= returned
     only_used_and_untouched_goods_are_charged(after, returned)
   }
 }
@@ -151,9 +150,6 @@ proof fn only_used_and_untouched_goods_are_charged(lot: Lot, returned: Weight) {
     < lot.cost.units * (lot.kg.units - returned.units)
 
   spec untouched = min(lot.lost, lot.kg - lot.most_used).units
-  prove charged.goods.units * lot.kg.units <= lot.cost.units * lot.used.units
-  prove charged.storeroom_loss <= lot.chargeable_loss()
-  prove (lot.chargeable_loss().units - 1) * lot.kg.units < lot.cost.units * untouched
   prove lot.cost.units * (lot.used.units + untouched)
     <= lot.cost.units * (lot.kg.units - returned.units)
 }

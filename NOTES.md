@@ -31,7 +31,7 @@ SPEC.md is a short brief. These are the places where the owner might want anothe
 - A return that names no batch is credited to the draw's batches in proportion to what each still holds.
 - A count replaces the last one. It can't be more than was received and not used, so correct the receipt first.
 - The part of a loss that falls on goods still on the shelf waits for the batches that draw them.
-- Correcting a receipt's weight changes its loss first, if it has one, and otherwise its shelf. It can't go below what has been used.
+- Correcting a receipt's weight changes its loss first, if it has one, and otherwise its shelf. It can't go below what has been used. Returned goods stay free through any number of corrections, but a loss that one correction wiped out only comes back with a new count.
 - The odd cents of a delivery fall by batch id, so a late draw or return can move one between batches.
 - A receipt's date is only a record. A batch may draw on a delivery that's dated after it.
 - A supplier's figures cover what finished batches kept, of ingredients that their recipes have, within the report's filter. They leave out storeroom loss.

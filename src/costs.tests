@@ -1,8 +1,9 @@
 import keys { KeyChecks }
 import server/scenarios
-import ./amounts { Usd }
+import ./amounts { Kg, Usd }
 import ./factory {
-  add_recipe, carrot, carrot_soup, controller, cream, open_factory, test_keys, with_server,
+  add_recipe, carrot, carrot_soup, controller, cream, dale_farm, delivery, open_factory, test_keys,
+  with_server,
 }
 
 with scenarios
@@ -81,5 +82,23 @@ test "the list has each finished batch, as its own report does" {
     expect second.json_at("items.0.cost") == json.encode(cost_of(all[2]))
     expect second.int_at("items.size") == 1
     expect controller().get("/costs?from=2027-03-02").int_at("items.size") == 0
+  })
+}
+
+test "what is returned stays free when a receipt is mistyped, and then put right" {
+  with_server(() => {
+    plant = open_factory()
+    (carrots, batch) = (plant.receive(carrot, 100, 100), plant.start_batch())
+    _ = plant.put_back(plant.draw(carrots, 100, [batch]).int_at("id"), 20)
+    _ = plant.count(carrots, 0)
+    plant.pack(batch, 100)
+
+    for kg in [Kg(85), 100] {
+      expect plant.buyer.put("/receipts/{carrots}", delivery(carrot, kg, 100, dale_farm)).status()
+        == 200
+      expect cost_of(batch).storeroom_loss == 0
+    }
+
+    expect cost_of(batch).actual == 80
   })
 }

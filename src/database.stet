@@ -156,5 +156,14 @@ pub Migrations is db.Schema {
         insert into settings (required_batches) values (3)
         """,
     ),
+    db.step(
+      "most_used_outlasts_a_correction",
+      "alter table receipt drop constraint receipt_check, add constraint receipt_check check (most_used >= used)",
+    ),
+    db_rules.on_update(
+      "returns_are_remembered",
+      "receipt",
+      "new.most_used = greatest(old.most_used, new.used)",
+    ),
   ]
 }

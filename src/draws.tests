@@ -124,3 +124,16 @@ test "the database refuses books that don't agree, whoever writes them" {
     }
   })
 }
+
+test "the database doesn't let a write forget a return, or invent one" {
+  with_server(() => {
+    plant = open_factory()
+    draw = plant.draw(plant.receive(carrot, 100, 100), 50, [plant.start_batch()]).int_at("id")
+    _ = plant.put_back(draw, 20)
+    with db.Pool = db.new_pool(), db.Db = test_db.of_scene() {
+      expect db.execute("update receipt set kg = 40") succeeds
+      expect db.execute("update receipt set most_used = 40") fails _
+      expect db.execute("update receipt set most_used = 51") fails _
+    }
+  })
+}

@@ -7,11 +7,11 @@ pub type Lot {
   pub readonly kg: PositiveWeight,
   pub readonly cost: Cost,
   pub readonly used: Weight,       // Drawn, and not returned.
-  pub readonly most_used: Weight,  // The highest that `used` has been.
+  pub readonly most_used: Weight,  // The highest that `used` has been, even if `kg` is now less.
   pub readonly lost: Weight,       // Missing at the last count.
 }
   claim @used + @lost <= @kg
-  claim @used <= @most_used <= @kg
+  claim @used <= @most_used
 
 pub Lot is Row
 
@@ -50,15 +50,16 @@ pub fn Lot.after_count(self, counted: Weight) -> Lot? {
 }
 
 // If a count has found a loss, the shelf is known, so a change of weight is a change of loss.
+// `most_used` stays, since this weight may be a slip too, and the next one mustn't forget a return.
 pub fn Lot.after_correction(self, kg: PositiveWeight, cost: Cost) -> Lot? {
   claim (result is not none) == (@used <= kg)
   claim if result is some(after) {
-    after.kg == kg and after.cost == cost and after.used == @used
+    after.kg == kg and after.cost == cost and after.used == @used and after.most_used == @most_used
   }
 
   if kg < @used { return none }
   lost = if @lost == 0 { Kg(0) } else { max(kg - @used - @on_shelf(), 0) }
-  Lot { kg, cost, used: @used, most_used: min(@most_used, kg), lost }
+  Lot { ..self, kg, cost, lost }
 }
 
 // ## Charges
@@ -84,7 +85,8 @@ pub fn Lot.charge(self, before: Weight, own: Weight) -> Charge {
 // No more is charged than the weight that never left the storeroom. Anything lost beyond that had
 // been returned unused, which no batch may pay for.
 fn Lot.chargeable_loss(self) -> Usd {
-  share_of(@cost, @kg - @lost, min(@lost, @kg - @most_used), @kg)
+  never_drawn = max(@kg - @most_used, 0)
+  share_of(@cost, @kg - @lost, min(@lost, never_drawn), @kg)
 }
 
 fn share_of(cost: Usd, before: Kg, own: Kg, whole: Kg) -> Usd {
@@ -143,13 +145,13 @@ pub proof fn returned_goods_are_free_even_if_lost(lot: Lot, returned: Weight, co
 }
 
 proof fn only_used_and_untouched_goods_are_charged(lot: Lot, returned: Weight) {
-  require returned <= lot.most_used - lot.used
+  require returned <= min(lot.most_used, lot.kg) - lot.used
 
   spec charged = lot.charge(0, lot.used)
   claim (charged.goods.units + charged.storeroom_loss.units - 1) * lot.kg.units
     < lot.cost.units * (lot.kg.units - returned.units)
 
-  spec untouched = min(lot.lost, lot.kg - lot.most_used).units
+  spec untouched = min(lot.lost, max(lot.kg - lot.most_used, 0)).units
   prove lot.cost.units * (lot.used.units + untouched)
     <= lot.cost.units * (lot.kg.units - returned.units)
 }

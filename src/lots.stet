@@ -1,4 +1,6 @@
 // The books of one delivery: where its weight has gone, and who pays for it.
+part lot_history
+
 import sql { Row }
 import ./amounts { Cost, Kg, PositiveWeight, Usd, Weight }
 import ./shares
@@ -27,6 +29,7 @@ pub fn Lot.on_shelf(self) -> Kg { @kg - @used - @lost }
 pub fn Lot.after_draw(self, drawn: Weight) -> Lot? {
   claim (result is not none) == (drawn + @used + @lost <= @kg)
   claim if result is some(after) { after.used == @used + drawn and after.lost == @lost }
+  claim if result is some(after) { after.kg == @kg and after.cost == @cost }
 
   if drawn > @on_shelf() { return none }
   Lot { ..self, used: @used + drawn, most_used: max(@most_used, @used + drawn) }
@@ -35,6 +38,7 @@ pub fn Lot.after_draw(self, drawn: Weight) -> Lot? {
 pub fn Lot.after_return(self, returned: Weight) -> Lot? {
   claim (result is not none) == (returned <= @used)
   claim if result is some(after) { after.used == @used - returned and after.lost == @lost }
+  claim if result is some(after) { after.kg == @kg and after.cost == @cost }
 
   if returned > @used { return none }
   Lot { ..self, used: @used - returned }
@@ -43,7 +47,11 @@ pub fn Lot.after_return(self, returned: Weight) -> Lot? {
 // A count replaces the last one, so goods that turn up again are no longer lost.
 pub fn Lot.after_count(self, counted: Weight) -> Lot? {
   claim (result is not none) == (counted + @used <= @kg)
-  claim if result is some(after) { after.on_shelf() == counted and after.used == @used }
+  claim if result is some(after) {
+    after.kg - after.used - after.lost == counted and after.used == @used
+  }
+
+  claim if result is some(after) { after.kg == @kg and after.cost == @cost }
 
   if counted > @kg - @used { return none }
   Lot { ..self, lost: @kg - @used - counted }
@@ -55,6 +63,11 @@ pub fn Lot.after_correction(self, kg: PositiveWeight, cost: Cost) -> Lot? {
   claim (result is not none) == (@used <= kg)
   claim if result is some(after) {
     after.kg == kg and after.cost == cost and after.used == @used and after.most_used == @most_used
+  }
+
+  // Without a loss it makes none, and with one it moves the shelf only once the loss is gone.
+  claim if result is some(after) {
+    after.lost == if @lost == 0 { 0 } else { max(@lost + kg - @kg, 0) }
   }
 
   if kg < @used { return none }

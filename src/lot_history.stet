@@ -1,0 +1,59 @@
+// What holds of a delivery's books after any run of draws, returns, counts and corrections.
+part of lots
+
+pub type Movement = draw(Weight) | put_back(Weight) | count(Weight) | correct(PositiveWeight, Cost)
+
+// `returned` is the grams that were put back and haven't been drawn again. It's kept from the
+// movements alone, and knows nothing of `most_used`.
+pub spec data Story { lot: Lot, returned: Int }
+
+pub spec fn story_of(first: Lot, movements: [Movement]) -> Story {
+  last = movements.last() else return Story { lot: first, returned: 0 }
+  story_after(story_of(first, movements[..movements.size - 1]), last)
+}
+
+// A movement that's refused changes nothing. Cooks use returned goods first.
+spec fn story_after(story: Story, movement: Movement) -> Story {
+  lot = moved(story.lot, movement) else return story
+  returned = match movement {
+    :draw(kg) => max(story.returned - kg.units, 0)
+    :put_back(kg) => story.returned + kg.units
+    :count(_) | :correct(_, _) => story.returned
+  }
+
+  Story { lot, returned }
+}
+
+spec fn moved(lot: Lot, movement: Movement) -> Lot? {
+  match movement {
+    :draw(kg) => lot.after_draw(kg)
+    :put_back(kg) => lot.after_return(kg)
+    :count(kg) => lot.after_count(kg)
+    :correct(kg, cost) => lot.after_correction(kg, cost)
+  }
+}
+
+// The books know just how much is returned. So they neither charge for it, nor write off a loss of
+// goods that nobody returned.
+pub proof fn returns_are_remembered(kg: PositiveWeight, cost: Cost, movements: [Movement]) {
+  spec story = story_of(Lot.new(kg, cost), movements)
+  claim story.lot.most_used.units - story.lot.used.units == story.returned
+
+  if movements.size > 0 {
+    returns_are_remembered(kg, cost, movements[..movements.size - 1])
+  }
+}
+
+// Whatever has happened since, the batches pay for none of the returned goods, but for a cent of
+// rounding. They pay at most for the rest of the delivery, or for what they kept if a correction
+// has left less than that.
+pub proof fn returned_goods_stay_free(kg: PositiveWeight, cost: Cost, movements: [Movement]) {
+  spec story = story_of(Lot.new(kg, cost), movements)
+  spec lot = story.lot
+  spec charged = lot.charge(0, lot.used)
+  claim (charged.goods.units + charged.storeroom_loss.units - 1) * lot.kg.units
+    < lot.cost.units * max(lot.kg.units - story.returned, lot.used.units)
+
+  returns_are_remembered(kg, cost, movements)
+  only_used_and_untouched_goods_are_charged(lot, min(lot.most_used, lot.kg) - lot.used)
+}

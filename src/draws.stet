@@ -156,6 +156,15 @@ fn credit(held: [Share], returned: PositiveWeight) -> List<Kg>? {
     every at in 0..held.size { 0 <= parts[at] <= held[at].drawn_kg - held[at].returned_kg }
   }
 
+  // Each part is less than a gram from its exact share.
+  spec whole = held.sum(share => share.drawn_kg.units - share.returned_kg.units)
+  claim if result is some(parts) {
+    every at, share in held {
+      (parts[at].units * whole - returned.units * (share.drawn_kg - share.returned_kg).units).abs()
+        < whole
+    }
+  }
+
   still_out = held.map(share => share.drawn_kg.units - share.returned_kg.units)
   if returned.units > still_out.sum() { return none }
   shares.split(returned, still_out)

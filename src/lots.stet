@@ -88,6 +88,17 @@ pub fn Lot.charge(self, before: Weight, own: Weight) -> Charge {
   // The goods cost what the delivery did for that weight, to within a cent.
   claim (result.goods.units * @kg.units - @cost.units * own.units).abs() < @kg.units
 
+  // Its loss is its part, by weight, of the loss of goods that were never drawn. That's rounded
+  // twice, so it's within two cents.
+  spec survived = @kg.units - @lost.units
+  spec untouched = min(@lost.units, max(@kg.units - @most_used.units, 0))
+  claim if own > 0 {
+    (result.storeroom_loss.units * survived * @kg.units - @cost.units * untouched * own.units).abs()
+      < 2 * survived * @kg.units
+  }
+
+  claim if untouched == 0 { result.storeroom_loss == 0 }
+
   if own == 0 { return Charge { goods: 0, storeroom_loss: 0 } }
   Charge {
     goods: share_of(@cost, before, own, @kg),
@@ -117,6 +128,10 @@ pub fn Lot.balance(self) -> Balance {
     == @cost
   claim result.on_shelf >= 0 and result.loss_not_charged >= 0
   claim result.charged == @charge(0, @used)
+
+  // The shelf is valued at the delivery's price, to within a cent.
+  spec shelf = @kg.units - @used.units - @lost.units
+  claim (result.on_shelf.units * @kg.units - @cost.units * shelf).abs() < @kg.units
 
   charged = @charge(0, @used)
   Balance {

@@ -30,5 +30,11 @@ pub fn split(total: Kg, weights: [Int]) -> List<Kg> {
     every at in 0..weights.size { result[at].units <= weights[at] }
   }
 
+  // Each is less than a gram from its exact share.
+  spec whole = weights.sum()
+  claim every at in 0..weights.size {
+    (result[at].units * whole - total.units * weights[at]).abs() < whole
+  }
+
   total.split_by_weights(weights) else panic("some weight is positive")
 }

@@ -43,6 +43,27 @@ pub fn explain(standard: Standard, tubs: Tubs, usages: [Usage]) -> Explanation {
   claim result.total.actual == usages.sum(usage => usage.charge.goods + usage.charge.storeroom_loss)
   claim result.total.storeroom_loss == usages.sum(usage => usage.charge.storeroom_loss)
 
+  claim has_a_row_for_each(result.ingredients, standard.lines, usages)
+  claim every row in result.ingredients { is_right(row, standard, tubs, usages) }
+
+  // The batch's figures are the sums of its rows'.
+  claim result.total.expected == result.ingredients.sum(row => row.cost.expected)
+  claim result.total.price == result.ingredients.sum(row => row.cost.price)
+  claim result.total.proportions == result.ingredients.sum(row => row.cost.proportions)
+  claim result.total.yield == result.ingredients.sum(row => row.cost.yield)
+
+  ingredients = explain_ingredients(standard, tubs, usages)
+  Explanation { total: total_of(ingredients), ingredients }
+}
+
+fn explain_ingredients(standard: Standard, tubs: Tubs, usages: [Usage]) -> List<IngredientCost> {
+  claim result.sum(row => row.cost.actual)
+    == usages.sum(usage => usage.charge.goods + usage.charge.storeroom_loss)
+  claim result.sum(row => row.cost.storeroom_loss)
+    == usages.sum(usage => usage.charge.storeroom_loss)
+  claim has_a_row_for_each(result, standard.lines, usages)
+  claim every row in result { is_right(row, standard, tubs, usages) }
+
   batch = Scale {
     used_kg: usages.sum(usage => usage.kg),
     recipe_kg: standard.lines.sum(line => Kg(line.kg)),
@@ -50,11 +71,9 @@ pub fn explain(standard: Standard, tubs: Tubs, usages: [Usage]) -> Explanation {
     recipe_tubs: standard.tubs,
   }
 
-  ingredients = by_ingredient(standard.lines, usages).entry_list().map(entry => {
+  by_ingredient(standard.lines, usages).entry_list().map(entry => {
     batch.explain_ingredient(entry.key, standard.line_for(entry.key), entry.value)
   })
-
-  Explanation { total: total_of(ingredients), ingredients }
 }
 
 data Used { kg: Kg = 0, goods: Usd = 0, storeroom_loss: Usd = 0 }
@@ -63,10 +82,13 @@ fn by_ingredient(lines: [Line], usages: [Usage]) -> Map<Int, Used> {
   claim result.values().sum(used => used.goods) == usages.sum(usage => usage.charge.goods)
   claim result.values().sum(used => used.storeroom_loss)
     == usages.sum(usage => usage.charge.storeroom_loss)
+  claim every id: Int { result.has(id) == is_named(id, lines, usages) }
+  claim every id, used in result { is_total_of(used, id, usages) }
 
   var totals = Map<Int, Used>()
-  for line in lines {
+  for at, line in lines {
     invariant every _, used in totals { used == Used {} }
+    invariant every id: Int { totals.has(id) == is_named(id, lines[..at], []) }
 
     totals[line.ingredient_id] = Used {}
   }
@@ -75,6 +97,8 @@ fn by_ingredient(lines: [Line], usages: [Usage]) -> Map<Int, Used> {
     invariant totals.values().sum(used => used.goods) == usages[..at].sum(done => done.charge.goods)
     invariant totals.values().sum(used => used.storeroom_loss)
       == usages[..at].sum(done => done.charge.storeroom_loss)
+    invariant every id: Int { totals.has(id) == is_named(id, lines, usages[..at]) }
+    invariant every id: Int { is_total_of(totals.get(id) else Used {}, id, usages[..at]) }
 
     edit total = totals.get_or_insert(usage.ingredient_id, Used {})
     total.kg += usage.kg
@@ -91,6 +115,8 @@ data Scale { used_kg: Kg, recipe_kg: Kg, tubs: Tubs, recipe_tubs: PositiveTubs }
 fn Scale.explain_ingredient(self, id: Int, line: Line?, used: Used) -> IngredientCost {
   claim result.cost.actual == used.goods + used.storeroom_loss
   claim result.cost.storeroom_loss == used.storeroom_loss
+  claim result.ingredient_id == id and result.used_kg == used.kg
+  claim is_valued_right(result, line, @used_kg, @recipe_kg, @tubs, @recipe_tubs)
 
   cost = if line is some(listed) { @explain_line(listed, used) } else { explain_extra(used) }
   IngredientCost { ingredient_id: id, used_kg: used.kg, cost }
@@ -151,6 +177,10 @@ fn worth(kg: Kg, price: Price, times: Int, per: Int) -> Usd {
 fn total_of(ingredients: [IngredientCost]) -> Breakdown {
   claim result.actual == ingredients.sum(each => each.cost.actual)
   claim result.storeroom_loss == ingredients.sum(each => each.cost.storeroom_loss)
+  claim result.expected == ingredients.sum(each => each.cost.expected)
+  claim result.price == ingredients.sum(each => each.cost.price)
+  claim result.proportions == ingredients.sum(each => each.cost.proportions)
+  claim result.yield == ingredients.sum(each => each.cost.yield)
 
   var total = between(Used {}, 0, 0, 0)
   for ingredient in ingredients { total = total.plus(ingredient.cost) }
@@ -167,4 +197,69 @@ fn Breakdown.plus(self, other: Breakdown) -> Breakdown {
     yield: @yield + other.yield,
     storeroom_loss: @storeroom_loss + other.storeroom_loss,
   }
+}
+
+// ## What the figures mean
+
+// Each ingredient of the recipe or the batch has one row, and no other has any.
+pub spec fn has_a_row_for_each(rows: [IngredientCost], lines: [Line], usages: [Usage]) -> Bool {
+  every id: Int {
+    rows.any(row => row.ingredient_id == id) == is_named(id, lines, usages)
+  } and every a in 0..rows.size, b in 0..a { rows[a].ingredient_id != rows[b].ingredient_id }
+}
+
+spec fn is_named(id: Int, lines: [Line], usages: [Usage]) -> Bool {
+  lines.any(line => line.ingredient_id == id) or usages.any(usage => usage.ingredient_id == id)
+}
+
+pub spec fn is_right(row: IngredientCost, standard: Standard, tubs: Int, usages: [Usage]) -> Bool {
+  (id, cost) = (row.ingredient_id, row.cost)
+  own = usages.filter(usage => usage.ingredient_id == id)
+  row.used_kg == own.sum(usage => usage.kg)
+    and cost.actual - cost.storeroom_loss == own.sum(usage => usage.charge.goods)
+    and cost.storeroom_loss == own.sum(usage => usage.charge.storeroom_loss)
+    and is_valued_right(
+      row,
+      standard.lines.first_where(line => line.ingredient_id == id),
+      usages.sum(usage => usage.kg),
+      standard.lines.sum(line => Kg(line.kg)),
+      tubs,
+      standard.tubs,
+    )
+}
+
+spec fn is_total_of(used: Used, id: Int, usages: [Usage]) -> Bool {
+  own = usages.filter(usage => usage.ingredient_id == id)
+  used.kg == own.sum(usage => usage.kg)
+    and used.goods == own.sum(usage => usage.charge.goods)
+    and used.storeroom_loss == own.sum(usage => usage.charge.storeroom_loss)
+}
+
+// README.md's table. Take the causes off what was paid for the goods, one at a time, and what's
+// left is the recipe's price for what was used, for the batch's weight in the recipe's proportions,
+// and for the tubs. The causes add up, so that settles `yield` too.
+spec fn is_valued_right(
+  row: IngredientCost,
+  listed: Line?,
+  batch_kg: Kg,
+  recipe_kg: Kg,
+  tubs: Int,
+  recipe_tubs: Int,
+) -> Bool {
+  opaque
+  cost = row.cost
+  line = listed else return cost.expected == 0 and cost.price == 0 and cost.yield == 0
+  (paid, price) = (cost.actual - cost.storeroom_loss, line.price_per_kg.units)
+  is_nearest_cent(paid - cost.price, row.used_kg.units * price, 1)
+    and is_nearest_cent(
+      paid - cost.price - cost.proportions,
+      line.kg.units * price * batch_kg.units,
+      recipe_kg.units,
+    )
+    and is_nearest_cent(cost.expected, line.kg.units * price * tubs, recipe_tubs)
+}
+
+// `value / per` is grams times ten-thousandths of a dollar a kilogram, so 100,000 make a cent.
+spec fn is_nearest_cent(amount: Usd, value: Int, per: Int) -> Bool {
+  (amount.units * 100_000 - 50_000) * per <= value < (amount.units * 100_000 + 50_000) * per
 }

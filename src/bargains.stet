@@ -16,40 +16,55 @@ pub data Tally is Row {
   supplier_id: Int,
   batches: Int,
   performance: Performance,
-  standard_price: Rate,  // The recipes' price for the same goods.
+  standard_price: Rate,    // The recipes' price for the same goods.
+  standard_cost: FineUsd,  // The recipes' cost for the same tubs.
 }
 
-// Another supplier, or with no id, the recipes' standard.
-pub data Benchmark { supplier_id: Int?, performance: Performance }
+// What shows a supplier to be a false economy.
+pub type Benchmark = rival(Tally) | recipes
 
-// Returns what shows the supplier to be a false economy, or none if it isn't flagged. `all` has a
-// tally for each supplier of the ingredient.
+// Returns none if the supplier isn't flagged. `all` has a tally for each supplier of the
+// ingredient.
 pub fn flag(own: Tally, all: [Tally], required_batches: Int) -> Benchmark? {
   claim if own.batches < required_batches { result is none }
-  claim if result is some(better) { is_false_economy(own.performance, better.performance) }
 
   // A supplier with too few batches is no evidence against another.
-  claim if result is some(better) and better.supplier_id is some(id) {
-    any other in all {
-      other.supplier_id == id
-        and other.batches >= required_batches
-        and other.performance == better.performance
-    }
+  claim if result is some(:rival(other)) {
+    all.has(other)
+      and is_rival(other, own, required_batches)
+      and is_false_economy(own.performance, other.performance)
   }
 
   // None is missed.
   claim every other in all {
     if own.batches >= required_batches
-        and other.batches >= required_batches
-        and other.supplier_id != own.supplier_id
+        and is_rival(other, own, required_batches)
         and is_false_economy(own.performance, other.performance) {
       result is not none
     }
   }
 
+  // The recipes are the benchmark just when there's no rival.
+  claim (result is some(:recipes))
+    == (own.batches >= required_batches
+      and not all.any(other => is_rival(other, own, required_batches))
+      and own.performance.price_per_kg < own.standard_price
+      and own.performance.cost > own.standard_cost)
+
   if own.batches < required_batches { return none }
-  benchmarks(own, all, required_batches)
-    .first_where(other => own.performance.loses_to(other.performance))
+  rivals = all.filter(other => {
+    other.supplier_id != own.supplier_id and other.batches >= required_batches
+  })
+
+  if rivals.is_empty() {
+    return if own.loses_to_recipes() { :recipes } else { none }
+  }
+
+  :rival(try rivals.first_where(other => own.performance.loses_to(other.performance)))
+}
+
+spec fn is_rival(other: Tally, own: Tally, required_batches: Int) -> Bool {
+  other.supplier_id != own.supplier_id and other.batches >= required_batches
 }
 
 spec fn is_false_economy(cheap: Performance, dear: Performance) -> Bool {
@@ -57,19 +72,8 @@ spec fn is_false_economy(cheap: Performance, dear: Performance) -> Bool {
     and cheap.cost.units * dear.allowed_kg.units > dear.cost.units * cheap.allowed_kg.units
 }
 
-fn benchmarks(own: Tally, all: [Tally], required_batches: Int) -> List<Benchmark> {
-  rivals = all.filter(other => {
-    other.supplier_id != own.supplier_id and other.batches >= required_batches
-  })
-
-  if rivals.is_empty() { return [standard_at(own.standard_price)] }
-  rivals.map(rival => Benchmark { supplier_id: rival.supplier_id, performance: rival.performance })
-}
-
-// By the recipe, a kilogram bought makes the tubs that a kilogram is allowed for.
-fn standard_at(price_per_kg: Rate) -> Benchmark {
-  cost = FineUsd.units(price_per_kg.units)
-  Benchmark { supplier_id: none, performance: Performance { price_per_kg, cost, allowed_kg: 1 } }
+fn Tally.loses_to_recipes(self) -> Bool {
+  @performance.price_per_kg < @standard_price and @performance.cost > @standard_cost
 }
 
 // It multiplies across, since goods that made no tubs have nothing to divide by.

@@ -2,7 +2,8 @@
 fn tally(supplier_id: Int, price_per_kg: Rate, allowed_kg: FineKg, batches: Int = 3) -> Tally {
   cost = FineUsd.units(price_per_kg.units * 100)
   performance = Performance { price_per_kg, cost, allowed_kg }
-  Tally { supplier_id, batches, performance, standard_price: 1 }
+  standard_cost = FineUsd.units(allowed_kg.units / 100)
+  Tally { supplier_id, batches, performance, standard_price: 1, standard_cost }
 }
 
 fn flagged(all: [Tally]) -> List<Int> {

@@ -48,7 +48,9 @@ fn supplies(edit tx: Tx, filter: batches.Filter) -> List<Supply> {
       round(sum(kept.cost) / sum(kept.kg), 4) as price_per_kg,
       round(sum(kept.tubs), 4) as tubs,
       round(sum(kept.tubs * recipe_line.kg / recipe.tubs), 6) as allowed_kg,
-      round(sum(kept.kg * recipe_line.price_per_kg) / sum(kept.kg), 4) as standard_price
+      round(sum(kept.kg * recipe_line.price_per_kg) / sum(kept.kg), 4) as standard_price,
+      round(sum(kept.tubs * recipe_line.kg * recipe_line.price_per_kg / recipe.tubs), 4)
+        as standard_cost
     from (
       select made.recipe_id, receipt.ingredient_id, receipt.supplier_id,
         sum(drawn_kg - returned_kg) as kg,
@@ -128,13 +130,20 @@ fn Supply.view(self, better: Benchmark?) -> SupplyView {
 }
 
 fn Supply.alternative(self, better: Benchmark) -> Alternative {
-  (own, other) = (@tally.performance, better.performance)
-  cost = other.cost.mul_div(own.allowed_kg.units, other.allowed_kg.units, :half_up)
-    else panic("the better one made tubs, and for less than this one did")
+  own = @tally.performance
+  (supplier_id, price_per_kg, cost): (Int?, Rate, FineUsd) = match better {
+    :recipes => (none, @tally.standard_price, @tally.standard_cost)
+    :rival(rival) => {
+      other = rival.performance
+      for_same_tubs = other.cost.mul_div(own.allowed_kg.units, other.allowed_kg.units, :half_up)
+        else panic("the better one made tubs, and for less than this one did")
+      (rival.supplier_id, other.price_per_kg, for_same_tubs)
+    }
+  }
 
   Alternative {
-    supplier_id: better.supplier_id,
-    price_per_kg: other.price_per_kg,
+    supplier_id,
+    price_per_kg,
     cost_per_tub: @per_tub(cost),
     saving: Usd.from_decimal(own.cost - cost, :half_up) else panic("fewer places always fit"),
   }

@@ -99,3 +99,23 @@ test "suppliers in one batch share its tubs by weight" {
       == [(80, 1), (80, 0.8)]
   })
 }
+
+test "a lone supplier is compared with what each batch's own recipe says that its tubs cost" {
+  with_server(() => {
+    plant = open_factory()
+    _ = controller().put("/settings", `{"required_batches":1}`)
+    broth = add_named("/soups", "broth")
+    _ = add_recipe(broth, "2027-01-01", [(carrot, 80, 3)])
+    cheap = plant.receive(carrot, 1000, 900)
+
+    // These cost $216. By their recipes, they'd have cost $8 and $240.
+    plant.make(cheap, 160, 10)
+    plant.make(cheap, 80, 100, broth)
+    expect not plant.yields()[0].flagged
+
+    // Now it's $270 for the same tubs.
+    plant.make(cheap, 60, 0)
+    expect plant.yields()[0].beaten_by
+      == Alternative { supplier_id: none, price_per_kg: 1.5333, cost_per_tub: 2.2545, saving: 22 }
+  })
+}

@@ -35,4 +35,5 @@ SPEC.md is a short brief. These are the places where the owner might want anothe
 - The odd cents of a delivery fall by batch id, so a late draw or return can move one between batches.
 - A receipt's date is only a record. A batch may draw on a delivery that's dated after it.
 - A supplier's figures cover what finished batches kept, of ingredients that their recipes have, within the report's filter. They leave out storeroom loss.
+- A tie is never flagged. Prices are compared as the report shows them, to four places. A supplier has to be dearer per tub even with each total moved in its favor by a hundredth of a cent, or a milligram.
 - A supplier's yield is the weight that the recipes allow for the tubs, over the weight used. So a cook's change of proportions moves it, and a ruined batch counts against all its suppliers. Suppliers of one ingredient in one batch share its tubs by weight.

@@ -2,22 +2,27 @@
 //
 // Soups differ in how much of an ingredient a tub takes, so tubs aren't compared directly. They're
 // measured by the weight that their recipes allow for them.
+//
+// The totals arrive rounded, so each may be off by one in its last place. A supplier gets the
+// benefit of that doubt, or a tie could be flagged.
 import sql { Row }
 import ./amounts { Rate }
 
 pub type FineKg = Decimal(6)
 pub type FineUsd = Decimal(4)
+pub type TotalKg = FineKg where it >= 0
+pub type TotalUsd = FineUsd where it >= 0
 
 // What goods cost, and what they made.
-pub data Performance is Row { price_per_kg: Rate, cost: FineUsd, allowed_kg: FineKg }
+pub data Performance is Row { price_per_kg: Rate, cost: TotalUsd, allowed_kg: TotalKg }
 
 // How one supplier's deliveries of one ingredient did, in the finished batches that used them.
 pub data Tally is Row {
   supplier_id: Int,
   batches: Int,
   performance: Performance,
-  standard_price: Rate,    // The recipes' price for the same goods.
-  standard_cost: FineUsd,  // The recipes' cost for the same tubs.
+  standard_price: Rate,     // The recipes' price for the same goods.
+  standard_cost: TotalUsd,  // The recipes' cost for the same tubs.
 }
 
 // What shows a supplier to be a false economy.
@@ -49,7 +54,7 @@ pub fn flag(own: Tally, all: [Tally], required_batches: Int) -> Benchmark? {
     == (own.batches >= required_batches
       and not all.any(other => is_rival(other, own, required_batches))
       and own.performance.price_per_kg < own.standard_price
-      and own.performance.cost > own.standard_cost)
+      and own.performance.cost.units - 1 > own.standard_cost.units + 1)
 
   if own.batches < required_batches { return none }
   rivals = all.filter(other => {
@@ -69,16 +74,75 @@ spec fn is_rival(other: Tally, own: Tally, required_batches: Int) -> Bool {
 
 spec fn is_false_economy(cheap: Performance, dear: Performance) -> Bool {
   cheap.price_per_kg < dear.price_per_kg
-    and cheap.cost.units * dear.allowed_kg.units > dear.cost.units * cheap.allowed_kg.units
+    and (cheap.cost.units - 1) * (dear.allowed_kg.units - 1)
+      > (dear.cost.units + 1) * (cheap.allowed_kg.units + 1)
 }
 
 fn Tally.loses_to_recipes(self) -> Bool {
-  @performance.price_per_kg < @standard_price and @performance.cost > @standard_cost
+  @performance.price_per_kg < @standard_price and (@performance.cost - @standard_cost).units > 2
 }
 
 // It multiplies across, since goods that made no tubs have nothing to divide by.
 fn Performance.loses_to(self, other: Performance) -> Bool {
-  own_cost = i128(@cost.units) * other.allowed_kg.units
-  other_cost = i128(other.cost.units) * @allowed_kg.units
-  @price_per_kg < other.price_per_kg and own_cost > other_cost
+  own_at_least = (i128(@cost.units) - 1) * (other.allowed_kg.units - 1)
+  other_at_most = (i128(other.cost.units) + 1) * (i128(@allowed_kg.units) + 1)
+  @price_per_kg < other.price_per_kg and own_at_least > other_at_most
+}
+
+// ## Before the rounding
+
+// A supplier's true totals, as fractions over `per` of their last places.
+pub spec data Unrounded { cost: Int, allowed_kg: Int, standard_cost: Int }
+
+pub spec fn is_rounding_of(tally: Tally, exact: Unrounded, per: Int) -> Bool {
+  per > 0
+    and is_within_one(tally.performance.cost.units, exact.cost, per)
+    and is_within_one(tally.performance.allowed_kg.units, exact.allowed_kg, per)
+    and is_within_one(tally.standard_cost.units, exact.standard_cost, per)
+}
+
+spec fn is_within_one(rounded: Int, exact: Int, per: Int) -> Bool {
+  exact >= 0 and (rounded - 1) * per <= exact <= (rounded + 1) * per
+}
+
+// A supplier that's flagged really did cost more per tub, whichever way the totals were rounded.
+pub proof fn rounding_flags_nobody(
+  own: Tally,
+  all: [Tally],
+  required_batches: Int,
+  exact: Unrounded,
+  theirs: Unrounded,
+  per: Int,
+) {
+  require is_rounding_of(own, exact, per)
+
+  spec verdict = flag(own, all, required_batches)
+  claim if verdict is some(:recipes) { exact.cost > exact.standard_cost }
+  claim if verdict is some(:rival(other)) and is_rounding_of(other, theirs, per) {
+    exact.cost * theirs.allowed_kg > theirs.cost * exact.allowed_kg
+  }
+
+  if verdict is some(:rival(other)) and is_rounding_of(other, theirs, per) {
+    spec cheap = own.performance
+    spec dear = other.performance
+    product_grows(
+      (cheap.cost.units - 1) * per,
+      (dear.allowed_kg.units - 1) * per,
+      exact.cost,
+      theirs.allowed_kg,
+    )
+    product_grows(
+      theirs.cost,
+      exact.allowed_kg,
+      (dear.cost.units + 1) * per,
+      (cheap.allowed_kg.units + 1) * per,
+    )
+    prove (cheap.cost.units - 1) * (dear.allowed_kg.units - 1) * (per * per)
+      > (dear.cost.units + 1) * (cheap.allowed_kg.units + 1) * (per * per)
+  }
+}
+
+proof fn product_grows(a: Int, b: Int, larger_a: Int, larger_b: Int) {
+  require 0 <= a <= larger_a and 0 <= b <= larger_b
+  claim a * b <= larger_a * larger_b
 }

@@ -41,11 +41,14 @@ data Supply is Row { ingredient_id: Int, used_kg: Kg, tubs: FineTubs, tally: Tal
 
 // Only what finished batches kept counts, and only of ingredients that their recipes have. Where
 // a batch mixed suppliers, they share its tubs by weight. Storeroom loss isn't held against them.
+//
+// The price is rounded twice, so that the divisions' own error can't send equal prices that end in
+// a half different ways.
 fn supplies(edit tx: Tx, filter: batches.Filter) -> List<Supply> {
   tx.all<Supply>("""
     select kept.ingredient_id, kept.supplier_id, count(*) as batches, sum(kept.kg) as used_kg,
       round(sum(kept.cost), 4) as cost,
-      round(sum(kept.cost) / sum(kept.kg), 4) as price_per_kg,
+      round(round(sum(kept.cost) / sum(kept.kg), 10), 4) as price_per_kg,
       round(sum(kept.tubs), 4) as tubs,
       round(sum(kept.tubs * recipe_line.kg / recipe.tubs), 6) as allowed_kg,
       round(sum(kept.kg * recipe_line.price_per_kg) / sum(kept.kg), 4) as standard_price,

@@ -119,3 +119,53 @@ test "a lone supplier is compared with what each batch's own recipe says that it
       == Alternative { supplier_id: none, price_per_kg: 1.5333, cost_per_tub: 2.2545, saving: 22 }
   })
 }
+
+fn Factory.flags(self) -> List<Bool> { @yields().map(each => each.flagged) }
+
+// In these, a kilogram costs a third or two thirds of a dollar, so every total is rounded.
+test "a tie with a rival in cost per tub isn't flagged, but one gram more is" {
+  with_server(() => {
+    plant = open_factory()
+    _ = controller().put("/settings", `{"required_batches":1}`)
+    (good, cheap) = (plant.receive(carrot, 300, 200), plant.receive(carrot, 600, 200, bargain_veg))
+    plant.make(good, 80, 100)
+    plant.make(cheap, 80, 50)
+    expect plant.yields().map(each => (each.cost_per_tub, each.flagged))
+      == [(0.5333, false), (0.5333, false)]
+
+    _ = plant.draw(cheap, 0.001, [2])
+    expect plant.flags() == [false, true]
+  })
+}
+
+test "a tie with the recipe in cost per tub isn't flagged, but one gram more is" {
+  with_server(() => {
+    plant = open_factory()
+    _ = controller().put("/settings", `{"required_batches":1}`)
+    cheap = plant.receive(carrot, 600, 200)
+    for _ in 0..3 { plant.make(cheap, 80, 0) }
+    plant.pack(1, 100)
+    expect plant.flags() == [false]
+
+    _ = plant.draw(cheap, 0.001, [1])
+    expect plant.flags() == [true]
+  })
+}
+
+test "a tie in price isn't flagged, even halfway between two figures" {
+  with_server(() => {
+    plant = open_factory()
+    _ = controller().put("/settings", `{"required_batches":1}`)
+    plant.make(plant.receive(carrot, 400, 200.02), 80, 100)
+
+    // These come to the same $0.50005 a kilogram, by way of thirds of a dollar.
+    thirds = plant.receive(carrot, 300, 100, bargain_veg)
+    for _ in 0..3 { plant.make(thirds, 100, 10) }
+    plant.make(plant.receive(carrot, 100, 100.02, bargain_veg), 100, 10)
+    expect plant.yields().map(each => (each.price_per_kg, each.flagged))
+      == [(0.5001, false), (0.5001, false)]
+
+    _ = plant.buyer.put("/receipts/3", factory.delivery(carrot, 100, 100.01, bargain_veg))
+    expect plant.flags() == [false, true]
+  })
+}

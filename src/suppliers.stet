@@ -100,19 +100,53 @@ data Alternative { supplier_id: Int?, price_per_kg: Rate, cost_per_tub: Rate?, s
 Alternative is Json { writes_null = true }
 
 fn show_yields(_: Buyer, edit tx: Tx, filter: batches.Filter) -> Report {
-  required_batches = load_settings(edit tx).required_batches
-  var items = List<SupplyView>()
-  for _, competing in supplies(edit tx, filter).group_by(supply => supply.ingredient_id) {
-    tallies = competing.map(supply => supply.tally)
-    for supply in competing {
-      items.push(supply.view(bargains.flag(supply.tally, tallies, required_batches)))
+  // Whatever the database holds, no reply flags a supplier that's short of the batches it requires.
+  claim if succeeds {
+    every item in result.items {
+      if item.flagged or item.beaten_by is not none { item.batches >= result.required_batches }
     }
   }
 
-  Report { required_batches, items }
+  required_batches = load_settings(edit tx).required_batches
+  Report { required_batches, items: judge(supplies(edit tx, filter), required_batches) }
+}
+
+fn judge(all: [Supply], required_batches: Int) -> List<SupplyView> {
+  claim result.size == all.size
+
+  // Each is judged against all the suppliers of its own ingredient, and no others.
+  claim every at, supply in all {
+    competing = all.filter(other => other.ingredient_id == supply.ingredient_id)
+    shows(
+      result[at],
+      supply,
+      bargains.flag(supply.tally, competing.map(other => other.tally), required_batches),
+    )
+  }
+
+  by_ingredient = all.group_by(supply => supply.ingredient_id)
+  all.map(supply => {
+    tallies = by_ingredient[supply.ingredient_id].map(other => other.tally)
+    supply.view(bargains.flag(supply.tally, tallies, required_batches))
+  })
+}
+
+spec fn shows(item: SupplyView, supply: Supply, verdict: Benchmark?) -> Bool {
+  item.ingredient_id == supply.ingredient_id
+    and item.supplier_id == supply.tally.supplier_id
+    and item.batches == supply.tally.batches
+    and item.flagged == (verdict is not none)
+    and match verdict {
+      none => item.beaten_by is none
+      some(:recipes) => item.beaten_by is some(better) and better.supplier_id is none
+      some(:rival(rival)) =>
+        item.beaten_by is some(better) and better.supplier_id == rival.supplier_id
+    }
 }
 
 fn Supply.view(self, better: Benchmark?) -> SupplyView {
+  claim shows(result, self, better)
+
   performance = @tally.performance
 
   // These are milligrams and grams, so a thousand to one is 100%.

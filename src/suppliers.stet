@@ -37,7 +37,13 @@ fn change_settings(controller: Controller, edit tx: Tx, new: Settings) -> Settin
 
 type FineTubs = Decimal(4)
 
-data Supply is Row { ingredient_id: Int, used_kg: Kg, tubs: FineTubs, tally: Tally }
+data Supply is Row {
+  ingredient_id: Int,
+  used_kg: Kg,
+  tubs: FineTubs,
+  cost_per_tub: Rate?,
+  tally: Tally,
+}
 
 // Only what finished batches kept counts, and only of ingredients that their recipes have. Where
 // a batch mixed suppliers, they share its tubs by weight. Storeroom loss isn't held against them.
@@ -50,6 +56,8 @@ fn supplies(edit tx: Tx, filter: batches.Filter) -> List<Supply> {
       round(sum(kept.cost), 4) as cost,
       round(round(sum(kept.cost) / sum(kept.kg), 10), 4) as price_per_kg,
       round(sum(kept.tubs), 4) as tubs,
+      case when round(sum(kept.tubs), 4) > 0 then round(sum(kept.cost) / sum(kept.tubs), 4) end
+        as cost_per_tub,
       round(sum(kept.tubs * recipe_line.kg / recipe.tubs), 6) as allowed_kg,
       round(sum(kept.kg * recipe_line.price_per_kg) / sum(kept.kg), 4) as standard_price,
       round(sum(kept.tubs * recipe_line.kg * recipe_line.price_per_kg / recipe.tubs), 4)
@@ -160,7 +168,7 @@ fn Supply.view(self, better: Benchmark?) -> SupplyView {
     used_kg: @used_kg,
     price_per_kg: performance.price_per_kg,
     yield_percent,
-    cost_per_tub: @per_tub(performance.cost),
+    cost_per_tub: @cost_per_tub,
     flagged: better is not none,
     beaten_by: better.map(benchmark => @alternative(benchmark)),
   }

@@ -169,3 +169,12 @@ test "a tie in price isn't flagged, even halfway between two figures" {
     expect plant.flags() == [false, true]
   })
 }
+
+test "the cost per tub is exact for a supplier that made only part of a tub" {
+  with_server(() => {
+    plant = open_factory()
+    plant.make(plant.receive(carrot, 17, 47.6), 17, 1)
+    _ = plant.draw(plant.receive(carrot, 9, 9, bargain_veg), 2.379, [1])
+    expect plant.yields().map(each => each.cost_per_tub) == [54.2612, 19.379]
+  })
+}

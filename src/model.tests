@@ -1,54 +1,124 @@
 // Compares the server with a plain model of the books. The model uses floats and the textbook
 // formulas, never rounds, and calls none of the program's code.
+import json
 import keys { KeyChecks }
+import random
 import server/scenarios { Reply }
-import ./amounts { Kg }
+import ./amounts { Kg, Usd }
 import ./factory {
-  Factory, bargain_veg, carrot, controller, cream, dale_farm, open_factory, test_keys, with_server,
+  Factory, add_named, bargain_veg, carrot, carrot_soup, controller, cream, dale_farm, delivery,
+  open_factory, parsnip, test_keys, with_server,
 }
 
 with scenarios
 with Keys, KeyChecks = test_keys()
 
-type Pick = Int where 0 <= it <= 2
+// One of four sacks, batches, days or formulas.
+type Pick = Int where 0 <= it <= 3
 type Amount = Int where 1 <= it <= 25
+type Soup = Int where 1 <= it <= 2
+type OneOfThree = Int where 1 <= it <= 3
 
 type Action =
   | draw(Pick, Amount, Pick)
-  | shared_draw(Pick, Amount)
+  | shared_draw(Pick, Amount, Pick?)  // For all the batches, or all but one.
   | put_back(Pick, Amount, Pick?)
   | count(Pick, Amount?)
+  | reweigh(Pick, Amount)
+  | reprice(Pick, Amount)
+  | relabel(Pick, OneOfThree, OneOfThree)
+  | replan(Pick, Soup, Pick, Amount)
+  | pack(Pick, Amount?)
+  | add_recipe(Soup, Pick, Pick)
 
-type Actions = List<Action> where it.size <= 14
+type Actions = List<Action> where it.size <= 30
+
+// ## The books
 
 data Sack {
   ingredient: Int,
+  supplier: Int,
   kg: F64,
-  price: F64,
+  cost: F64,
   lost: F64 = 0,
   returned: F64 = 0,  // Put back, and not drawn again.
 }
 
+data Line is json.Json { ingredient_id: Int, kg: F64, price_per_kg: F64 }
+data Formula { tubs: Int, lines: List<Line> }
+data Recipe { soup: Int, day: Int, formula: Formula }
+data Pot { soup: Int, day: Int, planned: Int, tubs: Int? = none }
 data Drawn { sack: Int, held: List<F64> }
-data Books { sacks: List<Sack>, draws: List<Drawn> = [] }
 
-const planned: List<F64> = [10, 20, 40]
-const packed: List<F64> = [9, 21, 33]
-
-// Of the recipe that `open_factory` adds.
-fn kg_per_tub(ingredient: Int) -> F64 {
-  if ingredient == carrot { 0.8 } else { 0.2 }
+data Books {
+  recipes: List<Recipe>,
+  sacks: List<Sack> = [],
+  batches: List<Pot> = [],
+  draws: List<Drawn> = [],
 }
 
-fn standard_price(ingredient: Int) -> F64 {
-  if ingredient == carrot { 1 } else { 4 }
+const picks: List<Int> = [0, 1, 2, 3]
+const days: List<Text> = ["2026-12-31", "2027-01-01", "2027-03-01", "2027-03-02"]
+const broth = 2
+
+fn formula(tubs: Int, lines: [(Int, F64, F64)]) -> Formula {
+  Formula {
+    tubs,
+    lines: lines.map(((id, kg, price)) => Line { ingredient_id: id, kg, price_per_kg: price }),
+  }
 }
+
+// The first is the one that `open_factory` adds.
+const formulas: List<Formula> = [
+  formula(100, [(carrot, 80, 1), (cream, 20, 4)]),
+  formula(30, [(carrot, 41, 0.85), (cream, 3, 4.5), (parsnip, 1, 1.1)]),
+  formula(7, [(parsnip, 2.25, 0.9), (carrot, 3.5, 1.3333)]),
+  formula(50, [(cream, 11, 5)]),
+]
+
+// The last to be entered, of those with the latest day that has come.
+fn Books.in_force(self, pot: Pot) -> Formula? {
+  for day in reverse 0..=pot.day {
+    if @recipes.last_where(each => each.soup == pot.soup and each.day == day) is some(recipe) {
+      return recipe.formula
+    }
+  }
+
+  none
+}
+
+fn Books.formula_of(self, batch: Int) -> Formula {
+  @in_force(@batches[batch]) else panic("a batch always has a recipe")
+}
+
+fn Formula.line(self, ingredient: Int) -> Line? {
+  @lines.first_where(line => line.ingredient_id == ingredient)
+}
+
+fn Books.kg_per_tub(self, batch: Int, ingredient: Int) -> F64? {
+  made = @formula_of(batch)
+  (try made.line(ingredient)).kg / F64(made.tubs)
+}
+
+fn Sack.price(self) -> F64 { @cost / @kg }
 
 fn Books.kept(self, sack: Int, batch: Int) -> F64 {
   @draws.filter(each => each.sack == sack).sum(each => each.held[batch])
 }
 
-fn Books.out(self, sack: Int) -> F64 { [0, 1, 2].sum(batch => @kept(sack, batch)) }
+fn Books.out(self, sack: Int) -> F64 { picks.sum(batch => @kept(sack, batch)) }
+fn Books.on_shelf(self, sack: Int) -> F64 { @sacks[sack].kg - @sacks[sack].lost - @out(sack) }
+
+// The sacks of an ingredient that a batch kept some of.
+fn Books.sacks_in(self, batch: Int, ingredient: Int) -> List<Int> {
+  picks.filter(sack => @sacks[sack].ingredient == ingredient and @kept(sack, batch) > dust)
+}
+
+fn Books.loss(self, at: Int, batch: Int) -> F64 {
+  sack = @sacks[at]
+  never_drawn = max(sack.kg - @out(at) - sack.returned, 0.0)
+  min(sack.lost, never_drawn) * sack.price() * @kept(at, batch) / (sack.kg - sack.lost)
+}
 
 fn is_near(a: F64, b: F64, within: F64) -> Bool { (a - b).abs() <= within }
 fn number(reply: Reply, path: Str) -> F64 { reply.json_at(path).to_float() else panic("a number") }
@@ -56,28 +126,35 @@ fn number(reply: Reply, path: Str) -> F64 { reply.json_at(path).to_float() else 
 // Less than a gram, for the floats' own error.
 const dust: F64 = 0.0001
 
+// ## Actions, each taken in the server and in the model
+
 // The server's shares have to be within a gram of `exact`. The model then goes on from them.
 fn held_in(reply: Reply, exact: [F64]) -> List<F64> {
-  var held = List.filled(3, 0.0)
+  var held = List.filled(4, 0.0)
   for at in 0..reply.int_at("shares.size") {
     held[reply.int_at("shares.{at}.batch_id") - 1] =
       number(reply, "shares.{at}.drawn_kg") - number(reply, "shares.{at}.returned_kg")
   }
 
-  expect [0, 1, 2].all(batch => is_near(held[batch], exact[batch], 0.001))
+  expect picks.all(batch => is_near(held[batch], exact[batch], 0.001))
   expect is_near(held.sum(), exact.sum(), dust)
   held
 }
 
 fn Books.draw(edit self, plant: Factory, sack: Int, kg: Int, batches: [Int]) {
   reply = plant.draw(sack + 1, Kg(kg), batches.map(batch => batch + 1))
-  fits = F64(kg) <= @sacks[sack].kg - @sacks[sack].lost - @out(sack) + dust
+  needs = batches.map(batch => @kg_per_tub(batch, @sacks[sack].ingredient))
+  is_mixed = needs.any(need => need is none) and needs.any(need => need is not none)
+  fits = F64(kg) <= @on_shelf(sack) + dust and not is_mixed
   expect reply.status() == if fits { 201 } else { 409 }
   if not fits { return }
 
-  whole = batches.sum(batch => planned[batch])
-  exact =
-    [0, 1, 2].map(batch => if batches.has(batch) { F64(kg) * planned[batch] / whole } else { 0.0 })
+  var weights = List.filled(4, 0.0)
+  for at, batch in batches {
+    weights[batch] = F64(@batches[batch].planned) * (needs[at] else 1.0)
+  }
+
+  exact = weights.map(weight => F64(kg) * weight / weights.sum())
   @draws.push(Drawn { sack, held: held_in(reply, exact) })
   @sacks[sack].returned = max(@sacks[sack].returned - F64(kg), 0.0)
 }
@@ -85,12 +162,12 @@ fn Books.draw(edit self, plant: Factory, sack: Int, kg: Int, batches: [Int]) {
 fn Books.put_back(edit self, plant: Factory, draw: Int, kg: Int, named: Pick?) {
   reply = plant.put_back(draw + 1, Kg(kg), named.map(batch => batch + 1))
   held = copy @draws[draw].held
-  open = [0, 1, 2].map(batch => if named is none or named == batch { held[batch] } else { 0.0 })
+  open = picks.map(batch => if named is none or named == batch { held[batch] } else { 0.0 })
   fits = F64(kg) <= open.sum() + dust
   expect (reply.status() == 201) == fits
   if not fits { return }
 
-  exact = [0, 1, 2].map(batch => held[batch] - F64(kg) * open[batch] / open.sum())
+  exact = picks.map(batch => held[batch] - F64(kg) * open[batch] / open.sum())
   @draws[draw].held = held_in(reply, exact)
   @sacks[@draws[draw].sack].returned += F64(kg)
 }
@@ -101,80 +178,281 @@ fn Books.count(edit self, plant: Factory, sack: Int, kg: Int) {
   if missing >= -dust { @sacks[sack].lost = missing }
 }
 
-fn Books.check_cost(self, batch: Int) {
-  var paid = 0.0, loss = 0.0, at_standard = 0.0, weight = 0.0
-  for at, sack in @sacks {
-    kept = @kept(at, batch)
-    if kept < dust { continue }
-    never_drawn = sack.kg - @out(at) - sack.returned
-    paid += kept * sack.price
-    loss += min(sack.lost, never_drawn) * sack.price * kept / (sack.kg - sack.lost)
-    at_standard += kept * standard_price(sack.ingredient)
-    weight += kept
+fn Sack.invoice(self) -> Text {
+  kg = Kg.from_float(@kg, :half_up) else panic("it's small")
+  delivery(@ingredient, kg, Usd.from_float(@cost, :half_up) else panic("it's small"), @supplier)
+}
+
+fn Books.correct(edit self, plant: Factory, at: Int, right: Sack) {
+  fits = @out(at) <= right.kg + dust
+  expect plant.buyer.put("/receipts/{at + 1}", right.invoice()).status()
+    == if fits { 200 } else { 409 }
+  if not fits { return }
+
+  lost = if right.lost > dust { max(right.lost + right.kg - @sacks[at].kg, 0.0) } else { 0.0 }
+  @sacks[at] = Sack { ..right, lost }
+}
+
+fn Books.replan(edit self, plant: Factory, batch: Int, pot: Pot) {
+  body = json.object()
+    .put("soup_id", pot.soup)
+    .put("made_on", days[pot.day])
+    .put("planned_tubs", pot.planned)
+  fits = @in_force(pot) is not none
+  expect plant.cook.put("/batches/{batch + 1}", body.finish()).status()
+    == if fits { 200 } else { 409 }
+  if fits { @batches[batch] = pot }
+}
+
+fn Books.add_recipe(edit self, recipe: Recipe) {
+  body = json.object()
+    .put("soup_id", recipe.soup)
+    .put("effective_from", days[recipe.day])
+    .put("tubs", recipe.formula.tubs)
+    .put("lines", recipe.formula.lines)
+  expect controller().post("/recipes", body.finish()).status() == 201
+  @recipes.push(recipe)
+}
+
+fn Books.act(edit self, plant: Factory, action: Action) {
+  match action {
+    :draw(sack, kg, batch) => @draw(plant, sack, kg, [batch])
+    :shared_draw(sack, kg, but) => @draw(plant, sack, kg, picks.filter(batch => but != batch))
+    :put_back(age, kg, batch) => if age < @draws.size {
+      @put_back(plant, @draws.size - 1 - age, kg, batch)
+    }
+    :count(sack, kg) => @count(plant, sack, kg else 0)
+    :reweigh(at, fives) => @correct(plant, at, Sack { ..@sacks[at], kg: F64(5 * fives) })
+    :reprice(at, fives) => @correct(plant, at, Sack { ..@sacks[at], cost: F64(5 * fives) })
+    :relabel(at, ingredient, supplier) =>
+      @correct(plant, at, Sack { ..@sacks[at], ingredient, supplier })
+    :replan(at, soup, day, planned) =>
+      @replan(plant, at, Pot { ..@batches[at], soup, day, planned })
+    :pack(batch, tubs) => {
+      plant.pack(batch + 1, tubs else 0)
+      @batches[batch].tubs = tubs else 0
+    }
+    :add_recipe(soup, day, pick) => @add_recipe(Recipe { soup, day, formula: formulas[pick] })
+  }
+}
+
+// Three finished batches and an unfinished one, and four sacks that nobody has drawn on.
+fn open_books(plant: Factory) -> Books {
+  _ = add_named("/soups", "broth")
+  _ = add_named("/suppliers", "Hill Roots")
+  var books = Books { recipes: [Recipe { soup: carrot_soup, day: 1, formula: formulas[0] }] }
+  books.add_recipe(Recipe { soup: broth, day: 2, formula: formulas[1] })
+
+  books.batches = [
+    Pot { soup: carrot_soup, day: 1, planned: 10, tubs: 9 },
+    Pot { soup: carrot_soup, day: 2, planned: 20, tubs: 21 },
+    Pot { soup: carrot_soup, day: 3, planned: 40, tubs: 33 },
+    Pot { soup: broth, day: 2, planned: 15 },
+  ]
+  for pot in books.batches {
+    id = plant.start_batch(pot.planned, days[pot.day], pot.soup)
+    if pot.tubs is some(tubs) { plant.pack(id, tubs) }
   }
 
-  // A tub is a kilogram, at $1.60. Each of three sacks is off by under a cent for its goods and
-  // two for its loss, and each valuation of two ingredients by half a cent each.
+  books.sacks = [
+    Sack { ingredient: carrot, supplier: dale_farm, kg: 47, cost: 50 },
+    Sack { ingredient: carrot, supplier: bargain_veg, kg: 61, cost: 43.21 },
+    Sack { ingredient: cream, supplier: dale_farm, kg: 30, cost: 130 },
+    Sack { ingredient: parsnip, supplier: bargain_veg, kg: 70, cost: 55.55 },
+  ]
+  for sack in books.sacks {
+    expect plant.buyer.post("/receipts", sack.invoice()).status() == 201
+  }
+
+  books
+}
+
+// ## The reports
+
+const half_cent: F64 = 0.005 + 0.000_001
+
+fn Books.check_cost(self, batch: Int) {
   report = controller().get("/batches/{batch + 1}/cost")
-  expect is_near(number(report, "cost.expected"), packed[batch] * 1.6, dust)
-  expect is_near(number(report, "cost.actual"), paid + loss, 0.09)
-  expect is_near(number(report, "cost.price"), paid - at_standard, 0.04)
-  expect is_near(number(report, "cost.proportions"), at_standard - weight * 1.6, 0.02)
-  expect is_near(number(report, "cost.yield"), (weight - packed[batch]) * 1.6, 0.01)
-  expect is_near(number(report, "cost.storeroom_loss"), loss, 0.06)
+  expect report.status() == if @batches[batch].tubs is none { 409 } else { 200 }
+  tubs = @batches[batch].tubs else return
+
+  made = @formula_of(batch)
+  ids = [carrot, cream, parsnip].filter(
+    id => made.line(id) is not none or not @sacks_in(batch, id).is_empty()
+  )
+  rows = List.filled_by(report.int_at("ingredients.size"), at => "ingredients.{at}")
+  expect rows.map(row => report.int_at("{row}.ingredient_id")).sorted() == ids
+  for row in rows { @check_ingredient(report, row, batch, tubs) }
+
+  for figure in [
+    "expected", "actual", "difference", "price", "proportions", "yield", "storeroom_loss",
+  ] {
+    total = rows.sum(row => number(report, "{row}.cost.{figure}"))
+    expect is_near(number(report, "cost.{figure}"), total, dust)
+  }
+}
+
+// Each sack is off by under a cent for its goods and two for its loss, and each valuation by half
+// a cent.
+fn Books.check_ingredient(self, report: Reply, row: Str, batch: Int, tubs: Int) {
+  id = report.int_at("{row}.ingredient_id")
+  sacks = @sacks_in(batch, id)
+  used = sacks.sum(sack => @kept(sack, batch))
+  loss = number(report, "{row}.cost.storeroom_loss")
+  paid = number(report, "{row}.cost.actual") - loss
+  expect is_near(number(report, "{row}.used_kg"), used, dust)
+  expect is_near(loss, sacks.sum(sack => @loss(sack, batch)), 0.02 * F64(sacks.size))
+  expect is_near(
+    paid,
+    sacks.sum(sack => @kept(sack, batch) * @sacks[sack].price()),
+    0.01 * F64(sacks.size),
+  )
+
+  made = @formula_of(batch)
+  var at_standard = paid, in_mix = 0.0, expected = 0.0
+  if made.line(id) is some(line) {
+    weight = picks.sum(sack => @kept(sack, batch))
+    at_standard = used * line.price_per_kg
+    in_mix = weight * line.kg / made.lines.sum(each => each.kg) * line.price_per_kg
+    expected = F64(tubs) * line.kg / F64(made.tubs) * line.price_per_kg
+  }
+
+  less_price = paid - number(report, "{row}.cost.price")
+  less_proportions = less_price - number(report, "{row}.cost.proportions")
+  expect is_near(less_price, at_standard, half_cent)
+  expect is_near(less_proportions, in_mix, half_cent)
+  expect is_near(less_proportions - number(report, "{row}.cost.yield"), expected, half_cent)
+  expect is_near(number(report, "{row}.cost.expected"), expected, half_cent)
+}
+
+// Every cent of each delivery is somewhere, and each finished batch pays just what's traced to it.
+fn Books.check_deliveries(self, plant: Factory) {
+  var charged = List.filled(4, 0.0)
+  for at, sack in @sacks {
+    expect is_near(number(plant.cook.get("/receipts/{at + 1}"), "on_shelf_kg"), @on_shelf(at), dust)
+    trace = plant.cook.get("/receipts/{at + 1}/trace")
+    var found = number(trace, "on_shelf") + number(trace, "loss_not_charged")
+    for link in 0..trace.int_at("links.size") {
+      charge = number(trace, "links.{link}.goods") + number(trace, "links.{link}.storeroom_loss")
+      charged[trace.int_at("links.{link}.batch_id") - 1] += charge
+      found += charge
+    }
+
+    expect is_near(found, sack.cost, dust)
+  }
+
+  costs = controller().get("/costs")
+  finished = picks.filter(batch => @batches[batch].tubs is not none)
+  expect costs.int_at("items.size") == finished.size
+  for at, batch in finished {
+    expect is_near(number(costs, "items.{at}.cost.actual"), charged[batch], dust)
+  }
+}
+
+// What one supplier's goods of one ingredient did, in the finished batches whose recipes have it.
+data Record {
+  ingredient: Int,
+  supplier: Int,
+  batches: Int = 0,
+  kg: F64 = 0,
+  cost: F64 = 0,
+  tubs: F64 = 0,
+  allowed_kg: F64 = 0,
+}
+
+fn Books.record(self, ingredient: Int, supplier: Int) -> Record {
+  var record = Record { ingredient, supplier }
+  for batch, pot in @batches {
+    packed = pot.tubs else continue
+    kg_per_tub = @kg_per_tub(batch, ingredient) else continue
+    alike = @sacks_in(batch, ingredient)
+    own = alike.filter(sack => @sacks[sack].supplier == supplier)
+    if own.is_empty() { continue }
+
+    kg = own.sum(sack => @kept(sack, batch))
+    tubs = F64(packed) * kg / alike.sum(sack => @kept(sack, batch))
+    record.batches += 1
+    record.kg += kg
+    record.cost += own.sum(sack => @kept(sack, batch) * @sacks[sack].price())
+    record.tubs += tubs
+    record.allowed_kg += tubs * kg_per_tub
+  }
+
+  record
 }
 
 fn Books.check_suppliers(self, plant: Factory) {
   report = plant.buyer.get("/supplier-yields")
-  in_use = [0, 1, 2].filter(sack => @out(sack) > dust)
-  expect report.int_at("items.size") == in_use.size
+  records = [carrot, cream, parsnip]
+    .flat_map(ingredient => [1, 2, 3].map(supplier => @record(ingredient, supplier)))
+    .filter(record => record.batches > 0)
+  expect report.int_at("items.size") == records.size
 
-  for row, at in in_use {
-    sack = @sacks[at]
-    alike = [0, 1, 2].filter(other => @sacks[other].ingredient == sack.ingredient)
-    users = [0, 1, 2].filter(batch => @kept(at, batch) > dust)
-    tubs =
-      users.sum(batch => packed[batch] * @kept(at, batch) / alike.sum(each => @kept(each, batch)))
-    expect report.int_at("items.{row}.batches") == users.size
-    expect users.size == 3 or report.json_at("items.{row}.flagged") == "false"
-    expect is_near(number(report, "items.{row}.cost_per_tub"), @out(at) * sack.price / tubs, 0.001)
+  for at, record in records {
+    row = "items.{at}"
+    expect report.int_at("{row}.ingredient_id") == record.ingredient
+    expect report.int_at("{row}.supplier_id") == record.supplier
+    expect report.int_at("{row}.batches") == record.batches
+    expect record.batches >= 3 or report.json_at("{row}.flagged") == "false"
     expect is_near(
-      number(report, "items.{row}.yield_percent"),
-      100 * tubs * kg_per_tub(sack.ingredient) / @out(at),
+      number(report, "{row}.yield_percent"),
+      100 * record.allowed_kg / record.kg,
       0.05 + dust,
     )
+    if record.tubs == 0 {
+      expect report.json_at("{row}.cost_per_tub") == "null"
+    } else {
+      expect is_near(number(report, "{row}.cost_per_tub"), record.cost / record.tubs, 0.001)
+    }
   }
+}
+
+fn Books.check(self, plant: Factory) {
+  for batch in picks { @check_cost(batch) }
+  @check_deliveries(plant)
+  @check_suppliers(plant)
 }
 
 test "the server agrees with the model" (actions: Actions) {
   set_time_limit(5m)
   with_server(() => {
     plant = open_factory()
-    for tubs in [10, 20, 40] { _ = plant.start_batch(tubs) }
-    for at, tubs in [9, 21, 33] { plant.pack(at + 1, tubs) }
-    _ = plant.receive(carrot, 47, 50, dale_farm)
-    _ = plant.receive(carrot, 61, 43.21, bargain_veg)
-    _ = plant.receive(cream, 30, 130, dale_farm)
-    var books = Books {
-      sacks: [
-        Sack { ingredient: carrot, kg: 47, price: 50.0 / 47.0 },
-        Sack { ingredient: carrot, kg: 61, price: 43.21 / 61.0 },
-        Sack { ingredient: cream, kg: 30, price: 130.0 / 30.0 },
-      ],
-    }
+    var books = open_books(plant)
+    for action in actions { books.act(plant, action) }
+    books.check(plant)
+  })
+}
 
-    for action in actions {
-      match action {
-        :draw(sack, kg, batch) => books.draw(plant, sack, kg, [batch])
-        :shared_draw(sack, kg) => books.draw(plant, sack, kg, [0, 1, 2])
-        :put_back(age, kg, batch) => if age < books.draws.size {
-          books.put_back(plant, books.draws.size - 1 - age, kg, batch)
-        }
-        :count(sack, kg) => books.count(plant, sack, kg else 0)
-      }
-    }
+// Generated lists are mostly short. This leans toward draws and returns, so the rest have something
+// to restate.
+fn next_action(edit rng: random.Rng) -> Action {
+  (first, second) = (Pick(rng.below(4)), Pick(rng.below(4)))
+  (amount, few) = (Amount(1 + rng.below(25)), Amount(1 + rng.below(6)))
+  (soup, maybe): (Soup, Pick?) =
+    (Soup(1 + rng.below(2)), if rng.below(2) == 0 { second } else { none })
+  match rng.below(16) {
+    0..=2 => :draw(first, amount, second)
+    3..=4 => :shared_draw(first, amount, maybe)
+    5..=7 => :put_back(first, few, maybe)
+    8 => :count(first, amount)
+    9..=10 => :reweigh(first, amount)
+    11 => :reprice(first, amount)
+    12 => :relabel(first, OneOfThree(1 + rng.below(3)), OneOfThree(1 + rng.below(3)))
+    13 => :replan(first, soup, second, amount)
+    14 => :pack(first, if maybe == 0 { none } else { amount })
+    else => :add_recipe(soup, first, second)
+  }
+}
 
-    for batch in 0..3 { books.check_cost(batch) }
-    books.check_suppliers(plant)
+test "the server agrees with the model all through a long day" {
+  set_time_limit(5m)
+  var rng = random.new(u64(each(0..8)))
+  with_server(() => {
+    plant = open_factory()
+    var books = open_books(plant)
+    for _ in 0..12 {
+      for _ in 0..5 { books.act(plant, next_action(edit rng)) }
+      books.check(plant)
+    }
   })
 }

@@ -30,6 +30,7 @@ type Action =
   | replan(Pick, Soup, Pick, Amount)
   | pack(Pick, Amount?)
   | add_recipe(Soup, Pick, Pick)
+  | set_required(OneOfThree)
 
 type Actions = List<Action> where it.size <= 30
 
@@ -55,6 +56,7 @@ data Books {
   sacks: List<Sack> = [],
   batches: List<Pot> = [],
   draws: List<Drawn> = [],
+  required_batches: Int = 3,
 }
 
 const picks: List<Int> = [0, 1, 2, 3]
@@ -233,6 +235,10 @@ fn Books.act(edit self, plant: Factory, action: Action) {
       @batches[batch].tubs = tubs else 0
     }
     :add_recipe(soup, day, pick) => @add_recipe(Recipe { soup, day, formula: formulas[pick] })
+    :set_required(batches) => {
+      expect controller().put("/settings", "\{\"required_batches\":{batches}}").status() == 200
+      @required_batches = batches
+    }
   }
 }
 
@@ -358,12 +364,15 @@ data Record {
   cost: F64 = 0,
   tubs: F64 = 0,
   allowed_kg: F64 = 0,
+  goods_by_recipe: F64 = 0,  // What the recipes price these goods at.
+  tubs_by_recipe: F64 = 0,   // What they price these tubs at.
 }
 
-fn Books.record(self, ingredient: Int, supplier: Int) -> Record {
+fn Books.record(self, ingredient: Int, supplier: Int, batches: [Int]) -> Record {
   var record = Record { ingredient, supplier }
-  for batch, pot in @batches {
-    packed = pot.tubs else continue
+  for batch in batches {
+    packed = @batches[batch].tubs else continue
+    line = @formula_of(batch).line(ingredient) else continue
     kg_per_tub = @kg_per_tub(batch, ingredient) else continue
     alike = @sacks_in(batch, ingredient)
     own = alike.filter(sack => @sacks[sack].supplier == supplier)
@@ -376,16 +385,71 @@ fn Books.record(self, ingredient: Int, supplier: Int) -> Record {
     record.cost += own.sum(sack => @kept(sack, batch) * @sacks[sack].price())
     record.tubs += tubs
     record.allowed_kg += tubs * kg_per_tub
+    record.goods_by_recipe += kg * line.price_per_kg
+    record.tubs_by_recipe += tubs * kg_per_tub * line.price_per_kg
   }
 
   record
 }
 
-fn Books.check_suppliers(self, plant: Factory) {
-  report = plant.buyer.get("/supplier-yields")
+// To four places, with a half rounded up in spite of the floats' error.
+fn as_shown(price: F64) -> F64 { (price * 10_000 + 0.000_001).round() / 10_000 }
+
+fn Record.price(self) -> F64 { as_shown(@cost / @kg) }
+fn Record.recipe_price(self) -> F64 { as_shown(@goods_by_recipe / @kg) }
+
+// With no rival, it's compared with the recipes. Each total is moved in its favor by `doubt` times
+// a hundredth of a cent, or a milligram.
+fn Record.loses_to(self, rival: Record?, doubt: F64) -> Bool {
+  (usd, kg) = (doubt * 0.0001, doubt * 0.000_001)
+  other = rival else return @price() < @recipe_price() and @cost - usd > @tubs_by_recipe + usd
+  @price() < other.price()
+    and (@cost - usd) * (other.allowed_kg - kg) > (other.cost + usd) * (@allowed_kg + kg)
+}
+
+type Verdict = too_few_batches | cleared | beaten_by_rival | beaten_by_recipes
+
+// The server allows a doubt of one, on totals that it has rounded by up to a half. So it has to
+// flag a supplier that loses with more than one and a half, and can't one that needs under a half.
+fn Books.check_flag(self, report: Reply, row: Str, own: Record, all: [Record]) -> Verdict {
+  is_flagged = report.json_at("{row}.flagged") == "true"
+  expect is_flagged == (report.json_at("{row}.beaten_by") != "null")
+  if own.batches < @required_batches {
+    expect not is_flagged
+    return :too_few_batches
+  }
+
+  rivals = all.filter(other => {
+    other.ingredient == own.ingredient
+      and other.supplier != own.supplier
+      and other.batches >= @required_batches
+  })
+
+  if not is_flagged {
+    expect not rivals.any(rival => own.loses_to(rival, 1.51))
+    expect not (rivals.is_empty() and own.loses_to(none, 1.51))
+    return :cleared
+  }
+
+  named = report.json_at("{row}.beaten_by.supplier_id").to_int()
+  rival = rivals.first_where(other => named == other.supplier)
+  expect if named is none { rivals.is_empty() } else { rival is not none }
+  expect own.loses_to(rival, 0.49)
+
+  price = rival?.price() else own.recipe_price()
+  cost = rival.map(other => other.cost * own.allowed_kg / other.allowed_kg) else own.tubs_by_recipe
+  expect is_near(number(report, "{row}.beaten_by.price_per_kg"), price, 0.000_001)
+  expect is_near(number(report, "{row}.beaten_by.saving"), own.cost - cost, 0.01)
+  if rival is none { :beaten_by_recipes } else { :beaten_by_rival }
+}
+
+// `batches` are those that the query lets through.
+fn Books.check_suppliers(self, plant: Factory, query: Str, batches: [Int]) -> List<Verdict> {
+  report = plant.buyer.get("/supplier-yields{query}")
   records = [carrot, cream, parsnip]
-    .flat_map(ingredient => [1, 2, 3].map(supplier => @record(ingredient, supplier)))
+    .flat_map(ingredient => [1, 2, 3].map(supplier => @record(ingredient, supplier, batches)))
     .filter(record => record.batches > 0)
+  var verdicts = List<Verdict>()
   expect report.int_at("items.size") == records.size
 
   for at, record in records {
@@ -393,7 +457,8 @@ fn Books.check_suppliers(self, plant: Factory) {
     expect report.int_at("{row}.ingredient_id") == record.ingredient
     expect report.int_at("{row}.supplier_id") == record.supplier
     expect report.int_at("{row}.batches") == record.batches
-    expect record.batches >= 3 or report.json_at("{row}.flagged") == "false"
+    expect is_near(number(report, "{row}.used_kg"), record.kg, dust)
+    expect is_near(number(report, "{row}.price_per_kg"), record.price(), 0.000_001)
     expect is_near(
       number(report, "{row}.yield_percent"),
       100 * record.allowed_kg / record.kg,
@@ -402,15 +467,22 @@ fn Books.check_suppliers(self, plant: Factory) {
     if record.tubs == 0 {
       expect report.json_at("{row}.cost_per_tub") == "null"
     } else {
-      expect is_near(number(report, "{row}.cost_per_tub"), record.cost / record.tubs, 0.001)
+      expect is_near(number(report, "{row}.cost_per_tub"), record.cost / record.tubs, 0.000_051)
     }
+
+    verdicts.push(@check_flag(report, row, record, records))
   }
+
+  verdicts
 }
 
-fn Books.check(self, plant: Factory) {
+fn Books.check(self, plant: Factory) -> List<Verdict> {
   for batch in picks { @check_cost(batch) }
   @check_deliveries(plant)
-  @check_suppliers(plant)
+
+  chosen = picks.filter(at => @batches[at].soup == carrot_soup and @batches[at].day >= 2)
+  @check_suppliers(plant, "", picks)
+    + @check_suppliers(plant, "?soup_id={carrot_soup}&from={days[2]}", chosen)
 }
 
 test "the server agrees with the model" (actions: Actions) {
@@ -419,7 +491,7 @@ test "the server agrees with the model" (actions: Actions) {
     plant = open_factory()
     var books = open_books(plant)
     for action in actions { books.act(plant, action) }
-    books.check(plant)
+    _ = books.check(plant)
   })
 }
 
@@ -430,7 +502,7 @@ fn next_action(edit rng: random.Rng) -> Action {
   (amount, few) = (Amount(1 + rng.below(25)), Amount(1 + rng.below(6)))
   (soup, maybe): (Soup, Pick?) =
     (Soup(1 + rng.below(2)), if rng.below(2) == 0 { second } else { none })
-  match rng.below(16) {
+  match rng.below(17) {
     0..=2 => :draw(first, amount, second)
     3..=4 => :shared_draw(first, amount, maybe)
     5..=7 => :put_back(first, few, maybe)
@@ -440,19 +512,29 @@ fn next_action(edit rng: random.Rng) -> Action {
     12 => :relabel(first, OneOfThree(1 + rng.below(3)), OneOfThree(1 + rng.below(3)))
     13 => :replan(first, soup, second, amount)
     14 => :pack(first, if maybe == 0 { none } else { amount })
+    15 => :set_required(OneOfThree(1 + rng.below(3)))
     else => :add_recipe(soup, first, second)
   }
 }
 
-test "the server agrees with the model all through a long day" {
-  set_time_limit(5m)
-  var rng = random.new(u64(each(0..8)))
+// Returns the verdict on each row of each supplier report.
+fn work_a_long_day(seed: u64) -> List<Verdict> {
+  var rng = random.new(seed), verdicts = List<Verdict>()
   with_server(() => {
     plant = open_factory()
     var books = open_books(plant)
     for _ in 0..12 {
       for _ in 0..5 { books.act(plant, next_action(edit rng)) }
-      books.check(plant)
+      verdicts += books.check(plant)
     }
   })
+
+  verdicts
+}
+
+test "the server agrees with the model all through long days, which reach every verdict" {
+  set_time_limit(5m)
+  var verdicts = List<Verdict>()
+  for seed in 0..12 { verdicts += work_a_long_day(u64(seed)) }
+  for verdict in Verdict.all { expect verdicts.count(each => each == verdict) >= 10 }
 }

@@ -109,6 +109,20 @@ test "cooks who return at once don't put back more than was drawn" {
   })
 }
 
+test "a return that is retried under its key is credited once, whatever fails" {
+  set_time_limit(5m)
+  with_server(() => {
+    var plant = open_factory()
+    (carrots, both) = (plant.receive(carrot, 100, 100), [plant.start_batch(), plant.start_batch()])
+    draw = plant.draw(carrots, 60, both).int_at("id")
+    plant.cook = plant.cook.with_header("idempotency-key", "half a sack")
+    _ = simulate(() => plant.put_back(draw, 10))
+    expect plant.put_back(draw, 10).status() == 201
+    expect returned(plant.cook.get("/draws/{draw}")) == [5, 5]
+    expect plant.on_shelf(carrots) == 50
+  })
+}
+
 test "the database refuses books that don't agree, whoever writes them" {
   with_server(() => {
     plant = open_factory()

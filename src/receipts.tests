@@ -63,6 +63,56 @@ test "a count and a draw at once act as one after the other" {
   })
 }
 
+// Each of these is refused or not, or leaves other books, by what came before it.
+type Racer = put_back | draw | count | correction
+
+fn Racer.after(self, lot: Lot) -> Lot? {
+  match self {
+    :put_back => lot.after_return(30)
+    :draw => lot.after_draw(45)
+    :count => lot.after_count(20)
+    :correction => lot.after_correction(70, 90)
+  }
+}
+
+// Whether some order of `racers` accepts just those that were accepted, and leaves `shown`.
+fn has_an_order(lot: Lot, racers: [Racer], accepted: [Racer], shown: ReceiptView) -> Bool {
+  if racers.is_empty() {
+    return (lot.kg, lot.used, lot.lost) == (shown.kg, shown.used_kg, shown.lost_kg)
+  }
+
+  racers.any(first => {
+    after = first.after(lot)
+    (after is not none) == accepted.has(first)
+      and has_an_order(after else lot, racers.filter(other => other != first), accepted, shown)
+  })
+}
+
+test "a return, a draw, a count and a correction at once act as one after the other" {
+  set_time_limit(5m)
+  with_server(() => {
+    plant = open_factory()
+    (carrots, batch) = (plant.receive(carrot, 100, 100), plant.start_batch())
+    draw = plant.draw(carrots, 60, [batch]).int_at("id")
+    statuses = simulate(only: [], () => tasks.map_index(4, at => {
+      reply = match Racer.all[at] {
+        :put_back => plant.put_back(draw, 30)
+        :draw => plant.draw(carrots, 45, [batch])
+        :count => plant.count(carrots, 20)
+        :correction => plant.buyer.put("/receipts/{carrots}", delivery(carrot, 70, 90, dale_farm))
+      }
+
+      reply.status()
+    }))
+
+    expect statuses.all(status => status is 200 | 201 | 409)
+    accepted = Racer.all.filter(racer => statuses[Int(racer)] != 409)
+    shown = json.decode<ReceiptView>(plant.cook.get("/receipts/{carrots}").body)
+    before = Lot.new(100, 100).after_draw(60) else panic("it's on the shelf")
+    expect has_an_order(before, Racer.all, accepted, shown)
+  })
+}
+
 test "a corrected receipt restates what its batches pay" {
   with_server(() => {
     plant = open_factory()

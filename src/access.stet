@@ -49,7 +49,7 @@ pub Packer is verbs.Caller<Text> {
 
 // The controller may stand in for anyone.
 fn account_doing(job: Role, by: Employee) -> Int {
-  claim if by.role != Int(job) and by.role != Int(Role.controller) { fails }
+  claim fails == (by.role != Int(job) and by.role != Int(Role.controller))
 
   if by.role != Int(job) and by.role != Int(Role.controller) { fail error.forbidden() }
   by.id.to_int() else panic("sign_in gives an account's number as its id")

@@ -2,8 +2,10 @@ import keys { KeyChecks }
 import server/access_test { Customer }
 import server/request_search
 import server/scenarios { anonymous, kill, start }
+import server/test_db
 import ./factory {
-  carrot, controller, fill_catalog, hire, hire_crew, open_factory, test_keys, with_server,
+  add_named, add_recipe, carrot, controller, cream, fill_catalog, hire, hire_crew, open_factory,
+  test_keys, with_server,
 }
 
 with scenarios
@@ -92,4 +94,40 @@ fn work_a_day(_name: Str) -> Customer {
 test "no request breaks a rule of the database, or gets a 500" (seed: request_search.Seed) {
   set_time_limit(5m)
   request_search.run(with_catalog, seed, work_a_day)
+}
+
+// The same day, with what each job may not do. Unlike `restricted`, this covers routes that are
+// added later, and looks at the rows and not just at the refusals.
+fn divide_the_work(name: Str) -> Customer {
+  people = work_a_day(name).people
+  [_, buyer, cook, packer] = people else panic("that's the crew")
+  _ = add_recipe(add_named("/soups", "broth for {name}"), "2027-01-01", [
+    (carrot, 8, 1),
+    (cream, 2, 4),
+  ])
+  Customer {
+    people,
+    refused: [
+      (buyer, "POST PUT PATCH DELETE /* except /suppliers /receipts/*"),
+      (cook, "POST PUT PATCH DELETE /* except /batches /batches/:id /draws/*"),
+      (packer, "POST PUT PATCH DELETE /* except /batches/:id/tubs"),
+    ],
+    never_changes: [
+      ([buyer, cook, packer], "select id, name, role, token_hash::text from account"),
+      ([buyer, cook, packer], "select * from recipe join recipe_line on recipe_id = recipe.id"),
+      ([buyer, cook, packer], "select * from settings"),
+      (
+        [cook, packer],
+        "select id, supplier_id, ingredient_id, received_on, kg, cost, lost from receipt",
+      ),
+      ([buyer, packer], "select * from share"),
+      ([buyer, packer], "select id, soup_id, made_on, planned_tubs from batch"),
+      ([buyer, cook], "select id, tubs from batch where tubs is not null"),
+    ],
+  }
+}
+
+test "no route lets anyone record what belongs to another job" {
+  set_time_limit(5m)
+  access_test.run(with_catalog, divide_the_work, [:shared("/*")], read_rows: test_db.rows)
 }

@@ -137,8 +137,6 @@ pub proof fn rounding_flags_nobody(
       (dear.cost.units + 1) * per,
       (cheap.allowed_kg.units + 1) * per,
     )
-    prove (cheap.cost.units - 1) * (dear.allowed_kg.units - 1) * (per * per)
-      > (dear.cost.units + 1) * (cheap.allowed_kg.units + 1) * (per * per)
   }
 }
 

@@ -7,7 +7,7 @@ SPEC.md is a short brief. These are the places where the owner might want anothe
 - **What if goods are returned, and then lost?** They're "never charged to the batch", so we write them off. A count can't tell which goods went missing. We take it that cooks use returned goods first, and that goods which were never drawn go missing first.
 - **How is a shared draw assigned?** By what each batch's recipe calls for at its planned number of tubs. A cook who knows the real split records a draw for each batch.
 - **How many batches are "required" before a supplier is flagged?** Three, until the controller sets another number. They're counted for each ingredient.
-- **Cheap, and dearer per tub, than whom?** Than another supplier of that ingredient who also has the required batches. If there's none, than the recipes' standard price and yield.
+- **Cheap, and dearer per tub, than whom?** Than another supplier of that ingredient who also has the required batches. If there's none, than the recipes' standard price and yield, taking each batch by its own recipe.
 - **Are the books ever closed?** No. A late draw, return, count or correction restates the batches that it touches, even finished ones.
 
 ## Rules that must always hold
@@ -36,4 +36,5 @@ SPEC.md is a short brief. These are the places where the owner might want anothe
 - A receipt's date is only a record. A batch may draw on a delivery that's dated after it.
 - A supplier's figures cover what finished batches kept, of ingredients that their recipes have, within the report's filter. They leave out storeroom loss.
 - A tie is never flagged. Prices are compared as the report shows them, to four places. A supplier has to be dearer per tub even with each total moved in its favor by a hundredth of a cent, or a milligram.
+- The figures in `beaten_by` come from rounded totals, so they're rough for a supplier that made less than a tub.
 - A supplier's yield is the weight that the recipes allow for the tubs, over the weight used. So a cook's change of proportions moves it, and a ruined batch counts against all its suppliers. Suppliers of one ingredient in one batch share its tubs by weight.

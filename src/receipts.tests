@@ -2,7 +2,7 @@ import keys { KeyChecks }
 import tasks
 import server/scenarios
 import ./factory {
-  bargain_veg, carrot, cream, dale_farm, delivery, open_factory, test_keys, with_server,
+  Factory, bargain_veg, carrot, cream, dale_farm, delivery, open_factory, test_keys, with_server,
 }
 
 with scenarios
@@ -128,5 +128,41 @@ test "a corrected receipt restates what its batches pay" {
     trace = plant.cook.get("/batches/{batch}/trace")
     expect trace.json_at("links.0.goods") == "54.00"
     expect trace.int_at("links.0.supplier_id") == bargain_veg
+  })
+}
+
+fn Factory.reweigh(self, carrots: Int, kg: Kg, cost: Usd) {
+  expect @buyer.put("/receipts/{carrots}", delivery(carrot, kg, cost, dale_farm)).status() == 200
+}
+
+fn Factory.loss_borne_by(self, batch: Int) -> Text {
+  @cook.get("/batches/{batch}/trace").json_at("links.0.storeroom_loss")
+}
+
+test "a loss that was counted comes back when a mistyped weight is put right" {
+  with_server(() => {
+    plant = open_factory()
+    (carrots, batch) = (plant.receive(carrot, 100, 100), plant.start_batch())
+    _ = plant.draw(carrots, 60, [batch])
+    _ = plant.count(carrots, 20)
+
+    plant.reweigh(carrots, 70, 100)
+    plant.reweigh(carrots, 100, 100)
+    expect plant.on_shelf(carrots) == 20
+    expect plant.loss_borne_by(batch) == "15.00"
+    expect plant.draw(carrots, 20.001, [batch]).text_at("code") == "not_on_shelf"
+  })
+}
+
+test "a heavier invoice puts nothing on a shelf that was counted empty" {
+  with_server(() => {
+    plant = open_factory()
+    (carrots, batch) = (plant.receive(carrot, 100, 100), plant.start_batch())
+    _ = plant.draw(carrots, 100, [batch])
+    _ = plant.count(carrots, 0)
+
+    plant.reweigh(carrots, 110, 110)
+    expect plant.on_shelf(carrots) == 0
+    expect plant.loss_borne_by(batch) == "10.00"
   })
 }

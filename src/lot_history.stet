@@ -3,12 +3,15 @@ part of lots
 
 pub type Movement = draw(Weight) | put_back(Weight) | count(Weight) | correct(PositiveWeight, Cost)
 
-// `returned` is the grams that were put back and haven't been drawn again. It's kept from the
-// movements alone, and knows nothing of `most_used`.
-pub spec data Story { lot: Lot, returned: Int }
+// The last two are in grams. They're kept from the movements alone, and know nothing of the books.
+pub spec data Story {
+  lot: Lot,
+  returned: Int,  // Put back, and not drawn again.
+  seen: Int?,     // What the last count saw, less what has left the storeroom since.
+}
 
 pub spec fn story_of(first: Lot, movements: [Movement]) -> Story {
-  last = movements.last() else return Story { lot: first, returned: 0 }
+  last = movements.last() else return Story { lot: first, returned: 0, seen: none }
   story_after(story_of(first, movements[..movements.size - 1]), last)
 }
 
@@ -21,7 +24,14 @@ spec fn story_after(story: Story, movement: Movement) -> Story {
     :count(_) | :correct(_, _) => story.returned
   }
 
-  Story { lot, returned }
+  seen: Int? = match movement {
+    :count(kg) => kg.units
+    :draw(kg) => story.seen.map(grams => grams - kg.units)
+    :put_back(kg) => story.seen.map(grams => grams + kg.units)
+    :correct(_, _) => story.seen
+  }
+
+  Story { lot, returned, seen }
 }
 
 spec fn moved(lot: Lot, movement: Movement) -> Lot? {
@@ -56,4 +66,16 @@ pub proof fn returned_goods_stay_free(kg: PositiveWeight, cost: Cost, movements:
 
   returns_are_remembered(kg, cost, movements)
   only_used_and_untouched_goods_are_charged(lot, min(lot.most_used, lot.kg) - lot.used)
+}
+
+// No paperwork puts goods on the shelf that a count didn't see, or hides ones that it did. The
+// shelf only has less while the receipt is too light for them. Until a count, nothing is lost.
+pub proof fn the_last_count_stands(kg: PositiveWeight, cost: Cost, movements: [Movement]) {
+  spec story = story_of(Lot.new(kg, cost), movements)
+  spec not_used = story.lot.kg.units - story.lot.used.units
+  claim story.lot.on_shelf().units == min(story.seen else not_used, not_used)
+
+  if movements.size > 0 {
+    the_last_count_stands(kg, cost, movements[..movements.size - 1])
+  }
 }

@@ -41,8 +41,8 @@ data Sack {
   supplier: Int,
   kg: F64,
   cost: F64,
-  lost: F64 = 0,
   returned: F64 = 0,  // Put back, and not drawn again.
+  seen: F64? = none,  // What the last count saw, less what has left the storeroom since.
 }
 
 data Line is json.Json { ingredient_id: Int, kg: F64, price_per_kg: F64 }
@@ -109,7 +109,11 @@ fn Books.kept(self, sack: Int, batch: Int) -> F64 {
 }
 
 fn Books.out(self, sack: Int) -> F64 { picks.sum(batch => @kept(sack, batch)) }
-fn Books.on_shelf(self, sack: Int) -> F64 { @sacks[sack].kg - @sacks[sack].lost - @out(sack) }
+fn Books.not_used(self, sack: Int) -> F64 { @sacks[sack].kg - @out(sack) }
+
+fn Books.on_shelf(self, sack: Int) -> F64 {
+  min(@sacks[sack].seen else @not_used(sack), @not_used(sack))
+}
 
 // The sacks of an ingredient that a batch kept some of.
 fn Books.sacks_in(self, batch: Int, ingredient: Int) -> List<Int> {
@@ -118,8 +122,9 @@ fn Books.sacks_in(self, batch: Int, ingredient: Int) -> List<Int> {
 
 fn Books.loss(self, at: Int, batch: Int) -> F64 {
   sack = @sacks[at]
-  never_drawn = max(sack.kg - @out(at) - sack.returned, 0.0)
-  min(sack.lost, never_drawn) * sack.price() * @kept(at, batch) / (sack.kg - sack.lost)
+  lost = @not_used(at) - @on_shelf(at)
+  never_drawn = max(@not_used(at) - sack.returned, 0.0)
+  min(lost, never_drawn) * sack.price() * @kept(at, batch) / (sack.kg - lost)
 }
 
 fn is_near(a: F64, b: F64, within: F64) -> Bool { (a - b).abs() <= within }
@@ -159,6 +164,7 @@ fn Books.draw(edit self, plant: Factory, sack: Int, kg: Int, batches: [Int]) {
   exact = weights.map(weight => F64(kg) * weight / weights.sum())
   @draws.push(Drawn { sack, held: held_in(reply, exact) })
   @sacks[sack].returned = max(@sacks[sack].returned - F64(kg), 0.0)
+  @sacks[sack].seen = @sacks[sack].seen.map(seen => seen - F64(kg))
 }
 
 fn Books.put_back(edit self, plant: Factory, draw: Int, kg: Int, named: Pick?) {
@@ -171,13 +177,15 @@ fn Books.put_back(edit self, plant: Factory, draw: Int, kg: Int, named: Pick?) {
 
   exact = picks.map(batch => held[batch] - F64(kg) * open[batch] / open.sum())
   @draws[draw].held = held_in(reply, exact)
-  @sacks[@draws[draw].sack].returned += F64(kg)
+  edit sack = @sacks[@draws[draw].sack]
+  sack.returned += F64(kg)
+  sack.seen = sack.seen.map(seen => seen + F64(kg))
 }
 
 fn Books.count(edit self, plant: Factory, sack: Int, kg: Int) {
-  missing = @sacks[sack].kg - @out(sack) - F64(kg)
-  expect plant.count(sack + 1, Kg(kg)).status() == if missing >= -dust { 201 } else { 409 }
-  if missing >= -dust { @sacks[sack].lost = missing }
+  fits = F64(kg) <= @not_used(sack) + dust
+  expect plant.count(sack + 1, Kg(kg)).status() == if fits { 201 } else { 409 }
+  if fits { @sacks[sack].seen = F64(kg) }
 }
 
 fn Sack.invoice(self) -> Text {
@@ -189,10 +197,7 @@ fn Books.correct(edit self, plant: Factory, at: Int, right: Sack) {
   fits = @out(at) <= right.kg + dust
   expect plant.buyer.put("/receipts/{at + 1}", right.invoice()).status()
     == if fits { 200 } else { 409 }
-  if not fits { return }
-
-  lost = if right.lost > dust { max(right.lost + right.kg - @sacks[at].kg, 0.0) } else { 0.0 }
-  @sacks[at] = Sack { ..right, lost }
+  if fits { @sacks[at] = right }
 }
 
 fn Books.replan(edit self, plant: Factory, batch: Int, pot: Pot) {
@@ -537,4 +542,27 @@ test "the server agrees with the model all through long days, which reach every 
   var verdicts = List<Verdict>()
   for seed in 0..12 { verdicts += work_a_long_day(u64(seed)) }
   for verdict in Verdict.all { expect verdicts.count(each => each == verdict) >= 10 }
+}
+
+// Those days seldom come back to one sack often enough to count it, and then reweigh it both ways.
+test "the server agrees with the model as one delivery is counted and reweighed" {
+  set_time_limit(5m)
+  var rng = random.new(u64(each(0..4)))
+  with_server(() => {
+    plant = open_factory()
+    var books = open_books(plant)
+    for _ in 0..40 {
+      (batch, few) = (Pick(rng.below(4)), Amount(1 + rng.below(6)))
+      books.act(plant, match rng.below(6) {
+        0 => :draw(0, few, batch)
+        1 => :put_back(0, 1, none)
+        2 => :count(0, Amount(1 + rng.below(25)))
+        else => :reweigh(0, Amount(1 + rng.below(10)))
+      })
+
+      books.check_deliveries(plant)
+    }
+
+    _ = books.check(plant)
+  })
 }

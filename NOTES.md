@@ -18,6 +18,7 @@ SPEC.md is a short brief. These are the places where the owner might want anothe
 5. Nobody draws more than is on the shelf, or returns more than they hold, even at the same moment as someone else.
 6. A batch is compared with the recipe that was in force on the day it was made.
 7. People record only what belongs to their job.
+8. Correcting a receipt never puts back on the shelf what a count didn't see, or forgets a return.
 
 ## Other rules
 - There's one factory and one currency, and every ingredient is weighed in kilograms. Packaging and labor aren't costed.
@@ -31,7 +32,7 @@ SPEC.md is a short brief. These are the places where the owner might want anothe
 - A return that names no batch is credited to the draw's batches in proportion to what each still holds.
 - A count replaces the last one. It can't be more than was received and not used, so correct the receipt first.
 - The part of a loss that falls on goods still on the shelf waits for the batches that draw them.
-- Correcting a receipt's weight changes its loss first, if it has one, and otherwise its shelf. It can't go below what has been used. Returned goods stay free through any number of corrections, but a loss that one correction wiped out only comes back with a new count.
+- Once a delivery has been counted, correcting its weight changes its loss, even if the count found nothing missing. The shelf only shrinks while the weight is too low for it. Before any count, a correction changes the shelf. The weight can't go below what has been used.
 - The odd cents of a delivery fall by batch id, so a late draw or return can move one between batches.
 - A receipt's date is only a record. A batch may draw on a delivery that's dated after it.
 - A supplier's figures cover what finished batches kept, of ingredients that their recipes have, within the report's filter. They leave out storeroom loss.

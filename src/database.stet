@@ -165,5 +165,16 @@ pub Migrations is db.Schema {
       "receipt",
       "new.most_used = greatest(old.most_used, new.used)",
     ),
+    // This takes the books as they stand, so it restates no batch.
+    db.step(
+      "add_receipt_found",
+      """
+        alter table receipt add column found numeric(9, 3),
+          add constraint loss_follows_count
+            check (lost = greatest(kg - coalesce(found, kg), 0)) not valid;
+        update receipt set found = kg - lost where id in (select receipt_id from stock_count)
+        """,
+    ),
+    db.step("validate_receipt_found", "alter table receipt validate constraint loss_follows_count"),
   ]
 }

@@ -130,6 +130,9 @@ test "the database refuses books that don't agree, whoever writes them" {
     with db.Pool = db.new_pool(), db.Db = test_db.of_scene() {
       expect db.execute("update receipt set recorded_by = 1") succeeds
       expect db.execute("update receipt set lost = 51") fails _
+      expect db.execute("update receipt set found = 49, lost = 51") fails _
+      expect db.execute("update receipt set found = 90, lost = 10") succeeds
+      expect db.execute("update receipt set kg = 110") fails _
       expect db.execute("update receipt set used = 49") fails _
       expect db.execute("update draw set kg = 51") fails _
       expect db.execute(

@@ -3,15 +3,16 @@ part of lots
 
 pub type Movement = draw(Weight) | put_back(Weight) | count(Weight) | correct(PositiveWeight, Cost)
 
-// The last two are in grams. They're kept from the movements alone, and know nothing of the books.
+// All but `lot` is kept from the movements alone, and knows nothing of the books.
 pub spec data Story {
   lot: Lot,
-  returned: Int,  // Put back, and not drawn again.
-  seen: Int?,     // What the last count saw, less what has left the storeroom since.
+  returned: Int,  // Grams that were put back, and not drawn again.
+  is_counted: Bool,
+  seen: Int,  // Grams that the last count saw, less what has left the storeroom since.
 }
 
 pub spec fn story_of(first: Lot, movements: [Movement]) -> Story {
-  last = movements.last() else return Story { lot: first, returned: 0, seen: none }
+  last = movements.last() else return Story { lot: first, returned: 0, is_counted: false, seen: 0 }
   story_after(story_of(first, movements[..movements.size - 1]), last)
 }
 
@@ -24,14 +25,14 @@ spec fn story_after(story: Story, movement: Movement) -> Story {
     :count(_) | :correct(_, _) => story.returned
   }
 
-  seen: Int? = match movement {
+  seen = match movement {
     :count(kg) => kg.units
-    :draw(kg) => story.seen.map(grams => grams - kg.units)
-    :put_back(kg) => story.seen.map(grams => grams + kg.units)
+    :draw(kg) => story.seen - kg.units
+    :put_back(kg) => story.seen + kg.units
     :correct(_, _) => story.seen
   }
 
-  Story { lot, returned, seen }
+  Story { lot, returned, is_counted: story.is_counted or movement is :count(_), seen }
 }
 
 spec fn moved(lot: Lot, movement: Movement) -> Lot? {
@@ -73,9 +74,18 @@ pub proof fn returned_goods_stay_free(kg: PositiveWeight, cost: Cost, movements:
 pub proof fn the_last_count_stands(kg: PositiveWeight, cost: Cost, movements: [Movement]) {
   spec story = story_of(Lot.new(kg, cost), movements)
   spec not_used = story.lot.kg.units - story.lot.used.units
-  claim story.lot.on_shelf().units == min(story.seen else not_used, not_used)
+  claim story.lot.on_shelf().units
+    == if story.is_counted { min(story.seen, not_used) } else { not_used }
+
+  counts_are_remembered(kg, cost, movements)
+}
+
+proof fn counts_are_remembered(kg: PositiveWeight, cost: Cost, movements: [Movement]) {
+  spec story = story_of(Lot.new(kg, cost), movements)
+  claim (story.lot.found is not none) == story.is_counted
+  claim if story.lot.found is some(found) { found.units == story.lot.used.units + story.seen }
 
   if movements.size > 0 {
-    the_last_count_stands(kg, cost, movements[..movements.size - 1])
+    counts_are_remembered(kg, cost, movements[..movements.size - 1])
   }
 }

@@ -10,15 +10,17 @@ pub type Lot {
   pub readonly cost: Cost,
   pub readonly used: Weight,       // Drawn, and not returned.
   pub readonly most_used: Weight,  // The highest that `used` has been, even if `kg` is now less.
-  pub readonly lost: Weight,       // Missing at the last count.
+  pub readonly found: Weight?,     // Used or on the shelf at the last count, whatever `kg` is now.
+  pub readonly lost: Weight,       // The rest of `kg`.
 }
   claim @used + @lost <= @kg
   claim @used <= @most_used
+  claim @lost == max(@kg - (@found else @kg), 0)
 
 pub Lot is Row
 
 pub fn Lot.new(kg: PositiveWeight, cost: Cost) -> Lot {
-  Lot { kg, cost, used: 0, most_used: 0, lost: 0 }
+  Lot { kg, cost, used: 0, most_used: 0, found: none, lost: 0 }
 }
 
 pub fn Lot.on_shelf(self) -> Kg { @kg - @used - @lost }
@@ -54,25 +56,21 @@ pub fn Lot.after_count(self, counted: Weight) -> Lot? {
   claim if result is some(after) { after.kg == @kg and after.cost == @cost }
 
   if counted > @kg - @used { return none }
-  Lot { ..self, lost: @kg - @used - counted }
+  Lot { ..self, found: @used + counted, lost: @kg - @used - counted }
 }
 
-// If a count has found a loss, the shelf is known, so a change of weight is a change of loss.
-// `most_used` stays, since this weight may be a slip too, and the next one mustn't forget a return.
+// After a count the shelf is known, so a change of weight is a change of loss. `most_used` and
+// `found` stay, since this weight may be a slip too, and the next one mustn't forget either.
 pub fn Lot.after_correction(self, kg: PositiveWeight, cost: Cost) -> Lot? {
   claim (result is not none) == (@used <= kg)
   claim if result is some(after) {
     after.kg == kg and after.cost == cost and after.used == @used and after.most_used == @most_used
   }
 
-  // Without a loss it makes none, and with one it moves the shelf only once the loss is gone.
-  claim if result is some(after) {
-    after.lost == if @lost == 0 { 0 } else { max(@lost + kg - @kg, 0) }
-  }
+  claim if result is some(after) { after.found == @found }
 
   if kg < @used { return none }
-  lost = if @lost == 0 { Kg(0) } else { max(kg - @used - @on_shelf(), 0) }
-  Lot { ..self, kg, cost, lost }
+  Lot { ..self, kg, cost, lost: max(kg - (@found else kg), 0) }
 }
 
 // ## Charges
@@ -156,6 +154,20 @@ pub proof fn a_return_undoes_its_draw(
     and drawn.after_return(returned) is some(corrected)
     and lot.after_draw(kept) is some(exact)
     and corrected.charge(before, own) == exact.charge(before, own)
+}
+
+// A slip that's put right leaves no mark on the books.
+pub proof fn only_the_last_correction_counts(
+  lot: Lot,
+  slip_kg: PositiveWeight,
+  slip_cost: Cost,
+  kg: PositiveWeight,
+  cost: Cost,
+) {
+  claim if lot.after_correction(slip_kg, slip_cost) is some(slipped) {
+    slipped.after_correction(kg, cost) == lot.after_correction(kg, cost)
+      and slipped.after_correction(lot.kg, lot.cost) == lot
+  }
 }
 
 // Whatever a later count finds, the batches pay for none of what was returned, but for a cent of

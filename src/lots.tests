@@ -33,7 +33,7 @@ test "goods that turn up again are no longer charged" {
   expect found.charge(0, 60).storeroom_loss == 0
 }
 
-test "a corrected weight changes the loss first, if there is one, and otherwise the shelf" {
+test "a corrected weight changes the loss once there's been a count, and until then the shelf" {
   counted = delivery(60, 0, 30)
   expect counted.after_correction(110, 200).map(lot => (lot.lost, lot.on_shelf())) == (20, 30)
   expect counted.after_correction(95, 200).map(lot => (lot.lost, lot.on_shelf())) == (5, 30)

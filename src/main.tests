@@ -118,7 +118,7 @@ fn divide_the_work(name: Str) -> Customer {
       ([buyer, cook, packer], "select * from settings"),
       (
         [cook, packer],
-        "select id, supplier_id, ingredient_id, received_on, kg, cost, lost from receipt",
+        "select id, supplier_id, ingredient_id, received_on, kg, cost, found, lost from receipt",
       ),
       ([buyer, packer], "select * from share"),
       ([buyer, packer], "select id, soup_id, made_on, planned_tubs from batch"),

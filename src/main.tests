@@ -21,6 +21,14 @@ test "only the controller hands out tokens, and a new token ends the last one" {
   })
 }
 
+test "the admin's token is a setting, so no route pretends to replace it" {
+  with_server(() => {
+    reply = hire("ann", :controller).post("/accounts/1/token", "")
+    expect reply.status() == 409 and reply.text_at("code") == "token_is_a_setting"
+    expect controller().get("/accounts").status() == 200
+  })
+}
+
 // Each route that isn't for everyone, and who may call it besides the controller.
 const restricted: List<(Text, Text, Role?)> = [
   ("POST", "/accounts", none),

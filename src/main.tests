@@ -21,6 +21,20 @@ test "only the controller hands out tokens, and a new token ends the last one" {
   })
 }
 
+test "whoever has an account's token is shut out just when it's said to be replaced" {
+  with_server(() => {
+    holders = [controller()] + Role.all.map(role => hire(role.name, role))
+    boss = hire("boss", :controller)
+
+    // That's every account but the boss's, in the order of their ids.
+    expect boss.get("/accounts").int_at("items.size") == holders.size + 1
+    for at, holder in holders {
+      is_replaced = boss.post("/accounts/{at + 1}/token", "").status() == 201
+      expect holder.get("/soups").status() == if is_replaced { 401 } else { 200 }
+    }
+  })
+}
+
 test "the admin's token is a setting, so no route pretends to replace it" {
   with_server(() => {
     reply = hire("ann", :controller).post("/accounts/1/token", "")

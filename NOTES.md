@@ -19,6 +19,7 @@ SPEC.md is a short brief. These are the places where the owner might want anothe
 6. A batch is compared with the recipe that was in force on the day it was made.
 7. People record only what belongs to their job.
 8. Correcting a receipt never puts back on the shelf what a count didn't see, or forgets a return.
+9. An account has one token at most, and one that's been replaced no longer works.
 
 ## Other rules
 - There's one factory and one currency, and every ingredient is weighed in kilograms. Packaging and labor aren't costed.

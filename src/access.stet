@@ -56,7 +56,7 @@ fn account_doing(job: Role, by: Employee) -> Int {
 }
 
 // The first migration adds this account, which is a controller.
-const admin_id: Str = "1"
+pub const admin_id = 1
 
 data TokenOwner is Row { id: Int, role: Role }
 
@@ -67,7 +67,7 @@ pub fn sign_in(request: http.SignInRequest, admin_token: keys.Key) -> auth.SignI
   }
 
   if proof is not none {
-    return auth.by_proof_lookup(proof, _ => :found(copy admin_id, Int(Role.controller)))
+    return auth.by_proof_lookup(proof, _ => :found("{admin_id}", Int(Role.controller)))
   }
 
   auth.by_hash(request.bearer(), hash => {

@@ -1,4 +1,5 @@
 // The controller adds accounts, and hands out their tokens.
+import error
 import json { Json }
 import sql { Row }
 import server/auth
@@ -34,6 +35,13 @@ fn list_accounts(controller: Controller, paging: Paging) -> Page<Account> {
 
 // The account's last token stops working. `must_change` fails with 404 if no row matches.
 fn replace_token(controller: Controller, edit tx: Tx, id: Int) -> http.Response {
+  if id == access.admin_id {
+    fail error.conflict(
+      "To replace the admin's token, change ADMIN_TOKEN and restart.",
+      code: "token_is_a_setting",
+    )
+  }
+
   token = auth.new_token()
   tx.must_change(
     "update {access.accounts(controller)} set token_hash = {token.hash} where id = {id}"

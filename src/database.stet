@@ -176,5 +176,14 @@ pub Migrations is db.Schema {
         """,
     ),
     db.step("validate_receipt_found", "alter table receipt validate constraint loss_follows_count"),
+    // So changing ADMIN_TOKEN shuts out everyone who could sign in as the admin.
+    db.step(
+      "admin_has_no_stored_token",
+      """
+        update account set token_hash = null where id = 1;
+        alter table account add constraint admin_has_no_stored_token
+          check (id <> 1 or token_hash is null)
+        """,
+    ),
   ]
 }

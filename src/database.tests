@@ -1,7 +1,7 @@
 import keys { KeyChecks }
 import sql
 import server/db { Schema }
-import server/scenarios
+import server/scenarios { anonymous }
 import server/test_db
 import ./factory { controller, delivery, test_keys }
 import ./main as server
@@ -30,5 +30,22 @@ test "counts from before `found` was stored stand too" {
     }
 
     expect shelves() == ["110.000", "100.000", "70.000"]
+  })
+}
+
+const stored_tokens: Sql = """
+  update account set token_hash = sha256('for the admin');
+  insert into account (name, role, token_hash) values ('ann', 'cook', sha256('for ann'))
+  """
+
+fn status_with(token: Str) -> Int {
+  anonymous().with_header("authorization", "Bearer {token}").get("/soups").status()
+}
+
+test "a token that was stored for the admin ends, and nobody else's does" {
+  test_db.run(server.main, Migrations.steps[..19], inserts: [stored_tokens], () => {
+    expect status_with("for the admin") == 401
+    expect status_with("for ann") == 200
+    expect controller().get("/soups").status() == 200
   })
 }

@@ -4,10 +4,12 @@
 SPEC.md is a short brief. These are the places where the owner might want another answer.
 
 - **Who bears a storeroom loss?** We spread a delivery's loss over the part of it that survived, so each batch bears it in proportion to the weight that it used. A batch that used little of a delivery that then rotted can bear a lot. If no batch used the delivery, none is charged.
-- **What if goods are returned, and then lost?** They're "never charged to the batch", so we write them off. A count can't tell which goods went missing. We take it that cooks use returned goods first, and that goods which were never drawn go missing first.
+- **What if goods are returned, and then lost?** They're "never charged to the batch", so we write them off. A count can't tell which goods went missing. We take it that cooks use returned goods first, and that goods which were never drawn go missing first. So once a whole delivery has been drawn and partly returned, no later loss of it shows in any batch, only in the delivery's trace. That includes a mistyped draw, which only a return can undo. The alternative is a way to cancel a draw.
+- **What if a draw or a return is entered after a count that already saw it?** They have no date, so we take them in the order entered. If a count finds 30 kg missing and the cook then enters the forgotten draw of 30 kg, it's both used and lost until someone counts again, or it's refused if the shelf has less. The alternative is to have each say when it happened.
 - **How is a shared draw assigned?** By what each batch's recipe calls for at its planned number of tubs. A cook who knows the real split records a draw for each batch.
 - **How many batches are "required" before a supplier is flagged?** Three, until the controller sets another number. They're counted for each ingredient.
-- **Cheap, and dearer per tub, than whom?** Than another supplier of that ingredient who also has the required batches. If there's none, than the recipes' standard price and yield, taking each batch by its own recipe.
+- **Cheap, and dearer per tub, than whom?** Than another supplier of that ingredient who also has the required batches. If there's none, than the recipes' standard price and yield, taking each batch by its own recipe. So two cheap suppliers with the same poor yield aren't flagged, though either would be alone. The alternative is to compare with the recipes always, which blames suppliers for the factory's own waste.
+- **Whose fault is a poor yield?** Every supplier's in the batch. If bad carrots cost a fifth of the tubs, a lone cream supplier a little under the recipe's price is flagged. And a recipe that's loosened to suit a poor supplier clears it. The alternative needs the trimmings of each ingredient to be weighed.
 - **Are the books ever closed?** No. A late draw, return, count or correction restates the batches that it touches, even finished ones.
 
 ## Rules that must always hold
@@ -25,16 +27,18 @@ SPEC.md is a short brief. These are the places where the owner might want anothe
 - There's one factory and one currency, and every ingredient is weighed in kilograms. Packaging and labor aren't costed.
 - Everyone who's signed in can see prices, on receipts, recipes and traces.
 - A batch is finished once its tubs are counted, even at zero. A recount replaces the count.
+- A supplier, ingredient or soup can't be renamed or merged, and names are compared exactly, so "Dale" and "dale" are two suppliers.
 - A recipe is never edited or removed. A new one with the same date replaces it, and one that's backdated restates the batches that it covers.
 - A batch can't be started on, or moved to, a day when its soup has no recipe.
 - An ingredient that the recipe lacks has no price difference. All that was paid for it is a change of proportions, and its weight counts toward the yield.
 - A shared draw of an ingredient that's in none of the batches' recipes goes by planned tubs. If it's in only some, the draw is refused.
+- Each batch's need of a shared draw is rounded up to a milligram before they're compared.
 - A draw's shares are fixed when it's made. Correcting a recipe, a batch or a receipt doesn't move them.
 - A return that names no batch is credited to the draw's batches in proportion to what each still holds.
 - A count replaces the last one. It can't be more than was received and not used, so correct the receipt first.
 - The part of a loss that falls on goods still on the shelf waits for the batches that draw them.
 - Once a delivery has been counted, correcting its weight changes its loss, even if the count found nothing missing. The shelf only shrinks while the weight is too low for it. Before any count, a correction changes the shelf. The weight can't go below what has been used.
-- The odd cents of a delivery fall by batch id, so a late draw or return can move one between batches.
+- The odd cents of a delivery fall by batch id, so a late draw or return can move one between batches. An odd cent shows as `price`, even on goods bought at the recipe's price.
 - A receipt's date is only a record. A batch may draw on a delivery that's dated after it.
 - A supplier's figures cover what finished batches kept, of ingredients that their recipes have, within the report's filter. They leave out storeroom loss.
 - A tie is never flagged. Prices are compared as the report shows them, to four places. A supplier has to be dearer per tub even with each total moved in its favor by a hundredth of a cent, or a milligram.

@@ -112,6 +112,11 @@ pub fn Factory.draw(self, receipt: Int, kg: Kg, batches: [Int]) -> Reply {
   @cook.post("/draws", body.finish())
 }
 
+pub fn Factory.draw_late(self, receipt: Int, kg: Kg, batches: [Int]) -> Reply {
+  body = json.object().put("receipt_id", receipt).put("kg", kg).put("batch_ids", batches)
+  @cook.post("/draws", body.put("before_count", true).finish())
+}
+
 pub fn Factory.on_shelf(self, receipt: Int) -> Kg {
   Kg.read(@cook.get("/receipts/{receipt}").json_at("on_shelf_kg")) else panic("it's a weight")
 }

@@ -1,0 +1,82 @@
+// Mending a draw that was forgotten.
+import json
+import keys { KeyChecks }
+import server/scenarios { Reply }
+import ./amounts { Kg, Usd }
+import ./factory {
+  Factory, add_recipe, carrot, carrot_soup, controller, open_factory, test_keys, with_server,
+}
+
+with scenarios
+with Keys, KeyChecks = test_keys()
+
+const carrots = 1
+const a = 1
+const b = 2
+
+// The recipe is 100 kg of carrots at $1 for 100 tubs, and the delivery is 100 kg for $100. Batches
+// a and b are finished.
+fn with_delivery(scene: fn(Factory)) {
+  with_server(() => {
+    plant = open_factory()
+    _ = add_recipe(carrot_soup, "2027-01-01", [(carrot, 100, 1)])
+    _ = plant.receive(carrot, 100, 100)
+    for _ in [a, b] { plant.pack(plant.start_batch(), 100) }
+    scene(plant)
+  })
+}
+
+fn kg_at(reply: Reply, path: Str) -> Kg { json.decode<Kg>(reply.json_at(path)) }
+fn usd_at(reply: Reply, path: Str) -> Usd { json.decode<Usd>(reply.json_at(path)) }
+
+fn used_lost_and_on_shelf() -> (Kg, Kg, Kg) {
+  shown = controller().get("/receipts/{carrots}")
+  (kg_at(shown, "used_kg"), kg_at(shown, "lost_kg"), kg_at(shown, "on_shelf_kg"))
+}
+
+fn cost_and_loss(batch: Int) -> (Usd, Usd) {
+  report = controller().get("/batches/{batch}/cost")
+  (usd_at(report, "cost.actual"), usd_at(report, "cost.storeroom_loss"))
+}
+
+fn loss_not_charged() -> Usd {
+  usd_at(controller().get("/receipts/{carrots}/trace"), "loss_not_charged")
+}
+
+fn is_conflict(reply: Reply, code: Str) -> Bool {
+  reply.status() == 409 and reply.text_at("code") == code
+}
+
+test "another batch doesn't pay for a forgotten draw, though the shelf was counted empty" {
+  with_delivery(plant => {
+    _ = plant.draw(carrots, 70, [a])
+    _ = plant.count(carrots, 0)
+    expect is_conflict(plant.draw_late(carrots, 30.001, [b]), "more_than_lost")
+    expect plant.draw_late(carrots, 30, [b]).status() == 201
+    expect used_lost_and_on_shelf() == (100, 0, 0)
+    expect cost_and_loss(a) == (70, 0) and cost_and_loss(b) == (30, 0)
+  })
+}
+
+test "a forgotten draw comes out of what a count found missing" {
+  with_delivery(plant => {
+    expect is_conflict(plant.draw_late(carrots, 30, [a]), "more_than_lost")
+    _ = plant.count(carrots, 70)
+    expect plant.draw_late(carrots, 30, [a]).status() == 201
+    expect used_lost_and_on_shelf() == (30, 0, 70)
+    expect cost_and_loss(a) == (30, 0)
+  })
+}
+
+test "a forgotten draw doesn't use up goods that were returned after the count" {
+  with_delivery(plant => {
+    _ = plant.draw(carrots, 50, [a])
+    _ = plant.count(carrots, 20)
+    _ = plant.put_back(plant.draw(carrots, 20, [a]).int_at("id"), 20)
+    expect plant.draw_late(carrots, 30, [b]).status() == 201
+    _ = plant.count(carrots, 0)
+    expect used_lost_and_on_shelf() == (80, 20, 0)
+    expect cost_and_loss(a) == (50, 0) and cost_and_loss(b) == (30, 0)
+    expect loss_not_charged() == 20
+  })
+}

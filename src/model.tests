@@ -22,6 +22,7 @@ type OneOfThree = Int where 1 <= it <= 3
 type Action =
   | draw(Pick, Amount, Pick)
   | shared_draw(Pick, Amount, Pick?)  // For all the batches, or all but one.
+  | late_draw(Pick, Amount, Pick?)    // For one batch, or all of them.
   | put_back(Pick, Amount, Pick?)
   | count(Pick, Amount?)
   | reweigh(Pick, Amount)
@@ -36,14 +37,11 @@ type Actions = List<Action> where it.size <= 30
 
 // ## The books
 
-data Sack {
-  ingredient: Int,
-  supplier: Int,
-  kg: F64,
-  cost: F64,
-  returned: F64 = 0,  // Put back, and not drawn again.
-  seen: F64? = none,  // What the last count saw, less what has left the storeroom since.
-}
+// What left the storeroom, came back to it, or was seen in it.
+type Event = took(F64) | gave_back(F64) | saw(F64)
+
+// The events are in the order that they happened, whenever they were entered.
+data Sack { ingredient: Int, supplier: Int, kg: F64, cost: F64, events: List<Event> = [] }
 
 data Line is json.Json { ingredient_id: Int, kg: F64, price_per_kg: F64 }
 data Formula { tubs: Int, lines: List<Line> }
@@ -104,6 +102,34 @@ fn Books.kg_per_tub(self, batch: Int, ingredient: Int) -> F64? {
 
 fn Sack.price(self) -> F64 { @cost / @kg }
 
+// Put back, and not drawn again.
+fn Sack.returned(self) -> F64 {
+  var returned = 0.0
+  for event in @events {
+    returned = match event {
+      :took(kg) => max(returned - kg, 0.0)
+      :gave_back(kg) => returned + kg
+      :saw(_) => returned
+    }
+  }
+
+  returned
+}
+
+// What the last count saw, less what has left the storeroom since.
+fn Sack.seen(self) -> F64? {
+  var seen: F64? = none
+  for event in @events {
+    seen = match event {
+      :took(kg) => seen.map(before => before - kg)
+      :gave_back(kg) => seen.map(before => before + kg)
+      :saw(kg) => kg
+    }
+  }
+
+  seen
+}
+
 fn Books.kept(self, sack: Int, batch: Int) -> F64 {
   @draws.filter(each => each.sack == sack).sum(each => each.held[batch])
 }
@@ -112,8 +138,10 @@ fn Books.out(self, sack: Int) -> F64 { picks.sum(batch => @kept(sack, batch)) }
 fn Books.not_used(self, sack: Int) -> F64 { @sacks[sack].kg - @out(sack) }
 
 fn Books.on_shelf(self, sack: Int) -> F64 {
-  min(@sacks[sack].seen else @not_used(sack), @not_used(sack))
+  min(@sacks[sack].seen() else @not_used(sack), @not_used(sack))
 }
+
+fn Books.lost(self, sack: Int) -> F64 { @not_used(sack) - @on_shelf(sack) }
 
 // The sacks of an ingredient that a batch kept some of.
 fn Books.sacks_in(self, batch: Int, ingredient: Int) -> List<Int> {
@@ -122,8 +150,8 @@ fn Books.sacks_in(self, batch: Int, ingredient: Int) -> List<Int> {
 
 fn Books.loss(self, at: Int, batch: Int) -> F64 {
   sack = @sacks[at]
-  lost = @not_used(at) - @on_shelf(at)
-  never_drawn = max(@not_used(at) - sack.returned, 0.0)
+  lost = @lost(at)
+  never_drawn = max(@not_used(at) - sack.returned(), 0.0)
   min(lost, never_drawn) * sack.price() * @kept(at, batch) / (sack.kg - lost)
 }
 
@@ -148,11 +176,25 @@ fn held_in(reply: Reply, exact: [F64]) -> List<F64> {
   held
 }
 
-fn Books.draw(edit self, plant: Factory, sack: Int, kg: Int, batches: [Int]) {
-  reply = plant.draw(sack + 1, Kg(kg), batches.map(batch => batch + 1))
+fn Books.draw(
+  edit self,
+  plant: Factory,
+  sack: Int,
+  kg: Int,
+  batches: [Int],
+  is_late: Bool = false,
+) {
+  ids = batches.map(batch => batch + 1)
+  reply = if is_late {
+    plant.draw_late(sack + 1, Kg(kg), ids)
+  } else {
+    plant.draw(sack + 1, Kg(kg), ids)
+  }
+
   needs = batches.map(batch => @kg_per_tub(batch, @sacks[sack].ingredient))
   is_mixed = needs.any(need => need is none) and needs.any(need => need is not none)
-  fits = F64(kg) <= @on_shelf(sack) + dust and not is_mixed
+  available = if is_late { @lost(sack) } else { @on_shelf(sack) }
+  fits = F64(kg) <= available + dust and not is_mixed
   expect reply.status() == if fits { 201 } else { 409 }
   if not fits { return }
 
@@ -163,8 +205,10 @@ fn Books.draw(edit self, plant: Factory, sack: Int, kg: Int, batches: [Int]) {
 
   exact = weights.map(weight => F64(kg) * weight / weights.sum())
   @draws.push(Drawn { sack, held: held_in(reply, exact) })
-  @sacks[sack].returned = max(@sacks[sack].returned - F64(kg), 0.0)
-  @sacks[sack].seen = @sacks[sack].seen.map(seen => seen - F64(kg))
+  edit events = @sacks[sack].events
+  last_count = events.find_last_where(event => event is :saw(_))
+  at = if is_late { last_count else panic("only a count finds a loss") } else { events.size }
+  events.insert(at, :took(F64(kg)))
 }
 
 fn Books.put_back(edit self, plant: Factory, draw: Int, kg: Int, named: Pick?) {
@@ -177,15 +221,13 @@ fn Books.put_back(edit self, plant: Factory, draw: Int, kg: Int, named: Pick?) {
 
   exact = picks.map(batch => held[batch] - F64(kg) * open[batch] / open.sum())
   @draws[draw].held = held_in(reply, exact)
-  edit sack = @sacks[@draws[draw].sack]
-  sack.returned += F64(kg)
-  sack.seen = sack.seen.map(seen => seen + F64(kg))
+  @sacks[@draws[draw].sack].events.push(:gave_back(F64(kg)))
 }
 
 fn Books.count(edit self, plant: Factory, sack: Int, kg: Int) {
   fits = F64(kg) <= @not_used(sack) + dust
   expect plant.count(sack + 1, Kg(kg)).status() == if fits { 201 } else { 409 }
-  if fits { @sacks[sack].seen = F64(kg) }
+  if fits { @sacks[sack].events.push(:saw(F64(kg))) }
 }
 
 fn Sack.invoice(self) -> Text {
@@ -225,6 +267,8 @@ fn Books.act(edit self, plant: Factory, action: Action) {
   match action {
     :draw(sack, kg, batch) => @draw(plant, sack, kg, [batch])
     :shared_draw(sack, kg, but) => @draw(plant, sack, kg, picks.filter(batch => but != batch))
+    :late_draw(sack, kg, only) =>
+      @draw(plant, sack, kg, picks.filter(batch => only is none or only == batch), is_late: true)
     :put_back(age, kg, batch) => if age < @draws.size {
       @put_back(plant, @draws.size - 1 - age, kg, batch)
     }
@@ -340,7 +384,9 @@ fn Books.check_ingredient(self, report: Reply, row: Str, batch: Int, tubs: Int) 
 fn Books.check_deliveries(self, plant: Factory) {
   var charged = List.filled(4, 0.0)
   for at, sack in @sacks {
-    expect is_near(number(plant.cook.get("/receipts/{at + 1}"), "on_shelf_kg"), @on_shelf(at), dust)
+    shown = plant.cook.get("/receipts/{at + 1}")
+    expect is_near(number(shown, "on_shelf_kg"), @on_shelf(at), dust)
+    expect is_near(number(shown, "lost_kg"), @lost(at), dust)
     trace = plant.cook.get("/receipts/{at + 1}/trace")
     var found = number(trace, "on_shelf") + number(trace, "loss_not_charged")
     for link in 0..trace.int_at("links.size") {
@@ -507,7 +553,7 @@ fn next_action(edit rng: random.Rng) -> Action {
   (amount, few) = (Amount(1 + rng.below(25)), Amount(1 + rng.below(6)))
   (soup, maybe): (Soup, Pick?) =
     (Soup(1 + rng.below(2)), if rng.below(2) == 0 { second } else { none })
-  match rng.below(17) {
+  match rng.below(18) {
     0..=2 => :draw(first, amount, second)
     3..=4 => :shared_draw(first, amount, maybe)
     5..=7 => :put_back(first, few, maybe)
@@ -518,6 +564,7 @@ fn next_action(edit rng: random.Rng) -> Action {
     13 => :replan(first, soup, second, amount)
     14 => :pack(first, if maybe == 0 { none } else { amount })
     15 => :set_required(OneOfThree(1 + rng.below(3)))
+    16 => :late_draw(first, few, maybe)
     else => :add_recipe(soup, first, second)
   }
 }
@@ -563,6 +610,30 @@ test "the server agrees with the model as one delivery is counted and reweighed"
       books.check_deliveries(plant)
     }
 
+    _ = books.check(plant)
+  })
+}
+
+test "the server agrees with the model as one delivery's draws are mended" {
+  set_time_limit(5m)
+  var rng = random.new(u64(each(0..12)))
+  with_server(() => {
+    plant = open_factory()
+    var books = open_books(plant)
+    for _ in 0..20 {
+      (batch, amount) = (Pick(rng.below(4)), Amount(1 + rng.below(12)))
+      books.act(plant, match rng.below(8) {
+        0..=1 => :draw(0, amount, batch)
+        2..=4 => :put_back(Pick(rng.below(2)), Amount(1 + rng.below(6)), none)
+        5 => :count(0, Amount(1 + rng.below(25)))
+        else => :late_draw(0, amount, if batch == 0 { none } else { batch })
+      })
+
+      books.check_deliveries(plant)
+    }
+
+    // The books' idea of what was returned only shows once it's lost.
+    books.act(plant, :count(0, none))
     _ = books.check(plant)
   })
 }

@@ -185,5 +185,59 @@ pub Migrations is db.Schema {
           check (id <> 1 or token_hash is null)
         """,
     ),
+    // A delivery's draws, returns and counts happened in the order of their `place`, which each
+    // gets under the receipt's lock. `recorded_at` won't do, since it's from before the wait for
+    // that.
+    db.step(
+      "add_draw_place",
+      """
+        create sequence next_place;
+        alter table draw add column place bigint, alter place set default nextval('next_place')
+        """,
+    ),
+    db.step(
+      "add_return_place",
+      "alter table draw_return add column place bigint, alter place set default nextval('next_place')",
+    ),
+    db.step(
+      "add_count_place",
+      "alter table stock_count add column place bigint, alter place set default nextval('next_place')",
+    ),
+    // Older rows come first. Ids give their order within a table, and between tables there's only
+    // `recorded_at`.
+    db.step(
+      "fill_places",
+      """
+        with entered as (
+          select kind, id, max(recorded_at) over (partition by kind, receipt_id order by id) as at
+          from (
+            select 1 as kind, id, receipt_id, recorded_at from draw
+            union all select 2, draw_return.id, receipt_id, draw_return.recorded_at
+              from draw_return join draw on draw.id = draw_id
+            union all select 3, id, receipt_id, recorded_at from stock_count) every_row
+        ), placed as (
+          select kind, id, -row_number() over (order by at desc, kind desc, id desc) as place
+          from entered
+        ), draws as (
+          update draw set place = placed.place from placed where kind = 1 and placed.id = draw.id
+        ), returns as (
+          update draw_return set place = placed.place from placed
+          where kind = 2 and placed.id = draw_return.id
+        )
+        update stock_count set place = placed.place from placed
+        where kind = 3 and placed.id = stock_count.id
+        """,
+    ),
+    db.step("draw_has_place", "alter table draw alter place set not null"),
+    db.step("return_has_place", "alter table draw_return alter place set not null"),
+    db.step("count_has_place", "alter table stock_count alter place set not null"),
+    db.step(
+      "index_draw_by_receipt",
+      "create index concurrently if not exists draw_by_receipt on draw (receipt_id)",
+    ),
+    db.step(
+      "index_count_by_receipt",
+      "create index concurrently if not exists count_by_receipt on stock_count (receipt_id, place)",
+    ),
   ]
 }

@@ -49,3 +49,48 @@ test "a token that was stored for the admin ends, and nobody else's does" {
     expect controller().get("/soups").status() == 200
   })
 }
+
+// Of 100 kg, batch 1 drew 60 and returned 30, and a count saw 50. Batch 2 drew 20, drew 10 and
+// returned 5. The request for the 10 kg began first of all, and waited for the lock.
+const before_places: Sql = """
+  insert into ingredient (name) values ('carrot');
+  insert into supplier (name) values ('Dale Farm');
+  insert into soup (name) values ('carrot soup');
+  insert into recipe (soup_id, effective_from, tubs) values (1, '2027-01-01', 100);
+  insert into recipe_line values (1, 1, 100, 1);
+  insert into batch (soup_id, made_on, planned_tubs, tubs, recorded_by)
+    select 1, '2027-02-01', 100, 100, 1 from generate_series(1, 2);
+  do $$ begin
+    insert into receipt
+      (supplier_id, ingredient_id, received_on, kg, cost, used, most_used, found, lost, recorded_by)
+      values (1, 1, '2027-02-01', 100, 100, 55, 60, 80, 20, 1);
+    insert into draw (receipt_id, kg, recorded_by, recorded_at) values
+      (1, 60, 1, '2027-02-01 09:01Z'), (1, 20, 1, '2027-02-01 09:04Z'),
+      (1, 10, 1, '2027-02-01 09:00Z');
+    insert into share values (1, 1, 1, 60, 30), (2, 1, 2, 20, 5), (3, 1, 2, 10, 0);
+    insert into draw_return (draw_id, kg, recorded_by, recorded_at) values
+      (1, 30, 1, '2027-02-01 09:02Z'), (2, 5, 1, '2027-02-01 09:05Z');
+  end $$;
+  insert into stock_count (receipt_id, kg, recorded_by, recorded_at)
+    values (1, 50, 1, '2027-02-01 09:03Z')
+  """
+
+fn with_old_draws(scene: fn()) {
+  test_db.run(server.main, Migrations.steps[..20], inserts: [before_places], scene)
+}
+
+test "older draws, returns and counts are put in order, before any new one" {
+  with_old_draws(() => {
+    expect controller().post("/draws", `{"receipt_id":1,"kg":1,"batch_ids":[1]}`).status() == 201
+    with db.Pool = db.new_pool(), db.Db = test_db.of_scene() {
+      in_order = db.all<Text>("""
+        select name from (
+          select 'draw ' || id as name, place from draw
+          union all select 'return ' || id, place from draw_return
+          union all select 'count ' || id, place from stock_count) every_row
+        order by place
+        """)
+      expect in_order.join(", ") == "draw 1, return 1, count 1, draw 2, draw 3, return 2, draw 4"
+    }
+  })
+}

@@ -157,6 +157,7 @@ pub fn returns_to_write(_: Cook) -> Writable<Returns> { Returns.rows() }
 pub type Counts {}
 Counts is tables.Shared { name = "stock_count" }
 
+pub fn counts() -> sql.Rows<Counts> { Counts.rows().read_only() }
 pub fn counts_to_write(_: Buyer) -> Writable<Counts> { Counts.rows() }
 
 pub type Settings {}

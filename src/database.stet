@@ -239,5 +239,22 @@ pub Migrations is db.Schema {
       "index_count_by_receipt",
       "create index concurrently if not exists count_by_receipt on stock_count (receipt_id, place)",
     ),
+    // Mending a draw may also move `most_used`, but only toward what the draws and returns show.
+    db_rules.on_update(
+      "returns_are_remembered_when_mended",
+      "receipt",
+      """
+        new.most_used = greatest(old.most_used, new.used)
+          or new.most_used between symmetric old.most_used and (
+            select coalesce(max(total.used), 0) from (
+              select sum(move.kg) over (order by move.place) as used from (
+                select draw.kg, draw.place from draw where draw.receipt_id = new.id
+                union all select -draw_return.kg, draw_return.place
+                  from draw_return join draw on draw.id = draw_return.draw_id
+                  where draw.receipt_id = new.id
+              ) move) total)
+        """,
+    ),
+    db_rules.drop("returns_are_remembered"),
   ]
 }

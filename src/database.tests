@@ -94,3 +94,21 @@ test "older draws, returns and counts are put in order, before any new one" {
     }
   })
 }
+
+fn figures() -> List<Text> {
+  shown = controller().get("/receipts/1")
+  ["used_kg", "lost_kg", "on_shelf_kg"].map(name => shown.json_at(name))
+    + [1, 2].map(id => controller().get("/batches/{id}/cost").json_at("cost.actual"))
+}
+
+test "a forgotten draw goes before a count that's older than the places" {
+  with_old_draws(() => {
+    expect figures() == ["55.000", "20.000", "25.000", "37.50", "31.25"]
+    late = `{"receipt_id":1,"kg":20,"batch_ids":[1],"before_count":true}`
+    expect controller().post("/draws", late).status() == 201
+
+    // 80 kg have been out at once, so 5 kg of this loss were returned.
+    expect controller().post("/receipts/1/counts", `{"kg":0}`).status() == 201
+    expect figures() == ["75.000", "25.000", "0.000", "63.33", "31.67"]
+  })
+}

@@ -11,6 +11,7 @@ import ./access { Cook, Employee }
 import ./amounts { Kg, PositiveWeight, Weight }
 import ./batches { Batch }
 import ./catalog { Paging }
+import ./lots { Move }
 import ./receipts
 import ./recipes
 import ./shares
@@ -49,11 +50,39 @@ fn load(edit tx: Tx, id: Int) -> Draw {
   Draw { id, receipt_id: heading.receipt_id, kg: heading.kg, shares: held }
 }
 
+// A delivery's draws and returns on one side of its last count, in the order that they happened. If
+// it was never counted, none is before the count.
+fn moves(edit tx: Tx, receipt_id: Int, before_count: Bool) -> List<Move> {
+  tx.all<Move>("""
+    select draw_id, kg from (
+      select id as draw_id, receipt_id, kg, place from {access.draws()}
+      union all select draw_id, receipt_id, -draw_return.kg, draw_return.place
+        from {access.returns()} join {access.draws()} on draw.id = draw_id
+    ) move
+    where receipt_id = {receipt_id}
+      and ((place <= (select place from {last_count(receipt_id)} counted)) is true) = {before_count}
+    order by place
+    """)
+}
+
+data Place is Row { place: Int? }
+
+// A late draw shares this place, so it comes after all else that's before the count.
+fn last_count(receipt_id: Int) -> sql.Rows<Place> {
+  "select max(place) as place from {access.counts()} where receipt_id = {receipt_id}"
+}
+
 // ## Drawing
 
 type BatchIds = List<Int> where 1 <= it.size <= 100, "must have 1 to 100 batches"
 
-data NewDraw is Json { receipt_id: Int, kg: PositiveWeight, batch_ids: BatchIds }
+data NewDraw is Json {
+  receipt_id: Int,
+  kg: PositiveWeight,
+  batch_ids: BatchIds,
+  before_count: Bool = false,
+}
+
 data NewShare is Row { draw_id: Int, receipt_id: Int, batch_id: Int, drawn_kg: Kg }
 
 fn add_draw(cook: Cook, edit tx: Tx, new: NewDraw) -> Created<Draw> {
@@ -65,14 +94,23 @@ fn add_draw(cook: Cook, edit tx: Tx, new: NewDraw) -> Created<Draw> {
   books = access.receipts_to_draw_on(cook)
   locked = receipts.lock(edit tx, books, new.receipt_id)
   receipt = error.check_field("receipt_id", locked, "isn't a receipt")
-  lot = receipt.lot.after_draw(new.kg)
-    else fail error.conflict("That's more than is on the shelf.", code: "not_on_shelf")
+  lot = if new.before_count {
+    receipt.lot.after_late_draw(new.kg, moves(edit tx, receipt.id, before_count: false))
+      else fail error.conflict("That's more than is lost.", code: "more_than_lost")
+  } else {
+    receipt.lot.after_draw(new.kg)
+      else fail error.conflict("That's more than is on the shelf.", code: "not_on_shelf")
+  }
+
   receipt.save_lot(edit tx, books, lot)
 
   parts = shares.split(new.kg, needs(edit tx, sharing, receipt.ingredient_id))
   id = row.required(tx.execute_one<Int>("""
-    insert into {access.draws_to_write(cook)} (receipt_id, kg, recorded_by)
-    values ({receipt.id}, {new.kg}, {cook.account_id}) returning id
+    insert into {access.draws_to_write(cook)} (receipt_id, kg, recorded_by, place)
+    values ({receipt.id}, {new.kg}, {cook.account_id},
+      case when {new.before_count} then (select place from {last_count(receipt.id)} counted)
+        else nextval('next_place') end)
+    returning id
     """))
   _ = tx.insert_all(
     access.shares_to_write(cook),

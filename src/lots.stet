@@ -73,6 +73,41 @@ pub fn Lot.after_correction(self, kg: PositiveWeight, cost: Cost) -> Lot? {
   Lot { ..self, kg, cost, lost: max(kg - (@found else kg), 0) }
 }
 
+// ## Mending a draw
+// The totals don't say how high `used` would have gone, so these also need the delivery's moves,
+// in the order that they happened.
+
+// A draw, or a return from one, whose `kg` is then negative.
+pub data Move is Row { draw_id: Int, kg: Kg }
+
+// How much of what these moves returned they didn't draw again.
+fn still_returned(moves: [Move]) -> Kg {
+  var out: Kg = 0, most_out: Kg = 0
+  for move in moves {
+    out += move.kg
+    most_out = max(most_out, out)
+  }
+
+  most_out - out
+}
+
+// A draw that was made just before the last count, which took its goods to be lost.
+pub fn Lot.after_late_draw(self, drawn: PositiveWeight, since_count: [Move]) -> Lot? {
+  claim (result is not none) == (drawn <= @lost)
+  claim if result is some(after) { after.used == @used + drawn and after.lost == @lost - drawn }
+  claim if result is some(after) { after.kg == @kg and after.cost == @cost }
+
+  found = try @found
+  if drawn > @lost { return none }
+  Lot {
+    ..self,
+    used: @used + drawn,
+    most_used: max(@most_used, @used + drawn + still_returned(since_count)),
+    found: found + drawn,
+    lost: @lost - drawn,
+  }
+}
+
 // ## Charges
 
 pub data Charge { goods: Usd, storeroom_loss: Usd }

@@ -1,4 +1,5 @@
 import keys { KeyChecks }
+import sql
 import server/access_test { Customer }
 import server/request_search
 import server/scenarios { anonymous, kill, start }
@@ -108,6 +109,7 @@ fn work_a_day(_name: Str) -> Customer {
   (carrots, both) = (plant.receive(carrot, 5, 4), [plant.start_batch(1), plant.start_batch(2)])
   _ = plant.put_back(plant.draw(carrots, 3, both).int_at("id"), 1, both[0])
   _ = plant.count(carrots, 2)
+  _ = plant.draw_late(carrots, 0.25, both)
   plant.pack(both[1], 2)
   _ = controller().put("/settings", `{"required_batches":1}`)
   Customer { people: [controller(), plant.buyer, plant.cook, plant.packer] }
@@ -117,6 +119,19 @@ test "no request breaks a rule of the database, or gets a 500" (seed: request_se
   set_time_limit(5m)
   request_search.run(with_catalog, seed, work_a_day)
 }
+
+// By the books: the weight that was found, less what had been used by then.
+const what_counts_saw: Sql = """
+  select id, found - (
+    select coalesce(sum(move.kg), 0) from (
+      select receipt_id, kg, place from draw
+      union all select receipt_id, -draw_return.kg, draw_return.place
+        from draw_return join draw on draw.id = draw_id
+    ) move
+    where receipt_id = receipt.id
+      and place <= (select max(place) from stock_count where receipt_id = receipt.id)) as seen
+  from receipt
+  """
 
 // The same day, with what each job may not do. Unlike `restricted`, this covers routes that are
 // added later, and looks at the rows and not just at the refusals.
@@ -138,10 +153,10 @@ fn divide_the_work(name: Str) -> Customer {
       ([buyer, cook, packer], "select id, name, role, token_hash::text from account"),
       ([buyer, cook, packer], "select * from recipe join recipe_line on recipe_id = recipe.id"),
       ([buyer, cook, packer], "select * from settings"),
-      (
-        [cook, packer],
-        "select id, supplier_id, ingredient_id, received_on, kg, cost, found, lost from receipt",
-      ),
+      ([cook, packer], "select id, supplier_id, ingredient_id, received_on, kg, cost from receipt"),
+      ([packer], "select id, found, lost from receipt"),
+      ([cook, packer], "select * from stock_count"),
+      ([cook], what_counts_saw),
       ([buyer, packer], "select * from share"),
       ([buyer, packer], "select id, soup_id, made_on, planned_tubs from batch"),
       ([buyer, cook], "select id, tubs from batch where tubs is not null"),

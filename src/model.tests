@@ -553,7 +553,7 @@ fn next_action(edit rng: random.Rng) -> Action {
   (amount, few) = (Amount(1 + rng.below(25)), Amount(1 + rng.below(6)))
   (soup, maybe): (Soup, Pick?) =
     (Soup(1 + rng.below(2)), if rng.below(2) == 0 { second } else { none })
-  match rng.below(18) {
+  match rng.below(17) {
     0..=2 => :draw(first, amount, second)
     3..=4 => :shared_draw(first, amount, maybe)
     5..=7 => :put_back(first, few, maybe)
@@ -564,19 +564,28 @@ fn next_action(edit rng: random.Rng) -> Action {
     13 => :replan(first, soup, second, amount)
     14 => :pack(first, if maybe == 0 { none } else { amount })
     15 => :set_required(OneOfThree(1 + rng.below(3)))
-    16 => :late_draw(first, few, maybe)
     else => :add_recipe(soup, first, second)
   }
 }
 
+// A late draw needs a loss, so this counts more often too.
+fn next_action_with_slips(edit rng: random.Rng) -> Action {
+  (sack, few) = (Pick(rng.below(4)), Amount(1 + rng.below(6)))
+  match rng.below(8) {
+    0 => :count(sack, Amount(1 + rng.below(25)))
+    1..=2 => :late_draw(sack, few, if rng.below(2) == 0 { Pick(rng.below(4)) } else { none })
+    else => next_action(edit rng)
+  }
+}
+
 // Returns the verdict on each row of each supplier report.
-fn work_a_long_day(seed: u64) -> List<Verdict> {
+fn work_a_long_day(seed: u64, next: fn(edit random.Rng) -> Action) -> List<Verdict> {
   var rng = random.new(seed), verdicts = List<Verdict>()
   with_server(() => {
     plant = open_factory()
     var books = open_books(plant)
     for _ in 0..12 {
-      for _ in 0..5 { books.act(plant, next_action(edit rng)) }
+      for _ in 0..5 { books.act(plant, next(edit rng)) }
       verdicts += books.check(plant)
     }
   })
@@ -587,8 +596,13 @@ fn work_a_long_day(seed: u64) -> List<Verdict> {
 test "the server agrees with the model all through long days, which reach every verdict" {
   set_time_limit(5m)
   var verdicts = List<Verdict>()
-  for seed in 0..12 { verdicts += work_a_long_day(u64(seed)) }
+  for seed in 0..12 { verdicts += work_a_long_day(u64(seed), next_action) }
   for verdict in Verdict.all { expect verdicts.count(each => each == verdict) >= 10 }
+}
+
+test "the server agrees with the model all through long days with slips to mend" {
+  set_time_limit(5m)
+  _ = work_a_long_day(u64(each(0..4)), next_action_with_slips)
 }
 
 // Those days seldom come back to one sack often enough to count it, and then reweigh it both ways.

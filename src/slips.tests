@@ -1,6 +1,7 @@
 // Mending a draw that was forgotten.
 import json
 import keys { KeyChecks }
+import tasks
 import server/scenarios { Reply }
 import ./amounts { Kg, Usd }
 import ./factory {
@@ -78,5 +79,25 @@ test "a forgotten draw doesn't use up goods that were returned after the count" 
     expect used_lost_and_on_shelf() == (80, 20, 0)
     expect cost_and_loss(a) == (50, 0) and cost_and_loss(b) == (30, 0)
     expect loss_not_charged() == 20
+  })
+}
+
+test "a late return is mended by counting again" {
+  with_delivery(plant => {
+    draw = plant.draw(carrots, 60, [a]).int_at("id")
+    _ = plant.count(carrots, 30)
+    _ = plant.put_back(draw, 20)
+    expect used_lost_and_on_shelf() == (40, 10, 50)
+    _ = plant.count(carrots, 30)
+    expect used_lost_and_on_shelf() == (40, 30, 30)
+  })
+}
+
+test "cooks who enter forgotten draws at once don't take more than was lost" {
+  with_delivery(plant => {
+    _ = plant.count(carrots, 30)
+    statuses = tasks.map_index(4, _ => plant.draw_late(carrots, 30, [a, b]).status())
+    expect statuses.sorted() == [201, 201, 409, 409]
+    expect used_lost_and_on_shelf() == (60, 10, 30)
   })
 }

@@ -125,6 +125,8 @@ pub fn Factory.put_back(self, draw: Int, kg: Kg, batch: Int? = none) -> Reply {
   @cook.post("/draws/{draw}/returns", json.object().put("kg", kg).put("batch_id", batch).finish())
 }
 
+pub fn Factory.cancel(self, draw: Int) -> Reply { @cook.post("/draws/{draw}/cancel", "") }
+
 pub fn Factory.count(self, receipt: Int, kg: Kg) -> Reply {
   @buyer.post("/receipts/{receipt}/counts", json.object().put("kg", kg).finish())
 }

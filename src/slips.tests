@@ -1,4 +1,4 @@
-// Mending a draw that was forgotten.
+// Mending a draw that was forgotten, or mistyped.
 import json
 import keys { KeyChecks }
 import tasks
@@ -66,6 +66,9 @@ test "a forgotten draw comes out of what a count found missing" {
     expect plant.draw_late(carrots, 30, [a]).status() == 201
     expect used_lost_and_on_shelf() == (30, 0, 70)
     expect cost_and_loss(a) == (30, 0)
+
+    expect plant.cancel(1).status() == 200
+    expect used_lost_and_on_shelf() == (0, 30, 70)
   })
 }
 
@@ -99,5 +102,72 @@ test "cooks who enter forgotten draws at once don't take more than was lost" {
     statuses = tasks.map_index(4, _ => plant.draw_late(carrots, 30, [a, b]).status())
     expect statuses.sorted() == [201, 201, 409, 409]
     expect used_lost_and_on_shelf() == (60, 10, 30)
+  })
+}
+
+test "a mistyped draw hides no loss once it's cancelled" {
+  with_delivery(plant => {
+    slip = plant.draw(carrots, 100, [a]).int_at("id")
+    _ = plant.put_back(slip, 90)
+    _ = plant.draw(carrots, 70, [b])
+    _ = plant.count(carrots, 0)
+
+    expect plant.cancel(slip).status() == 200
+    expect used_lost_and_on_shelf() == (70, 30, 0)
+    expect cost_and_loss(a) == (0, 0) and cost_and_loss(b) == (100, 30)
+    trace = plant.cook.get("/receipts/{carrots}/trace")
+    expect trace.int_at("links.size") == 1 and trace.int_at("links.0.batch_id") == b
+    expect plant.cook.get("/batches/{a}/trace").int_at("links.size") == 0
+
+    expect plant.draw_late(carrots, 10, [a]).status() == 201
+    expect cost_and_loss(a) == (12.5, 2.5) and cost_and_loss(b) == (87.5, 17.5)
+  })
+}
+
+test "what another draw returned stays free when a draw is cancelled" {
+  with_delivery(plant => {
+    _ = plant.put_back(plant.draw(carrots, 40, [a]).int_at("id"), 30)
+    expect plant.cancel(plant.draw(carrots, 90, [b]).int_at("id")).status() == 200
+    _ = plant.count(carrots, 0)
+    expect cost_and_loss(a) == (70, 60) and cost_and_loss(b) == (0, 0)
+    expect loss_not_charged() == 30
+  })
+}
+
+test "a cancelled draw is still shown, and can't be cancelled again or returned from" {
+  with_delivery(plant => {
+    expect plant.draw(carrots, 40, [a]).json_at("cancelled") == "false"
+    expect plant.put_back(1, 30).json_at("cancelled") == "false"
+    _ = plant.draw(carrots, 90, [b])
+    reply = plant.cancel(2)
+    expect reply.json_at("cancelled") == "true" and kg_at(reply, "kg") == 90
+    expect plant.cook.get("/draws/2").body == reply.body
+
+    all = plant.cook.get("/draws")
+    expect [0, 1].map(at => all.json_at("items.{at}.cancelled")) == ["false", "true"]
+    expect kg_at(plant.cook.get("/draws?batch_id={b}"), "items.0.kg") == 90
+
+    expect is_conflict(plant.cancel(2), "cancelled")
+    expect is_conflict(plant.put_back(2, 1), "cancelled")
+    expect is_conflict(plant.put_back(2, 91, a), "cancelled")
+    expect used_lost_and_on_shelf() == (10, 0, 90)
+  })
+}
+
+test "a draw isn't cancelled if that would leave less than nothing on the shelf" {
+  with_delivery(plant => {
+    draw = plant.draw(carrots, 60, [a]).int_at("id")
+    _ = plant.count(carrots, 40)
+    _ = plant.put_back(draw, 50)
+    _ = plant.draw(carrots, 80, [b])
+
+    expect is_conflict(plant.cancel(draw), "not_on_shelf")
+    expect used_lost_and_on_shelf() == (90, 0, 10)
+    expect plant.cook.get("/draws/{draw}").json_at("cancelled") == "false"
+    for other in [plant.buyer, plant.packer] {
+      expect other.post("/draws/{draw}/cancel", "").status() == 403
+    }
+
+    expect plant.cancel(99).status() == 404
   })
 }

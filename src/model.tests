@@ -24,6 +24,7 @@ type Action =
   | shared_draw(Pick, Amount, Pick?)  // For all the batches, or all but one.
   | late_draw(Pick, Amount, Pick?)    // For one batch, or all of them.
   | put_back(Pick, Amount, Pick?)
+  | cancel(Pick)
   | count(Pick, Amount?)
   | reweigh(Pick, Amount)
   | reprice(Pick, Amount)
@@ -38,7 +39,7 @@ type Actions = List<Action> where it.size <= 30
 // ## The books
 
 // What left the storeroom, came back to it, or was seen in it.
-type Event = took(F64) | gave_back(F64) | saw(F64)
+type Event = took(draw: Int, kg: F64) | gave_back(draw: Int, kg: F64) | saw(F64)
 
 // The events are in the order that they happened, whenever they were entered.
 data Sack { ingredient: Int, supplier: Int, kg: F64, cost: F64, events: List<Event> = [] }
@@ -47,7 +48,7 @@ data Line is json.Json { ingredient_id: Int, kg: F64, price_per_kg: F64 }
 data Formula { tubs: Int, lines: List<Line> }
 data Recipe { soup: Int, day: Int, formula: Formula }
 data Pot { soup: Int, day: Int, planned: Int, tubs: Int? = none }
-data Drawn { sack: Int, held: List<F64> }
+data Drawn { sack: Int, held: List<F64>, is_cancelled: Bool = false }
 
 data Books {
   recipes: List<Recipe>,
@@ -107,8 +108,8 @@ fn Sack.returned(self) -> F64 {
   var returned = 0.0
   for event in @events {
     returned = match event {
-      :took(kg) => max(returned - kg, 0.0)
-      :gave_back(kg) => returned + kg
+      :took(_, kg) => max(returned - kg, 0.0)
+      :gave_back(_, kg) => returned + kg
       :saw(_) => returned
     }
   }
@@ -121,8 +122,8 @@ fn Sack.seen(self) -> F64? {
   var seen: F64? = none
   for event in @events {
     seen = match event {
-      :took(kg) => seen.map(before => before - kg)
-      :gave_back(kg) => seen.map(before => before + kg)
+      :took(_, kg) => seen.map(before => before - kg)
+      :gave_back(_, kg) => seen.map(before => before + kg)
       :saw(kg) => kg
     }
   }
@@ -208,7 +209,7 @@ fn Books.draw(
   edit events = @sacks[sack].events
   last_count = events.find_last_where(event => event is :saw(_))
   at = if is_late { last_count else panic("only a count finds a loss") } else { events.size }
-  events.insert(at, :took(F64(kg)))
+  events.insert(at, :took(@draws.size - 1, F64(kg)))
 }
 
 fn Books.put_back(edit self, plant: Factory, draw: Int, kg: Int, named: Pick?) {
@@ -221,7 +222,22 @@ fn Books.put_back(edit self, plant: Factory, draw: Int, kg: Int, named: Pick?) {
 
   exact = picks.map(batch => held[batch] - F64(kg) * open[batch] / open.sum())
   @draws[draw].held = held_in(reply, exact)
-  @sacks[@draws[draw].sack].events.push(:gave_back(F64(kg)))
+  @sacks[@draws[draw].sack].events.push(:gave_back(draw, F64(kg)))
+}
+
+// It's struck out with its returns, and whatever else was entered stays.
+fn Books.cancel(edit self, plant: Factory, draw: Int) {
+  sack = @draws[draw].sack
+  var after = copy self
+  after.draws[draw] = Drawn { sack, held: List.filled(4, 0.0), is_cancelled: true }
+  after.sacks[sack].events.retain(event => match event {
+    :took(from, _) | :gave_back(from, _) => from != draw
+    :saw(_) => true
+  })
+
+  fits = not @draws[draw].is_cancelled and after.on_shelf(sack) >= -dust
+  expect plant.cancel(draw + 1).status() == if fits { 200 } else { 409 }
+  if fits { self = after }
 }
 
 fn Books.count(edit self, plant: Factory, sack: Int, kg: Int) {
@@ -272,6 +288,7 @@ fn Books.act(edit self, plant: Factory, action: Action) {
     :put_back(age, kg, batch) => if age < @draws.size {
       @put_back(plant, @draws.size - 1 - age, kg, batch)
     }
+    :cancel(age) => if age < @draws.size { @cancel(plant, @draws.size - 1 - age) }
     :count(sack, kg) => @count(plant, sack, kg else 0)
     :reweigh(at, fives) => @correct(plant, at, Sack { ..@sacks[at], kg: F64(5 * fives) })
     :reprice(at, fives) => @correct(plant, at, Sack { ..@sacks[at], cost: F64(5 * fives) })
@@ -571,9 +588,10 @@ fn next_action(edit rng: random.Rng) -> Action {
 // A late draw needs a loss, so this counts more often too.
 fn next_action_with_slips(edit rng: random.Rng) -> Action {
   (sack, few) = (Pick(rng.below(4)), Amount(1 + rng.below(6)))
-  match rng.below(8) {
+  match rng.below(10) {
     0 => :count(sack, Amount(1 + rng.below(25)))
     1..=2 => :late_draw(sack, few, if rng.below(2) == 0 { Pick(rng.below(4)) } else { none })
+    3 => :cancel(Pick(rng.below(4)))
     else => next_action(edit rng)
   }
 }
@@ -634,12 +652,13 @@ test "the server agrees with the model as one delivery's draws are mended" {
   with_server(() => {
     plant = open_factory()
     var books = open_books(plant)
-    for _ in 0..20 {
+    for _ in 0..25 {
       (batch, amount) = (Pick(rng.below(4)), Amount(1 + rng.below(12)))
-      books.act(plant, match rng.below(8) {
+      books.act(plant, match rng.below(10) {
         0..=1 => :draw(0, amount, batch)
         2..=4 => :put_back(Pick(rng.below(2)), Amount(1 + rng.below(6)), none)
         5 => :count(0, Amount(1 + rng.below(25)))
+        6..=7 => :cancel(Pick(rng.below(4)))
         else => :late_draw(0, amount, if batch == 0 { none } else { batch })
       })
 

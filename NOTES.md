@@ -4,7 +4,7 @@
 SPEC.md is a short brief. These are the places where the owner might want another answer.
 
 - **Who bears a storeroom loss?** We spread a delivery's loss over the part of it that survived, so each batch bears it in proportion to the weight that it used. A batch that used little of a delivery that then rotted can bear a lot. If no batch used the delivery, none is charged.
-- **What if goods are returned, and then lost?** They're "never charged to the batch", so we write them off. A count can't tell which goods went missing. We take it that cooks use returned goods first, and that goods which were never drawn go missing first. So once a whole delivery has been drawn and partly returned, no later loss of it shows in any batch, only in the delivery's trace. That includes a mistyped draw, which only a return can undo. The alternative is a way to cancel a draw.
+- **What if goods are returned, and then lost?** They're "never charged to the batch", so we write them off. A count can't tell which goods went missing. We take it that cooks use returned goods first, and that goods which were never drawn go missing first. So once a whole delivery has been drawn and partly returned, no later loss of it shows in any batch, only in the delivery's trace.
 - **How is a shared draw assigned?** By what each batch's recipe calls for at its planned number of tubs. A cook who knows the real split records a draw for each batch.
 - **How many batches are "required" before a supplier is flagged?** Three, until the controller sets another number. They're counted for each ingredient.
 - **Cheap, and dearer per tub, than whom?** Than another supplier of that ingredient who also has the required batches. If there's none, than the recipes' standard price and yield, taking each batch by its own recipe. So two cheap suppliers with the same poor yield aren't flagged, though either would be alone. The alternative is to compare with the recipes always, which blames suppliers for the factory's own waste.
@@ -36,6 +36,8 @@ SPEC.md is a short brief. These are the places where the owner might want anothe
 - A return that names no batch is credited to the draw's batches in proportion to what each still holds.
 - Draws, returns and counts have no time. They're taken in the order entered, except for a draw with `before_count`.
 - A draw with `before_count` is limited only by `lost_kg`, and not by what an earlier count left on the shelf. A return from it is an ordinary one, which puts goods on the shelf.
+- What a cancelled draw held at the last count becomes loss, and what it took since goes back on the shelf.
+- A cancellation is judged by the shelf as it would be now. Every other draw stands, even one that the shelf couldn't then have covered when it was made. A cancellation can't be undone.
 - A count replaces the last one. It can't be more than was received and not used, so correct the receipt first.
 - The part of a loss that falls on goods still on the shelf waits for the batches that draw them.
 - Once a delivery has been counted, correcting its weight changes its loss, even if the count found nothing missing. The shelf only shrinks while the weight is too low for it. Before any count, a correction changes the shelf. The weight can't go below what has been used.

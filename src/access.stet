@@ -145,7 +145,13 @@ pub fn draws_to_write(_: Cook) -> Writable<Draws> { Draws.rows() }
 pub type Shares {}
 Shares is tables.Shared { name = "share" }
 
-pub fn shares() -> sql.Rows<Shares> { Shares.rows().read_only() }
+// A cancelled draw's shares count for nothing, and are only kept to be shown with it.
+pub fn shares() -> sql.Rows<Shares> {
+  shares_as_entered()
+    .where("not exists (select 1 from {draws()} where draw.id = share.draw_id and draw.cancelled)")
+}
+
+pub fn shares_as_entered() -> sql.Rows<Shares> { Shares.rows().read_only() }
 pub fn shares_to_write(_: Cook) -> Writable<Shares> { Shares.rows() }
 
 pub type Returns {}

@@ -239,6 +239,29 @@ pub Migrations is db.Schema {
       "index_count_by_receipt",
       "create index concurrently if not exists count_by_receipt on stock_count (receipt_id, place)",
     ),
+    // An older build would charge batches for cancelled draws, so it must not start.
+    db.step(
+      "add_draw_cancelled",
+      """
+        alter table draw add column cancelled boolean not null default false,
+          add column cancelled_by bigint references account
+        """,
+    ).block_rollback(),
+    db.step(
+      "index_cancelled_draws",
+      "create index concurrently if not exists cancelled_draws on draw (id) where cancelled",
+    ),
+    db_rules.always(
+      "receipt_agrees_with_standing_draws",
+      "receipt",
+      """
+        used = (select coalesce(sum(share.drawn_kg - share.returned_kg), 0) from share
+          where share.receipt_id = receipt.id and not exists (
+            select 1 from draw
+            where draw.id = share.draw_id and draw.receipt_id = receipt.id and draw.cancelled))
+        """,
+    ),
+    db_rules.drop("receipt_agrees_with_draws"),
     // Mending a draw may also move `most_used`, but only toward what the draws and returns show.
     db_rules.on_update(
       "returns_are_remembered_when_mended",
@@ -248,10 +271,11 @@ pub Migrations is db.Schema {
           or new.most_used between symmetric old.most_used and (
             select coalesce(max(total.used), 0) from (
               select sum(move.kg) over (order by move.place) as used from (
-                select draw.kg, draw.place from draw where draw.receipt_id = new.id
+                select draw.kg, draw.place from draw
+                  where draw.receipt_id = new.id and not draw.cancelled
                 union all select -draw_return.kg, draw_return.place
                   from draw_return join draw on draw.id = draw_return.draw_id
-                  where draw.receipt_id = new.id
+                  where draw.receipt_id = new.id and not draw.cancelled
               ) move) total)
         """,
     ),

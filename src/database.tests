@@ -112,3 +112,34 @@ test "a forgotten draw goes before a count that's older than the places" {
     expect figures() == ["75.000", "25.000", "0.000", "63.33", "31.67"]
   })
 }
+
+test "draws that are older than the places can be cancelled, on either side of the count" {
+  with_old_draws(() => {
+    expect controller().post("/draws/2/cancel", "").status() == 200
+    expect figures() == ["40.000", "20.000", "40.000", "37.50", "12.50"]
+    expect controller().post("/draws/1/cancel", "").status() == 200
+    expect figures() == ["10.000", "50.000", "40.000", "0.00", "20.00"]
+  })
+}
+
+// An earlier build forgot 5 kg of a return, and put 10 kg on the shelf that the count didn't see.
+const wrong_books: Sql = """
+  do $$ begin
+    alter table receipt disable trigger user;
+    update receipt set most_used = 55, found = 90, lost = 10;
+    alter table receipt enable trigger user;
+  end $$
+  """
+
+test "books that an earlier build got wrong are mended from where they stand" {
+  test_db.run(server.main, Migrations.steps[..20], inserts: [before_places, wrong_books], () => {
+    expect figures() == ["55.000", "10.000", "35.000", "33.33", "27.78"]
+    expect controller().post("/draws/3/cancel", "").status() == 200
+    expect figures() == ["45.000", "10.000", "45.000", "33.33", "16.67"]
+    expect test_db.rows("select most_used from receipt") == [["55.000"]]
+
+    late = `{"receipt_id":1,"kg":10,"batch_ids":[1],"before_count":true}`
+    expect controller().post("/draws", late).status() == 201
+    expect figures() == ["55.000", "0.000", "45.000", "40.00", "15.00"]
+  })
+}

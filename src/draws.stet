@@ -1,5 +1,5 @@
 // A draw takes goods from one delivery, for one batch or for several that share them. A return
-// puts some of them back.
+// puts some of them back, and a cancellation strikes the draw out.
 import error
 import json { Json }
 import sql { Row }
@@ -7,12 +7,12 @@ import server/db { Page, Tx }
 import server/http { Created }
 import server/row
 import server/verbs { Verbs }
-import ./access { Cook, Employee }
+import ./access { Cook, Employee, Receipts, Writable }
 import ./amounts { Kg, PositiveWeight, Weight }
 import ./batches { Batch }
 import ./catalog { Paging }
 import ./lots { Move }
-import ./receipts
+import ./receipts { Receipt }
 import ./recipes
 import ./shares
 
@@ -21,14 +21,15 @@ pub fn add_routes(edit router: http.Router<Text>) {
   router.read("GET /draws", list_draws)
   router.query("GET /draws/:id", show_draw)
   router.change("POST /draws/:id/returns", add_return)
+  router.change("POST /draws/:id/cancel", cancel_draw)
 }
 
 // One batch's part of a draw.
 pub data Share is Json, Row { batch_id: Int, drawn_kg: Weight, returned_kg: Weight }
   where returned_kg <= drawn_kg
 
-data Heading is Json, Row { id: Int, receipt_id: Int, kg: Kg }
-data Draw is Json { id: Int, receipt_id: Int, kg: Kg, shares: List<Share> }
+data Heading is Json, Row { id: Int, receipt_id: Int, kg: Kg, cancelled: Bool }
+data Draw is Json { id: Int, receipt_id: Int, kg: Kg, cancelled: Bool, shares: List<Share> }
 
 data Filter is http.Query { batch_id: Int? = none, receipt_id: Int? = none }
 
@@ -36,7 +37,8 @@ fn list_draws(_: Employee, filter: Filter, paging: Paging) -> Page<Heading> {
   var rows = access.draws()
   if filter.receipt_id is some(id) { rows = rows.where("receipt_id = {id}") }
   if filter.batch_id is some(id) {
-    rows = rows.where("id in (select draw_id from {access.shares()} where batch_id = {id})")
+    rows =
+      rows.where("id in (select draw_id from {access.shares_as_entered()} where batch_id = {id})")
   }
 
   db.page<Heading>(rows, "id", paging.page())
@@ -46,8 +48,28 @@ fn show_draw(_: Employee, edit tx: Tx, id: Int) -> Draw { load(edit tx, id) }
 
 fn load(edit tx: Tx, id: Int) -> Draw {
   heading = error.found(tx.find<Heading>(access.draws(), id))
-  held = tx.all<Share>("select * from {access.shares()} where draw_id = {id} order by batch_id")
-  Draw { id, receipt_id: heading.receipt_id, kg: heading.kg, shares: held }
+  held = tx.all<Share>(
+    "select * from {access.shares_as_entered()} where draw_id = {id} order by batch_id"
+  )
+  Draw {
+    id,
+    receipt_id: heading.receipt_id,
+    kg: heading.kg,
+    cancelled: heading.cancelled,
+    shares: held,
+  }
+}
+
+// Locks a draw's delivery, and only then reads the draw, which someone may just have cancelled.
+fn lock_standing(edit tx: Tx, books: Writable<Receipts>, id: Int) -> (Receipt, Draw) {
+  receipt_id = error.found(tx.find<Heading>(access.draws(), id)).receipt_id
+  receipt = row.required(receipts.lock(edit tx, books, receipt_id))
+  draw = load(edit tx, id)
+  if draw.cancelled {
+    fail error.conflict("That draw has been cancelled.", code: "cancelled")
+  }
+
+  (receipt, draw)
 }
 
 // A delivery's draws and returns on one side of its last count, in the order that they happened. If
@@ -55,11 +77,11 @@ fn load(edit tx: Tx, id: Int) -> Draw {
 fn moves(edit tx: Tx, receipt_id: Int, before_count: Bool) -> List<Move> {
   tx.all<Move>("""
     select draw_id, kg from (
-      select id as draw_id, receipt_id, kg, place from {access.draws()}
-      union all select draw_id, receipt_id, -draw_return.kg, draw_return.place
+      select id as draw_id, receipt_id, cancelled, kg, place from {access.draws()}
+      union all select draw_id, receipt_id, cancelled, -draw_return.kg, draw_return.place
         from {access.returns()} join {access.draws()} on draw.id = draw_id
     ) move
-    where receipt_id = {receipt_id}
+    where receipt_id = {receipt_id} and not cancelled
       and ((place <= (select place from {last_count(receipt_id)} counted)) is true) = {before_count}
     order by place
     """)
@@ -156,11 +178,9 @@ data NewReturn is Json { kg: PositiveWeight, batch_id: Int? = none }
 
 fn add_return(cook: Cook, edit tx: Tx, id: Int, new: NewReturn) -> Created<Draw> {
   books = access.receipts_to_draw_on(cook)
-  receipt_id = error.found(tx.find<Heading>(access.draws(), id)).receipt_id
-  receipt = row.required(receipts.lock(edit tx, books, receipt_id))
+  (receipt, draw) = lock_standing(edit tx, books, id)
 
-  credited = load(edit tx, id).shares
-    .filter(share => { new.batch_id is none or new.batch_id == share.batch_id })
+  credited = draw.shares.filter(share => { new.batch_id is none or new.batch_id == share.batch_id })
   error.check(not credited.is_empty(), "That batch has no share in this draw.")
   parts = credit(credited, new.kg)
     else fail error.conflict("That's more than is still out.", code: "more_than_drawn")
@@ -206,4 +226,24 @@ fn credit(held: [Share], returned: PositiveWeight) -> List<Kg>? {
   still_out = held.map(share => share.drawn_kg.units - share.returned_kg.units)
   if returned.units > still_out.sum() { return none }
   shares.split(returned, still_out)
+}
+
+// ## Cancelling
+
+fn cancel_draw(cook: Cook, edit tx: Tx, id: Int) -> Draw {
+  books = access.receipts_to_draw_on(cook)
+  (receipt, draw) = lock_standing(edit tx, books, id)
+  before_count = moves(edit tx, receipt.id, before_count: true)
+  since_count = moves(edit tx, receipt.id, before_count: false)
+  lot = receipt.lot.after_cancel(id, before_count, since_count) else fail error.conflict(
+    "That would leave less than nothing on the shelf.",
+    code: "not_on_shelf",
+  )
+
+  receipt.save_lot(edit tx, books, lot)
+  tx.must_change("""
+    update {access.draws_to_write(cook)} set cancelled = true, cancelled_by = {cook.account_id}
+    where id = {id}
+    """)
+  Draw { ..draw, cancelled: true }
 }

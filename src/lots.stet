@@ -5,13 +5,16 @@ import sql { Row }
 import ./amounts { Cost, Kg, PositiveWeight, Usd, Weight }
 import ./shares
 
+// Once draws are mended, those before the last count and those since may each have had all of it.
+type Peak = Kg where 0 <= it <= 200_000
+
 pub type Lot {
   pub readonly kg: PositiveWeight,
   pub readonly cost: Cost,
-  pub readonly used: Weight,       // Drawn, and not returned.
-  pub readonly most_used: Weight,  // The highest that `used` has been, even if `kg` is now less.
-  pub readonly found: Weight?,     // Used or on the shelf at the last count, whatever `kg` is now.
-  pub readonly lost: Weight,       // The rest of `kg`.
+  pub readonly used: Weight,     // Drawn, and not returned.
+  pub readonly most_used: Peak,  // The highest that `used` has been, even if `kg` is now less.
+  pub readonly found: Weight?,   // Used or on the shelf at the last count, whatever `kg` is now.
+  pub readonly lost: Weight,     // The rest of `kg`.
 }
   claim @used + @lost <= @kg
   claim @used <= @most_used
@@ -106,6 +109,27 @@ pub fn Lot.after_late_draw(self, drawn: PositiveWeight, since_count: [Move]) -> 
     found: found + drawn,
     lost: @lost - drawn,
   }
+}
+
+// As if that draw and its returns had never been entered. The last count still saw what it saw, so
+// what the draw held at the time is now lost.
+pub fn Lot.after_cancel(self, draw_id: Int, before_count: [Move], since_count: [Move]) -> Lot? {
+  claim if result is some(after) { after.kg == @kg and after.cost == @cost }
+
+  held_at_count: Weight = taken_by(draw_id, before_count)
+  held: Weight = held_at_count + taken_by(draw_id, since_count)
+  used = @used - held
+  found = @found.map(weight => Weight(weight - held_at_count))
+  if used > (found else @kg) { return none }
+
+  // It can only fall. Where an earlier build forgot a return, the moves would raise it.
+  others = (before_count + since_count).filter(move => move.draw_id != draw_id)
+  most_used = min(@most_used, used + still_returned(others))
+  Lot { ..self, used, most_used, found, lost: max(@kg - (found else @kg), 0) }
+}
+
+fn taken_by(draw_id: Int, moves: [Move]) -> Kg {
+  moves.filter(move => move.draw_id == draw_id).sum(move => move.kg)
 }
 
 // ## Charges

@@ -65,6 +65,7 @@ const restricted: List<(Text, Text, Role?)> = [
   ("PUT", "/batches/1", :cook),
   ("POST", "/draws", :cook),
   ("POST", "/draws/1/returns", :cook),
+  ("POST", "/draws/1/cancel", :cook),
   ("PUT", "/batches/1/tubs", :packer),
 ]
 
@@ -107,9 +108,9 @@ fn with_catalog(scene: fn()) {
 fn work_a_day(_name: Str) -> Customer {
   plant = hire_crew()
   (carrots, both) = (plant.receive(carrot, 5, 4), [plant.start_batch(1), plant.start_batch(2)])
-  _ = plant.put_back(plant.draw(carrots, 3, both).int_at("id"), 1, both[0])
-  _ = plant.count(carrots, 2)
-  _ = plant.draw_late(carrots, 0.25, both)
+  _ = plant.put_back(plant.draw(carrots, 3, both).int_at("id"), 0.1, both[0])
+  _ = plant.count(carrots, 1)
+  _ = plant.cancel(plant.draw_late(carrots, 0.25, both).int_at("id"))
   plant.pack(both[1], 2)
   _ = controller().put("/settings", `{"required_batches":1}`)
   Customer { people: [controller(), plant.buyer, plant.cook, plant.packer] }
@@ -124,11 +125,11 @@ test "no request breaks a rule of the database, or gets a 500" (seed: request_se
 const what_counts_saw: Sql = """
   select id, found - (
     select coalesce(sum(move.kg), 0) from (
-      select receipt_id, kg, place from draw
-      union all select receipt_id, -draw_return.kg, draw_return.place
+      select receipt_id, cancelled, kg, place from draw
+      union all select receipt_id, cancelled, -draw_return.kg, draw_return.place
         from draw_return join draw on draw.id = draw_id
     ) move
-    where receipt_id = receipt.id
+    where receipt_id = receipt.id and not cancelled
       and place <= (select max(place) from stock_count where receipt_id = receipt.id)) as seen
   from receipt
   """
@@ -157,6 +158,7 @@ fn divide_the_work(name: Str) -> Customer {
       ([packer], "select id, found, lost from receipt"),
       ([cook, packer], "select * from stock_count"),
       ([cook], what_counts_saw),
+      ([buyer, packer], "select * from draw"),
       ([buyer, packer], "select * from share"),
       ([buyer, packer], "select id, soup_id, made_on, planned_tubs from batch"),
       ([buyer, cook], "select id, tubs from batch where tubs is not null"),

@@ -171,3 +171,29 @@ test "a draw isn't cancelled if that would leave less than nothing on the shelf"
     expect plant.cancel(99).status() == 404
   })
 }
+
+test "a shared draw is cancelled whole, with its returns" {
+  with_delivery(plant => {
+    draw = plant.draw(carrots, 60, [a, b]).int_at("id")
+    _ = plant.put_back(draw, 10, a)
+    _ = plant.count(carrots, 45)
+    _ = plant.put_back(draw, 20)
+    expect plant.cancel(draw).status() == 200
+    expect used_lost_and_on_shelf() == (0, 55, 45)
+    expect cost_and_loss(a) == (0, 0) and cost_and_loss(b) == (0, 0)
+  })
+}
+
+test "mended draws may have had more out at once than the heaviest delivery" {
+  with_delivery(plant => {
+    _ = plant.buyer.put("/receipts/{carrots}", factory.delivery(carrot, 100_000, 100, 1))
+    first = plant.draw(carrots, 100_000, [a]).int_at("id")
+    _ = plant.count(carrots, 0)
+    _ = plant.put_back(first, 100_000)
+    _ = plant.put_back(plant.draw(carrots, 100_000, [b]).int_at("id"), 100_000)
+    expect plant.cancel(first).status() == 200
+    expect plant.draw_late(carrots, 100_000, [a]).status() == 201
+    expect used_lost_and_on_shelf() == (100_000, 0, 0)
+    expect cost_and_loss(a) == (100, 0) and cost_and_loss(b) == (0, 0)
+  })
+}

@@ -154,3 +154,19 @@ test "the database doesn't let a write forget a return, or invent one" {
     }
   })
 }
+
+test "the database doesn't let a write cancel a draw and leave its goods used" {
+  with_server(() => {
+    plant = open_factory()
+    (carrots, batch) = (plant.receive(carrot, 100, 100), plant.start_batch())
+    _ = plant.put_back(plant.draw(carrots, 50, [batch]).int_at("id"), 20)
+    _ = plant.cancel(plant.draw(carrots, 40, [batch]).int_at("id"))
+    with db.Pool = db.new_pool(), db.Db = test_db.of_scene() {
+      expect db.execute("update draw set cancelled = true") fails _
+      expect db.execute("update draw set cancelled = false") fails _
+      expect db.execute("update receipt set most_used = 49") fails _
+      expect db.execute("update receipt set most_used = 70") fails _
+      expect db.execute("update receipt set most_used = 50") succeeds
+    }
+  })
+}

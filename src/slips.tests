@@ -197,3 +197,49 @@ test "mended draws may have had more out at once than the heaviest delivery" {
     expect cost_and_loss(a) == (100, 0) and cost_and_loss(b) == (0, 0)
   })
 }
+
+test "of two cancellations and a return at once, one cancels, and no return comes after it" {
+  set_time_limit(5m)
+  with_delivery(plant => {
+    draw = plant.draw(carrots, 60, [a, b]).int_at("id")
+    _ = plant.count(carrots, 30)
+    replies = simulate(only: [], () => tasks.map_index(3, at => {
+      if at == 0 { plant.put_back(draw, 20) } else { plant.cancel(draw) }
+    }))
+
+    expect replies[1..].count(reply => reply.status() == 200) == 1
+    expect replies.all(reply => reply.status() is 200 | 201 or is_conflict(reply, "cancelled"))
+    cancelled = replies.first_where(reply => reply.status() == 200) else panic("one did")
+    expect plant.cook.get("/draws/{draw}").body == cancelled.body
+    expect used_lost_and_on_shelf() == (0, 70, 30)
+  })
+}
+
+test "a forgotten draw, a draw and a count at once are placed in the order that they acted" {
+  set_time_limit(5m)
+  with_delivery(plant => {
+    _ = plant.count(carrots, 70)
+    replies = simulate(only: [], () => tasks.map_index(3, at => match at {
+      0 => plant.draw_late(carrots, 30, [a])
+      1 => plant.draw(carrots, 10, [b])
+      else => plant.count(carrots, 50)
+    }))
+
+    expect replies.all(reply => reply.status() == 201)
+
+    // If either had the wrong place, cancelling it would change what the count saw.
+    for reply in replies[..2] { expect plant.cancel(reply.int_at("id")).status() == 200 }
+    expect used_lost_and_on_shelf() == (0, 50, 50)
+  })
+}
+
+test "a cancellation that is retried under its key is made once, whatever fails" {
+  set_time_limit(5m)
+  with_delivery(plant => {
+    draw = plant.draw(carrots, 60, [a]).int_at("id")
+    retrying = Factory { ..plant, cook: plant.cook.with_header("idempotency-key", "a slip") }
+    _ = simulate(() => retrying.cancel(draw))
+    expect retrying.cancel(draw).status() == 200
+    expect used_lost_and_on_shelf() == (0, 0, 100)
+  })
+}

@@ -72,6 +72,18 @@ def race(supplier, ingredient):
     assert sorted(status for status, _ in replies) == [201] * 33 + [409] * 27
     assert call("GET", f"/receipts/{receipt}")["on_shelf_kg"] == 1
 
+    # Each copy tries to cancel every draw, and what they held at the count is then lost.
+    call("POST", f"/receipts/{receipt}/counts", {"kg": 1})
+    paths = [f"/draws/{reply['id']}/cancel" for status, reply in replies if status == 201]
+    with ThreadPoolExecutor(20) as pool:
+        replies = list(pool.map(lambda n: send("POST", paths[n // 2], copy=n % 2), range(66)))
+        assert sorted(status for status, _ in replies) == [200] * 33 + [409] * 33
+        late = {**draw, "before_count": True}
+        replies = list(pool.map(lambda n: send("POST", "/draws", late, n % 2), range(60)))
+        assert sorted(status for status, _ in replies) == [201] * 33 + [409] * 27
+    shown = call("GET", f"/receipts/{receipt}")
+    assert (shown["used_kg"], shown["lost_kg"], shown["on_shelf_kg"]) == (99, 0, 1)
+
 
 def largest(suppliers, ingredients):
     """200 lines, each drawn for 100 batches at once, with every number at its limit."""
@@ -80,6 +92,9 @@ def largest(suppliers, ingredients):
     for ingredient in ingredients:
         receipt = receive(suppliers[0], ingredient, 100_000, 10_000_000)
         draw = add("/draws", receipt_id=receipt, kg=100_000, batch_ids=batches)
+    call("POST", f"/receipts/{receipt}/counts", {"kg": 0})
+    call("POST", f"/draws/{draw}/cancel")
+    draw = add("/draws", receipt_id=receipt, kg=100_000, batch_ids=batches, before_count=True)
     call("POST", f"/draws/{draw}/returns", {"kg": 1000})
 
     # The dearest gram there can be, in a batch that hardly notices it.

@@ -1,8 +1,8 @@
 import keys { KeyChecks }
 import server/scenarios
 import ./factory {
-  Factory, add_named, add_recipe, bargain_veg, carrot, controller, dale_farm, open_factory, parsnip,
-  test_keys, with_server,
+  Factory, add_named, add_recipe, bargain_veg, carrot, carrot_soup, controller, dale_farm,
+  open_factory, parsnip, test_keys, with_server,
 }
 
 with scenarios
@@ -176,5 +176,55 @@ test "the cost per tub is exact for a supplier that made only part of a tub" {
     plant.make(plant.receive(carrot, 17, 47.6), 17, 1)
     _ = plant.draw(plant.receive(carrot, 9, 9, bargain_veg), 2.379, [1])
     expect plant.yields().map(each => each.cost_per_tub) == [54.2612, 19.379]
+  })
+}
+
+// The recipe is 100 kg of carrots at $1 for 100 tubs. Each supplier's batches make 80 from that.
+fn Factory.make_poorly(self, supplier: Int, cost: Usd, batches: Int) {
+  for _ in 0..batches { @make(@receive(carrot, 100, cost, supplier), 100, 80) }
+}
+
+fn with_two_cheap_suppliers(scene: fn(Factory)) {
+  with_server(() => {
+    plant = open_factory()
+    _ = add_recipe(carrot_soup, "2027-01-01", [(carrot, 100, 1)])
+    plant.make_poorly(dale_farm, 90, 3)
+    plant.make_poorly(bargain_veg, 91, 3)
+    scene(plant)
+  })
+}
+
+test "two cheap suppliers with the same poor yield are both flagged" {
+  with_two_cheap_suppliers(plant => {
+    expect plant.flags() == [true, true]
+    expect plant.yields().map(each => each.beaten_by) == [
+      Alternative { supplier_id: none, price_per_kg: 1, cost_per_tub: 1, saving: 30 },
+      Alternative { supplier_id: none, price_per_kg: 1, cost_per_tub: 1, saving: 33 },
+    ]
+
+    expect plant.cancel(1).status() == 200
+    expect plant.yields().map(each => (each.batches, each.flagged)) == [(2, false), (3, true)]
+  })
+}
+
+test "two cheap suppliers are cleared once one at the recipe's price has done no better" {
+  with_two_cheap_suppliers(plant => {
+    hill_roots = add_named("/suppliers", "Hill Roots")
+    plant.make_poorly(hill_roots, 100, 2)
+    expect plant.flags() == [true, true, false]
+    plant.make_poorly(hill_roots, 100, 1)
+    expect plant.flags() == [false, false, false]
+  })
+}
+
+test "two cheap suppliers are cleared by a rival's price to four places" {
+  with_two_cheap_suppliers(plant => {
+    hill_roots = add_named("/suppliers", "Hill Roots")
+    carrots = plant.receive(carrot, 1000, 999.95, hill_roots)
+    for _ in 0..3 { plant.make(carrots, 100, 80) }
+    expect plant.flags() == [false, false, false]
+
+    _ = plant.buyer.put("/receipts/{carrots}", factory.delivery(carrot, 1000, 999.94, hill_roots))
+    expect plant.flags() == [true, true, true]
   })
 }

@@ -49,11 +49,14 @@ pub fn flag(own: Tally, all: [Tally], required_batches: Int) -> Benchmark? {
     }
   }
 
-  // The recipes are the benchmark just when there's no rival.
+  // The recipes are the benchmark unless a rival beats it, or charges at least their price.
   claim (result is some(:recipes))
     == (own.batches >= required_batches
-      and not all.any(other => is_rival(other, own, required_batches))
-      and own.performance.price_per_kg < own.standard_price
+      and not all.any(other => {
+        is_rival(other, own, required_batches)
+          and (is_false_economy(own.performance, other.performance) or not is_cheap(other))
+      })
+      and is_cheap(own)
       and own.performance.cost.units - 1 > own.standard_cost.units + 1)
 
   if own.batches < required_batches { return none }
@@ -72,6 +75,8 @@ spec fn is_rival(other: Tally, own: Tally, required_batches: Int) -> Bool {
   other.supplier_id != own.supplier_id and other.batches >= required_batches
 }
 
+spec fn is_cheap(tally: Tally) -> Bool { tally.performance.price_per_kg < tally.standard_price }
+
 spec fn is_false_economy(cheap: Performance, dear: Performance) -> Bool {
   cheap.price_per_kg < dear.price_per_kg
     and (cheap.cost.units - 1) * (dear.allowed_kg.units - 1)
@@ -87,6 +92,14 @@ fn Performance.loses_to(self, other: Performance) -> Bool {
   own_at_least = (i128(@cost.units) - 1) * (other.allowed_kg.units - 1)
   other_at_most = (i128(other.cost.units) + 1) * (i128(@allowed_kg.units) + 1)
   @price_per_kg < other.price_per_kg and own_at_least > other_at_most
+}
+
+// A supplier that's flagged alone stays flagged, however many other cheap ones there are.
+pub proof fn cheap_suppliers_hide_nobody(own: Tally, all: [Tally], required_batches: Int) {
+  require every other in all { is_cheap(other) or other.batches < required_batches }
+  claim if flag(own, [own], required_batches) is not none {
+    flag(own, all, required_batches) is not none
+  }
 }
 
 // ## Before the rounding

@@ -466,7 +466,7 @@ fn as_shown(price: F64) -> F64 { (price * 10_000 + 0.000_001).round() / 10_000 }
 fn Record.price(self) -> F64 { as_shown(@cost / @kg) }
 fn Record.recipe_price(self) -> F64 { as_shown(@goods_by_recipe / @kg) }
 
-// With no rival, it's compared with the recipes. Each total is moved in its favor by `doubt` times
+// Given no rival, it's compared with the recipes. Each total is moved in its favor by `doubt` times
 // a hundredth of a cent, or a milligram.
 fn Record.loses_to(self, rival: Record?, doubt: F64) -> Bool {
   (usd, kg) = (doubt * 0.0001, doubt * 0.000_001)
@@ -493,15 +493,17 @@ fn Books.check_flag(self, report: Reply, row: Str, own: Record, all: [Record]) -
       and other.batches >= @required_batches
   })
 
+  all_are_cheap = rivals.all(rival => rival.price() < rival.recipe_price())
+  is_beaten = rivals.any(rival => own.loses_to(rival, 1.51))
   if not is_flagged {
-    expect not rivals.any(rival => own.loses_to(rival, 1.51))
-    expect not (rivals.is_empty() and own.loses_to(none, 1.51))
+    expect not is_beaten
+    expect not (all_are_cheap and own.loses_to(none, 1.51))
     return :cleared
   }
 
   named = report.json_at("{row}.beaten_by.supplier_id").to_int()
   rival = rivals.first_where(other => named == other.supplier)
-  expect if named is none { rivals.is_empty() } else { rival is not none }
+  expect if named is none { all_are_cheap and not is_beaten } else { rival is not none }
   expect own.loses_to(rival, 0.49)
 
   price = rival?.price() else own.recipe_price()
@@ -668,5 +670,27 @@ test "the server agrees with the model as one delivery's draws are mended" {
     // The books' idea of what was returned only shows once it's lost.
     books.act(plant, :count(0, none))
     _ = books.check(plant)
+  })
+}
+
+// Each supplier has a batch to itself, at prices on both sides of the recipe's.
+test "the server agrees with the model as three suppliers' prices and yields change" {
+  set_time_limit(5m)
+  var rng = random.new(u64(each(0..2)))
+  with_server(() => {
+    plant = open_factory()
+    var books = open_books(plant)
+    books.act(plant, :set_required(1))
+    for at in 0..3 {
+      books.act(plant, :relabel(Pick(at), carrot, OneOfThree(at + 1)))
+      books.act(plant, :draw(Pick(at), 20, Pick(at)))
+    }
+
+    for _ in 0..30 {
+      at = Pick(rng.below(3))
+      books.act(plant, :reprice(at, Amount(4 + rng.below(6))))
+      books.act(plant, :pack(at, Amount(10 + rng.below(10))))
+      _ = books.check_suppliers(plant, "", picks)
+    }
   })
 }

@@ -7,7 +7,6 @@ SPEC.md is a short brief. These are the places where the owner might want anothe
 - **What if goods are returned, and then lost?** They're "never charged to the batch", so we write them off. A count can't tell which goods went missing. We take it that cooks use returned goods first, and that goods which were never drawn go missing first. So once a whole delivery has been drawn and partly returned, no later loss of it shows in any batch, only in the delivery's trace.
 - **How is a shared draw assigned?** By what each batch's recipe calls for at its planned number of tubs. A cook who knows the real split records a draw for each batch.
 - **How many batches are "required" before a supplier is flagged?** Three, until the controller sets another number. They're counted for each ingredient.
-- **Cheap, and dearer per tub, than whom?** Than another supplier of that ingredient who also has the required batches. If there's none, than the recipes' standard price and yield, taking each batch by its own recipe. So two cheap suppliers with the same poor yield aren't flagged, though either would be alone. The alternative is to compare with the recipes always, which blames suppliers for the factory's own waste.
 - **Whose fault is a poor yield?** Every supplier's in the batch. If bad carrots cost a fifth of the tubs, a lone cream supplier a little under the recipe's price is flagged. And a recipe that's loosened to suit a poor supplier clears it. The alternative needs the trimmings of each ingredient to be weighed.
 - **Are the books ever closed?** No. A late draw, return, count or correction restates the batches that it touches, even finished ones.
 
@@ -44,6 +43,7 @@ SPEC.md is a short brief. These are the places where the owner might want anothe
 - The odd cents of a delivery fall by batch id, so a late draw or return can move one between batches. An odd cent shows as `price`, even on goods bought at the recipe's price.
 - A receipt's date is only a record. A batch may draw on a delivery that's dated after it.
 - A supplier's figures cover what finished batches kept, of ingredients that their recipes have, within the report's filter. They leave out storeroom loss.
+- A supplier's rivals are the other suppliers of that ingredient with the required batches. One that no rival beats is compared with the recipes, each batch by its own. But it's cleared if some rival charges at least the recipes' price for that rival's own goods, since the waste may then be the factory's.
 - A tie is never flagged. Prices are compared as the report shows them, to four places. A supplier has to be dearer per tub even with each total moved in its favor by a hundredth of a cent, or a milligram.
 - The figures in `beaten_by` come from rounded totals, so they're rough for a supplier that made less than a tub.
 - A supplier's yield is the weight that the recipes allow for the tubs, over the weight used. So a cook's change of proportions moves it, and a ruined batch counts against all its suppliers. Suppliers of one ingredient in one batch share its tubs by weight.

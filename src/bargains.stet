@@ -64,11 +64,13 @@ pub fn flag(own: Tally, all: [Tally], required_batches: Int) -> Benchmark? {
     other.supplier_id != own.supplier_id and other.batches >= required_batches
   })
 
-  if rivals.is_empty() {
-    return if own.loses_to_recipes() { :recipes } else { none }
+  if rivals.first_where(other => own.performance.loses_to(other.performance)) is some(better) {
+    return :rival(better)
   }
 
-  :rival(try rivals.first_where(other => own.performance.loses_to(other.performance)))
+  // If goods at the full price did no better, the waste may be the factory's own.
+  if rivals.any(other => other.performance.price_per_kg >= other.standard_price) { return none }
+  if own.loses_to_recipes() { :recipes } else { none }
 }
 
 spec fn is_rival(other: Tally, own: Tally, required_batches: Int) -> Bool {

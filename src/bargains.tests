@@ -31,8 +31,20 @@ test "two poor suppliers don't hide each other" {
   expect flagged([tally(1, 1, 100), tally(2, 0.8, 60), tally(3, 0.7, 50)]) == [2, 3]
 }
 
-test "the recipe is the benchmark only while there's no other" {
+test "the recipe is the benchmark only while no rival charges its price" {
   expect flagged([tally(2, 0.8, 70)]) == [2]
   expect flagged([tally(2, 0.8, 80)]) == []
   expect flagged([tally(1, 1, 70), tally(2, 0.8, 70)]) == []
+  expect flagged([tally(1, 0.9999, 70), tally(2, 0.8, 70)]) == [1, 2]
+}
+
+test "a rival's price is compared with the recipes' for its own goods" {
+  own = tally(2, 0.8, 70)
+  expect flagged([Tally { ..tally(1, 0.9, 70), standard_price: 0.9 }, own]) == []
+  expect flagged([Tally { ..tally(1, 1.1, 70), standard_price: 1.2 }, own]) == [1, 2]
+}
+
+test "a rival who beats a supplier is named ahead of the recipes" {
+  (own, better) = (tally(2, 0.8, 60), tally(1, 0.9, 80))
+  expect flag(own, [better, own], 3) == some(:rival(better))
 }

@@ -156,6 +156,9 @@ test "a tie in price isn't flagged, even halfway between two figures" {
   with_server(() => {
     plant = open_factory()
     _ = controller().put("/settings", `{"required_batches":1}`)
+
+    // Neither is under the recipe's price, so only the other can beat it.
+    _ = add_recipe(carrot_soup, "2027-01-01", [(carrot, 80, 0.5)])
     plant.make(plant.receive(carrot, 400, 200.02), 80, 100)
 
     // These come to the same $0.50005 a kilogram, by way of thirds of a dollar.

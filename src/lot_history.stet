@@ -1,91 +1,158 @@
-// What holds of a delivery's books after any run of draws, returns, counts and corrections.
+// What holds of a delivery's books after any run of draws, returns, counts, corrections, late draws
+// and cancellations. New books agree with an empty story, and each of those keeps them in agreement
+// with what really happened. The rest follows from that.
 part of lots
 
-pub type Movement = draw(Weight) | put_back(Weight) | count(Weight) | correct(PositiveWeight, Cost)
-
-// All but `lot` is kept from the movements alone, and knows nothing of the books.
+// What happened to a delivery, in the order that it did. It knows nothing of the books.
 pub spec data Story {
+  before_count: [Move],
+  count: Int?,  // Grams that the last count saw.
+  since_count: [Move],
+}
+
+pub spec fn grams_out(moves: [Move]) -> Int { moves.sum(move => move.kg.units) }
+
+// Grams that were put back, and not drawn again. Cooks use returned goods first.
+pub spec fn grams_returned(moves: [Move]) -> Int {
+  claim result >= 0 and result >= -grams_out(moves)
+
+  last = moves.last() else return 0
+  max(grams_returned(moves[..moves.size - 1]) - last.kg.units, 0)
+}
+
+spec fn Story.moves(self) -> [Move] { @before_count + @since_count }
+
+pub spec fn Story.agrees_with(self, lot: Lot) -> Bool {
+  lot.used.units == grams_out(@moves())
+    and lot.most_used.units - lot.used.units == grams_returned(@moves())
+    and match @count {
+      none => lot.found is none and @before_count.size == 0
+      some(seen) => lot.found is some(found) and found.units == grams_out(@before_count) + seen
+    }
+}
+
+// ## The books keep up with the story
+
+pub proof fn new_books_agree(kg: PositiveWeight, cost: Cost) {
+  claim Story { before_count: [], count: none, since_count: [] }.agrees_with(Lot.new(kg, cost))
+}
+
+pub proof fn draws_and_returns_are_remembered(story: Story, lot: Lot, draw_id: Int, kg: Weight) {
+  require story.agrees_with(lot)
+  claim if lot.after_draw(kg) is some(after) {
+    Story { ..story, since_count: story.since_count + [Move { draw_id, kg }] }.agrees_with(after)
+  }
+
+  claim if lot.after_return(kg) is some(after) {
+    Story { ..story, since_count: story.since_count + [Move { draw_id, kg: -Kg(kg) }] }.agrees_with(
+      after
+    )
+  }
+}
+
+pub proof fn counts_are_remembered(story: Story, lot: Lot, seen: Weight) {
+  require story.agrees_with(lot)
+  claim if lot.after_count(seen) is some(after) {
+    Story { before_count: story.moves(), count: seen.units, since_count: [] }.agrees_with(after)
+  }
+}
+
+pub proof fn corrections_forget_nothing(story: Story, lot: Lot, kg: PositiveWeight, cost: Cost) {
+  require story.agrees_with(lot)
+  claim if lot.after_correction(kg, cost) is some(after) { story.agrees_with(after) }
+}
+
+pub proof fn a_late_draw_is_as_if_on_time(
+  story: Story,
   lot: Lot,
-  returned: Int,  // Grams that were put back, and not drawn again.
-  is_counted: Bool,
-  seen: Int,  // Grams that the last count saw, less what has left the storeroom since.
-}
-
-pub spec fn story_of(first: Lot, movements: [Movement]) -> Story {
-  last = movements.last() else return Story { lot: first, returned: 0, is_counted: false, seen: 0 }
-  story_after(story_of(first, movements[..movements.size - 1]), last)
-}
-
-// A movement that's refused changes nothing. Cooks use returned goods first.
-spec fn story_after(story: Story, movement: Movement) -> Story {
-  lot = moved(story.lot, movement) else return story
-  returned = match movement {
-    :draw(kg) => max(story.returned - kg.units, 0)
-    :put_back(kg) => story.returned + kg.units
-    :count(_) | :correct(_, _) => story.returned
+  draw_id: Int,
+  kg: PositiveWeight,
+) {
+  require story.agrees_with(lot)
+  require story.moves().size <= Size.max_items()
+  claim if lot.after_late_draw(kg, story.since_count) is some(after) {
+    Story { ..story, before_count: story.before_count + [Move { draw_id, kg }] }.agrees_with(after)
   }
 
-  seen = match movement {
-    :count(kg) => kg.units
-    :draw(kg) => story.seen - kg.units
-    :put_back(kg) => story.seen + kg.units
-    :correct(_, _) => story.seen
-  }
-
-  Story { lot, returned, is_counted: story.is_counted or movement is :count(_), seen }
+  returned_across(story.before_count, story.since_count)
+  returned_across(story.before_count + [Move { draw_id, kg }], story.since_count)
 }
 
-spec fn moved(lot: Lot, movement: Movement) -> Lot? {
-  match movement {
-    :draw(kg) => lot.after_draw(kg)
-    :put_back(kg) => lot.after_return(kg)
-    :count(kg) => lot.after_count(kg)
-    :correct(kg, cost) => lot.after_correction(kg, cost)
-  }
+proof fn returned_across(first: [Move], then: [Move]) {
+  claim grams_returned(first + then)
+    == max(grams_returned(first) - grams_out(then), grams_returned(then))
+
+  if then.size > 0 { returned_across(first, then[..then.size - 1]) }
 }
 
-// The books know just how much is returned. So they neither charge for it, nor write off a loss of
-// goods that nobody returned.
-pub proof fn returns_are_remembered(kg: PositiveWeight, cost: Cost, movements: [Movement]) {
-  spec story = story_of(Lot.new(kg, cost), movements)
-  claim story.lot.most_used.units - story.lot.used.units == story.returned
+pub spec fn without(draw_id: Int, moves: [Move]) -> [Move] {
+  moves.filter(move => move.draw_id != draw_id)
+}
 
-  if movements.size > 0 {
-    returns_are_remembered(kg, cost, movements[..movements.size - 1])
+// At no time had more been returned from that draw than it took. A return is refused otherwise.
+pub spec fn is_never_overreturned(draw_id: Int, moves: [Move]) -> Bool {
+  moves.size == 0
+    or (grams_out(without(draw_id, moves)) <= grams_out(moves)
+      and is_never_overreturned(draw_id, moves[..moves.size - 1]))
+}
+
+pub proof fn a_cancelled_draw_is_as_if_never_entered(story: Story, lot: Lot, draw_id: Int) {
+  require story.agrees_with(lot) and is_never_overreturned(draw_id, story.moves())
+  require story.moves().size <= Size.max_items()
+
+  spec rest = Story {
+    before_count: without(draw_id, story.before_count),
+    count: story.count,
+    since_count: without(draw_id, story.since_count),
   }
+
+  claim if lot.after_cancel(draw_id, story.before_count, story.since_count) is some(after) {
+    rest.agrees_with(after)
+  }
+
+  cancelling_raises_no_peak(draw_id, story.moves())
+}
+
+proof fn cancelling_raises_no_peak(draw_id: Int, moves: [Move]) {
+  require is_never_overreturned(draw_id, moves)
+
+  spec rest = without(draw_id, moves)
+  claim grams_out(rest) + grams_returned(rest) <= grams_out(moves) + grams_returned(moves)
+
+  if moves.size > 0 { cancelling_raises_no_peak(draw_id, moves[..moves.size - 1]) }
+}
+
+// ## What follows
+
+// So books that were mended are the very books that the right draws would have left, and every
+// charge is the same.
+pub proof fn one_story_has_one_set_of_books(story: Story, mended: Lot, on_time: Lot) {
+  require story.agrees_with(mended) and story.agrees_with(on_time)
+  require mended.kg == on_time.kg and mended.cost == on_time.cost
+  claim mended == on_time
 }
 
 // Whatever has happened since, the batches pay for none of the returned goods, but for a cent of
 // rounding. They pay at most for the rest of the delivery, or for what they kept if a correction
 // has left less than that.
-pub proof fn returned_goods_stay_free(kg: PositiveWeight, cost: Cost, movements: [Movement]) {
-  spec story = story_of(Lot.new(kg, cost), movements)
-  spec lot = story.lot
+pub proof fn returned_goods_stay_free(story: Story, lot: Lot) {
+  require story.agrees_with(lot)
+
   spec charged = lot.charge(0, lot.used)
   claim (charged.goods.units + charged.storeroom_loss.units - 1) * lot.kg.units
-    < lot.cost.units * max(lot.kg.units - story.returned, lot.used.units)
+    < lot.cost.units * max(lot.kg.units - grams_returned(story.moves()), lot.used.units)
 
-  returns_are_remembered(kg, cost, movements)
   only_used_and_untouched_goods_are_charged(lot, min(lot.most_used, lot.kg) - lot.used)
 }
 
 // No paperwork puts goods on the shelf that a count didn't see, or hides ones that it did. The
 // shelf only has less while the receipt is too light for them. Until a count, nothing is lost.
-pub proof fn the_last_count_stands(kg: PositiveWeight, cost: Cost, movements: [Movement]) {
-  spec story = story_of(Lot.new(kg, cost), movements)
-  spec not_used = story.lot.kg.units - story.lot.used.units
-  claim story.lot.on_shelf().units
-    == if story.is_counted { min(story.seen, not_used) } else { not_used }
+pub proof fn the_last_count_stands(story: Story, lot: Lot) {
+  require story.agrees_with(lot)
 
-  counts_are_remembered(kg, cost, movements)
-}
-
-proof fn counts_are_remembered(kg: PositiveWeight, cost: Cost, movements: [Movement]) {
-  spec story = story_of(Lot.new(kg, cost), movements)
-  claim (story.lot.found is not none) == story.is_counted
-  claim if story.lot.found is some(found) { found.units == story.lot.used.units + story.seen }
-
-  if movements.size > 0 {
-    counts_are_remembered(kg, cost, movements[..movements.size - 1])
+  spec not_used = lot.kg.units - lot.used.units
+  claim lot.on_shelf().units == match story.count {
+    some(seen) => min(seen - grams_out(story.since_count), not_used)
+    none => not_used
   }
 }

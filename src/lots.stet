@@ -85,8 +85,12 @@ pub data Move is Row { draw_id: Int, kg: Kg }
 
 // How much of what these moves returned they didn't draw again.
 fn still_returned(moves: [Move]) -> Kg {
+  claim result.units == grams_returned(moves)
+
   var out: Kg = 0, most_out: Kg = 0
-  for move in moves {
+  for at, move in moves {
+    invariant most_out.units - out.units == grams_returned(moves[..at])
+
     out += move.kg
     most_out = max(most_out, out)
   }
@@ -114,6 +118,10 @@ pub fn Lot.after_late_draw(self, drawn: PositiveWeight, since_count: [Move]) -> 
 // As if that draw and its returns had never been entered. The last count still saw what it saw, so
 // what the draw held at the time is now lost.
 pub fn Lot.after_cancel(self, draw_id: Int, before_count: [Move], since_count: [Move]) -> Lot? {
+  // It's refused just when putting back what it took since the count leaves less than nothing.
+  spec taken_since = grams_out(since_count) - grams_out(without(draw_id, since_count))
+  claim (result is none)
+    == (@found is some(weight) and weight.units - @used.units + taken_since < 0)
   claim if result is some(after) { after.kg == @kg and after.cost == @cost }
 
   held_at_count: Weight = taken_by(draw_id, before_count)
@@ -129,6 +137,8 @@ pub fn Lot.after_cancel(self, draw_id: Int, before_count: [Move], since_count: [
 }
 
 fn taken_by(draw_id: Int, moves: [Move]) -> Kg {
+  claim result.units == grams_out(moves) - grams_out(without(draw_id, moves))
+
   moves.filter(move => move.draw_id == draw_id).sum(move => move.kg)
 }
 

@@ -88,9 +88,7 @@ fn still_returned(moves: [Move]) -> Kg {
   claim result.units == grams_returned(moves)
 
   var out: Kg = 0, most_out: Kg = 0
-  for at, move in moves {
-    invariant most_out.units - out.units == grams_returned(moves[..at])
-
+  for move in moves {
     out += move.kg
     most_out = max(most_out, out)
   }

@@ -1,47 +1,50 @@
 # Notes
 
 ## Open questions
-SPEC.md is a short brief. These are the places where the owner might want another answer.
+These are the places where the owner might want another answer.
 
-- **Who bears a storeroom loss?** We spread a delivery's loss over the part of it that survived, so each batch bears it in proportion to the weight that it used. A batch that used little of a delivery that then rotted can bear a lot. If no batch used the delivery, none is charged.
-- **What if goods are returned, and then lost?** They're "never charged to the batch", so we write them off. A count can't tell which goods went missing. We take it that cooks use returned goods first, and that goods which were never drawn go missing first. So once a whole delivery has been drawn and partly returned, no later loss of it shows in any batch, only in the delivery's trace.
-- **How is a shared draw assigned?** By what each batch's recipe calls for at its planned number of tubs. A cook who knows the real split records a draw for each batch.
-- **How many batches are "required" before a supplier is flagged?** Three, until the controller sets another number. They're counted for each ingredient.
-- **Whose fault is a poor yield?** Every supplier's in the batch. If bad carrots cost a fifth of the tubs, a lone cream supplier a little under the recipe's price is flagged. And a recipe that's loosened to suit a poor supplier clears it. The alternative needs the trimmings of each ingredient to be weighed.
-- **Are the books ever closed?** No. A late draw, return, count or correction restates the batches that it touches, even finished ones.
+- **What if a later draw relied on the one that's cancelled?** Draw 60 kg, count 40, return 50 and draw 80. Cancelling the first is refused, since the shelf would be 40 kg short. After a new count it's allowed, and the 80 kg stand, because we judge only the shelf as it would be now. The alternative is to refuse until the later draw is cancelled too.
 
 ## Rules that must always hold
 1. Price, proportions, yield and storeroom loss add up to actual cost less expected cost, to the cent.
 2. What I return unused is never charged to my batch.
-3. A supplier is flagged only after the required number of finished batches has used its goods.
+3. A supplier is flagged only after the required number of finished batches has used its goods, and a cancelled draw is no use of them.
 4. No gram and no cent of a delivery is charged twice, or goes missing from the books.
-5. Nobody draws more than is on the shelf, or returns more than they hold, even at the same moment as someone else.
+5. Nobody draws more than is on the shelf, or than was lost for a late draw, or returns more than they hold, even at the same moment as someone else.
 6. A batch is compared with the recipe that was in force on the day it was made.
 7. People record only what belongs to their job.
 8. Correcting a receipt never puts back on the shelf what a count didn't see, or forgets a return.
 9. An account has one token at most, and one that's been replaced no longer works.
+10. A draw that's entered late, or entered and cancelled, leaves every cost as if the right draws had been entered on time.
+11. Neither changes what the last count saw, or charges a batch for goods that were returned unused.
 
 ## Other rules
 - There's one factory and one currency, and every ingredient is weighed in kilograms. Packaging and labor aren't costed.
 - Everyone who's signed in can see prices, on receipts, recipes and traces.
+- The books never close. A late draw, return, count, correction or cancellation restates the batches that it touches, even finished ones.
+- Upgrading changes no batch's costs, and books that earlier builds got wrong aren't repaired. Mending a draw goes on from them as they stand, though it may bring back a return that they forgot.
 - A batch is finished once its tubs are counted, even at zero. A recount replaces the count.
 - A supplier, ingredient or soup can't be renamed or merged, and names are compared exactly, so "Dale" and "dale" are two suppliers.
 - A recipe is never edited or removed. A new one with the same date replaces it, and one that's backdated restates the batches that it covers.
 - A batch can't be started on, or moved to, a day when its soup has no recipe.
 - An ingredient that the recipe lacks has no price difference. All that was paid for it is a change of proportions, and its weight counts toward the yield.
+- A shared draw is assigned by what each batch's recipe calls for at its planned number of tubs. A cook who knows the real split records a draw for each batch.
 - A shared draw of an ingredient that's in none of the batches' recipes goes by planned tubs. If it's in only some, the draw is refused.
 - Each batch's need of a shared draw is rounded up to a milligram before they're compared.
 - A draw's shares are fixed when it's made. Correcting a recipe, a batch or a receipt doesn't move them.
 - A return that names no batch is credited to the draw's batches in proportion to what each still holds.
-- Draws, returns and counts have no time. They're taken in the order entered, except for a draw with `before_count`.
+- Draws, returns and counts have no time. They're taken in the order entered, except for a draw with `before_count`. For those from before draws could be cancelled, that goes by when each request began, which can misplace two of different kinds that were sent at the same moment.
 - A draw with `before_count` is limited only by `lost_kg`, and not by what an earlier count left on the shelf. A return from it is an ordinary one, which puts goods on the shelf.
-- What a cancelled draw held at the last count becomes loss, and what it took since goes back on the shelf.
-- A cancellation is judged by the shelf as it would be now. Every other draw stands, even one that the shelf couldn't then have covered when it was made. A cancellation can't be undone.
+- What a cancelled draw held at the last count becomes loss, and what it took since goes back on the shelf. A cancellation can't be undone.
 - A count replaces the last one. It can't be more than was received and not used, so correct the receipt first.
+- A delivery's loss is spread over the part of it that survived, so each batch bears it in proportion to the weight that it used. A batch that used little of a delivery that then rotted can bear a lot. If no batch used the delivery, none is charged.
+- Goods that are returned and then lost are written off. We take it that cooks use returned goods first, and that goods which were never drawn go missing first. So once a whole delivery has been drawn and partly returned, no later loss of it shows in any batch, only in the delivery's trace.
 - The part of a loss that falls on goods still on the shelf waits for the batches that draw them.
 - Once a delivery has been counted, correcting its weight changes its loss, even if the count found nothing missing. The shelf only shrinks while the weight is too low for it. Before any count, a correction changes the shelf. The weight can't go below what has been used.
 - The odd cents of a delivery fall by batch id, so a late draw or return can move one between batches. An odd cent shows as `price`, even on goods bought at the recipe's price.
 - A receipt's date is only a record. A batch may draw on a delivery that's dated after it.
+- Three batches are required before a supplier is flagged, until the controller sets another number. They're counted for each ingredient.
+- A poor yield counts against every supplier in the batch. If bad carrots cost a fifth of the tubs, a cream supplier a little under the recipe's price can be flagged. A recipe that's loosened to suit a poor supplier clears it.
 - A supplier's figures cover what finished batches kept, of ingredients that their recipes have, within the report's filter. They leave out storeroom loss.
 - A supplier's rivals are the other suppliers of that ingredient with the required batches. One that no rival beats is compared with the recipes, each batch by its own. But it's cleared if some rival charges at least the recipes' price for that rival's own goods, since the waste may then be the factory's.
 - A tie is never flagged. Prices are compared as the report shows them, to four places. A supplier has to be dearer per tub even with each total moved in its favor by a hundredth of a cent, or a milligram.

@@ -3,7 +3,7 @@
 ## Open questions
 These are the places where the owner might want another answer.
 
-- **What if a later draw relied on the one that's cancelled?** Draw 60 kg, count 40, return 50 and draw 80. Cancelling the first is refused, since the shelf would be 40 kg short. After a new count it's allowed, and the 80 kg stand, because we judge only the shelf as it would be now. The alternative is to refuse until the later draw is cancelled too.
+- **Should a few weighings outweigh many batches that weren't weighed?** A batch counts as weighed once it keeps any of a weighed draw of the supplier's goods, however small, and one shared draw can make three. From then on the supplier's unweighed batches have no say in its flag, even if they're newer and worse. `?from` leaves old weighings out. The alternative is to ask that some part of the row's weight was weighed.
 
 ## Rules that must always hold
 1. Price, proportions, yield and storeroom loss add up to actual cost less expected cost, to the cent.
@@ -17,17 +17,20 @@ These are the places where the owner might want another answer.
 9. An account has one token at most, and one that's been replaced no longer works.
 10. A draw that's entered late, or entered and cancelled, leaves every cost as if the right draws had been entered on time.
 11. Neither changes what the last count saw, or charges a batch for goods that were returned unused.
+12. Weighing only moves money between proportions and yield. It never changes expected cost, actual cost, price, storeroom loss or the shelf.
+13. The batches' parts add up to the draw's trimmings, and none is more than its batch keeps, even when a return and a weighing arrive together.
+14. Neither another ingredient, nor how many tubs a finished batch made, changes a supplier's weighed figures.
 
 ## Other rules
 - There's one factory and one currency, and every ingredient is weighed in kilograms. Packaging and labor aren't costed.
 - Everyone who's signed in can see prices, on receipts, recipes and traces.
-- The books never close. A late draw, return, count, correction or cancellation restates the batches that it touches, even finished ones.
-- Upgrading changes no batch's costs, and books that earlier builds got wrong aren't repaired. Mending a draw goes on from them as they stand, though it may bring back a return that they forgot.
+- The books never close. A late draw, return, count, weighing, correction or cancellation restates the batches that it touches, even finished ones.
+- Upgrading changes no figure or flag, and books that earlier builds got wrong aren't repaired. Mending a draw goes on from them as they stand, though it may bring back a return that they forgot.
 - A batch is finished once its tubs are counted, even at zero. A recount replaces the count.
 - A supplier, ingredient or soup can't be renamed or merged, and names are compared exactly, so "Dale" and "dale" are two suppliers.
 - A recipe is never edited or removed. A new one with the same date replaces it, and one that's backdated restates the batches that it covers.
 - A batch can't be started on, or moved to, a day when its soup has no recipe.
-- An ingredient that the recipe lacks has no price difference. All that was paid for it is a change of proportions, and its weight counts toward the yield.
+- An ingredient that the recipe lacks has no price difference. All that was paid for it is a change of proportions, and its good weight counts toward the yield.
 - A shared draw is assigned by what each batch's recipe calls for at its planned number of tubs. A cook who knows the real split records a draw for each batch.
 - A shared draw of an ingredient that's in none of the batches' recipes goes by planned tubs. If it's in only some, the draw is refused.
 - Each batch's need of a shared draw is rounded up to a milligram before they're compared.
@@ -36,6 +39,10 @@ These are the places where the owner might want another answer.
 - Draws, returns and counts have no time. They're taken in the order entered, except for a draw with `before_count`. For those from before draws could be cancelled, that goes by when each request began, which can misplace two of different kinds that were sent at the same moment.
 - A draw with `before_count` is limited only by `lost_kg`, and not by what an earlier count left on the shelf. A return from it is an ordinary one, which puts goods on the shelf.
 - What a cancelled draw held at the last count becomes loss, and what it took since goes back on the shelf. A cancellation can't be undone.
+- A cancellation is judged by the shelf as it would be now. So one that's refused, because a later draw relied on it, may be allowed after a new count, and that later draw stands.
+- A weighing of 0 kg isn't the same as none. It says that nothing was thrown away, so where the recipe expects trimmings, the good weight is more than was kept.
+- The parts of a draw's trimmings are whole grams, and costs and suppliers go by those. An odd gram goes to the batch that's closest to earning it, and in a tie to the lowest id.
+- Good weight goes by the `trim_percent` of each batch's own recipe. It's rounded once for each ingredient of a batch, and the batch's total weight is the sum of those `good_kg`. A supplier's figures don't round it to the gram.
 - A count replaces the last one. It can't be more than was received and not used, so correct the receipt first.
 - A delivery's loss is spread over the part of it that survived, so each batch bears it in proportion to the weight that it used. A batch that used little of a delivery that then rotted can bear a lot. If no batch used the delivery, none is charged.
 - Goods that are returned and then lost are written off. We take it that cooks use returned goods first, and that goods which were never drawn go missing first. So once a whole delivery has been drawn and partly returned, no later loss of it shows in any batch, only in the delivery's trace.
@@ -44,9 +51,11 @@ These are the places where the owner might want another answer.
 - The odd cents of a delivery fall by batch id, so a late draw or return can move one between batches. An odd cent shows as `price`, even on goods bought at the recipe's price.
 - A receipt's date is only a record. A batch may draw on a delivery that's dated after it.
 - Three batches are required before a supplier is flagged, until the controller sets another number. They're counted for each ingredient.
-- A poor yield counts against every supplier in the batch. If bad carrots cost a fifth of the tubs, a cream supplier a little under the recipe's price can be flagged. A recipe that's loosened to suit a poor supplier clears it.
-- A supplier's figures cover what finished batches kept, of ingredients that their recipes have, within the report's filter. They leave out storeroom loss.
+- On `tubs`, a poor yield counts against every supplier in the batch. If bad carrots cost a fifth of the tubs, a cream supplier a little under the recipe's price can be flagged. A recipe that's loosened to suit a poor supplier clears it.
+- A supplier's figures cover what finished batches kept, of ingredients that their recipes have, within the report's filter. They leave out storeroom loss. That goes for `weighed` too, so a weighing counts once its batch is finished.
+- On `trimmings`, ordinary peelings count against a supplier unless the recipe's `trim_percent` allows for them.
+- A supplier that's judged on `trimmings` is still a rival, by its row's own figures, of those that are judged on `tubs`.
 - A supplier's rivals are the other suppliers of that ingredient with the required batches. One that no rival beats is compared with the recipes, each batch by its own. But it's cleared if some rival charges at least the recipes' price for that rival's own goods, since the waste may then be the factory's.
 - A tie is never flagged. Prices are compared as the report shows them, to four places. A supplier has to be dearer per tub even with each total moved in its favor by a hundredth of a cent, or a milligram.
 - The figures in `beaten_by` come from rounded totals, so they're rough for a supplier that made less than a tub.
-- A supplier's yield is the weight that the recipes allow for the tubs, over the weight used. So a cook's change of proportions moves it, and a ruined batch counts against all its suppliers. Suppliers of one ingredient in one batch share its tubs by weight.
+- Outside `weighed`, a supplier's yield is the weight that the recipes allow for the tubs, over the weight used. So a cook's change of proportions moves it, and a ruined batch counts against all its suppliers. Suppliers of one ingredient in one batch share its tubs by weight.

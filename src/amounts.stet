@@ -10,10 +10,13 @@ pub type Usd = Decimal(2)
 // The price of a kilogram or of a tub, which may need fractions of a cent.
 pub type Rate = Decimal(4)
 
+pub type Percent = Decimal(1)
+
 pub type Weight = Kg where 0 <= it <= 100_000
 pub type PositiveWeight = Kg where 0 < it <= 100_000
 pub type Cost = Usd where 0 <= it <= 10_000_000
 pub type Price = Rate where 0 <= it <= 10_000
+pub type TrimPercent = Percent where 0 <= it <= 90
 pub type Tubs = Int where 0 <= it <= 1_000_000
 pub type PositiveTubs = Int where 1 <= it <= 1_000_000
 

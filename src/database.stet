@@ -280,5 +280,12 @@ pub Migrations is db.Schema {
         """,
     ),
     db_rules.drop("returns_are_remembered"),
+    db.step(
+      "add_trim_percent",
+      """
+        alter table recipe_line add column trim_percent numeric(3, 1) not null default 0
+          check (trim_percent between 0 and 90)
+        """,
+    ),
   ]
 }

@@ -14,7 +14,7 @@ fn post_recipe(lines: Str, from: Str = "2027-02-01", soup_id: Int = 1) -> Reply 
   )
 }
 
-const carrots: Str = `{"ingredient_id":1,"kg":8.125,"price_per_kg":1.0525}`
+const carrots: Str = `{"ingredient_id":1,"kg":8.125,"price_per_kg":1.0525,"trim_percent":12.5}`
 
 test "a recipe reads back exactly" {
   with_server(() => {
@@ -25,6 +25,19 @@ test "a recipe reads back exactly" {
     expect controller().get("/recipes?soup_id=1").int_at("items.size") == 2
     expect controller().get("/recipes?soup_id=2").int_at("items.size") == 0
     expect controller().get("/recipes/99").status() == 404
+  })
+}
+
+test "a line's trim_percent is 0 unless it's given, and may be as much as 90" {
+  with_server(() => {
+    _ = open_factory()
+    id = post_recipe("""
+      \{"ingredient_id":1,"kg":1,"price_per_kg":1},
+      \{"ingredient_id":2,"kg":1,"price_per_kg":1,"trim_percent":90}
+      """)
+      .int_at("id")
+    shown = controller().get("/recipes/{id}")
+    expect [0, 1].map(at => shown.json_at("lines.{at}.trim_percent")) == ["0.0", "90.0"]
   })
 }
 
@@ -39,6 +52,9 @@ test "a recipe that makes no sense is refused" {
       `{"ingredient_id":1,"kg":1.0001,"price_per_kg":1}`,
       `{"ingredient_id":1,"kg":1,"price_per_kg":-1}`,
       `{"ingredient_id":1,"kg":1000.001,"price_per_kg":1}`,
+      `{"ingredient_id":1,"kg":1,"price_per_kg":1,"trim_percent":90.1}`,
+      `{"ingredient_id":1,"kg":1,"price_per_kg":1,"trim_percent":-1}`,
+      `{"ingredient_id":1,"kg":1,"price_per_kg":1,"trim_percent":20.05}`,
     ] {
       expect post_recipe(lines).status() == 400
     }

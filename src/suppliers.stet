@@ -6,7 +6,7 @@ import server/http
 import server/row
 import server/verbs { Verbs }
 import ./access { Buyer, Controller }
-import ./amounts { Kg, Rate, Usd }
+import ./amounts { Kg, Percent, Rate, Usd }
 import ./bargains { Benchmark, FineUsd, Tally }
 import ./batches
 
@@ -84,8 +84,6 @@ fn supplies(edit tx: Tx, filter: batches.Filter) -> List<Supply> {
 }
 
 // ## The report
-
-type Percent = Decimal(1)
 
 data Report is Json { required_batches: Int, items: List<SupplyView> }
 

@@ -5,10 +5,15 @@
 // rounded, so no cent is left over.
 import json { Json }
 import sql { Row }
-import ./amounts { Kg, PositiveTubs, PositiveWeight, Price, Tubs, Usd }
+import ./amounts { Kg, PositiveTubs, PositiveWeight, Price, TrimPercent, Tubs, Usd }
 import ./lots { Charge }
 
-pub data Line is Json, Row { ingredient_id: Int, kg: PositiveWeight, price_per_kg: Price }
+pub data Line is Json, Row {
+  ingredient_id: Int,
+  kg: PositiveWeight,
+  price_per_kg: Price,
+  trim_percent: TrimPercent = 0,  // The part of `kg` that's ordinarily thrown away.
+}
 
 // These lines make this many tubs.
 pub data Standard { tubs: PositiveTubs, lines: List<Line> }

@@ -287,5 +287,34 @@ pub Migrations is db.Schema {
           check (trim_percent between 0 and 90)
         """,
     ),
+    // An older build wouldn't move the parts of the trimmings at a return, so it must not start.
+    db.step(
+      "add_draw_trimmings",
+      """
+        alter table draw add column trimmed_kg numeric(9, 3),
+          add column weighed_by bigint references account
+        """,
+    ).block_rollback(),
+    db.step(
+      "add_share_trimmings",
+      """
+        alter table share add column trimmed_kg numeric(9, 3),
+          add constraint trims_what_it_keeps
+            check (trimmed_kg between 0 and drawn_kg - returned_kg) not valid
+        """,
+    ),
+    db.step(
+      "validate_share_trimmings",
+      "alter table share validate constraint trims_what_it_keeps",
+    ),
+    db_rules.always(
+      "trimmings_are_all_borne",
+      "draw",
+      """
+        (select sum(share.trimmed_kg) is not distinct from draw.trimmed_kg
+            and count(share.trimmed_kg) in (0, count(*))
+          from share where share.draw_id = draw.id)
+        """,
+    ),
   ]
 }

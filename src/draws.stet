@@ -1,5 +1,6 @@
 // A draw takes goods from one delivery, for one batch or for several that share them. A return
-// puts some of them back, and a cancellation strikes the draw out.
+// puts some of them back, a weighing says how much of the rest was thrown away, and a cancellation
+// strikes the draw out.
 import error
 import json { Json }
 import sql { Row }
@@ -21,15 +22,30 @@ pub fn add_routes(edit router: http.Router<Text>) {
   router.read("GET /draws", list_draws)
   router.query("GET /draws/:id", show_draw)
   router.change("POST /draws/:id/returns", add_return)
+  router.change("PUT /draws/:id/trimmings", weigh_trimmings)
+  router.change("DELETE /draws/:id/trimmings", withdraw_weighing)
   router.change("POST /draws/:id/cancel", cancel_draw)
 }
 
-// One batch's part of a draw.
-pub data Share is Json, Row { batch_id: Int, drawn_kg: Weight, returned_kg: Weight }
+// One batch's part of a draw. Here and in the draw, `trimmed_kg` is none unless it's weighed.
+pub data Share is Row { batch_id: Int, drawn_kg: Weight, returned_kg: Weight, trimmed_kg: Weight? }
   where returned_kg <= drawn_kg
 
-data Heading is Json, Row { id: Int, receipt_id: Int, kg: Kg, cancelled: Bool }
-data Draw is Json { id: Int, receipt_id: Int, kg: Kg, cancelled: Bool, shares: List<Share> }
+pub Share is Json { writes_null = true }
+
+data Heading is Row { id: Int, receipt_id: Int, kg: Kg, trimmed_kg: Weight?, cancelled: Bool }
+Heading is Json { writes_null = true }
+
+data Draw {
+  id: Int,
+  receipt_id: Int,
+  kg: Kg,
+  trimmed_kg: Weight?,
+  cancelled: Bool,
+  shares: List<Share>,
+}
+
+Draw is Json { writes_null = true }
 
 data Filter is http.Query { batch_id: Int? = none, receipt_id: Int? = none }
 
@@ -55,6 +71,7 @@ fn load(edit tx: Tx, id: Int) -> Draw {
     id,
     receipt_id: heading.receipt_id,
     kg: heading.kg,
+    trimmed_kg: heading.trimmed_kg,
     cancelled: heading.cancelled,
     shares: held,
   }
@@ -70,6 +87,18 @@ fn lock_standing(edit tx: Tx, books: Writable<Receipts>, id: Int) -> (Receipt, D
   }
 
   (receipt, draw)
+}
+
+// Writes those of a locked draw's shares that have changed.
+fn Draw.save_shares(self, edit tx: Tx, cook: Cook, new: [Share]) {
+  for at, share in new {
+    if share == @shares[at] { continue }
+    tx.must_change("""
+      update {access.shares_to_write(cook)}
+      set returned_kg = {share.returned_kg}, trimmed_kg = {share.trimmed_kg}
+      where draw_id = {@id} and batch_id = {share.batch_id}
+      """)
+  }
 }
 
 // A delivery's draws and returns on one side of its last count, in the order that they happened. If
@@ -182,15 +211,17 @@ fn add_return(cook: Cook, edit tx: Tx, id: Int, new: NewReturn) -> Created<Draw>
 
   credited = draw.shares.filter(share => { new.batch_id is none or new.batch_id == share.batch_id })
   error.check(not credited.is_empty(), "That batch has no share in this draw.")
-  parts = credit(credited, new.kg)
+  parts = apportion(credited, new.kg)
     else fail error.conflict("That's more than is still out.", code: "more_than_drawn")
 
-  for at, share in credited {
-    tx.must_change("""
-      update {access.shares_to_write(cook)} set returned_kg = returned_kg + {parts[at]}
-      where draw_id = {id} and batch_id = {share.batch_id}
-      """)
-  }
+  left = draw.shares.map(share => {
+    at = credited.find(share) else return share
+    Share { ..share, returned_kg: share.returned_kg + parts[at] }
+  })
+
+  trimmed = with_trimmings(left, draw.trimmed_kg)
+    else fail error.conflict("That would leave less than was trimmed.", code: "already_trimmed")
+  draw.save_shares(edit tx, cook, trimmed)
 
   lot = receipt.lot.after_return(new.kg) else panic("a receipt's used weight includes this draw's")
   receipt.save_lot(edit tx, books, lot)
@@ -202,12 +233,12 @@ fn add_return(cook: Cook, edit tx: Tx, id: Int, new: NewReturn) -> Created<Draw>
   Created(load(edit tx, id))
 }
 
-// How much of a return comes off each share, in proportion to what it still holds.
-fn credit(held: [Share], returned: PositiveWeight) -> List<Kg>? {
-  claim (result is not none)
-    == (returned.units <= held.sum(share => share.drawn_kg.units - share.returned_kg.units))
+// How much of a return, or of the trimmings, falls on each share, in proportion to what it keeps.
+fn apportion(held: [Share], kg: Weight) -> List<Kg>? {
+  spec whole = held.sum(share => share.drawn_kg.units - share.returned_kg.units)
+  claim (result is not none) == (kg.units <= whole)
   claim if result is some(parts) {
-    parts.size == held.size and parts.sum(part => part.units) == returned.units
+    parts.size == held.size and parts.sum(part => part.units) == kg.units
   }
 
   claim if result is some(parts) {
@@ -215,17 +246,53 @@ fn credit(held: [Share], returned: PositiveWeight) -> List<Kg>? {
   }
 
   // Each part is less than a gram from its exact share.
-  spec whole = held.sum(share => share.drawn_kg.units - share.returned_kg.units)
-  claim if result is some(parts) {
+  claim if result is some(parts) and whole > 0 {
     every at, share in held {
-      (parts[at].units * whole - returned.units * (share.drawn_kg - share.returned_kg).units).abs()
+      (parts[at].units * whole - kg.units * (share.drawn_kg - share.returned_kg).units).abs()
         < whole
     }
   }
 
+  // A draw that was all returned can be weighed at 0, and has no proportions to go by.
+  if kg == 0 { return List.filled(held.size, Kg(0)) }
+
   still_out = held.map(share => share.drawn_kg.units - share.returned_kg.units)
-  if returned.units > still_out.sum() { return none }
-  shares.split(returned, still_out)
+  if kg.units > still_out.sum() { return none }
+  shares.split(kg, still_out)
+}
+
+// ## Weighing
+
+data Weighing is Json { kg: Weight }
+
+fn weigh_trimmings(cook: Cook, edit tx: Tx, id: Int, weighing: Weighing) -> Draw {
+  set_trimmings(edit tx, cook, id, weighing.kg)
+}
+
+fn withdraw_weighing(cook: Cook, edit tx: Tx, id: Int) -> Draw {
+  set_trimmings(edit tx, cook, id, none)
+}
+
+// This leaves the delivery's books alone, but needs its lock to take turns with returns.
+fn set_trimmings(edit tx: Tx, cook: Cook, id: Int, kg: Weight?) -> Draw {
+  (_, draw) = lock_standing(edit tx, access.receipts_to_draw_on(cook), id)
+  trimmed = with_trimmings(draw.shares, kg)
+    else fail error.conflict("That's more than the draw keeps.", code: "more_than_kept")
+
+  draw.save_shares(edit tx, cook, trimmed)
+  tx.must_change("""
+    update {access.draws_to_write(cook)} set trimmed_kg = {kg}, weighed_by = {cook.account_id}
+    where id = {id}
+    """)
+  Draw { ..draw, trimmed_kg: kg, shares: trimmed }
+}
+
+// The same shares, each with its part of these trimmings in place of any that it had. Returns none
+// if they keep less than that.
+fn with_trimmings(held: [Share], trimmed: Weight?) -> List<Share>? {
+  kg = trimmed else return held.map(share => Share { ..share, trimmed_kg: none })
+  parts = try apportion(held, kg)
+  List.filled_by(held.size, at => Share { ..held[at], trimmed_kg: Weight(parts[at]) })
 }
 
 // ## Cancelling

@@ -125,6 +125,12 @@ pub fn Factory.put_back(self, draw: Int, kg: Kg, batch: Int? = none) -> Reply {
   @cook.post("/draws/{draw}/returns", json.object().put("kg", kg).put("batch_id", batch).finish())
 }
 
+pub fn Factory.weigh(self, draw: Int, kg: Kg) -> Reply {
+  @cook.put("/draws/{draw}/trimmings", json.object().put("kg", kg).finish())
+}
+
+pub fn Factory.withdraw(self, draw: Int) -> Reply { @cook.delete("/draws/{draw}/trimmings") }
+
 pub fn Factory.cancel(self, draw: Int) -> Reply { @cook.post("/draws/{draw}/cancel", "") }
 
 pub fn Factory.count(self, receipt: Int, kg: Kg) -> Reply {

@@ -65,6 +65,8 @@ const restricted: List<(Text, Text, Role?)> = [
   ("PUT", "/batches/1", :cook),
   ("POST", "/draws", :cook),
   ("POST", "/draws/1/returns", :cook),
+  ("PUT", "/draws/1/trimmings", :cook),
+  ("DELETE", "/draws/1/trimmings", :cook),
   ("POST", "/draws/1/cancel", :cook),
   ("PUT", "/batches/1/tubs", :packer),
 ]
@@ -108,7 +110,10 @@ fn with_catalog(scene: fn()) {
 fn work_a_day(_name: Str) -> Customer {
   plant = hire_crew()
   (carrots, both) = (plant.receive(carrot, 5, 4), [plant.start_batch(1), plant.start_batch(2)])
-  _ = plant.put_back(plant.draw(carrots, 3, both).int_at("id"), 0.1, both[0])
+  draw = plant.draw(carrots, 3, both).int_at("id")
+  _ = plant.withdraw(draw)
+  _ = plant.weigh(draw, 0.5)
+  _ = plant.put_back(draw, 0.1, both[0])
   _ = plant.count(carrots, 1)
   _ = plant.cancel(plant.draw_late(carrots, 0.25, both).int_at("id"))
   plant.pack(both[1], 2)

@@ -2,8 +2,8 @@ import keys { KeyChecks }
 import server/scenarios
 import ./amounts { Kg, Usd }
 import ./factory {
-  add_recipe, carrot, carrot_soup, controller, cream, dale_farm, delivery, open_factory, test_keys,
-  with_server,
+  Factory, add_recipe, allow_trimming, carrot, carrot_soup, controller, cream, dale_farm, delivery,
+  open_factory, parsnip, test_keys, with_server,
 }
 
 with scenarios
@@ -100,5 +100,113 @@ test "what is returned stays free when a receipt is mistyped, and then put right
     }
 
     expect cost_of(batch).actual == 80
+  })
+}
+
+// ## Trimmings
+
+const carrot_draw = 1
+
+// Batch 1 draws these carrots and 20 kg of cream, at the recipe's prices.
+fn with_batch(carrot_kg: Int, tubs: Int, scene: fn(Factory)) {
+  with_server(() => {
+    plant = open_factory()
+    batch = plant.start_batch()
+    _ = plant.draw(plant.receive(carrot, 200, 200), Kg(carrot_kg), [batch])
+    _ = plant.draw(plant.receive(cream, 20, 80), 20, [batch])
+    plant.pack(batch, tubs)
+    scene(plant)
+  })
+}
+
+fn Breakdown.moved_by_weighing(self) -> (Usd, Usd, Usd) { (@proportions, @yield, @yield_from_trim) }
+
+fn used_and_good(batch: Int, row: Int) -> (Kg, Kg) {
+  shown = json.decode<IngredientCost>(
+    controller().get("/batches/{batch}/cost").json_at("ingredients.{row}")
+  )
+  (shown.used_kg, shown.good_kg)
+}
+
+test "carrots that are trimmed to the recipe's weight are a poor yield, and none of it the cream's" {
+  with_batch(100, 100, plant => {
+    unweighed = controller().get("/batches/1/cost").body
+    expect cost_of(1).moved_by_weighing() == (-12, 32, 0)
+
+    _ = plant.weigh(carrot_draw, 20)
+    expect cost_of(1).moved_by_weighing() == (0, 20, 20) and cost_of(1).actual == 180
+    expect used_and_good(1, 0) == (100, 80)
+    expect cost_of(1, "ingredients.1.cost").causes() == (0, 0, 0, 0)
+    expect controller().get("/costs").json_at("items.0.cost") == json.encode(cost_of(1))
+
+    expect plant.withdraw(carrot_draw).json_at("trimmed_kg") == "null"
+    expect controller().get("/batches/1/cost").body == unweighed
+  })
+}
+
+test "trimmings that aren't made up for change the proportions" {
+  with_batch(80, 84, plant => {
+    _ = plant.weigh(carrot_draw, 16)
+    expect (cost_of(1).expected, cost_of(1).actual) == (134.4, 160)
+    expect cost_of(1).moved_by_weighing() == (9.6, 16, 16)
+    expect cost_of(1, "ingredients.0.cost").moved_by_weighing() == (-3.2, 16, 16)
+    expect cost_of(1, "ingredients.1.cost").moved_by_weighing() == (12.8, 0, 0)
+  })
+}
+
+test "ordinary trimmings cost nothing, and fewer are a saving" {
+  with_batch(80, 100, plant => {
+    allow_trimming(20)
+    expect cost_of(1).causes() == (0, 0, 0, 0)
+    _ = plant.weigh(carrot_draw, 16)
+    expect cost_of(1).causes() == (0, 0, 0, 0) and cost_of(1).yield_from_trim == 0
+
+    _ = plant.weigh(carrot_draw, 8)
+    expect used_and_good(1, 0) == (80, 90)
+    expect cost_of(1).moved_by_weighing() == (-6, 6, -10)
+    _ = plant.weigh(carrot_draw, 0)
+    expect used_and_good(1, 0) == (80, 100)
+  })
+}
+
+test "trimming an ingredient that the recipe lacks only lightens the batch" {
+  with_batch(80, 100, plant => {
+    draw = plant.draw(plant.receive(parsnip, 10, 20), 10, [1]).int_at("id")
+    expect cost_of(1).moved_by_weighing() == (4, 16, 0)
+    _ = plant.weigh(draw, 5)
+    expect cost_of(1).moved_by_weighing() == (12, 8, 0)
+    expect cost_of(1, "ingredients.2.cost").moved_by_weighing() == (20, 0, 0)
+    expect used_and_good(1, 2) == (10, 5)
+
+    _ = plant.cancel(draw)
+    expect cost_of(1).causes() == (0, 0, 0, 0)
+    expect plant.cook.get("/draws/{draw}").json_at("trimmed_kg") == "5.000"
+  })
+}
+
+test "good weight is rounded once for an ingredient, and is what was kept of an unweighed draw" {
+  with_batch(80, 100, plant => {
+    allow_trimming(20)
+
+    // Each of these has a good weight of 1.25 g, and is from a delivery of its own.
+    for good_kg in [Kg(80.001), 80.003, 80.004, 80.005] {
+      _ = plant.weigh(plant.draw(plant.receive(carrot, 1, 1), 0.001, [1]).int_at("id"), 0)
+      expect used_and_good(1, 0).1 == good_kg
+    }
+
+    // This is from the same delivery as the unweighed 80 kg.
+    _ = plant.weigh(plant.draw(1, 10, [1]).int_at("id"), 6)
+    expect used_and_good(1, 0) == (90.004, 85.005)
+  })
+}
+
+test "each batch's part of a shared draw is measured by its own recipe" {
+  with_server(() => {
+    plant = open_factory()
+    allow_trimming(50, from: "2027-03-02")
+    both = [plant.start_batch(), plant.start_batch(made_on: "2027-03-02")]
+    for batch in both { plant.pack(batch, 100) }
+    _ = plant.weigh(plant.draw(plant.receive(carrot, 160, 160), 160, both).int_at("id"), 40)
+    expect both.map(batch => used_and_good(batch, 0)) == [(80, 60), (80, 120)]
   })
 }

@@ -5,7 +5,7 @@ import server/db { Schema }
 import server/scenarios { Reply, TestClient, as_user }
 import server/test_db
 import ./access { Role }
-import ./amounts { Kg, PositiveWeight, Price, Usd }
+import ./amounts { Kg, PositiveWeight, Price, TrimPercent, Usd }
 import ./database
 import ./main as server
 import ./variance { Line }
@@ -75,6 +75,20 @@ pub fn add_recipe(soup_id: Int, from: Str, lines: [(Int, PositiveWeight, Price)]
     }))
 
   controller().post("/recipes", body.finish()).int_at("id")
+}
+
+// The carrot soup's recipe again, with this much of its carrots ordinarily thrown away.
+pub fn allow_trimming(trim_percent: TrimPercent, from: Str = "2027-01-01") {
+  body = json.object()
+    .put("soup_id", carrot_soup)
+    .put("effective_from", from)
+    .put("tubs", 100)
+    .put("lines", [
+      Line { ingredient_id: carrot, kg: 80, price_per_kg: 1, trim_percent },
+      Line { ingredient_id: cream, kg: 20, price_per_kg: 4 },
+    ])
+
+  expect controller().post("/recipes", body.finish()).status() == 201
 }
 
 pub fn delivery(ingredient_id: Int, kg: Kg, cost: Usd, supplier_id: Int) -> Text {

@@ -10,7 +10,7 @@ import ./amounts { Kg, Usd, Weight }
 import ./batches
 import ./lots { Charge }
 import ./receipts { Receipt }
-import ./variance { Usage }
+import ./variance { Usage, Weighing }
 
 pub fn add_routes(edit router: http.Router<Text>) {
   router.query("GET /batches/:id/trace", trace_batch)
@@ -18,21 +18,30 @@ pub fn add_routes(edit router: http.Router<Text>) {
 }
 
 // What one batch kept of one delivery, and what the batches with lower ids did.
-pub data Link is Row { batch_id: Int, kept: Weight, kept_before: Weight, receipt: Receipt }
+pub data Link is Row {
+  batch_id: Int,
+  kept: Weight,
+  kept_before: Weight,
+  weighing: Weighing,
+  receipt: Receipt,
+}
 
 fn Link.charge(self) -> Charge { @receipt.lot.charge(@kept_before, @kept) }
 
 pub fn Link.usage(self) -> Usage {
-  Usage { ingredient_id: @receipt.ingredient_id, kg: @kept, charge: @charge() }
+  Usage { ingredient_id: @receipt.ingredient_id, kg: @kept, weighing: @weighing, charge: @charge() }
 }
 
 // A batch that returned all that it drew from a delivery has no link to it.
 fn links_from(receipt_ids: [Int]) -> sql.Rows<Link> {
   """
-    select receipt.*, took.batch_id, took.kept,
+    select receipt.*, took.batch_id, took.kept, took.weighed_kg, took.trimmed_kg,
       sum(took.kept) over (partition by receipt.id order by took.batch_id) - took.kept as kept_before
     from {access.receipts()} join (
-      select receipt_id, batch_id, sum(drawn_kg - returned_kg) as kept from {access.shares()}
+      select receipt_id, batch_id, sum(drawn_kg - returned_kg) as kept,
+        coalesce(sum(drawn_kg - returned_kg) filter (where trimmed_kg is not null), 0) as weighed_kg,
+        coalesce(sum(trimmed_kg), 0) as trimmed_kg
+      from {access.shares()}
       where receipt_id = any({receipt_ids}) group by receipt_id, batch_id
     ) took on took.receipt_id = receipt.id
     where took.kept > 0

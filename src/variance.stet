@@ -1,8 +1,8 @@
 // Splits the difference between a batch's actual and expected cost into its causes.
 //
-// Each ingredient is valued five times, changing one thing at each step from what happened to what
-// the recipe says. A cause is the difference between two neighbors. Only the valuations are
-// rounded, so no cent is left over.
+// Each ingredient is valued six times, changing one thing at each step from what happened to what
+// the recipe says. A cause is the difference between two neighbors, and yield has two such steps,
+// one on each side of proportions. Only the valuations are rounded, so no cent is left over.
 import json { Json }
 import sql { Row }
 import ./amounts { Kg, PositiveTubs, PositiveWeight, Price, TrimPercent, Tubs, Usd }
@@ -22,8 +22,11 @@ pub fn Standard.line_for(self, ingredient_id: Int) -> Line? {
   @lines.first_where(line => line.ingredient_id == ingredient_id)
 }
 
+// How much of what a batch kept is from draws that were weighed, and its part of their trimmings.
+pub data Weighing is Row { weighed_kg: Kg = 0, trimmed_kg: Kg = 0 }
+
 // What a batch kept of one delivery.
-pub data Usage { ingredient_id: Int, kg: Kg, charge: Charge }
+pub data Usage { ingredient_id: Int, kg: Kg, weighing: Weighing = Weighing {}, charge: Charge }
 
 // A positive cause made the batch dearer, and a negative one saved money.
 pub type Breakdown {
@@ -33,6 +36,7 @@ pub type Breakdown {
   pub readonly price: Usd,
   pub readonly proportions: Usd,
   pub readonly yield: Usd,
+  pub readonly yield_from_trim: Usd,  // This is part of `yield`, and no cause of its own.
   pub readonly storeroom_loss: Usd,
 }
   claim @difference == @actual - @expected
@@ -40,7 +44,7 @@ pub type Breakdown {
 
 pub Breakdown is Json
 
-pub data IngredientCost is Json { ingredient_id: Int, used_kg: Kg, cost: Breakdown }
+pub data IngredientCost is Json { ingredient_id: Int, used_kg: Kg, good_kg: Kg, cost: Breakdown }
 pub data Explanation { total: Breakdown, ingredients: List<IngredientCost> }
 
 // The recipe's ingredients come first, and then any others that were used.
@@ -49,13 +53,14 @@ pub fn explain(standard: Standard, tubs: Tubs, usages: [Usage]) -> Explanation {
   claim result.total.storeroom_loss == usages.sum(usage => usage.charge.storeroom_loss)
 
   claim has_a_row_for_each(result.ingredients, standard.lines, usages)
-  claim every row in result.ingredients { is_right(row, standard, tubs, usages) }
+  claim are_right(result.ingredients, standard, tubs, usages)
 
   // The batch's figures are the sums of its rows'.
   claim result.total.expected == result.ingredients.sum(row => row.cost.expected)
   claim result.total.price == result.ingredients.sum(row => row.cost.price)
   claim result.total.proportions == result.ingredients.sum(row => row.cost.proportions)
   claim result.total.yield == result.ingredients.sum(row => row.cost.yield)
+  claim result.total.yield_from_trim == result.ingredients.sum(row => row.cost.yield_from_trim)
 
   ingredients = explain_ingredients(standard, tubs, usages)
   Explanation { total: total_of(ingredients), ingredients }
@@ -67,21 +72,38 @@ fn explain_ingredients(standard: Standard, tubs: Tubs, usages: [Usage]) -> List<
   claim result.sum(row => row.cost.storeroom_loss)
     == usages.sum(usage => usage.charge.storeroom_loss)
   claim has_a_row_for_each(result, standard.lines, usages)
-  claim every row in result { is_right(row, standard, tubs, usages) }
+  claim are_right(result, standard, tubs, usages)
 
+  totals = by_ingredient(standard.lines, usages).entry_list()
   batch = Scale {
-    used_kg: usages.sum(usage => usage.kg),
+    good_kg: totals.sum(entry => entry.value.good_kg(standard.line_for(entry.key))),
     recipe_kg: standard.lines.sum(line => Kg(line.kg)),
     tubs,
     recipe_tubs: standard.tubs,
   }
 
-  by_ingredient(standard.lines, usages).entry_list().map(entry => {
+  totals.map(entry => {
     batch.explain_ingredient(entry.key, standard.line_for(entry.key), entry.value)
   })
 }
 
-data Used { kg: Kg = 0, goods: Usd = 0, storeroom_loss: Usd = 0 }
+data Used {
+  kg: Kg = 0,
+  weighed_kg: Kg = 0,
+  trimmed_kg: Kg = 0,
+  goods: Usd = 0,
+  storeroom_loss: Usd = 0,
+}
+
+// How much ordinary goods would have given as much. What wasn't weighed is taken to be ordinary.
+fn Used.good_kg(self, line: Line?) -> Kg {
+  require 0 <= @trimmed_kg <= @weighed_kg <= @kg
+  claim is_good_weight(result, @kg, @weighed_kg, @trimmed_kg, line)
+
+  // In thousandths, since a percentage has one place.
+  ordinarily_left = 1000 - (line?.trim_percent.units else 0)
+  @kg - @weighed_kg + ((@weighed_kg - @trimmed_kg) * 1000).div(ordinarily_left, :half_up)
+}
 
 fn by_ingredient(lines: [Line], usages: [Usage]) -> Map<Int, Used> {
   claim result.values().sum(used => used.goods) == usages.sum(usage => usage.charge.goods)
@@ -107,6 +129,8 @@ fn by_ingredient(lines: [Line], usages: [Usage]) -> Map<Int, Used> {
 
     edit total = totals.get_or_insert(usage.ingredient_id, Used {})
     total.kg += usage.kg
+    total.weighed_kg += usage.weighing.weighed_kg
+    total.trimmed_kg += usage.weighing.trimmed_kg
     total.goods += usage.charge.goods
     total.storeroom_loss += usage.charge.storeroom_loss
   }
@@ -115,36 +139,47 @@ fn by_ingredient(lines: [Line], usages: [Usage]) -> Map<Int, Used> {
 }
 
 // How the whole batch compares with one making of its recipe.
-data Scale { used_kg: Kg, recipe_kg: Kg, tubs: Tubs, recipe_tubs: PositiveTubs }
+data Scale { good_kg: Kg, recipe_kg: Kg, tubs: Tubs, recipe_tubs: PositiveTubs }
 
 fn Scale.explain_ingredient(self, id: Int, line: Line?, used: Used) -> IngredientCost {
   claim result.cost.actual == used.goods + used.storeroom_loss
   claim result.cost.storeroom_loss == used.storeroom_loss
   claim result.ingredient_id == id and result.used_kg == used.kg
-  claim is_valued_right(result, line, @used_kg, @recipe_kg, @tubs, @recipe_tubs)
+  claim result.good_kg == used.good_kg(line)
+  claim is_valued_right(result, line, @good_kg, @recipe_kg, @tubs, @recipe_tubs)
 
-  cost = if line is some(listed) { @explain_line(listed, used) } else { explain_extra(used) }
-  IngredientCost { ingredient_id: id, used_kg: used.kg, cost }
+  good_kg = used.good_kg(line)
+  cost = if line is some(listed) {
+    @explain_line(listed, used, good_kg)
+  } else {
+    explain_extra(used)
+  }
+
+  IngredientCost { ingredient_id: id, used_kg: used.kg, good_kg, cost }
 }
 
-fn Scale.explain_line(self, line: Line, used: Used) -> Breakdown {
-  require used.kg >= 0 and @used_kg >= 0 and @recipe_kg > 0
+fn Scale.explain_line(self, line: Line, used: Used, good_kg: Kg) -> Breakdown {
+  require used.kg >= 0 and good_kg >= 0 and @good_kg >= 0 and @recipe_kg > 0
 
   // No cause is blamed for what went just as the recipe says.
   claim if used.goods.units * 100_000 == used.kg.units * line.price_per_kg.units {
     result.price == 0
   }
 
-  claim if used.kg.units * @recipe_kg.units == line.kg.units * @used_kg.units {
+  claim if good_kg.units * @recipe_kg.units == line.kg.units * @good_kg.units {
     result.proportions == 0
   }
 
-  claim if @used_kg.units * @recipe_tubs == @recipe_kg.units * @tubs { result.yield == 0 }
+  claim if good_kg == used.kg { result.yield_from_trim == 0 }
+  claim if @good_kg.units * @recipe_tubs == @recipe_kg.units * @tubs {
+    result.yield == result.yield_from_trim
+  }
 
   between(
     used,
     at_standard_price: worth(used.kg, line.price_per_kg, 1, 1),
-    in_standard_mix: worth(line.kg, line.price_per_kg, @used_kg.units, @recipe_kg.units),
+    at_good_weight: worth(good_kg, line.price_per_kg, 1, 1),
+    in_standard_mix: worth(line.kg, line.price_per_kg, @good_kg.units, @recipe_kg.units),
     expected: worth(line.kg, line.price_per_kg, @tubs, @recipe_tubs),
   )
 }
@@ -152,18 +187,32 @@ fn Scale.explain_line(self, line: Line, used: Used) -> Breakdown {
 // An ingredient that the recipe lacks has no standard price, so all that it cost is a change of
 // proportions.
 fn explain_extra(used: Used) -> Breakdown {
-  between(used, at_standard_price: used.goods, in_standard_mix: 0, expected: 0)
+  between(
+    used,
+    at_standard_price: used.goods,
+    at_good_weight: used.goods,
+    in_standard_mix: 0,
+    expected: 0,
+  )
 }
 
-fn between(used: Used, at_standard_price: Usd, in_standard_mix: Usd, expected: Usd) -> Breakdown {
+fn between(
+  used: Used,
+  at_standard_price: Usd,
+  at_good_weight: Usd,
+  in_standard_mix: Usd,
+  expected: Usd,
+) -> Breakdown {
   actual = used.goods + used.storeroom_loss
+  yield_from_trim = at_standard_price - at_good_weight
   Breakdown {
     expected,
     actual,
     difference: actual - expected,
     price: used.goods - at_standard_price,
-    proportions: at_standard_price - in_standard_mix,
-    yield: in_standard_mix - expected,
+    proportions: at_good_weight - in_standard_mix,
+    yield: yield_from_trim + in_standard_mix - expected,
+    yield_from_trim,
     storeroom_loss: used.storeroom_loss,
   }
 }
@@ -186,8 +235,9 @@ fn total_of(ingredients: [IngredientCost]) -> Breakdown {
   claim result.price == ingredients.sum(each => each.cost.price)
   claim result.proportions == ingredients.sum(each => each.cost.proportions)
   claim result.yield == ingredients.sum(each => each.cost.yield)
+  claim result.yield_from_trim == ingredients.sum(each => each.cost.yield_from_trim)
 
-  var total = between(Used {}, 0, 0, 0)
+  var total = between(Used {}, 0, 0, 0, 0)
   for ingredient in ingredients { total = total.plus(ingredient.cost) }
   total
 }
@@ -200,6 +250,7 @@ fn Breakdown.plus(self, other: Breakdown) -> Breakdown {
     price: @price + other.price,
     proportions: @proportions + other.proportions,
     yield: @yield + other.yield,
+    yield_from_trim: @yield_from_trim + other.yield_from_trim,
     storeroom_loss: @storeroom_loss + other.storeroom_loss,
   }
 }
@@ -217,16 +268,42 @@ spec fn is_named(id: Int, lines: [Line], usages: [Usage]) -> Bool {
   lines.any(line => line.ingredient_id == id) or usages.any(usage => usage.ingredient_id == id)
 }
 
-pub spec fn is_right(row: IngredientCost, standard: Standard, tubs: Int, usages: [Usage]) -> Bool {
+// The batch's total weight is the sum of its rows' good weights.
+pub spec fn are_right(
+  rows: [IngredientCost],
+  standard: Standard,
+  tubs: Int,
+  usages: [Usage],
+) -> Bool {
+  every row in rows {
+    is_right(row, rows.sum(each => each.good_kg), standard, tubs, usages)
+  }
+}
+
+spec fn is_right(
+  row: IngredientCost,
+  batch_kg: Kg,
+  standard: Standard,
+  tubs: Int,
+  usages: [Usage],
+) -> Bool {
   (id, cost) = (row.ingredient_id, row.cost)
   own = usages.filter(usage => usage.ingredient_id == id)
+  listed = standard.lines.first_where(line => line.ingredient_id == id)
   row.used_kg == own.sum(usage => usage.kg)
+    and is_good_weight(
+      row.good_kg,
+      row.used_kg,
+      own.sum(usage => usage.weighing.weighed_kg),
+      own.sum(usage => usage.weighing.trimmed_kg),
+      listed,
+    )
     and cost.actual - cost.storeroom_loss == own.sum(usage => usage.charge.goods)
     and cost.storeroom_loss == own.sum(usage => usage.charge.storeroom_loss)
     and is_valued_right(
       row,
-      standard.lines.first_where(line => line.ingredient_id == id),
-      usages.sum(usage => usage.kg),
+      listed,
+      batch_kg,
       standard.lines.sum(line => Kg(line.kg)),
       tubs,
       standard.tubs,
@@ -236,13 +313,25 @@ pub spec fn is_right(row: IngredientCost, standard: Standard, tubs: Int, usages:
 spec fn is_total_of(used: Used, id: Int, usages: [Usage]) -> Bool {
   own = usages.filter(usage => usage.ingredient_id == id)
   used.kg == own.sum(usage => usage.kg)
+    and used.weighed_kg == own.sum(usage => usage.weighing.weighed_kg)
+    and used.trimmed_kg == own.sum(usage => usage.weighing.trimmed_kg)
     and used.goods == own.sum(usage => usage.charge.goods)
     and used.storeroom_loss == own.sum(usage => usage.charge.storeroom_loss)
 }
 
+// Leave out what wasn't weighed. Ordinary trimming of the rest would leave what the real trimming
+// did, to the nearest gram of good weight.
+spec fn is_good_weight(good: Kg, kept: Kg, weighed: Kg, trimmed: Kg, listed: Line?) -> Bool {
+  left_of_1000 = if listed is some(line) { 1000 - line.trim_percent.units } else { 1000 }
+  grams = good.units - (kept.units - weighed.units)
+  (2 * grams - 1) * left_of_1000
+    <= 2000 * (weighed.units - trimmed.units)
+    < (2 * grams + 1) * left_of_1000
+}
+
 // README.md's table. Take the causes off what was paid for the goods, one at a time, and what's
-// left is the recipe's price for what was used, for the batch's weight in the recipe's proportions,
-// and for the tubs. The causes add up, so that settles `yield` too.
+// left is the recipe's price for what was used, for its good weight, for the batch's good weight in
+// the recipe's proportions, and for the tubs. The causes add up, so that settles `yield` too.
 spec fn is_valued_right(
   row: IngredientCost,
   listed: Line?,
@@ -253,11 +342,17 @@ spec fn is_valued_right(
 ) -> Bool {
   opaque
   cost = row.cost
-  line = listed else return cost.expected == 0 and cost.price == 0 and cost.yield == 0
+  line = listed
+    else return cost.expected == 0
+      and cost.price == 0
+      and cost.yield == 0
+      and cost.yield_from_trim == 0
+
   (paid, price) = (cost.actual - cost.storeroom_loss, line.price_per_kg.units)
   is_nearest_cent(paid - cost.price, row.used_kg.units * price, 1)
+    and is_nearest_cent(paid - cost.price - cost.yield_from_trim, row.good_kg.units * price, 1)
     and is_nearest_cent(
-      paid - cost.price - cost.proportions,
+      paid - cost.price - cost.yield_from_trim - cost.proportions,
       line.kg.units * price * batch_kg.units,
       recipe_kg.units,
     )

@@ -35,12 +35,11 @@ fn change_settings(controller: Controller, edit tx: Tx, new: Settings) -> Settin
 
 // ## Adding up
 
-type FineTubs = Decimal(4)
-
 data Supply is Row {
   ingredient_id: Int,
   used_kg: Kg,
-  tubs: FineTubs,
+  // In ten-thousandths. A recipe with a gram for a million tubs can take this past an Int.
+  tub_parts: i128,
   cost_per_tub: Rate?,
   tally: Tally,
 }
@@ -55,7 +54,7 @@ fn supplies(edit tx: Tx, filter: batches.Filter) -> List<Supply> {
     select kept.ingredient_id, kept.supplier_id, count(*) as batches, sum(kept.kg) as used_kg,
       round(sum(kept.cost), 4) as cost,
       round(round(sum(kept.cost) / sum(kept.kg), 10), 4) as price_per_kg,
-      round(sum(kept.tubs), 4) as tubs,
+      round(sum(kept.tubs) * 10000)::text as tub_parts,
       case when round(sum(kept.tubs), 4) > 0 then round(sum(kept.cost) / sum(kept.tubs), 4) end
         as cost_per_tub,
       round(sum(kept.tubs * recipe_line.kg / recipe.tubs), 6) as allowed_kg,
@@ -83,6 +82,41 @@ fn supplies(edit tx: Tx, filter: batches.Filter) -> List<Supply> {
     """)
 }
 
+// The same goods, but only from draws that were weighed. Their tubs are those that their good
+// weight is enough for, so nothing else in the batch matters, and its count only says that it's
+// finished.
+fn weighed_supplies(edit tx: Tx, filter: batches.Filter) -> List<Supply> {
+  tx.all<Supply>("""
+    select ingredient_id, supplier_id, count(distinct batch_id) as batches, sum(kg) as used_kg,
+      round(sum(cost), 4) as cost,
+      round(round(sum(cost) / sum(kg), 10), 4) as price_per_kg,
+      round(sum(tubs) * 10000)::text as tub_parts,
+      case when round(sum(tubs), 4) > 0 then round(round(sum(cost) / sum(tubs), 10), 4) end
+        as cost_per_tub,
+      round(sum(good_kg), 6) as allowed_kg,
+      round(sum(kg * recipe_price) / sum(kg), 4) as standard_price,
+      round(sum(good_kg * recipe_price), 4) as standard_cost
+    from (
+      select share.batch_id, receipt.ingredient_id, receipt.supplier_id,
+        recipe_line.price_per_kg as recipe_price,
+        drawn_kg - returned_kg as kg,
+        (drawn_kg - returned_kg) * receipt.cost / receipt.kg as cost,
+        (drawn_kg - returned_kg - trimmed_kg) * 100 / (100 - trim_percent) as good_kg,
+        (drawn_kg - returned_kg - trimmed_kg) * 100 * recipe.tubs
+          / ((100 - trim_percent) * recipe_line.kg) as tubs
+      from {filter.batches()} made
+        join {access.shares()} on share.batch_id = made.id
+        join {access.receipts()} on receipt.id = share.receipt_id
+        join {access.recipes()} on recipe.id = made.recipe_id
+        join {access.recipe_lines()}
+          on recipe_line.recipe_id = recipe.id and recipe_line.ingredient_id = receipt.ingredient_id
+      where made.tubs is not null and drawn_kg > returned_kg and trimmed_kg is not null
+    ) weighed
+    group by ingredient_id, supplier_id
+    order by ingredient_id, supplier_id
+    """)
+}
+
 // ## The report
 
 data Report is Json { required_batches: Int, items: List<SupplyView> }
@@ -95,11 +129,25 @@ data SupplyView {
   price_per_kg: Rate,
   yield_percent: Percent,  // 100 is just what the recipes allow.
   cost_per_tub: Rate?,
+  weighed: Weighed? = none,
+  judged_on: Evidence = :tubs,
   flagged: Bool,
   beaten_by: Alternative?,
 }
 
 SupplyView is Json { writes_null = true }
+
+data Weighed {
+  batches: Int,
+  used_kg: Kg,
+  price_per_kg: Rate,
+  yield_percent: Percent,
+  cost_per_tub: Rate?,
+}
+
+Weighed is Json { writes_null = true }
+
+type Evidence = tubs | trimmings
 
 // What the same tubs would have cost from another supplier, or with no id, by the recipes.
 data Alternative { supplier_id: Int?, price_per_kg: Rate, cost_per_tub: Rate?, saving: Usd }
@@ -114,7 +162,43 @@ fn show_yields(_: Buyer, edit tx: Tx, filter: batches.Filter) -> Report {
   }
 
   required_batches = load_settings(edit tx).required_batches
-  Report { required_batches, items: judge(supplies(edit tx, filter), required_batches) }
+  by_tubs = judge(supplies(edit tx, filter), required_batches)
+  by_trimmings = judge(weighed_supplies(edit tx, filter), required_batches)
+  Report { required_batches, items: combine(by_tubs, by_trimmings, required_batches) }
+}
+
+// Adds to each row what its weighed goods show, which were judged among weighed goods alone.
+fn combine(
+  rows: [SupplyView],
+  by_trimmings: [SupplyView],
+  required_batches: Int,
+) -> List<SupplyView> {
+  weighed = Map.of(by_trimmings, each => ((each.ingredient_id, each.supplier_id), each))
+  rows.map(own => {
+    found = weighed.get((own.ingredient_id, own.supplier_id)) else return own
+    own.with_weighed(found, required_batches)
+  })
+}
+
+fn SupplyView.with_weighed(self, part: SupplyView, required_batches: Int) -> SupplyView {
+  require part.batches <= @batches
+
+  weighed = Weighed {
+    batches: part.batches,
+    used_kg: part.used_kg,
+    price_per_kg: part.price_per_kg,
+    yield_percent: part.yield_percent,
+    cost_per_tub: part.cost_per_tub,
+  }
+
+  if part.batches < required_batches { return SupplyView { ..self, weighed } }
+  SupplyView {
+    ..self,
+    weighed,
+    judged_on: :trimmings,
+    flagged: part.flagged,
+    beaten_by: part.beaten_by,
+  }
 }
 
 fn judge(all: [Supply], required_batches: Int) -> List<SupplyView> {
@@ -194,6 +278,6 @@ fn Supply.alternative(self, better: Benchmark) -> Alternative {
 
 // None if no tubs were made.
 fn Supply.per_tub(self, cost: FineUsd) -> Rate? {
-  if @tubs == 0 { return none }
-  Rate.from_ratio(cost.units, @tubs.units, :half_up) else panic("the limit on costs lets this fit")
+  units = try (i128(cost.units) * 10_000).div_round(@tub_parts, :half_up)
+  Rate.units(Int(units))
 }

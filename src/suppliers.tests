@@ -1,8 +1,8 @@
 import keys { KeyChecks }
 import server/scenarios
 import ./factory {
-  Factory, add_named, add_recipe, bargain_veg, carrot, carrot_soup, controller, dale_farm,
-  open_factory, parsnip, test_keys, with_server,
+  Factory, add_named, add_recipe, allow_trimming, bargain_veg, carrot, carrot_soup, controller,
+  cream, dale_farm, open_factory, parsnip, test_keys, with_server,
 }
 
 with scenarios
@@ -229,5 +229,188 @@ test "two cheap suppliers are cleared by a rival's price to four places" {
 
     _ = plant.buyer.put("/receipts/{carrots}", factory.delivery(carrot, 1000, 999.94, hill_roots))
     expect plant.flags() == [true, true, true]
+  })
+}
+
+// ## Trimmings
+
+const dairy = 3
+const carrot_draws: List<Int> = [1, 3, 5]
+const cream_draws: List<Int> = [2, 4, 6]
+
+// Three batches each draw Bargain's carrots at $0.90 and Dairy's cream at $3.80, and make 84 tubs.
+fn with_poor_carrots(scene: fn(Factory)) {
+  with_server(() => {
+    plant = open_factory()
+    _ = add_named("/suppliers", "Dairy")
+    carrots = plant.receive(carrot, 1000, 900, bargain_veg)
+    creams = plant.receive(cream, 100, 380, dairy)
+    for batch in 1..=3 {
+      plant.make(carrots, 80, 84)
+      _ = plant.draw(creams, 20, [batch])
+    }
+
+    scene(plant)
+  })
+}
+
+fn Factory.weigh_each(self, draws: [Int], kg: Kg) {
+  for draw in draws { expect @weigh(draw, kg).status() == 200 }
+}
+
+fn with_poor_carrots_weighed(scene: fn(Factory)) {
+  with_poor_carrots(plant => {
+    plant.weigh_each(carrot_draws, 16)
+    plant.weigh_each(cream_draws, 0)
+    scene(plant)
+  })
+}
+
+// What each row is judged on, and the saving if it's flagged.
+fn Factory.verdicts(self) -> List<(Evidence, Usd?)> {
+  rows = @yields()
+  expect rows.all(each => each.flagged == (each.beaten_by is not none))
+  rows.map(each => (each.judged_on, each.beaten_by?.saving))
+}
+
+test "a good dairy is cleared of the carrots' poor yield at the third batch that's weighed" {
+  with_poor_carrots(plant => {
+    expect plant.verdicts() == [(:tubs, 14.4), (:tubs, 26.4)]
+    expect plant.buyer.get("/supplier-yields").json_at("items.0.weighed") == "null"
+    unweighed = plant.yields()
+
+    plant.weigh_each(carrot_draws[..2], 16)
+    plant.weigh_each(cream_draws[..2], 0)
+    expect plant.yields().map(each => each.weighed?.batches) == [2, 2]
+    expect plant.yields().map(each => SupplyView { ..each, weighed: none }) == unweighed
+
+    plant.weigh_each(carrot_draws[2..], 16)
+    plant.weigh_each(cream_draws[2..], 0)
+    expect plant.buyer.get("/supplier-yields").text_at("items.0.judged_on") == "trimmings"
+    expect plant.verdicts() == [(:trimmings, 24), (:trimmings, none)]
+    expect plant.yields()[0].beaten_by
+      == Alternative { supplier_id: none, price_per_kg: 1, cost_per_tub: 0.8, saving: 24 }
+    expect plant.yields().map(each => each.weighed) == [
+      Weighed { batches: 3, used_kg: 240, price_per_kg: 0.9, yield_percent: 80, cost_per_tub: 0.9 },
+      Weighed {
+        batches: 3,
+        used_kg: 60,
+        price_per_kg: 3.8,
+        yield_percent: 100,
+        cost_per_tub: 0.76,
+      },
+    ]
+
+    expect plant.yields().map(each => each.yield_percent) == [84, 84]
+  })
+}
+
+test "a rival counts on trimmings once it has the required weighed batches too" {
+  with_poor_carrots_weighed(plant => {
+    alone = plant.yields()[0]
+    dale = plant.receive(carrot, 240, 240)
+    for _ in 0..3 { plant.make(dale, 80, 84) }
+    expect plant.yields()[1] == alone
+    plant.weigh_each([7, 8], 4)
+    expect plant.yields()[1] == alone
+
+    plant.weigh_each([9], 4)
+    expect plant.yields()[1].beaten_by == Alternative {
+      supplier_id: dale_farm,
+      price_per_kg: 1,
+      cost_per_tub: 0.8421,
+      saving: 13.89,
+    }
+
+    plant.weigh_each([7, 8, 9], 16)
+    expect plant.flags() == [false, false, false]
+  })
+}
+
+test "a supplier that's judged on tubs still has rivals that aren't" {
+  with_poor_carrots_weighed(plant => {
+    cheapest = plant.receive(carrot, 240, 192)
+    for _ in 0..3 { plant.make(cheapest, 80, 42) }
+    expect plant.verdicts()[0] == (:tubs, 84)
+    expect plant.yields()[0].beaten_by?.supplier_id == bargain_veg
+  })
+}
+
+test "a recount changes no weighed figure, and a withdrawal goes back to the tubs" {
+  with_poor_carrots_weighed(plant => {
+    before = plant.yields().map(each => (each.weighed, each.flagged, each.beaten_by))
+    plant.pack(1, 0)
+    expect plant.yields().map(each => (each.weighed, each.flagged, each.beaten_by)) == before
+
+    _ = plant.withdraw(cream_draws[1])
+    expect plant.verdicts() == [(:trimmings, 24), (:tubs, 93.6)]
+  })
+}
+
+test "nothing that's done with the carrots changes the dairy's weighed figures" {
+  with_poor_carrots_weighed(plant => {
+    before = plant.yields()[1]
+    _ = plant.weigh(carrot_draws[0], 80)
+    _ = plant.put_back(carrot_draws[1], 30)
+    _ = plant.cancel(carrot_draws[2])
+    allow_trimming(35)
+    expect plant.yields()[1] == before
+  })
+}
+
+test "a weighed batch counts once, and only if it's finished and keeps some of a draw that stands" {
+  with_poor_carrots(plant => {
+    plant.weigh_each(carrot_draws[..2], 16)
+    (unfinished, unused) = (plant.start_batch(), plant.start_batch())
+    plant.pack(unused, 100)
+    [again, waiting, returned, mistyped] = [1, unfinished, unused, 3].map(
+      batch => plant.draw(1, 10, [batch]).int_at("id")
+    ) else panic("that's four")
+    plant.weigh_each([again, waiting, returned, mistyped], 0)
+    _ = plant.put_back(returned, 10)
+    _ = plant.cancel(mistyped)
+
+    shown = plant.yields()[0]
+    expect (shown.judged_on, shown.weighed?.batches, shown.weighed?.used_kg) == (:tubs, 2, 170)
+    plant.pack(unfinished, 0)
+    expect plant.yields()[0].judged_on == :trimmings
+  })
+}
+
+test "a tie on trimmings isn't flagged, but one gram more of them is" {
+  with_poor_carrots(plant => {
+    // They're a tenth cheaper, and leave a tenth less than the 56 kg that the recipe expects.
+    allow_trimming(30)
+    plant.weigh_each(carrot_draws, 29.6)
+    expect plant.verdicts()[0] == (:trimmings, none)
+    plant.weigh_each([1], 29.601)
+    expect plant.verdicts()[0] == (:trimmings, 0)
+  })
+}
+
+test "a weighed cost per tub that ends in a half rounds up, though its tubs never come out even" {
+  with_server(() => {
+    plant = open_factory()
+    allow_trimming(12.5)
+    plant.make(plant.receive(carrot, 80, 76), 80, 0)
+    plant.weigh_each([1], 16)
+    expect plant.yields()[0].weighed?.cost_per_tub == 0.8313
+  })
+}
+
+test "goods that were all thrown away have no cost per tub, and are flagged" {
+  with_poor_carrots(plant => {
+    plant.weigh_each(carrot_draws, 80)
+    shown = plant.yields()[0]
+    expect shown.weighed == Weighed {
+      batches: 3,
+      used_kg: 240,
+      price_per_kg: 0.9,
+      yield_percent: 0,
+      cost_per_tub: none,
+    }
+
+    expect shown.beaten_by
+      == Alternative { supplier_id: none, price_per_kg: 1, cost_per_tub: none, saving: 216 }
   })
 }

@@ -16,6 +16,7 @@ with Keys, KeyChecks = test_keys()
 // One of four sacks, batches, days or formulas.
 type Pick = Int where 0 <= it <= 3
 type Amount = Int where 1 <= it <= 25
+type Trimmed = Int where 0 <= it <= 25
 type Soup = Int where 1 <= it <= 2
 type OneOfThree = Int where 1 <= it <= 3
 
@@ -25,6 +26,7 @@ type Action =
   | late_draw(Pick, Amount, Pick?)    // For one batch, or all of them.
   | put_back(Pick, Amount, Pick?)
   | cancel(Pick)
+  | weigh(Pick, Trimmed?)  // With no weight, it's withdrawn.
   | count(Pick, Amount?)
   | reweigh(Pick, Amount)
   | reprice(Pick, Amount)
@@ -44,11 +46,11 @@ type Event = took(draw: Int, kg: F64) | gave_back(draw: Int, kg: F64) | saw(F64)
 // The events are in the order that they happened, whenever they were entered.
 data Sack { ingredient: Int, supplier: Int, kg: F64, cost: F64, events: List<Event> = [] }
 
-data Line is json.Json { ingredient_id: Int, kg: F64, price_per_kg: F64 }
+data Line is json.Json { ingredient_id: Int, kg: F64, price_per_kg: F64, trim_percent: F64 }
 data Formula { tubs: Int, lines: List<Line> }
 data Recipe { soup: Int, day: Int, formula: Formula }
 data Pot { soup: Int, day: Int, planned: Int, tubs: Int? = none }
-data Drawn { sack: Int, held: List<F64>, is_cancelled: Bool = false }
+data Drawn { sack: Int, held: List<F64>, trimmed: List<F64>? = none, is_cancelled: Bool = false }
 
 data Books {
   recipes: List<Recipe>,
@@ -62,19 +64,24 @@ const picks: List<Int> = [0, 1, 2, 3]
 const days: List<Text> = ["2026-12-31", "2027-01-01", "2027-03-01", "2027-03-02"]
 const broth = 2
 
-fn formula(tubs: Int, lines: [(Int, F64, F64)]) -> Formula {
+fn formula(tubs: Int, lines: [(Int, F64, F64, F64)]) -> Formula {
   Formula {
     tubs,
-    lines: lines.map(((id, kg, price)) => Line { ingredient_id: id, kg, price_per_kg: price }),
+    lines: lines.map(((id, kg, price, trim_percent)) => Line {
+      ingredient_id: id,
+      kg,
+      price_per_kg: price,
+      trim_percent,
+    }),
   }
 }
 
 // The first is the one that `open_factory` adds.
 const formulas: List<Formula> = [
-  formula(100, [(carrot, 80, 1), (cream, 20, 4)]),
-  formula(30, [(carrot, 41, 0.85), (cream, 3, 4.5), (parsnip, 1, 1.1)]),
-  formula(7, [(parsnip, 2.25, 0.9), (carrot, 3.5, 1.3333)]),
-  formula(50, [(cream, 11, 5)]),
+  formula(100, [(carrot, 80, 1, 0), (cream, 20, 4, 0)]),
+  formula(30, [(carrot, 41, 0.85, 20), (cream, 3, 4.5, 0), (parsnip, 1, 1.1, 90)]),
+  formula(7, [(parsnip, 2.25, 0.9, 33.3), (carrot, 3.5, 1.3333, 12.5)]),
+  formula(50, [(cream, 11, 5, 0.1)]),
 ]
 
 // The last to be entered, of those with the latest day that has come.
@@ -149,6 +156,24 @@ fn Books.sacks_in(self, batch: Int, ingredient: Int) -> List<Int> {
   picks.filter(sack => @sacks[sack].ingredient == ingredient and @kept(sack, batch) > dust)
 }
 
+// The draws of an ingredient that a batch kept some of.
+fn Books.draws_in(self, batch: Int, ingredient: Int) -> List<Drawn> {
+  @draws.filter(each => @sacks[each.sack].ingredient == ingredient and each.held[batch] > dust)
+}
+
+fn Books.good_weight(self, draw: Drawn, batch: Int) -> F64 {
+  trimmed = draw.trimmed else return draw.held[batch]
+  percent = @formula_of(batch).line(@sacks[draw.sack].ingredient)?.trim_percent else 0.0
+  left = draw.held[batch] - trimmed[batch]
+  if left < dust { 0 } else { left / (1 - percent / 100) }
+}
+
+// To the nearest gram, with a half rounded up in spite of the floats' error.
+fn Books.good_kg(self, batch: Int, ingredient: Int) -> F64 {
+  exact = @draws_in(batch, ingredient).sum(draw => @good_weight(draw, batch))
+  (exact * 1000 + 0.000_001).round() / 1000
+}
+
 fn Books.loss(self, at: Int, batch: Int) -> F64 {
   sack = @sacks[at]
   lost = @lost(at)
@@ -175,6 +200,29 @@ fn held_in(reply: Reply, exact: [F64]) -> List<F64> {
   expect picks.all(batch => is_near(held[batch], exact[batch], 0.001))
   expect is_near(held.sum(), exact.sum(), dust)
   held
+}
+
+// The same goes for each batch's part of `kg` of trimmings, which can't be more than it holds.
+fn trimmed_in(reply: Reply, held: [F64], kg: F64?) -> List<F64>? {
+  shares = List.filled_by(reply.int_at("shares.size"), at => "shares.{at}")
+  whole = kg else {
+    expect reply.json_at("trimmed_kg") == "null"
+    expect shares.all(share => reply.json_at("{share}.trimmed_kg") == "null")
+    return none
+  }
+
+  var parts = List.filled(4, 0.0)
+  for share in shares {
+    parts[reply.int_at("{share}.batch_id") - 1] = number(reply, "{share}.trimmed_kg")
+  }
+
+  expect is_near(number(reply, "trimmed_kg"), whole, dust) and is_near(parts.sum(), whole, dust)
+  for batch in picks {
+    expect parts[batch] <= held[batch] + dust
+    expect whole == 0 or is_near(parts[batch], whole * held[batch] / held.sum(), 0.001)
+  }
+
+  parts
 }
 
 fn Books.draw(
@@ -216,13 +264,30 @@ fn Books.put_back(edit self, plant: Factory, draw: Int, kg: Int, named: Pick?) {
   reply = plant.put_back(draw + 1, Kg(kg), named.map(batch => batch + 1))
   held = copy @draws[draw].held
   open = picks.map(batch => if named is none or named == batch { held[batch] } else { 0.0 })
-  fits = F64(kg) <= open.sum() + dust
+  trimmed = @draws[draw].trimmed.map(parts => parts.sum())
+  fits = F64(kg) <= min(open.sum(), held.sum() - (trimmed else 0.0)) + dust
   expect (reply.status() == 201) == fits
   if not fits { return }
 
   exact = picks.map(batch => held[batch] - F64(kg) * open[batch] / open.sum())
   @draws[draw].held = held_in(reply, exact)
+  @draws[draw].trimmed = trimmed_in(reply, @draws[draw].held, trimmed)
   @sacks[@draws[draw].sack].events.push(:gave_back(draw, F64(kg)))
+}
+
+fn Books.weigh(edit self, plant: Factory, draw: Int, kg: Trimmed?) {
+  reply = if kg is some(whole) {
+    plant.weigh(draw + 1, Kg(whole))
+  } else {
+    plant.withdraw(draw + 1)
+  }
+
+  edit drawn = @draws[draw]
+  fits = not drawn.is_cancelled and F64(kg else 0) <= drawn.held.sum() + dust
+  expect reply.status() == if fits { 200 } else { 409 }
+  if fits {
+    drawn.trimmed = trimmed_in(reply, drawn.held, kg.map(whole => F64(whole)))
+  }
 }
 
 // It's struck out with its returns, and whatever else was entered stays.
@@ -289,6 +354,7 @@ fn Books.act(edit self, plant: Factory, action: Action) {
       @put_back(plant, @draws.size - 1 - age, kg, batch)
     }
     :cancel(age) => if age < @draws.size { @cancel(plant, @draws.size - 1 - age) }
+    :weigh(age, kg) => if age < @draws.size { @weigh(plant, @draws.size - 1 - age, kg) }
     :count(sack, kg) => @count(plant, sack, kg else 0)
     :reweigh(at, fives) => @correct(plant, at, Sack { ..@sacks[at], kg: F64(5 * fives) })
     :reprice(at, fives) => @correct(plant, at, Sack { ..@sacks[at], cost: F64(5 * fives) })
@@ -357,7 +423,8 @@ fn Books.check_cost(self, batch: Int) {
   for row in rows { @check_ingredient(report, row, batch, tubs) }
 
   for figure in [
-    "expected", "actual", "difference", "price", "proportions", "yield", "storeroom_loss",
+    "expected", "actual", "difference", "price", "proportions", "yield", "yield_from_trim",
+    "storeroom_loss",
   ] {
     total = rows.sum(row => number(report, "{row}.cost.{figure}"))
     expect is_near(number(report, "cost.{figure}"), total, dust)
@@ -381,19 +448,25 @@ fn Books.check_ingredient(self, report: Reply, row: Str, batch: Int, tubs: Int) 
   )
 
   made = @formula_of(batch)
-  var at_standard = paid, in_mix = 0.0, expected = 0.0
+  good = @good_kg(batch, id)
+  expect is_near(number(report, "{row}.good_kg"), good, dust)
+  var at_standard = paid, at_good = paid, in_mix = 0.0, expected = 0.0
   if made.line(id) is some(line) {
-    weight = picks.sum(sack => @kept(sack, batch))
+    weight = [carrot, cream, parsnip].sum(each => @good_kg(batch, each))
     at_standard = used * line.price_per_kg
+    at_good = good * line.price_per_kg
     in_mix = weight * line.kg / made.lines.sum(each => each.kg) * line.price_per_kg
     expected = F64(tubs) * line.kg / F64(made.tubs) * line.price_per_kg
   }
 
   less_price = paid - number(report, "{row}.cost.price")
-  less_proportions = less_price - number(report, "{row}.cost.proportions")
+  less_trim = less_price - number(report, "{row}.cost.yield_from_trim")
+  less_proportions = less_trim - number(report, "{row}.cost.proportions")
+  other_yield = number(report, "{row}.cost.yield") - number(report, "{row}.cost.yield_from_trim")
   expect is_near(less_price, at_standard, half_cent)
+  expect is_near(less_trim, at_good, half_cent)
   expect is_near(less_proportions, in_mix, half_cent)
-  expect is_near(less_proportions - number(report, "{row}.cost.yield"), expected, half_cent)
+  expect is_near(less_proportions - other_yield, expected, half_cent)
   expect is_near(number(report, "{row}.cost.expected"), expected, half_cent)
 }
 
@@ -460,6 +533,30 @@ fn Books.record(self, ingredient: Int, supplier: Int, batches: [Int]) -> Record 
   record
 }
 
+// The same for its weighed draws alone, with the tubs that their good weight is enough for.
+fn Books.weighed_record(self, ingredient: Int, supplier: Int, batches: [Int]) -> Record {
+  var record = Record { ingredient, supplier }
+  for batch in batches.filter(each => @batches[each].tubs is not none) {
+    line = @formula_of(batch).line(ingredient) else continue
+    kg_per_tub = @kg_per_tub(batch, ingredient) else continue
+    own = @draws_in(batch, ingredient)
+      .filter(draw => draw.trimmed is not none and @sacks[draw.sack].supplier == supplier)
+    if own.is_empty() { continue }
+
+    kg = own.sum(draw => draw.held[batch])
+    good = own.sum(draw => @good_weight(draw, batch))
+    record.batches += 1
+    record.kg += kg
+    record.cost += own.sum(draw => draw.held[batch] * @sacks[draw.sack].price())
+    record.tubs += good / kg_per_tub
+    record.allowed_kg += good
+    record.goods_by_recipe += kg * line.price_per_kg
+    record.tubs_by_recipe += good * line.price_per_kg
+  }
+
+  record
+}
+
 // To four places, with a half rounded up in spite of the floats' error.
 fn as_shown(price: F64) -> F64 { (price * 10_000 + 0.000_001).round() / 10_000 }
 
@@ -513,40 +610,52 @@ fn Books.check_flag(self, report: Reply, row: Str, own: Record, all: [Record]) -
   if rival is none { :beaten_by_recipes } else { :beaten_by_rival }
 }
 
+fn Record.check_figures(self, report: Reply, path: Str) {
+  expect report.int_at("{path}.batches") == @batches
+  expect is_near(number(report, "{path}.used_kg"), @kg, dust)
+  expect is_near(number(report, "{path}.price_per_kg"), @price(), 0.000_001)
+  expect is_near(number(report, "{path}.yield_percent"), 100 * @allowed_kg / @kg, 0.05 + dust)
+  if @tubs == 0 {
+    expect report.json_at("{path}.cost_per_tub") == "null"
+  } else {
+    expect is_near(number(report, "{path}.cost_per_tub"), @cost / @tubs, 0.000_051)
+  }
+}
+
+data Finding { is_on_trimmings: Bool, verdict: Verdict }
+
 // `batches` are those that the query lets through.
-fn Books.check_suppliers(self, plant: Factory, query: Str, batches: [Int]) -> List<Verdict> {
+fn Books.check_suppliers(self, plant: Factory, query: Str, batches: [Int]) -> List<Finding> {
   report = plant.buyer.get("/supplier-yields{query}")
   records = [carrot, cream, parsnip]
     .flat_map(ingredient => [1, 2, 3].map(supplier => @record(ingredient, supplier, batches)))
     .filter(record => record.batches > 0)
-  var verdicts = List<Verdict>()
+  weighed = records.map(record => @weighed_record(record.ingredient, record.supplier, batches))
+  var findings = List<Finding>()
   expect report.int_at("items.size") == records.size
 
   for at, record in records {
     row = "items.{at}"
     expect report.int_at("{row}.ingredient_id") == record.ingredient
     expect report.int_at("{row}.supplier_id") == record.supplier
-    expect report.int_at("{row}.batches") == record.batches
-    expect is_near(number(report, "{row}.used_kg"), record.kg, dust)
-    expect is_near(number(report, "{row}.price_per_kg"), record.price(), 0.000_001)
-    expect is_near(
-      number(report, "{row}.yield_percent"),
-      100 * record.allowed_kg / record.kg,
-      0.05 + dust,
-    )
-    if record.tubs == 0 {
-      expect report.json_at("{row}.cost_per_tub") == "null"
+    record.check_figures(report, row)
+    if weighed[at].batches == 0 {
+      expect report.json_at("{row}.weighed") == "null"
     } else {
-      expect is_near(number(report, "{row}.cost_per_tub"), record.cost / record.tubs, 0.000_051)
+      weighed[at].check_figures(report, "{row}.weighed")
     }
 
-    verdicts.push(@check_flag(report, row, record, records))
+    is_on_trimmings = weighed[at].batches >= @required_batches
+    expect report.text_at("{row}.judged_on") == if is_on_trimmings { "trimmings" } else { "tubs" }
+    evidence = if is_on_trimmings { weighed } else { records }
+    verdict = @check_flag(report, row, evidence[at], evidence)
+    findings.push(Finding { is_on_trimmings, verdict })
   }
 
-  verdicts
+  findings
 }
 
-fn Books.check(self, plant: Factory) -> List<Verdict> {
+fn Books.check(self, plant: Factory) -> List<Finding> {
   for batch in picks { @check_cost(batch) }
   @check_deliveries(plant)
 
@@ -598,31 +707,51 @@ fn next_action_with_slips(edit rng: random.Rng) -> Action {
   }
 }
 
-// Returns the verdict on each row of each supplier report.
-fn work_a_long_day(seed: u64, next: fn(edit random.Rng) -> Action) -> List<Verdict> {
-  var rng = random.new(seed), verdicts = List<Verdict>()
+fn next_action_with_weighings(edit rng: random.Rng) -> Action {
+  age = Pick(rng.below(4))
+  match rng.below(12) {
+    0 => :weigh(age, none)
+    1..=3 => :weigh(age, Trimmed(rng.below(8)))
+    4..=7 => next_action(edit rng)
+    else => next_action_with_slips(edit rng)
+  }
+}
+
+// Returns the finding on each row of each supplier report.
+fn work_a_long_day(seed: u64, next: fn(edit random.Rng) -> Action) -> List<Finding> {
+  var rng = random.new(seed), findings = List<Finding>()
   with_server(() => {
     plant = open_factory()
     var books = open_books(plant)
     for _ in 0..12 {
       for _ in 0..5 { books.act(plant, next(edit rng)) }
-      verdicts += books.check(plant)
+      findings += books.check(plant)
     }
   })
 
-  verdicts
+  findings
 }
 
 test "the server agrees with the model all through long days, which reach every verdict" {
   set_time_limit(5m)
-  var verdicts = List<Verdict>()
-  for seed in 0..12 { verdicts += work_a_long_day(u64(seed), next_action) }
-  for verdict in Verdict.all { expect verdicts.count(each => each == verdict) >= 10 }
+  var findings = List<Finding>()
+  for seed in 0..12 { findings += work_a_long_day(u64(seed), next_action) }
+  for verdict in Verdict.all { expect findings.count(each => each.verdict == verdict) >= 10 }
 }
 
 test "the server agrees with the model all through long days with slips to mend" {
   set_time_limit(5m)
   _ = work_a_long_day(u64(each(0..4)), next_action_with_slips)
+}
+
+test "the server agrees with the model all through long days with weighings" {
+  set_time_limit(5m)
+  var findings = List<Finding>()
+  for seed in 0..8 {
+    findings += work_a_long_day(u64(seed), next_action_with_weighings)
+  }
+
+  expect findings.count(each => each.is_on_trimmings) >= 10
 }
 
 // Those days seldom come back to one sack often enough to count it, and then reweigh it both ways.
@@ -693,4 +822,30 @@ test "the server agrees with the model as three suppliers' prices and yields cha
       _ = books.check_suppliers(plant, "", picks)
     }
   })
+}
+
+test "the server agrees with the model as three suppliers' trimmings change, reaching every verdict" {
+  set_time_limit(5m)
+  var rng = random.new(0), findings = List<Finding>()
+  with_server(() => {
+    plant = open_factory()
+    var books = open_books(plant)
+    books.act(plant, :set_required(1))
+    books.act(plant, :add_recipe(carrot_soup, 3, 1))
+    for at in 0..3 {
+      books.act(plant, :relabel(Pick(at), carrot, OneOfThree(at + 1)))
+      books.act(plant, :draw(Pick(at), 20, Pick(at)))
+    }
+
+    for _ in 0..80 {
+      (at, kg) = (Pick(rng.below(3)), Trimmed(rng.below(12)))
+      books.act(plant, :reprice(at, Amount(4 + rng.below(6))))
+      books.act(plant, :weigh(Pick(rng.below(3)), if rng.below(5) == 0 { none } else { kg }))
+      findings += books.check_suppliers(plant, "", picks)
+    }
+  })
+
+  for verdict in [Verdict.cleared, :beaten_by_rival, :beaten_by_recipes] {
+    expect findings.count(each => each == Finding { is_on_trimmings: true, verdict }) >= 10
+  }
 }

@@ -49,9 +49,10 @@ def wait_until_up(copy):
     raise SystemExit("the server didn't start")
 
 
-def add_soup(name, ingredients, tubs, kg, price):
+def add_soup(name, ingredients, tubs, kg, price, trim_percent=0):
     soup = add("/soups", name=name)
-    lines = [{"ingredient_id": each, "kg": kg, "price_per_kg": price} for each in ingredients]
+    line = {"kg": kg, "price_per_kg": price, "trim_percent": trim_percent}
+    lines = [{"ingredient_id": each, **line} for each in ingredients]
     add("/recipes", soup_id=soup, effective_from=DAY, tubs=tubs, lines=lines)
     return soup
 
@@ -85,9 +86,36 @@ def race(supplier, ingredient):
     assert (shown["used_kg"], shown["lost_kg"], shown["on_shelf_kg"]) == (99, 0, 1)
 
 
+def race_trimmings(supplier, ingredient):
+    """Returns of 1 kg race weighings of 1 to 60 kg, on a draw of 70 kg."""
+    soup = add_soup("trimmed", [ingredient], 1, 1, 1)
+    batches = [add("/batches", soup_id=soup, made_on=DAY, planned_tubs=n) for n in (3, 5, 7)]
+    draw = add("/draws", receipt_id=receive(supplier, ingredient, 70, 70), kg=70, batch_ids=batches)
+
+    def act(n):
+        if n % 4 < 2:
+            return send("PUT", f"/draws/{draw}/trimmings", {"kg": 1 + n // 2}, n % 2)
+        return send("POST", f"/draws/{draw}/returns", {"kg": 1, "batch_id": batches[n % 3]}, n % 2)
+
+    with ThreadPoolExecutor(20) as pool:
+        replies = list(pool.map(act, range(120)))
+    assert {status for status, _ in replies} == {200, 201, 409}
+    last = call("GET", f"/draws/{draw}")
+    assert sum(share["returned_kg"] for share in last["shares"]) == sum(s == 201 for s, _ in replies)
+    for shown in [last] + [reply for status, reply in replies if status != 409]:
+        kept = [share["drawn_kg"] - share["returned_kg"] for share in shown["shares"]]
+        parts = [share["trimmed_kg"] for share in shown["shares"]]
+        if shown["trimmed_kg"] is None:
+            assert parts == [None] * 3
+            continue
+        assert sum(parts) == shown["trimmed_kg"]
+        for part, own in zip(parts, kept):
+            assert part <= own and abs(part - sum(parts) * own / sum(kept)) < Decimal("0.001")
+
+
 def largest(suppliers, ingredients):
     """200 lines, each drawn for 100 batches at once, with every number at its limit."""
-    soup = add_soup("largest", ingredients, 200_000, 100_000, 10_000)
+    soup = add_soup("largest", ingredients, 200_000, 100_000, 10_000, trim_percent=90)
     batches = [add("/batches", soup_id=soup, made_on=DAY, planned_tubs=1_000_000) for _ in range(100)]
     for ingredient in ingredients:
         receipt = receive(suppliers[0], ingredient, 100_000, 10_000_000)
@@ -113,6 +141,34 @@ def largest(suppliers, ingredients):
     assert len(call("GET", f"/receipts/{receipt}/trace")["links"]) == 100
     assert len(call("GET", "/supplier-yields")["items"]) == 201
 
+    # Every draw is weighed, and hardly trimmed, so its good weight is ten times what was kept.
+    for each in call("GET", f"/batches/{batches[1]}/trace")["links"]:
+        last = call("GET", f"/draws?receipt_id={each['receipt_id']}")["items"][-1]["id"]
+        call("PUT", f"/draws/{last}/trimmings", {"kg": 0.1})
+    weighed = [item["cost"] for item in call("GET", f"/costs?soup_id={soup}")["items"]]
+    for cost, before in zip(weighed, costs):
+        assert all(cost[name] == before[name] for name in ["expected", "actual", "price", "storeroom_loss"])
+        assert cost["proportions"] + cost["yield"] == before["proportions"] + before["yield"]
+    assert call("GET", f"/batches/{batches[1]}/cost")["ingredients"][1]["good_kg"] == Decimal("9999.99")
+    rows = call("GET", "/supplier-yields")["items"]
+    assert [row["judged_on"] for row in rows].count("trimmings") == 200
+    call("POST", f"/draws/{draw}/returns", {"kg": 1000})
+    call("DELETE", f"/draws/{draw}/trimmings")
+
+
+def most_tubs(supplier, ingredient):
+    """A gram makes a million tubs, so an untrimmed draw is enough for 10**15 of them."""
+    soup = add_soup("thinnest", [ingredient], 1_000_000, 0.001, 101, trim_percent=90)
+    for kg in [0] + [100_000] * 19:
+        batch = add("/batches", soup_id=soup, made_on=DAY, planned_tubs=1)
+        call("PUT", f"/batches/{batch}/tubs", {"tubs": 1})
+        receipt = receive(supplier, ingredient, 100_000, 10_000_000)
+        draw = add("/draws", receipt_id=receipt, kg=100_000, batch_ids=[batch])
+        call("PUT", f"/draws/{draw}/trimmings", {"kg": kg})
+    [row] = call("GET", f"/supplier-yields?soup_id={soup}")["items"]
+    assert (row["weighed"]["yield_percent"], row["weighed"]["cost_per_tub"]) == (50, 0)
+    assert (row["beaten_by"]["cost_per_tub"], row["beaten_by"]["saving"]) == (0, 99_000_000)
+
 
 servers = [
     subprocess.Popen(
@@ -128,7 +184,9 @@ try:
     suppliers = [add("/suppliers", name=name) for name in ["Dale Farm", "Bargain Veg"]]
     ingredients = [add("/ingredients", name=f"ingredient {n}") for n in range(200)]
     race(suppliers[0], ingredients[0])
+    race_trimmings(suppliers[0], ingredients[0])
     largest(suppliers, ingredients)
+    most_tubs(suppliers[0], ingredients[0])
 finally:
     for server in servers:
         server.terminate()

@@ -122,6 +122,22 @@ test "draws that are older than the places can be cancelled, on either side of t
   })
 }
 
+test "draws and recipes from before trimmings are unweighed and untrimmed, and can be weighed" {
+  with_old_draws(() => {
+    expect controller().get("/recipes/1").json_at("lines.0.trim_percent") == "0.0"
+    shown = controller().get("/draws/1")
+    expect shown.json_at("trimmed_kg") == "null" and shown.json_at("shares.0.trimmed_kg") == "null"
+    expect controller().get("/batches/1/cost").json_at("ingredients.0.good_kg") == "30.000"
+    expect controller().get("/supplier-yields").json_at("items.0.weighed") == "null"
+
+    before = figures()
+    expect controller().put("/draws/1/trimmings", `{"kg":30.001}`).status() == 409
+    expect controller().put("/draws/1/trimmings", `{"kg":12}`).status() == 200
+    expect controller().get("/batches/1/cost").json_at("cost.yield_from_trim") == "12.00"
+    expect figures() == before
+  })
+}
+
 // An earlier build forgot 5 kg of a return, and put 10 kg on the shelf that the count didn't see.
 const wrong_books: Sql = """
   do $$ begin

@@ -290,6 +290,23 @@ fn set_trimmings(edit tx: Tx, cook: Cook, id: Int, kg: Weight?) -> Draw {
 // The same shares, each with its part of these trimmings in place of any that it had. Returns none
 // if they keep less than that.
 fn with_trimmings(held: [Share], trimmed: Weight?) -> List<Share>? {
+  spec whole = held.sum(share => share.drawn_kg.units - share.returned_kg.units)
+  claim (result is none) == (trimmed is some(weighed) and weighed.units > whole)
+  claim if result is some(new) {
+    new.size == held.size and every at, share in new {
+      share == Share { ..held[at], trimmed_kg: share.trimmed_kg }
+        and (share.trimmed_kg is none) == (trimmed is none)
+    }
+  }
+
+  // The parts add up, none is more than its batch keeps, and each is within a gram of exact.
+  claim if result is some(new) and trimmed is some(weighed) {
+    new.sum(share => share.trimmed_kg?.units else 0) == weighed.units and every share in new {
+      (part, kept) = (share.trimmed_kg?.units else 0, (share.drawn_kg - share.returned_kg).units)
+      part <= kept and (whole == 0 or (part * whole - weighed.units * kept).abs() < whole)
+    }
+  }
+
   kg = trimmed else return held.map(share => Share { ..share, trimmed_kg: none })
   parts = try apportion(held, kg)
   List.filled_by(held.size, at => Share { ..held[at], trimmed_kg: Weight(parts[at]) })

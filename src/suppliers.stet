@@ -161,6 +161,14 @@ fn show_yields(_: Buyer, edit tx: Tx, filter: batches.Filter) -> Report {
     }
   }
 
+  // It's judged on trimmings just when that many of them were weighed.
+  claim if succeeds {
+    every item in result.items {
+      (item.judged_on is :trimmings)
+        == (item.weighed is some(weighed) and weighed.batches >= result.required_batches)
+    }
+  }
+
   required_batches = load_settings(edit tx).required_batches
   by_tubs = judge(supplies(edit tx, filter), required_batches)
   by_trimmings = judge(weighed_supplies(edit tx, filter), required_batches)
@@ -173,11 +181,44 @@ fn combine(
   by_trimmings: [SupplyView],
   required_batches: Int,
 ) -> List<SupplyView> {
+  claim result.size == rows.size
+  claim every at, own in rows {
+    (result[at] == own and not by_trimmings.any(part => is_same_goods(part, own)))
+      or by_trimmings.any(part => {
+        is_same_goods(part, own) and adds_weighed(result[at], own, part, required_batches)
+      })
+  }
+
   weighed = Map.of(by_trimmings, each => ((each.ingredient_id, each.supplier_id), each))
   rows.map(own => {
     found = weighed.get((own.ingredient_id, own.supplier_id)) else return own
     own.with_weighed(found, required_batches)
   })
+}
+
+spec fn is_same_goods(a: SupplyView, b: SupplyView) -> Bool {
+  a.ingredient_id == b.ingredient_id and a.supplier_id == b.supplier_id
+}
+
+// The row keeps its own figures, and takes the verdict on its weighed part if that has enough
+// batches.
+spec fn adds_weighed(item: SupplyView, own: SupplyView, part: SupplyView, required: Int) -> Bool {
+  (evidence, judged) = if part.batches >= required {
+    (Evidence.trimmings, part)
+  } else {
+    (own.judged_on, own)
+  }
+
+  item.weighed is some(weighed)
+    and weighed.batches == part.batches
+    and part.batches <= own.batches
+    and item == SupplyView {
+      ..own,
+      weighed,
+      judged_on: evidence,
+      flagged: judged.flagged,
+      beaten_by: judged.beaten_by,
+    }
 }
 
 fn SupplyView.with_weighed(self, part: SupplyView, required_batches: Int) -> SupplyView {
@@ -225,6 +266,8 @@ spec fn shows(item: SupplyView, supply: Supply, verdict: Benchmark?) -> Bool {
   item.ingredient_id == supply.ingredient_id
     and item.supplier_id == supply.tally.supplier_id
     and item.batches == supply.tally.batches
+    and item.weighed is none
+    and item.judged_on is :tubs
     and item.flagged == (verdict is not none)
     and match verdict {
       none => item.beaten_by is none

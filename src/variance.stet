@@ -82,9 +82,12 @@ fn explain_ingredients(standard: Standard, tubs: Tubs, usages: [Usage]) -> List<
     recipe_tubs: standard.tubs,
   }
 
-  totals.map(entry => {
+  rows = totals.map(entry => {
     batch.explain_ingredient(entry.key, standard.line_for(entry.key), entry.value)
   })
+
+  prove rows.sum(row => row.good_kg) == batch.good_kg
+  rows
 }
 
 data Used {
@@ -362,4 +365,101 @@ spec fn is_valued_right(
 // `value / per` is grams times ten-thousandths of a dollar a kilogram, so 100,000 make a cent.
 spec fn is_nearest_cent(amount: Usd, value: Int, per: Int) -> Bool {
   (amount.units * 100_000 - 50_000) * per <= value < (amount.units * 100_000 + 50_000) * per
+}
+
+// ## What weighing can't do
+
+// Whatever is weighed, and however it comes out, it only moves money between proportions and yield.
+pub proof fn weighing_only_moves_money(
+  standard: Standard,
+  tubs: Tubs,
+  one: [Usage],
+  other: [Usage],
+) {
+  require differ_only_in_weighing(one, other)
+
+  claim if explain(standard, tubs, one) returns a and explain(standard, tubs, other) returns b {
+    is_same_money(a.total, b.total) and have_same_money(a.ingredients, b.ingredients)
+  }
+
+  if explain(standard, tubs, one) returns a and explain(standard, tubs, other) returns b {
+    same_rows(a.ingredients, b.ingredients, standard, tubs, one, other)
+    same_sums(a.ingredients, b.ingredients)
+  }
+}
+
+spec fn differ_only_in_weighing(one: [Usage], other: [Usage]) -> Bool {
+  one.size == other.size
+    and every at, usage in one { other[at] == Usage { ..usage, weighing: other[at].weighing } }
+}
+
+spec fn is_same_money(a: Breakdown, b: Breakdown) -> Bool {
+  a.expected == b.expected
+    and a.actual == b.actual
+    and a.price == b.price
+    and a.storeroom_loss == b.storeroom_loss
+    and a.proportions + a.yield == b.proportions + b.yield
+}
+
+// They list the same ingredients, and agree on each.
+spec fn have_same_money(a: [IngredientCost], b: [IngredientCost]) -> Bool {
+  every row in a { b.any(twin => twin.ingredient_id == row.ingredient_id) }
+    and every twin in b { a.any(row => twin.ingredient_id == row.ingredient_id) }
+    and every row in a, twin in b {
+      if row.ingredient_id == twin.ingredient_id { is_same_money(row.cost, twin.cost) }
+    }
+}
+
+proof fn same_goods(one: [Usage], other: [Usage], id: Int) {
+  require differ_only_in_weighing(one, other)
+
+  spec a = one.filter(usage => usage.ingredient_id == id)
+  spec b = other.filter(usage => usage.ingredient_id == id)
+  claim one.any(usage => usage.ingredient_id == id) == other.any(usage => usage.ingredient_id == id)
+  claim a.sum(usage => usage.kg) == b.sum(usage => usage.kg)
+  claim a.sum(usage => usage.charge.goods) == b.sum(usage => usage.charge.goods)
+  claim a.sum(usage => usage.charge.storeroom_loss) == b.sum(usage => usage.charge.storeroom_loss)
+
+  if one.size > 0 { same_goods(one[..one.size - 1], other[..one.size - 1], id) }
+}
+
+proof fn same_rows(
+  a: [IngredientCost],
+  b: [IngredientCost],
+  standard: Standard,
+  tubs: Tubs,
+  one: [Usage],
+  other: [Usage],
+) {
+  require differ_only_in_weighing(one, other)
+  require has_a_row_for_each(a, standard.lines, one) and are_right(a, standard, tubs, one)
+  require has_a_row_for_each(b, standard.lines, other) and are_right(b, standard, tubs, other)
+  claim have_same_money(a, b)
+
+  prove every row in a { b.any(twin => twin.ingredient_id == row.ingredient_id) } by {
+    same_goods(one, other, row.ingredient_id)
+    prove is_named(row.ingredient_id, standard.lines, one)
+  }
+
+  prove every twin in b { a.any(row => twin.ingredient_id == row.ingredient_id) } by {
+    same_goods(one, other, twin.ingredient_id)
+    prove is_named(twin.ingredient_id, standard.lines, other)
+  }
+
+  prove every row in a, twin in b {
+    if row.ingredient_id == twin.ingredient_id { is_same_money(row.cost, twin.cost) }
+  } by {
+    same_goods(one, other, row.ingredient_id)
+  }
+}
+
+proof fn same_sums(a: [IngredientCost], b: [IngredientCost]) {
+  require have_same_money(a, b)
+  require a.all_distinct(row => row.ingredient_id) and b.all_distinct(row => row.ingredient_id)
+  claim a.sum(row => row.cost.expected) == b.sum(row => row.cost.expected)
+  claim a.sum(row => row.cost.price) == b.sum(row => row.cost.price)
+
+  last = a.last() else return
+  at = b.find_where(twin => twin.ingredient_id == last.ingredient_id) else return
+  same_sums(a[..a.size - 1], b.without(at))
 }

@@ -3,10 +3,10 @@
 ## Open questions
 These are the places where the owner might want another answer.
 
-- **Should a few weighings outweigh many batches that weren't weighed?** A batch counts as weighed once it keeps any of a weighed draw of the supplier's goods, however small, and one shared draw can make three. From then on the supplier's unweighed batches have no say in its flag, even if they're newer and worse. `?from` leaves old weighings out. The alternative is to ask that some part of the row's weight was weighed.
+- **Should the figures per 100 tubs add up, or each be the nearest cent?** They can't always do both. With $1 of `price` and $1 of `yield` over 300 tubs, the nearest cents are 0.33 and 0.33, and `difference` is 0.67. Rule 1 wins, so `price` shows 0.34, which is still within a cent of exact. The alternative is to round each alone, and let them be a cent or two out.
 
 ## Rules that must always hold
-1. Price, proportions, yield and storeroom loss add up to actual cost less expected cost, to the cent.
+1. Price, proportions, yield and storeroom loss add up to actual cost less expected cost, to the cent. That goes for totals, and per 100 tubs, too.
 2. What I return unused is never charged to my batch.
 3. A supplier is flagged only after the required number of finished batches has used its goods, and a cancelled draw is no use of them.
 4. No gram and no cent of a delivery is charged twice, or goes missing from the books.
@@ -20,6 +20,8 @@ These are the places where the owner might want another answer.
 12. Weighing only moves money between proportions and yield. It never changes expected cost, actual cost, price, storeroom loss or the shelf.
 13. The batches' parts add up to the draw's trimmings, and none is more than its batch keeps, even when a return and a weighing arrive together.
 14. Neither another ingredient, nor how many tubs a finished batch made, changes a supplier's weighed figures.
+15. The totals are exactly what I'd get by adding up the batches' own costs, however many there are.
+16. Each figure per 100 tubs is within a cent of exact.
 
 ## Other rules
 - There's one factory and one currency, and every ingredient is weighed in kilograms. Packaging and labor aren't costed.
@@ -43,6 +45,8 @@ These are the places where the owner might want another answer.
 - A weighing of 0 kg isn't the same as none. It says that nothing was thrown away, so where the recipe expects trimmings, the good weight is more than was kept.
 - The parts of a draw's trimmings are whole grams, and costs and suppliers go by those. An odd gram goes to the batch that's closest to earning it, and in a tie to the lowest id.
 - Good weight goes by the `trim_percent` of each batch's own recipe. It's rounded once for each ingredient of a batch, and the batch's total weight is the sum of those `good_kg`. A supplier's figures don't round it to the gram.
+- A total is of the books at one moment, even if they're being changed as it's added up.
+- Per 100 tubs, each figure is the nearest cent, with a half going away from zero, whenever those add up. If they don't, `difference` is `actual` less `expected`, and each odd cent goes to the cause that it leaves closest to exact, or in a tie to the first in the reply. `yield_from_trim` is always the nearest cent, so it can be a cent from `yield` even when their totals are equal.
 - A count replaces the last one. It can't be more than was received and not used, so correct the receipt first.
 - A delivery's loss is spread over the part of it that survived, so each batch bears it in proportion to the weight that it used. A batch that used little of a delivery that then rotted can bear a lot. If no batch used the delivery, none is charged.
 - Goods that are returned and then lost are written off. We take it that cooks use returned goods first, and that goods which were never drawn go missing first. So once a whole delivery has been drawn and partly returned, no later loss of it shows in any batch, only in the delivery's trace.
@@ -53,6 +57,7 @@ These are the places where the owner might want another answer.
 - Three batches are required before a supplier is flagged, until the controller sets another number. They're counted for each ingredient.
 - On `tubs`, a poor yield counts against every supplier in the batch. If bad carrots cost a fifth of the tubs, a cream supplier a little under the recipe's price can be flagged. A recipe that's loosened to suit a poor supplier clears it.
 - A supplier's figures cover what finished batches kept, of ingredients that their recipes have, within the report's filter. They leave out storeroom loss. That goes for `weighed` too, so a weighing counts once its batch is finished.
+- A batch counts as weighed once it keeps any of a weighed draw of the supplier's goods, however small, and one shared draw can make three. Once the required batches are weighed, the unweighed ones have no say in the flag, even if they're newer and worse.
 - On `trimmings`, ordinary peelings count against a supplier unless the recipe's `trim_percent` allows for them.
 - A supplier that's judged on `trimmings` is still a rival, by its row's own figures, of those that are judged on `tubs`.
 - A supplier's rivals are the other suppliers of that ingredient with the required batches. One that no rival beats is compared with the recipes, each batch by its own. But it's cleared if some rival charges at least the recipes' price for that rival's own goods, since the waste may then be the factory's.

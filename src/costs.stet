@@ -2,15 +2,16 @@
 import error
 import format { Flat }
 import json { Json }
-import server/db { Page, Tx }
+import server/db { Page, PageRequest, Tx }
 import server/http
 import server/verbs { Verbs }
 import ./access { Controller }
+import ./amounts { Tubs }
 import ./batches { Batch }
 import ./catalog { Paging }
 import ./recipes
 import ./tracing { Link }
-import ./variance { Breakdown, Explanation, IngredientCost }
+import ./variance { Breakdown, Explanation, IngredientCost, Standard }
 
 pub fn add_routes(edit router: http.Router<Text>) {
   router.query("GET /batches/:id/cost", show_cost)
@@ -21,25 +22,39 @@ data Report is Json { batch: Flat<Batch>, cost: Breakdown, ingredients: List<Ing
 
 fn show_cost(_: Controller, edit tx: Tx, id: Int) -> Report {
   batch = error.found(batches.find(edit tx, id))
-  explained = explain(edit tx, batch, tracing.links_into(edit tx, [id]))
+  links = tracing.links_into(edit tx, [id])
+  explained = explain(batch, recipes.standard(edit tx, batch.recipe_id), links).explanation
   Report { batch: Flat(batch), cost: explained.total, ingredients: explained.ingredients }
 }
 
 data Summary is Json { batch: Flat<Batch>, cost: Breakdown }
 
 fn list_costs(_: Controller, edit tx: Tx, filter: batches.Filter, paging: Paging) -> Page<Summary> {
-  page = tx.page<Batch>(filter.batches().where("tubs is not null"), "id", paging.page())
-  links = tracing.links_into(edit tx, page.items.map(batch => batch.id))
+  page = explain_page(edit tx, filter, paging.page())
+  items = page.items.map(each => Summary { batch: Flat(each.batch), cost: each.explanation.total })
+  Page { items, next: page.next }
+}
+
+data Explained { batch: Batch, tubs: Tubs, explanation: Explanation }
+
+// A page of the finished batches.
+fn explain_page(edit tx: Tx, filter: batches.Filter, wanted: PageRequest) -> Page<Explained> {
+  page = tx.page<Batch>(filter.batches().where("tubs is not null"), "id", wanted)
+  links =
+    tracing.links_into(edit tx, page.items.map(batch => batch.id)).group_by(link => link.batch_id)
+
+  var standards = Map<Int, Standard>()
   items = page.items.map(batch => {
-    own = links.filter(link => link.batch_id == batch.id)
-    Summary { batch: Flat(batch), cost: explain(edit tx, batch, own).total }
+    recipe_id = batch.recipe_id
+    standard = standards.get_or_insert_by(recipe_id, () => recipes.standard(edit tx, recipe_id))
+    explain(batch, standard, links.get(batch.id) else [])
   })
 
   Page { items, next: page.next }
 }
 
-fn explain(edit tx: Tx, batch: Batch, links: [Link]) -> Explanation {
+fn explain(batch: Batch, standard: Standard, links: [Link]) -> Explained {
   tubs = batch.tubs else fail error.conflict("Its tubs haven't been counted.", code: "not_counted")
-  standard = recipes.standard(edit tx, batch.recipe_id)
-  variance.explain(standard, tubs, links.map(link => link.usage()))
+  explanation = variance.explain(standard, tubs, links.map(link => link.usage()))
+  Explained { batch, tubs, explanation }
 }

@@ -85,6 +85,23 @@ test "the list has each finished batch, as its own report does" {
   })
 }
 
+test "each batch on a page has its own recipe and goods, if it drew any" {
+  with_server(() => {
+    plant = open_factory()
+    _ = add_recipe(carrot_soup, "2027-03-02", [(carrot, 100, 3)])
+    all = ["2027-03-01", "2027-03-02", "2027-03-01"].map(day => plant.start_batch(made_on: day))
+    for batch in all { plant.pack(batch, 100) }
+    _ = plant.draw(plant.receive(carrot, 90, 99), 90, [all[2]])
+
+    page = controller().get("/costs")
+    for at, batch in all {
+      expect page.json_at("items.{at}.cost") == json.encode(cost_of(batch))
+    }
+
+    expect all.map(batch => cost_of(batch).difference) == [-160, -300, -61]
+  })
+}
+
 test "what is returned stays free when a receipt is mistyped, and then put right" {
   with_server(() => {
     plant = open_factory()

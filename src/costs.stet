@@ -10,12 +10,19 @@ import ./amounts { Tubs }
 import ./batches { Batch }
 import ./catalog { Paging }
 import ./recipes
+import ./totals { Figures, IngredientTotal, Totals }
 import ./tracing { Link }
 import ./variance { Breakdown, Explanation, IngredientCost, Standard }
 
 pub fn add_routes(edit router: http.Router<Text>) {
   router.query("GET /batches/:id/cost", show_cost)
   router.query("GET /costs", list_costs)
+
+  // Its work grows with the number of batches, which has no limit.
+  router.with(
+    http.Options { time_limit: 30m },
+    group => group.query("GET /costs/total", show_total),
+  )
 }
 
 data Report is Json { batch: Flat<Batch>, cost: Breakdown, ingredients: List<IngredientCost> }
@@ -33,6 +40,20 @@ fn list_costs(_: Controller, edit tx: Tx, filter: batches.Filter, paging: Paging
   page = explain_page(edit tx, filter, paging.page())
   items = page.items.map(each => Summary { batch: Flat(each.batch), cost: each.explanation.total })
   Page { items, next: page.next }
+}
+
+data Total is Json { batches: Int, tubs: Int, cost: Figures, ingredients: List<IngredientTotal> }
+
+// Only one page is in memory at a time. They all come from the transaction's one snapshot.
+fn show_total(_: Controller, edit tx: Tx, filter: batches.Filter) -> Total {
+  var sum = Totals(), after: Text? = none
+  loop {
+    page = explain_page(edit tx, filter, PageRequest { after, limit: 100 })
+    for each in page.items { sum.add(each.tubs, each.explanation) }
+    after = page.next else break
+  }
+
+  Total { batches: sum.batches, tubs: sum.tubs, cost: sum.cost, ingredients: sum.ingredients() }
 }
 
 data Explained { batch: Batch, tubs: Tubs, explanation: Explanation }

@@ -1,9 +1,9 @@
 import keys { KeyChecks }
-import server/scenarios
+import server/scenarios { Reply }
 import ./amounts { Kg, Usd }
 import ./factory {
-  Factory, add_recipe, allow_trimming, carrot, carrot_soup, controller, cream, dale_farm, delivery,
-  open_factory, parsnip, test_keys, with_server,
+  Factory, add_named, add_recipe, allow_trimming, carrot, carrot_soup, controller, cream, dale_farm,
+  delivery, open_factory, parsnip, test_keys, with_server,
 }
 
 with scenarios
@@ -225,5 +225,138 @@ test "each batch's part of a shared draw is measured by its own recipe" {
     for batch in both { plant.pack(batch, 100) }
     _ = plant.weigh(plant.draw(plant.receive(carrot, 160, 160), 160, both).int_at("id"), 40)
     expect both.map(batch => used_and_good(batch, 0)) == [(80, 60), (80, 120)]
+  })
+}
+
+// ## Totals
+
+fn total(query: Str = "") -> Reply { controller().get("/costs/total{query}") }
+
+fn size_of(reply: Reply) -> (Int, Int) { (reply.int_at("batches"), reply.int_at("tubs")) }
+
+// In the order that they're shown.
+fn figures(reply: Reply, path: Str) -> List<Usd> {
+  cost = json.decode<Breakdown>(reply.json_at(path))
+  [
+    cost.expected,
+    cost.actual,
+    cost.difference,
+    cost.price,
+    cost.proportions,
+    cost.yield,
+    cost.yield_from_trim,
+    cost.storeroom_loss,
+  ]
+}
+
+// Each row's id, used and good weights, difference and storeroom loss.
+fn rows_of(reply: Reply) -> List<(Int, Kg, Kg, Usd, Usd)> {
+  json.decode<List<IngredientCost>>(reply.json_at("ingredients")).map(row => {
+    (row.ingredient_id, row.used_kg, row.good_kg, row.cost.difference, row.cost.storeroom_loss)
+  })
+}
+
+// Starts a batch, which draws a delivery of carrots and then one of the recipe's cream.
+fn cook(plant: Factory, day: Str, carrot_kg: Kg = 80, carrot_cost: Usd = 80) -> Int {
+  batch = plant.start_batch(made_on: day)
+  _ = plant.draw(plant.receive(carrot, carrot_kg, carrot_cost), carrot_kg, [batch])
+  _ = plant.draw(plant.receive(cream, 20, 80), 20, [batch])
+  batch
+}
+
+// Batch 1 had dear carrots, and batch 2 trimmed a fifth of its own.
+fn with_january(scene: fn(Factory)) {
+  with_server(() => {
+    plant = open_factory()
+    plant.pack(cook(plant, "2027-01-05", 80, 88), 100)
+    plant.pack(cook(plant, "2027-01-20", 100, 100), 100)
+    expect plant.weigh(3, 20).status() == 200
+    scene(plant)
+  })
+}
+
+test "a total sums the batches' costs, and each ingredient's" {
+  with_january(_ => {
+    reply = total()
+    expect size_of(reply) == (2, 200)
+    expect figures(reply, "cost") == [320, 348, 28, 8, 0, 20, 20, 0]
+    expect rows_of(reply) == [(carrot, 180, 160, 28, 0), (cream, 40, 40, 0, 0)]
+  })
+}
+
+test "a total covers just the batches that its filter lets through" {
+  with_january(_ => {
+    (one_day, own) = (total("?from=2027-01-20&to=2027-01-20"), controller().get("/batches/2/cost"))
+    expect size_of(one_day) == (1, 100)
+    expect one_day.json_at("cost") == own.json_at("cost")
+    expect one_day.json_at("ingredients") == own.json_at("ingredients")
+    expect total("?to=2027-01-19").json_at("cost") == json.encode(cost_of(1))
+
+    for query in ["?from=2027-02-01", "?soup_id={add_named("/soups", "broth")}"] {
+      empty = total(query)
+      expect empty.status() == 200 and size_of(empty) == (0, 0)
+      expect figures(empty, "cost") == [0, 0, 0, 0, 0, 0, 0, 0] and rows_of(empty) == []
+    }
+
+    expect total("?from=soon").status() == 400
+  })
+}
+
+test "a total leaves out an unfinished batch, and has the costs of one that made no tubs" {
+  with_january(plant => {
+    before = total().body
+    ruined = cook(plant, "2027-01-25")
+    expect total().body == before
+
+    plant.pack(ruined, 0)
+    expect size_of(total()) == (3, 200)
+    expect figures(total(), "cost") == [320, 508, 188, 8, 0, 180, 20, 0]
+    expect figures(total("?from=2027-01-25"), "cost") == [0, 160, 160, 0, 0, 160, 0, 0]
+  })
+}
+
+test "a total has no loss that no batch bears, and nothing of a cancelled draw" {
+  with_server(() => {
+    plant = open_factory()
+    batch = plant.start_batch()
+    (carrots, creams) = (plant.receive(carrot, 100, 100), plant.receive(cream, 30, 120))
+    _ = plant.draw(carrots, 80, [batch])
+    _ = plant.put_back(plant.draw(creams, 30, [batch]).int_at("id"), 10)
+    for receipt in [carrots, creams] { _ = plant.count(receipt, 0) }
+    plant.pack(batch, 100)
+    before = total()
+    expect figures(before, "cost") == [160, 180, 20, 0, 0, 0, 0, 20]
+    expect rows_of(before) == [(carrot, 80, 80, 20, 20), (cream, 20, 20, 0, 0)]
+
+    draw = plant.draw(plant.receive(parsnip, 10, 20), 10, [batch]).int_at("id")
+    expect total().json_at("cost.actual") == "200.00"
+    expect rows_of(total()) == rows_of(before) + [(parsnip, 10, 10, 20, 0)]
+    _ = plant.cancel(draw)
+    expect total().body == before.body
+  })
+}
+
+test "a total's ingredients are in order of id, and include those that were only called for" {
+  with_server(() => {
+    plant = open_factory()
+    _ = add_recipe(carrot_soup, "2027-01-01", [(parsnip, 50, 2)])
+    plant.pack(cook(plant, "2027-01-05"), 100)
+    expect rows_of(total())
+      == [(carrot, 80, 80, 80, 0), (cream, 20, 20, 80, 0), (parsnip, 0, 0, -100, 0)]
+  })
+}
+
+test "a total covers more batches than fit on a page" {
+  set_time_limit(5m)
+  with_server(() => {
+    plant = open_factory()
+    for made in 1..=250 {
+      plant.pack(cook(plant, "2027-01-05", 80, 88), 100)
+      if made is 100 | 101 | 200 { expect size_of(total()) == (made, 100 * made) }
+    }
+
+    reply = total()
+    expect size_of(reply) == (250, 25_000)
+    expect figures(reply, "cost") == [40_000, 42_000, 2000, 2000, 0, 0, 0, 0]
   })
 }

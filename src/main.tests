@@ -54,6 +54,7 @@ const restricted: List<(Text, Text, Role?)> = [
   ("POST", "/recipes", none),
   ("PUT", "/settings", none),
   ("GET", "/costs", none),
+  ("GET", "/costs/total", none),
   ("GET", "/batches/1/cost", none),
   ("POST", "/suppliers", :buyer),
   ("POST", "/receipts", :buyer),

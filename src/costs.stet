@@ -42,7 +42,15 @@ fn list_costs(_: Controller, edit tx: Tx, filter: batches.Filter, paging: Paging
   Page { items, next: page.next }
 }
 
-data Total is Json { batches: Int, tubs: Int, cost: Figures, ingredients: List<IngredientTotal> }
+data Total {
+  batches: Int,
+  tubs: Int,
+  cost: Figures,
+  ingredients: List<IngredientTotal>,
+  per_100_tubs: Figures?,
+}
+
+Total is Json { writes_null = true }
 
 // Only one page is in memory at a time. They all come from the transaction's one snapshot.
 fn show_total(_: Controller, edit tx: Tx, filter: batches.Filter) -> Total {
@@ -53,7 +61,13 @@ fn show_total(_: Controller, edit tx: Tx, filter: batches.Filter) -> Total {
     after = page.next else break
   }
 
-  Total { batches: sum.batches, tubs: sum.tubs, cost: sum.cost, ingredients: sum.ingredients() }
+  Total {
+    batches: sum.batches,
+    tubs: sum.tubs,
+    cost: sum.cost,
+    ingredients: sum.ingredients(),
+    per_100_tubs: sum.per_100_tubs(),
+  }
 }
 
 data Explained { batch: Batch, tubs: Tubs, explanation: Explanation }

@@ -280,6 +280,7 @@ test "a total sums the batches' costs, and each ingredient's" {
     reply = total()
     expect size_of(reply) == (2, 200)
     expect figures(reply, "cost") == [320, 348, 28, 8, 0, 20, 20, 0]
+    expect figures(reply, "per_100_tubs") == [160, 174, 14, 4, 0, 10, 10, 0]
     expect rows_of(reply) == [(carrot, 180, 160, 28, 0), (cream, 40, 40, 0, 0)]
   })
 }
@@ -289,6 +290,7 @@ test "a total covers just the batches that its filter lets through" {
     (one_day, own) = (total("?from=2027-01-20&to=2027-01-20"), controller().get("/batches/2/cost"))
     expect size_of(one_day) == (1, 100)
     expect one_day.json_at("cost") == own.json_at("cost")
+    expect one_day.json_at("per_100_tubs") == own.json_at("cost")
     expect one_day.json_at("ingredients") == own.json_at("ingredients")
     expect total("?to=2027-01-19").json_at("cost") == json.encode(cost_of(1))
 
@@ -296,6 +298,7 @@ test "a total covers just the batches that its filter lets through" {
       empty = total(query)
       expect empty.status() == 200 and size_of(empty) == (0, 0)
       expect figures(empty, "cost") == [0, 0, 0, 0, 0, 0, 0, 0] and rows_of(empty) == []
+      expect empty.json_at("per_100_tubs") == "null"
     }
 
     expect total("?from=soon").status() == 400
@@ -311,7 +314,9 @@ test "a total leaves out an unfinished batch, and has the costs of one that made
     plant.pack(ruined, 0)
     expect size_of(total()) == (3, 200)
     expect figures(total(), "cost") == [320, 508, 188, 8, 0, 180, 20, 0]
+    expect figures(total(), "per_100_tubs") == [160, 254, 94, 4, 0, 90, 10, 0]
     expect figures(total("?from=2027-01-25"), "cost") == [0, 160, 160, 0, 0, 160, 0, 0]
+    expect total("?from=2027-01-25").json_at("per_100_tubs") == "null"
   })
 }
 
@@ -358,5 +363,24 @@ test "a total covers more batches than fit on a page" {
     reply = total()
     expect size_of(reply) == (250, 25_000)
     expect figures(reply, "cost") == [40_000, 42_000, 2000, 2000, 0, 0, 0, 0]
+    expect figures(reply, "per_100_tubs") == [160, 168, 8, 8, 0, 0, 0, 0]
+  })
+}
+
+test "the figures per 100 tubs are rounded to the cent" {
+  with_batch(80, 84, _ => {
+    expect figures(total(), "per_100_tubs") == [160, 190.48, 30.48, 0, 0, 30.48, 0, 0]
+  })
+}
+
+test "the causes per 100 tubs add up, even where the nearest cents wouldn't" {
+  with_server(() => {
+    plant = open_factory()
+    plant.pack(cook(plant, "2027-01-05", 80, 81), 100)
+    plant.pack(cook(plant, "2027-01-06", 81, 81), 100)
+    plant.pack(cook(plant, "2027-01-07"), 100)
+    _ = plant.weigh(3, 1)
+    expect figures(total(), "cost") == [480, 482, 2, 1, 0, 1, 1, 0]
+    expect figures(total(), "per_100_tubs") == [160, 160.67, 0.67, 0.34, 0, 0.33, 0.33, 0]
   })
 }

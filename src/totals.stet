@@ -1,4 +1,5 @@
 // Adds up the costs of any number of batches.
+import arrays
 import json { Json }
 import ./amounts { Kg, Tubs, Usd }
 import ./variance { Breakdown, Explanation, IngredientCost }
@@ -47,6 +48,43 @@ fn Figures.plus(self, cost: Breakdown) -> Figures {
   }
 }
 
+// Each figure is the nearest cent, unless those wouldn't add up.
+fn Figures.per_100(self, tubs: Int) -> Figures {
+  require tubs > 0 and @expected >= 0 and @actual >= 0
+
+  (expected, actual) = (@expected.per_100(tubs), @actual.per_100(tubs))
+  difference = actual - expected
+  causes = round_to_fit([@price, @proportions, @yield, @storeroom_loss], tubs, difference)
+  Figures {
+    expected,
+    actual,
+    difference,
+    price: causes[0],
+    proportions: causes[1],
+    yield: causes[2],
+    yield_from_trim: @yield_from_trim.per_100(tubs),
+    storeroom_loss: causes[3],
+  }
+}
+
+// The causes per 100 tubs. Each odd cent goes to the one that it leaves closest to exact.
+fn round_to_fit(causes: [Cents; 4], tubs: Int, difference: Cents) -> [Cents; 4] {
+  var rounded = arrays.map(causes, cause => cause.per_100(tubs))
+  while rounded.sum() != difference {
+    step = if rounded.sum() < difference { 1 } else { -1 }
+    at = [0, 1, 2, 3].max_by(each => (causes[each] * 100 - rounded[each] * tubs) * step) else never
+    rounded[at] += Cents(step)
+  }
+
+  rounded
+}
+
+fn Cents.per_100(self, tubs: Int) -> Cents {
+  require tubs > 0
+
+  Cents((i128(self) * 100).div_round(tubs, :half_up) else never)
+}
+
 pub data IngredientTotal is Json {
   ingredient_id: Int,
   used_kg: Kg = 0,
@@ -78,4 +116,8 @@ pub fn Totals.add(edit self, tubs: Tubs, batch: Explanation) {
 
 pub fn Totals.ingredients(self) -> List<IngredientTotal> {
   @by_ingredient.values().sorted_by(total => total.ingredient_id)
+}
+
+pub fn Totals.per_100_tubs(self) -> Figures? {
+  if @tubs == 0 { none } else { @cost.per_100(@tubs) }
 }

@@ -409,6 +409,11 @@ fn open_books(plant: Factory) -> Books {
 
 const half_cent: F64 = 0.005 + 0.000_001
 
+const figures: List<Text> = [
+  "expected", "actual", "difference", "price", "proportions", "yield", "yield_from_trim",
+  "storeroom_loss",
+]
+
 fn Books.check_cost(self, batch: Int) {
   report = controller().get("/batches/{batch + 1}/cost")
   expect report.status() == if @batches[batch].tubs is none { 409 } else { 200 }
@@ -422,10 +427,7 @@ fn Books.check_cost(self, batch: Int) {
   expect rows.map(row => report.int_at("{row}.ingredient_id")).sorted() == ids
   for row in rows { @check_ingredient(report, row, batch, tubs) }
 
-  for figure in [
-    "expected", "actual", "difference", "price", "proportions", "yield", "yield_from_trim",
-    "storeroom_loss",
-  ] {
+  for figure in figures {
     total = rows.sum(row => number(report, "{row}.cost.{figure}"))
     expect is_near(number(report, "cost.{figure}"), total, dust)
   }
@@ -494,6 +496,55 @@ fn Books.check_deliveries(self, plant: Factory) {
   for at, batch in finished {
     expect is_near(number(costs, "items.{at}.cost.actual"), charged[batch], dust)
   }
+}
+
+// Adds up the batches' own reports, as the controller would by hand. `batches` are those that the
+// query lets through.
+fn Books.check_total(self, query: Str, batches: [Int]) {
+  total = controller().get("/costs/total{query}")
+  finished = batches.filter(batch => @batches[batch].tubs is not none)
+  reports = finished.map(batch => controller().get("/batches/{batch + 1}/cost"))
+  tubs = reports.sum(report => report.int_at("tubs"))
+  expect total.int_at("batches") == finished.size and total.int_at("tubs") == tubs
+  for figure in figures {
+    sum = reports.sum(report => number(report, "cost.{figure}"))
+    expect is_near(number(total, "cost.{figure}"), sum, dust)
+  }
+
+  ids = [carrot, cream, parsnip].filter(id => reports.any(each => row_of(each, id) is not none))
+  expect total.int_at("ingredients.size") == ids.size
+  for at, id in ids {
+    expect total.int_at("ingredients.{at}.ingredient_id") == id
+    own = reports.filter_map(report => row_of(report, id).map(row => (report, row)))
+    for field in figures.map(figure => "cost.{figure}") + ["used_kg", "good_kg"] {
+      sum = own.sum(((report, row)) => number(report, "{row}.{field}"))
+      expect is_near(number(total, "ingredients.{at}.{field}"), sum, dust)
+    }
+  }
+
+  expect (total.json_at("per_100_tubs") == "null") == (tubs == 0)
+  if tubs > 0 { check_per_100(total, tubs) }
+}
+
+fn row_of(report: Reply, ingredient: Int) -> Text? {
+  List
+    .filled_by(report.int_at("ingredients.size"), at => "ingredients.{at}")
+    .first_where(row => report.int_at("{row}.ingredient_id") == ingredient)
+}
+
+fn check_per_100(total: Reply, tubs: Int) {
+  cents = figures.map(figure => (number(total, "cost.{figure}") * 100).round())
+  exact = cents.map(each => each * 100 / F64(tubs))
+  nearest = exact.map(each => each.round())
+  shown = figures.map(figure => (number(total, "per_100_tubs.{figure}") * 100).round())
+  for at, each in shown { expect (each - exact[at]).abs() < 1 }
+  expect adds_up(shown)
+  expect shown == nearest or not adds_up(nearest)
+}
+
+fn adds_up(cents: [F64]) -> Bool {
+  [expected, actual, difference, price, proportions, yield, _, loss] = cents else return false
+  actual - expected == difference and price + proportions + yield + loss == difference
 }
 
 // What one supplier's goods of one ingredient did, in the finished batches whose recipes have it.
@@ -660,8 +711,10 @@ fn Books.check(self, plant: Factory) -> List<Finding> {
   @check_deliveries(plant)
 
   chosen = picks.filter(at => @batches[at].soup == carrot_soup and @batches[at].day >= 2)
-  @check_suppliers(plant, "", picks)
-    + @check_suppliers(plant, "?soup_id={carrot_soup}&from={days[2]}", chosen)
+  query = "?soup_id={carrot_soup}&from={days[2]}"
+  @check_total("", picks)
+  @check_total(query, chosen)
+  @check_suppliers(plant, "", picks) + @check_suppliers(plant, query, chosen)
 }
 
 test "the server agrees with the model" (actions: Actions) {

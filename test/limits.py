@@ -63,6 +63,15 @@ def receive(supplier, ingredient, kg, cost):
     )
 
 
+def add_finished_batches(soup, count, tubs):
+    """This goes straight to the database, since two requests for each would take minutes."""
+    insert = f"""
+        insert into batch (soup_id, made_on, planned_tubs, recorded_by, tubs, counted_by)
+        select {soup}, '{DAY}', 1, 1, {tubs}, 1 from generate_series(1, {count}) returning id"""
+    ids = subprocess.check_output(["psql", "-XAtq", "-c", insert, os.environ["DATABASE_URL"]])
+    return [int(each) for each in ids.split()]
+
+
 def race(supplier, ingredient):
     soup = add_soup("raced", [ingredient], 1, 1, 1)
     batch = add("/batches", soup_id=soup, made_on=DAY, planned_tubs=1)
@@ -113,6 +122,35 @@ def race_trimmings(supplier, ingredient):
             assert part <= own and abs(part - sum(parts) * own / sum(kept)) < Decimal("0.001")
 
 
+def race_total(supplier, ingredient):
+    """Three pages of batches share a delivery, whose cost keeps changing as they're added up."""
+    soup = add_soup("totaled", [ingredient], 1, 1, 1)
+    receipt = receive(supplier, ingredient, 300, 300)
+    batches = add_finished_batches(soup, 300, tubs=1)
+    for at in range(0, 300, 100):
+        add("/draws", receipt_id=receipt, kg=100, batch_ids=batches[at : at + 100])
+
+    def add_up():
+        return {call("GET", f"/costs/total?soup_id={soup}")["cost"]["actual"] for _ in range(60)}
+
+    invoice = {"supplier_id": supplier, "ingredient_id": ingredient, "received_on": DAY, "kg": 300}
+    with ThreadPoolExecutor(1) as pool:
+        seen = pool.submit(add_up)
+        while not seen.done():
+            for cost in [600, 300]:
+                assert send("PUT", f"/receipts/{receipt}", {**invoice, "cost": cost}, 1)[0] == 200
+    assert seen.result() == {300, 600}
+
+
+def check_total(soup, costs):
+    total = call("GET", f"/costs/total?soup_id={soup}")
+    assert total["batches"] == len(costs)
+    for name, figure in total["cost"].items():
+        assert figure == sum(cost[name] for cost in costs)
+        assert figure == sum(row["cost"][name] for row in total["ingredients"])
+        assert abs(total["per_100_tubs"][name] - figure * 100 / total["tubs"]) < Decimal("0.01")
+
+
 def largest(suppliers, ingredients):
     """200 lines, each drawn for 100 batches at once, with every number at its limit."""
     soup = add_soup("largest", ingredients, 200_000, 100_000, 10_000, trim_percent=90)
@@ -136,6 +174,7 @@ def largest(suppliers, ingredients):
     for cost in costs:
         assert cost["expected"] == 10**12
         assert sum(cost[cause] for cause in CAUSES) == cost["actual"] - cost["expected"]
+    check_total(soup, costs)
     assert len(call("GET", f"/batches/{batches[0]}/cost")["ingredients"]) == 200
     assert len(call("GET", f"/batches/{batches[0]}/trace")["links"]) == 201
     assert len(call("GET", f"/receipts/{receipt}/trace")["links"]) == 100
@@ -149,6 +188,7 @@ def largest(suppliers, ingredients):
     for cost, before in zip(weighed, costs):
         assert all(cost[name] == before[name] for name in ["expected", "actual", "price", "storeroom_loss"])
         assert cost["proportions"] + cost["yield"] == before["proportions"] + before["yield"]
+    check_total(soup, weighed)
     assert call("GET", f"/batches/{batches[1]}/cost")["ingredients"][1]["good_kg"] == Decimal("9999.99")
     rows = call("GET", "/supplier-yields")["items"]
     assert [row["judged_on"] for row in rows].count("trimmings") == 200
@@ -170,6 +210,15 @@ def most_tubs(supplier, ingredient):
     assert (row["beaten_by"]["cost_per_tub"], row["beaten_by"]["saving"]) == (0, 99_000_000)
 
 
+def most_batches(ingredient):
+    """Each should cost $10**12, so together they're more cents than 64 bits hold."""
+    soup = add_soup("dearest", [ingredient], 1, 100, 10_000)
+    first = add_finished_batches(soup, 100_000, tubs=1_000_000)[0]
+    cost = call("GET", f"/batches/{first}/cost")["cost"]
+    assert cost["expected"] == 10**12
+    check_total(soup, [cost] * 100_000)
+
+
 servers = [
     subprocess.Popen(
         [os.environ["PROGRAM"]],
@@ -187,6 +236,8 @@ try:
     race_trimmings(suppliers[0], ingredients[0])
     largest(suppliers, ingredients)
     most_tubs(suppliers[0], ingredients[0])
+    race_total(suppliers[0], ingredients[0])
+    most_batches(ingredients[0])
 finally:
     for server in servers:
         server.terminate()

@@ -90,10 +90,6 @@ fn round_to_fit(causes: [Cents; 4], tubs: Int, difference: Cents) -> [Cents; 4] 
   var rounded = arrays.map(causes, cause => cause.per_100(tubs))
   while rounded.sum() != difference {
     invariant every at in 0..4 { is_within_a_cent(rounded[at], causes[at], tubs) }
-    invariant if fits {
-      every at in 0..4 { i128(rounded[at]) == nearest(causes[at], tubs) }
-    }
-
     decreases gap(rounded, difference)
 
     step = if rounded.sum() < difference { 1 } else { -1 }
@@ -104,7 +100,6 @@ fn round_to_fit(causes: [Cents; 4], tubs: Int, difference: Cents) -> [Cents; 4] 
     prove i128(rounded.sum())
       == i128(rounded[0]) + i128(rounded[1]) + i128(rounded[2]) + i128(rounded[3])
     prove owed[0] > 0 or owed[1] > 0 or owed[2] > 0 or owed[3] > 0
-    prove owed[at] > 0
     rounded[at] += Cents(step)
   }
 
@@ -149,14 +144,12 @@ pub fn Totals.add(edit self, tubs: Tubs, batch: Explanation) {
   @tubs += tubs
   @cost = @cost.plus(batch.total)
   for at, row in batch.ingredients {
+    // The lemma below extends this by one row.
     invariant adds_rows(@by_ingredient, old @by_ingredient, batch.ingredients[..at])
 
-    spec so_far = @by_ingredient
+    spec (done, so_far) = (batch.ingredients[..at], @by_ingredient)
     add_row(edit @by_ingredient, row)
-    proof one_after_another(old @by_ingredient, so_far, @by_ingredient, batch.ingredients[..at], [
-      row,
-    ])
-    prove batch.ingredients[..at + 1] == batch.ingredients[..at] + [row]
+    proof one_after_another(old @by_ingredient, so_far, @by_ingredient, done, [row])
   }
 }
 

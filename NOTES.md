@@ -45,7 +45,7 @@ These are the places where the owner might want another answer.
 - A weighing of 0 kg isn't the same as none. It says that nothing was thrown away, so where the recipe expects trimmings, the good weight is more than was kept.
 - The parts of a draw's trimmings are whole grams, and costs and suppliers go by those. An odd gram goes to the batch that's closest to earning it, and in a tie to the lowest id.
 - Good weight goes by the `trim_percent` of each batch's own recipe. It's rounded once for each ingredient of a batch, and the batch's total weight is the sum of those `good_kg`. A supplier's figures don't round it to the gram.
-- A total is of the books at one moment, even if they're being changed as it's added up.
+- A total is of the books at one moment, even if they're being changed as it's added up. It may take up to 30 minutes, where other requests get 30 seconds.
 - Per 100 tubs, each figure is the nearest cent, with a half going away from zero, whenever those add up. If they don't, `difference` is `actual` less `expected`, and each odd cent goes to the cause that it leaves closest to exact, or in a tie to the first in the reply. `yield_from_trim` is always the nearest cent, so it can be a cent from `yield` even when their totals are equal.
 - A count replaces the last one. It can't be more than was received and not used, so correct the receipt first.
 - A delivery's loss is spread over the part of it that survived, so each batch bears it in proportion to the weight that it used. A batch that used little of a delivery that then rotted can bear a lot. If no batch used the delivery, none is charged.

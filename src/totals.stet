@@ -1,5 +1,4 @@
 // Adds up the costs of any number of batches.
-import arrays
 import json { Json }
 import ./amounts { Kg, Tubs, Usd }
 import ./variance { Breakdown, Explanation, IngredientCost }
@@ -69,13 +68,13 @@ fn Figures.per_100(self, tubs: Int) -> Figures {
 }
 
 // The causes per 100 tubs. Each odd cent goes to the one that it leaves closest to exact.
-fn round_to_fit(causes: [Cents; 4], tubs: Int, difference: Cents) -> [Cents; 4] {
+fn round_to_fit(causes: [Cents; 4], tubs: Int, difference: Cents) -> List<Cents> {
   require tubs > 0
 
   spec sum = i128(causes[0]) + i128(causes[1]) + i128(causes[2]) + i128(causes[3])
   proved require -tubs < i128(difference) * tubs - sum * 100 < tubs
   claim terminates
-  claim result[0] + result[1] + result[2] + result[3] == difference
+  claim result.size == 4 and result[0] + result[1] + result[2] + result[3] == difference
   claim every at in 0..4 { is_within_a_cent(result[at], causes[at], tubs) }
 
   spec fits = nearest(causes[0], tubs)
@@ -87,13 +86,13 @@ fn round_to_fit(causes: [Cents; 4], tubs: Int, difference: Cents) -> [Cents; 4] 
     every at in 0..4 { i128(result[at]) == nearest(causes[at], tubs) }
   }
 
-  var rounded = arrays.map(causes, cause => cause.per_100(tubs))
+  var rounded = causes.map(cause => cause.per_100(tubs))
   while rounded.sum() != difference {
     invariant every at in 0..4 { is_within_a_cent(rounded[at], causes[at], tubs) }
     decreases gap(rounded, difference)
 
     step = if rounded.sum() < difference { 1 } else { -1 }
-    owed = arrays.map([0, 1, 2, 3], each => (causes[each] * 100 - rounded[each] * tubs) * step)
+    owed = [0, 1, 2, 3].map(each => (causes[each] * 100 - rounded[each] * tubs) * step)
     at = owed.find_max_by(each => each) else never
 
     // The sum is at least a cent out, so some cause was rounded away from where it has to go.
@@ -269,7 +268,9 @@ spec fn nearest(total: Cents, tubs: Int) -> Int {
   if cents >= 0 { (200 * cents + tubs) / (2 * tubs) } else { -((tubs - 200 * cents) / (2 * tubs)) }
 }
 
-spec fn gap(causes: [Cents; 4], difference: Cents) -> Int {
+spec fn gap(causes: [Cents], difference: Cents) -> Int {
+  require causes.size == 4
+
   over = i128(causes[0]) + i128(causes[1]) + i128(causes[2]) + i128(causes[3]) - i128(difference)
   max(over, -over)
 }

@@ -1,0 +1,42 @@
+# Reviews
+
+## 2027-01-09, of d63a98e
+I found one bug, and changed no code.
+
+### What I tried
+All of it went through the running server, on Postgres.
+- 800 random runs of draws, returns, counts, weighings, corrections, late draws and cancellations, against a model of my own in exact fractions. Every refusal, shelf, trace, cost and total agreed. So did the flags, but for four gaps of under a cent that NOTES.md's allowance for rounding covers.
+- Odd names, numbers, dates, queries and cursors. Each role, a stranger and a replaced token. README.md's example. Breaking the database's rules by hand, which it refused.
+- 8,000 mixed requests from 24 callers at once, and one `Idempotency-Key` from 16. A `kill -9` in the middle of 1,500 draws, and then a retry of them all. Nothing was lost or made twice, and there was no panic.
+- Reports on 44,000 batches, and a write during 12 totals.
+
+Below, the recipe is 100 kg of carrots at $1 for 100 tubs, a delivery is 100 kg for $100, and batches A and B each make 100 tubs.
+
+### Bug: mending a mistyped draw can charge a batch for goods that were returned unused
+SPEC.md says that they're never charged. NOTES.md's rules 10 and 11 say that mending a draw doesn't charge them, and leaves every cost as if the right draws had been entered on time. Both cases mend the draw as README.md says to. Each step does what README.md says of it, but together they break those rules, with no warning.
+
+**The draw had a return.**
+1. Draw 100 kg, naming B by mistake for A. Return 40 kg. Count 40 kg.
+2. Cancel the draw. Enter it rightly, as 100 kg for A with `before_count`. That gets 409 `more_than_lost`, so enter the 60 kg that A kept, which is accepted.
+3. The returned carrots rot. Count 0 kg.
+
+A should have `actual` 60.00 and `storeroom_loss` 0.00, as it does when the draw names A from the start. It has **100.00 and 40.00**, which is all that it returned. Making up a draw of 40 kg and returning it, before step 3, gives the right answer, but nothing tells a cook to.
+
+**Another draw had a return.**
+1. Draw 5 kg for A, by mistake for 50. Draw 50 kg for B, and return 20 kg of that.
+2. Cancel A's draw, and enter 50 kg for A.
+3. Count 0 kg.
+
+A should cost 50.00 and B 30.00, with 20.00 in `loss_not_charged`, as they do when A's draw is typed rightly. They cost **62.50 and 37.50**, so B pays 7.50 for what it returned, and A pays the other 12.50. It's the same if the count comes before step 2, and the new draw has `before_count`.
+
+### For the owner to decide
+These follow README.md or NOTES.md, or neither speaks of them, but they could hurt a user. I saw each one.
+1. **A forgotten draw is taken to have used returned goods.** Leave the 5 kg draw out of the second case above, count 0 kg, and enter A's 50 kg with `before_count`. The costs are again 62.50 and 37.50. If A really drew first, that breaks rules 10 and 11, but draws have no time, so the books can't know. Should a cook be able to say, or should those rules name the exception?
+2. **So is any later draw.** A draws 50 kg and returns 20, and B takes the 50 fresh kg. The 20 kg rot, and A pays 7.50 of them and B 12.50.
+3. **A month's total can hide most of its loss.** A draws 100 kg and returns 90, B draws 10 kg, and 80 kg rot. `/costs/total` has `storeroom_loss` 0.00, and the $80 shows only in that delivery's trace. But if A draws 1 kg and the rest rots, A pays all $100.
+4. **Three weighed grams clear a bad supplier.** One at $0.90 is flagged for ten batches of 70 tubs, with a `saving` of 200.00. One more draw of 3 g, shared by three of them and weighed at 0 kg, clears the flag.
+5. **Weighing ordinary peelings flags a good one.** One at $0.95, whose three batches made all their tubs, is flagged once 10% of trimmings are weighed, if the recipe gives no `trim_percent`. No recipe from before weighing gives one.
+6. **Correcting `planned_tubs` doesn't mend a shared draw.** A is planned at 10 tubs for 100, and shares 200 kg with B. After the correction they still cost 18.18 and 181.82.
+7. **A misspelt filter is ignored.** `/costs/total?soup=1` totals every soup, `?From=2028-01-01` every day, and the reply doesn't say what it covers. Likewise, a cancellation whose body names one `batch_id` cancels the whole draw, for good. An unknown field in a body that's read gets 400.
+8. **A batch that's counted by mistake can't be unfinished or removed.** At 0 tubs it still adds its costs to totals, and counts against its suppliers.
+9. **A total slows with the square of the batches that share a delivery.** With three deliveries that each fed every batch, 10,000 batches took 7 s and 30,000 took 63 s. I don't count it as a bug, since a real delivery is unlikely to last so long.

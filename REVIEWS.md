@@ -37,6 +37,6 @@ These follow README.md or NOTES.md, or neither speaks of them, but they could hu
 4. **Three weighed grams clear a bad supplier.** One at $0.90 is flagged for ten batches of 70 tubs, with a `saving` of 200.00. One more draw of 3 g, shared by three of them and weighed at 0 kg, clears the flag.
 5. **Weighing ordinary peelings flags a good one.** One at $0.95, whose three batches made all their tubs, is flagged once 10% of trimmings are weighed, if the recipe gives no `trim_percent`. No recipe from before weighing gives one.
 6. **Correcting `planned_tubs` doesn't mend a shared draw.** A is planned at 10 tubs for 100, and shares 200 kg with B. After the correction they still cost 18.18 and 181.82.
-7. **A misspelt filter is ignored.** `/costs/total?soup=1` totals every soup, `?From=2028-01-01` every day, and the reply doesn't say what it covers. Likewise, a cancellation whose body names one `batch_id` cancels the whole draw, for good. An unknown field in a body that's read gets 400.
+7. **A misspelt filter is ignored.** `/costs/total?From=2028-01-01` totals every day, and the reply doesn't say what it covers. Likewise, a cancellation whose body names one `batch_id` cancels the whole draw, for good. An unknown field in a body that's read gets 400.
 8. **A batch that's counted by mistake can't be unfinished or removed.** At 0 tubs it still adds its costs to totals, and counts against its suppliers.
 9. **A total slows with the square of the batches that share a delivery.** With three deliveries that each fed every batch, 10,000 batches took 7 s and 30,000 took 63 s. I don't count it as a bug, since a real delivery is unlikely to last so long.

@@ -40,3 +40,45 @@ These follow README.md or NOTES.md, or neither speaks of them, but they could hu
 7. **A misspelt filter is ignored.** `/costs/total?From=2028-01-01` totals every day, and the reply doesn't say what it covers. Likewise, a cancellation whose body names one `batch_id` cancels the whole draw, for good. An unknown field in a body that's read gets 400.
 8. **A batch that's counted by mistake can't be unfinished or removed.** At 0 tubs it still adds its costs to totals, and counts against its suppliers.
 9. **A total slows with the square of the batches that share a delivery.** With three deliveries that each fed every batch, 10,000 batches took 7 s and 30,000 took 63 s. I don't count it as a bug, since a real delivery is unlikely to last so long.
+
+## 2027-01-09, of 9ae6d2e
+I found one more bug, which only touches upgraded data, and changed no code. The bug above is still open.
+
+### What I tried
+I looked where the review above didn't, through the built server on Postgres.
+- Upgrades from five earlier builds (02c6531, 3354466, b5eba42, c2fff1a and 3f2f214), each with 1,000 random deliveries. No figure or flag changed at the upgrade. I then went on with draws, returns, counts, corrections, late draws and cancellations, and every delivery's cost still added up. I also left old builds running through an upgrade.
+- 1,950 writes with retries, while their database connections were being cut. None was lost or made twice. A total that's cut off gets 503, and a `pg_dump` and restore keeps the reports as they were.
+- One `Idempotency-Key` across accounts, tokens, routes and bodies, and after a refusal.
+- Five years of a factory: 100,000 batches and 1,500,000 draws. A month's total took 0.3 s, the whole total 16 s, and `/supplier-yields` 6 s.
+- Supplier flags with substitutes, missing draws, mixed batches, changing prices and several rivals.
+
+The recipe is again 100 kg of carrots at $1 for 100 tubs.
+
+### Bug: after an upgrade, cancelling an old draw can undo a count, or panic
+Both cases begin on 02c6531 or 3354466, when a mistyped draw was put right by a return. The weights and costs that those builds show are right, and are the same after the upgrade. So I don't take these for the "books that earlier builds got wrong" that NOTES.md excuses. Begun on b5eba42 or on today's build, both give the right answer.
+
+**A wrong shelf and cost, with no warning.**
+1. On the old build, enter a delivery of 80 kg for $80 as 100 kg. Draw 50 kg for A, by mistake for 30. Count the 50 kg that are really left.
+2. Put both slips right: return 20 kg, and correct the receipt to 80 kg. It shows 30 kg used, 0 lost and 50 on the shelf.
+3. Upgrade. Cancel the draw, and enter 30 kg for A with `before_count`.
+
+The shelf should still have 50 kg with none lost, and A should cost 30.00, by NOTES.md's rules 10 and 11. The shelf has **30 kg, with 20 lost, and A costs 40.00**, of which 10.00 is `storeroom_loss`. A draw of the 50 kg that are there gets 409.
+
+**A panic.**
+1. On the old build, enter a delivery of 10 kg for $10 as 100 kg. Draw 100 kg for A, by the same mistake. Count 0 kg.
+2. Return 90 kg, and correct the receipt to 10 kg.
+3. Upgrade, and cancel the draw.
+
+That should get 200, and leave 0 kg used, 10 lost and 0 on the shelf. It gets **500** each time, and the log has `Where at src/lots.stet:128 (not a valid Weight)`. Nothing is saved. After another count, it can be cancelled.
+
+### For the owner to decide
+I saw each of these too. They go on from the list above.
+
+10. **A rival's substitute, or its missing draw, flags a faultless supplier.** One at $0.95 makes 100 tubs from 100 kg, three times. A rival at $1 has three batches of 50 kg of carrots and 50 of parsnips. The first is flagged, with a `saving` of 135.00. It's also flagged, with 59.25, if the rival has three ordinary batches, and a fourth that's counted when just 1 kg of its draws has been entered.
+11. **A dear rival clears a bad supplier, even by showing that the waste isn't the factory's.** One at $0.90 is flagged for three batches of 70 tubs. Three full batches from a supplier at $3 clear it, though it still costs 1.2857 a tub to the recipe's 1.00.
+12. **`beaten_by` names the first rival that wins, and not the best.** Suppliers at $0.90, $0.95 and $1 each make three batches, of 70, 75 and 100 tubs. The first is pointed to the second, who is flagged too, with a `saving` of 4.00. The third would save 60.00.
+13. **A bad supplier that's always mixed with a good one isn't flagged on `tubs`.** Three batches each use 50 kg at $0.90 and 50 kg at $1, and make 85 tubs. Both show a yield of 85.0, and the cheap one looks the better buy.
+14. **A batch that's counted before its draws are entered shows as a saving.** With no draws it has `yield` −100.00, and `/costs/total` adds that with no sign that anything is missing.
+15. **Many totals at once stop everyone else.** With 16 totals of the five years running, a draw got 503 and a receipt 504, each after 30 s, while `/healthz` said 200. The totals took 100 s. Only a controller can do this, and hanging up ends a total.
+16. **An old build that's left running through an upgrade can still write.** It's only stopped from starting. A return of 10 kg through c2fff1a left two batches that keep 10 and 20 kg with 5 kg of trimmings each. README.md doesn't say to stop old copies first.
+17. **`/supplier-yields` gets 500 at the far end of the limits,** from 923 batches of 1,000,000 tubs at 100 kg a tub and $10,000 a kilogram. No real factory comes near that.

@@ -131,6 +131,10 @@ pub fn Factory.draw_late(self, receipt: Int, kg: Kg, batches: [Int]) -> Reply {
   @cook.post("/draws", body.put("before_count", true).finish())
 }
 
+pub fn Factory.correct_draw(self, draw: Int, kg: Kg, batches: [Int]) -> Reply {
+  @cook.put("/draws/{draw}", json.object().put("kg", kg).put("batch_ids", batches).finish())
+}
+
 pub fn Factory.on_shelf(self, receipt: Int) -> Kg {
   Kg.read(@cook.get("/receipts/{receipt}").json_at("on_shelf_kg")) else panic("it's a weight")
 }

@@ -4,6 +4,7 @@ import keys { KeyChecks }
 import tasks
 import server/scenarios { Reply }
 import ./amounts { Kg, Usd }
+import ./draws { Share }
 import ./factory {
   Factory, add_recipe, carrot, carrot_soup, controller, open_factory, test_keys, with_server,
 }
@@ -241,5 +242,101 @@ test "a cancellation that is retried under its key is made once, whatever fails"
     _ = simulate(() => retrying.cancel(draw))
     expect retrying.cancel(draw).status() == 200
     expect used_lost_and_on_shelf() == (0, 0, 100)
+  })
+}
+
+// ## Correcting a draw
+
+// Each share's batch, and what it drew, returned and trimmed.
+fn shares_in(reply: Reply) -> List<(Int, Kg, Kg, Kg?)> {
+  json.decode<List<Share>>(reply.json_at("shares")).map(share => {
+    (share.batch_id, Kg(share.drawn_kg), Kg(share.returned_kg), share.trimmed_kg.map(kg => Kg(kg)))
+  })
+}
+
+test "a draw that's corrected to another batch keeps its return, which stays free when it rots" {
+  with_delivery(plant => {
+    draw = plant.draw(carrots, 100, [b]).int_at("id")
+    _ = plant.put_back(draw, 40, b)
+    _ = plant.count(carrots, 40)
+
+    reply = plant.correct_draw(draw, 100, [a])
+    expect reply.status() == 200 and reply.body == plant.cook.get("/draws/{draw}").body
+    expect shares_in(reply) == [(a, 100, 40, none)]
+    expect used_lost_and_on_shelf() == (60, 0, 40)
+
+    _ = plant.count(carrots, 0)
+    expect cost_and_loss(a) == (60, 0) and cost_and_loss(b) == (0, 0)
+    expect loss_not_charged() == 40
+  })
+}
+
+test "a draw whose weight is corrected keeps its place, so it doesn't use up a later return" {
+  is_counted_first = each(false, true)
+  with_delivery(plant => {
+    draw = plant.draw(carrots, 5, [a]).int_at("id")
+    _ = plant.put_back(plant.draw(carrots, 50, [b]).int_at("id"), 20)
+    if is_counted_first { _ = plant.count(carrots, 0) }
+
+    code = if is_counted_first { "more_than_lost" } else { "not_on_shelf" }
+    expect is_conflict(plant.correct_draw(draw, 70.001, [a]), code)
+    expect plant.correct_draw(draw, 50, [a]).status() == 200
+    if not is_counted_first { _ = plant.count(carrots, 0) }
+    expect cost_and_loss(a) == (50, 0) and cost_and_loss(b) == (30, 0)
+    expect loss_not_charged() == 20
+
+    expect plant.correct_draw(draw, 30, [a]).status() == 200
+    expect used_lost_and_on_shelf() == (60, 40, 0)
+    expect cost_and_loss(a) == (40, 10) and cost_and_loss(b) == (40, 10)
+  })
+}
+
+test "a correction shares a draw by today's plans, and a refused one changes nothing" {
+  with_delivery(plant => {
+    _ = plant.buyer.put("/receipts/{carrots}", factory.delivery(carrot, 200, 200, 1))
+    plant.replan(a, 10)
+    draw = plant.draw(carrots, 200, [a, b]).int_at("id")
+    _ = plant.put_back(draw, 40, b)
+    _ = plant.weigh(draw, 16)
+    plant.replan(a, 100)
+    expect cost_and_loss(a) == (18.18, 0)
+
+    corrected = plant.correct_draw(draw, 200, [a, b])
+    expect shares_in(corrected) == [(a, 100, 0, 10), (b, 100, 40, 6)]
+    expect cost_and_loss(a) == (100, 0) and cost_and_loss(b) == (60, 0)
+
+    expect is_conflict(plant.correct_draw(draw, 78, [a, b]), "more_than_drawn")
+    expect is_conflict(plant.correct_draw(draw, 39, [b]), "more_than_drawn")
+    expect is_conflict(plant.correct_draw(draw, 50, [b]), "more_than_kept")
+    expect plant.correct_draw(draw, 0, [a, b]).status() == 400
+    expect plant.correct_draw(draw, 200, []).status() == 400
+    expect plant.correct_draw(draw, 200, [a, a]).status() == 400
+    expect plant.correct_draw(draw, 200, [a, 99]).status() == 400
+    for other in [plant.buyer, plant.packer] {
+      expect Factory { ..plant, cook: other }.correct_draw(draw, 200, [a]).status() == 403
+    }
+
+    expect plant.correct_draw(99, 200, [a]).status() == 404
+    expect plant.cook.get("/draws/{draw}").body == corrected.body
+    expect cost_and_loss(a) == (100, 0) and cost_and_loss(b) == (60, 0)
+
+    _ = plant.cancel(draw)
+    expect is_conflict(plant.correct_draw(draw, 200, [a, b]), "cancelled")
+  })
+}
+
+fn Factory.replan(self, batch: Int, planned_tubs: Int) {
+  plan = json.object().put("soup_id", carrot_soup).put("made_on", "2027-03-01")
+  expect @cook.put("/batches/{batch}", plan.put("planned_tubs", planned_tubs).finish()).status()
+    == 200
+}
+
+test "a return names its batch again once that's back in the draw" {
+  with_delivery(plant => {
+    (draw, c) = (plant.draw(carrots, 60, [a, b]).int_at("id"), plant.start_batch())
+    first = plant.put_back(draw, 10, b)
+    expect shares_in(plant.correct_draw(draw, 60, [c, a])) == [(a, 30, 5, none), (c, 30, 5, none)]
+    expect plant.put_back(draw, 1, b).status() == 400
+    expect plant.correct_draw(draw, 60, [a, b]).body == first.body
   })
 }

@@ -139,6 +139,14 @@ pub fn Factory.on_shelf(self, receipt: Int) -> Kg {
   Kg.read(@cook.get("/receipts/{receipt}").json_at("on_shelf_kg")) else panic("it's a weight")
 }
 
+// A delivery's weights and charges, without its id.
+pub fn Factory.books_of(self, receipt: Int) -> (Text, Text) {
+  (
+    @cook.get("/receipts/{receipt}").body.replace("\"id\":{receipt},", ""),
+    @cook.get("/receipts/{receipt}/trace").body.replace("\"receipt_id\":{receipt},", ""),
+  )
+}
+
 pub fn Factory.put_back(self, draw: Int, kg: Kg, batch: Int? = none) -> Reply {
   @cook.post("/draws/{draw}/returns", json.object().put("kg", kg).put("batch_id", batch).finish())
 }

@@ -20,12 +20,15 @@ type Trimmed = Int where 0 <= it <= 25
 type Soup = Int where 1 <= it <= 2
 type OneOfThree = Int where 1 <= it <= 3
 
+type Sharing = only(Pick) | all_but(Pick?)
+
 type Action =
   | draw(Pick, Amount, Pick)
   | shared_draw(Pick, Amount, Pick?)  // For all the batches, or all but one.
   | late_draw(Pick, Amount, Pick?)    // For one batch, or all of them.
   | put_back(Pick, Amount, Pick?)
   | cancel(Pick)
+  | redraw(Pick, Amount, Sharing)
   | weigh(Pick, Trimmed?)  // With no weight, it's withdrawn.
   | count(Pick, Amount?)
   | reweigh(Pick, Amount)
@@ -50,7 +53,14 @@ data Line is json.Json { ingredient_id: Int, kg: F64, price_per_kg: F64, trim_pe
 data Formula { tubs: Int, lines: List<Line> }
 data Recipe { soup: Int, day: Int, formula: Formula }
 data Pot { soup: Int, day: Int, planned: Int, tubs: Int? = none }
-data Drawn { sack: Int, held: List<F64>, trimmed: List<F64>? = none, is_cancelled: Bool = false }
+
+data Drawn {
+  sack: Int,
+  held: List<F64>,
+  returns: List<(F64, Pick?)> = [],  // Each with the batch that it named.
+  trimmed: List<F64>? = none,
+  is_cancelled: Bool = false,
+}
 
 data Books {
   recipes: List<Recipe>,
@@ -189,15 +199,16 @@ const dust: F64 = 0.0001
 
 // ## Actions, each taken in the server and in the model
 
-// The server's shares have to be within a gram of `exact`. The model then goes on from them.
-fn held_in(reply: Reply, exact: [F64]) -> List<F64> {
+// The server's shares have to be within a gram of `exact`, for each time that they've been rounded.
+// The model then goes on from them.
+fn held_in(reply: Reply, exact: [F64], roundings: Int = 1) -> List<F64> {
   var held = List.filled(4, 0.0)
   for at in 0..reply.int_at("shares.size") {
     held[reply.int_at("shares.{at}.batch_id") - 1] =
       number(reply, "shares.{at}.drawn_kg") - number(reply, "shares.{at}.returned_kg")
   }
 
-  expect picks.all(batch => is_near(held[batch], exact[batch], 0.001))
+  expect picks.all(batch => is_near(held[batch], exact[batch], 0.001 * F64(roundings)))
   expect is_near(held.sum(), exact.sum(), dust)
   held
 }
@@ -225,6 +236,19 @@ fn trimmed_in(reply: Reply, held: [F64], kg: F64?) -> List<F64>? {
   parts
 }
 
+// Each batch's exact share of a draw. None if only some of their recipes have the ingredient.
+fn Books.share_out(self, sack: Int, kg: Int, batches: [Int]) -> List<F64>? {
+  needs = batches.map(batch => @kg_per_tub(batch, @sacks[sack].ingredient))
+  if needs.any(need => need is none) and needs.any(need => need is not none) { return none }
+
+  var weights = List.filled(4, 0.0)
+  for at, batch in batches {
+    weights[batch] = F64(@batches[batch].planned) * (needs[at] else 1.0)
+  }
+
+  weights.map(weight => F64(kg) * weight / weights.sum())
+}
+
 fn Books.draw(
   edit self,
   plant: Factory,
@@ -240,19 +264,11 @@ fn Books.draw(
     plant.draw(sack + 1, Kg(kg), ids)
   }
 
-  needs = batches.map(batch => @kg_per_tub(batch, @sacks[sack].ingredient))
-  is_mixed = needs.any(need => need is none) and needs.any(need => need is not none)
   available = if is_late { @lost(sack) } else { @on_shelf(sack) }
-  fits = F64(kg) <= available + dust and not is_mixed
-  expect reply.status() == if fits { 201 } else { 409 }
-  if not fits { return }
+  shared = if F64(kg) <= available + dust { @share_out(sack, kg, batches) } else { none }
+  expect reply.status() == if shared is none { 409 } else { 201 }
+  exact = shared else return
 
-  var weights = List.filled(4, 0.0)
-  for at, batch in batches {
-    weights[batch] = F64(@batches[batch].planned) * (needs[at] else 1.0)
-  }
-
-  exact = weights.map(weight => F64(kg) * weight / weights.sum())
   @draws.push(Drawn { sack, held: held_in(reply, exact) })
   edit events = @sacks[sack].events
   last_count = events.find_last_where(event => event is :saw(_))
@@ -272,6 +288,7 @@ fn Books.put_back(edit self, plant: Factory, draw: Int, kg: Int, named: Pick?) {
   exact = picks.map(batch => held[batch] - F64(kg) * open[batch] / open.sum())
   @draws[draw].held = held_in(reply, exact)
   @draws[draw].trimmed = trimmed_in(reply, @draws[draw].held, trimmed)
+  @draws[draw].returns.push((F64(kg), named))
   @sacks[@draws[draw].sack].events.push(:gave_back(draw, F64(kg)))
 }
 
@@ -303,6 +320,56 @@ fn Books.cancel(edit self, plant: Factory, draw: Int) {
   fits = not @draws[draw].is_cancelled and after.on_shelf(sack) >= -dust
   expect plant.cancel(draw + 1).status() == if fits { 200 } else { 409 }
   if fits { self = after }
+}
+
+// It's typed again where it stands among the events, and its returns are made again.
+fn Books.redraw(edit self, plant: Factory, draw: Int, kg: Int, batches: [Int]) {
+  reply = plant.correct_draw(draw + 1, Kg(kg), batches.map(batch => batch + 1))
+  outcome = if reply.status() == 409 { reply.text_at("code") } else { "{reply.status()}" }
+  was = copy @draws[draw]
+  if was.is_cancelled {
+    expect outcome == "cancelled"
+    return
+  }
+
+  events = copy @sacks[was.sack].events
+  at = events.find_where(event => event is :took(from, _) and from == draw) else panic("it stands")
+  :took(_, typed) = events[at] else panic("that's the draw")
+  is_counted = events[at..].any(event => event is :saw(_))
+  if F64(kg) - typed > (if is_counted { @lost(was.sack) } else { @on_shelf(was.sack) }) + dust {
+    expect outcome == if is_counted { "more_than_lost" } else { "not_on_shelf" }
+    return
+  }
+
+  var exact = @share_out(was.sack, kg, batches) else {
+    expect outcome == "not_in_every_recipe"
+    return
+  }
+
+  // Odd grams decide whether a return fits that takes just about all of one batch's share.
+  var may_not_fit = false
+  for before, (returned, named) in was.returns {
+    from = batches.filter(batch => named == batch or not batches.any(other => named == other))
+    open = from.sum(batch => exact[batch])
+    doubt = if from.size < batches.size { 0.001 * F64(before + 1) } else { 0.0 }
+    if returned > open + doubt + dust {
+      expect outcome == "more_than_drawn"
+      return
+    }
+
+    if returned > open - doubt + dust { may_not_fit = true }
+    for batch in from { exact[batch] -= returned * exact[batch] / open }
+  }
+
+  if may_not_fit and outcome == "more_than_drawn" { return }
+  trimmed = was.trimmed.map(parts => parts.sum())
+  fits = (trimmed else 0.0) <= exact.sum() + dust
+  expect outcome == if fits { "200" } else { "more_than_kept" }
+  if not fits { return }
+
+  held = held_in(reply, exact, roundings: was.returns.size + 1)
+  @draws[draw] = Drawn { ..was, held, trimmed: trimmed_in(reply, held, trimmed) }
+  @sacks[was.sack].events[at] = :took(draw, F64(kg))
 }
 
 fn Books.count(edit self, plant: Factory, sack: Int, kg: Int) {
@@ -354,6 +421,12 @@ fn Books.act(edit self, plant: Factory, action: Action) {
       @put_back(plant, @draws.size - 1 - age, kg, batch)
     }
     :cancel(age) => if age < @draws.size { @cancel(plant, @draws.size - 1 - age) }
+    :redraw(age, kg, sharing) => if age < @draws.size {
+      @redraw(plant, @draws.size - 1 - age, kg, match sharing {
+        :only(batch) => [batch]
+        :all_but(but) => picks.filter(batch => but != batch)
+      })
+    }
     :weigh(age, kg) => if age < @draws.size { @weigh(plant, @draws.size - 1 - age, kg) }
     :count(sack, kg) => @count(plant, sack, kg else 0)
     :reweigh(at, fives) => @correct(plant, at, Sack { ..@sacks[at], kg: F64(5 * fives) })
@@ -850,6 +923,38 @@ test "the server agrees with the model as one delivery's draws are mended" {
     }
 
     // The books' idea of what was returned only shows once it's lost.
+    books.act(plant, :count(0, none))
+    _ = books.check(plant)
+  })
+}
+
+test "the server agrees with the model as one delivery's draws are corrected" {
+  set_time_limit(5m)
+  var rng = random.new(u64(each(0..10)))
+  with_server(() => {
+    plant = open_factory()
+    var books = open_books(plant)
+    for _ in 0..40 {
+      (age, batch) = (Pick(rng.below(3)), Pick(rng.below(4)))
+      (amount, few) = (Amount(1 + rng.below(20)), Amount(1 + rng.below(4)))
+      maybe: Pick? = if rng.below(2) == 0 { batch } else { none }
+      books.act(plant, match rng.below(20) {
+        0..=1 => :draw(0, amount, batch)
+        2 => :shared_draw(0, amount, maybe)
+        3 => :late_draw(0, few, maybe)
+        4..=8 => :put_back(age, few, maybe)
+        9 => :count(0, amount)
+        10 => :weigh(age, Trimmed(few))
+        11 => :reweigh(0, Amount(1 + rng.below(10)))
+        12 => :replan(batch, Soup(1 + rng.below(2)), 2, amount)
+        13 => :cancel(age)
+        14..=16 => :redraw(age, amount, :only(batch))
+        else => :redraw(age, amount, :all_but(maybe))
+      })
+
+      books.check_deliveries(plant)
+    }
+
     books.act(plant, :count(0, none))
     _ = books.check(plant)
   })

@@ -1,6 +1,7 @@
 // Mending a draw that was forgotten, or mistyped.
 import json
 import keys { KeyChecks }
+import random
 import tasks
 import server/scenarios { Reply }
 import ./amounts { Kg, Usd }
@@ -338,5 +339,92 @@ test "a return names its batch again once that's back in the draw" {
     expect shares_in(plant.correct_draw(draw, 60, [c, a])) == [(a, 30, 5, none), (c, 30, 5, none)]
     expect plant.put_back(draw, 1, b).status() == 400
     expect plant.correct_draw(draw, 60, [a, b]).body == first.body
+  })
+}
+
+// What was entered for one delivery. A return has its draw's position among the delivery's draws.
+type Entry = drew(Int) | put_back(Int, Kg, Int?) | counted(Kg)
+
+// A draw as it was last typed, and last weighed.
+data Typed { id: Int, kg: Kg, batches: List<Int>, trimmed: Kg? = none }
+
+// Four draws of up to 10 kg, and counts of 40 to 60, fit the delivery however they're typed.
+fn Factory.fumble(self, receipt: Int, edit rng: random.Rng) -> (List<Entry>, List<Typed>) {
+  var entries = List<Entry>(), typed = List<Typed>()
+  for _ in 0..24 {
+    (kg, little) = (Kg.units(1 + rng.below(10_000)), Kg.units(1 + rng.below(2000)))
+    chosen = 1 + rng.below(7)
+    batches: List<Int> = [1, 2, 3].filter(batch => ((chosen >> (batch - 1)) & 1) == 1)
+    at = rng.below(min(typed.size + 1, 4))
+    if at == typed.size {
+      typed.push(Typed { id: @draw(receipt, kg, batches).int_at("id"), kg, batches })
+      entries.push(:drew(at))
+      continue
+    }
+
+    edit draw = typed[at]
+    named = draw.batches.get(rng.below(draw.batches.size + 1))
+    match rng.below(8) {
+      0..=2 => if @put_back(draw.id, little, named).status() == 201 {
+        entries.push(:put_back(at, little, named))
+      }
+      3 => if @weigh(draw.id, little).status() == 200 { draw.trimmed = little }
+      4 => {
+        expect @count(receipt, 40 + kg * 2).status() == 201
+        entries.push(:counted(40 + kg * 2))
+      }
+      else => {
+        reply = @correct_draw(draw.id, kg, batches)
+        expect reply.status() is 200 | 409
+        if reply.status() == 200 { draw = Typed { ..draw, kg, batches } }
+      }
+    }
+  }
+
+  (entries, typed)
+}
+
+// Enters each draw as it was last typed, and returns their ids.
+fn Factory.type_rightly(self, receipt: Int, entries: [Entry], typed: [Typed]) -> List<Int> {
+  var ids = List<Int>()
+  for entry in entries {
+    reply = match entry {
+      :drew(at) => @draw(receipt, typed[at].kg, typed[at].batches)
+      :put_back(at, kg, named) =>
+        @put_back(ids[at], kg, typed[at].batches.first_where(batch => named == batch))
+      :counted(kg) => @count(receipt, kg)
+    }
+
+    expect reply.status() == 201
+    if entry is :drew(_) { ids.push(reply.int_at("id")) }
+  }
+
+  for at, draw in typed {
+    if draw.trimmed is some(kg) { expect @weigh(ids[at], kg).status() == 200 }
+  }
+
+  ids
+}
+
+test "however often draws are corrected, the books are those of draws that were typed rightly" {
+  set_time_limit(5m)
+  var rng = random.new(u64(each(0..4)))
+  with_delivery(plant => {
+    plant.replan(b, 37)
+    _ = plant.start_batch(71)
+    for _ in 0..5 {
+      (mended, right) = (plant.receive(carrot, 100, 97.31), plant.receive(carrot, 100, 97.31))
+      (entries, typed) = plant.fumble(mended, edit rng)
+      for at, id in plant.type_rightly(right, entries, typed) {
+        expect shares_in(plant.cook.get("/draws/{typed[at].id}"))
+          == shares_in(plant.cook.get("/draws/{id}"))
+      }
+
+      expect plant.books_of(mended) == plant.books_of(right)
+
+      // The books' idea of what was returned only shows once it's lost.
+      for receipt in [mended, right] { _ = plant.count(receipt, 0) }
+      expect plant.books_of(mended) == plant.books_of(right)
+    }
   })
 }

@@ -5,6 +5,21 @@ import server/idempotency_sql
 
 pub type Migrations {}
 
+// Mending a draw may also move `most_used`, but only toward what the draws and returns show. Steps
+// that have run use this, so never edit it.
+const most_used_follows_moves: Literal = """
+  new.most_used = greatest(old.most_used, new.used)
+    or new.most_used between symmetric old.most_used and (
+      select coalesce(max(total.used), 0) from (
+        select sum(move.kg) over (order by move.place) as used from (
+          select draw.kg, draw.place from draw
+            where draw.receipt_id = new.id and not draw.cancelled
+          union all select -draw_return.kg, draw_return.place
+            from draw_return join draw on draw.id = draw_return.draw_id
+            where draw.receipt_id = new.id and not draw.cancelled
+        ) move) total)
+  """
+
 // At startup the server runs any of these that it hasn't run before. To change a table, add a step
 // at the end, and never edit one that has run.
 pub Migrations is db.Schema {
@@ -262,23 +277,7 @@ pub Migrations is db.Schema {
         """,
     ),
     db_rules.drop("receipt_agrees_with_draws"),
-    // Mending a draw may also move `most_used`, but only toward what the draws and returns show.
-    db_rules.on_update(
-      "returns_are_remembered_when_mended",
-      "receipt",
-      """
-        new.most_used = greatest(old.most_used, new.used)
-          or new.most_used between symmetric old.most_used and (
-            select coalesce(max(total.used), 0) from (
-              select sum(move.kg) over (order by move.place) as used from (
-                select draw.kg, draw.place from draw
-                  where draw.receipt_id = new.id and not draw.cancelled
-                union all select -draw_return.kg, draw_return.place
-                  from draw_return join draw on draw.id = draw_return.draw_id
-                  where draw.receipt_id = new.id and not draw.cancelled
-              ) move) total)
-        """,
-    ),
+    db_rules.on_update("returns_are_remembered_when_mended", "receipt", most_used_follows_moves),
     db_rules.drop("returns_are_remembered"),
     db.step(
       "add_trim_percent",
@@ -316,5 +315,25 @@ pub Migrations is db.Schema {
           from share where share.draw_id = draw.id)
         """,
     ),
+    db.step(
+      "add_draw_corrected_by",
+      "alter table draw add column corrected_by bigint references account",
+    ),
+    // A correction may take the batch that a return names out of its draw.
+    db.step(
+      "return_names_any_batch",
+      """
+        alter table draw_return drop constraint draw_return_draw_id_batch_id_fkey,
+          add constraint return_names_a_batch foreign key (batch_id) references batch not valid
+        """,
+    ),
+    db.step(
+      "validate_return_batch",
+      "alter table draw_return validate constraint return_names_a_batch",
+    ),
+    // A column can't be retyped while a rule reads it.
+    db_rules.drop("returns_are_remembered_when_mended"),
+    db.step("widen_most_used", "alter table receipt alter most_used type numeric(18, 3)"),
+    db_rules.on_update("returns_are_still_remembered", "receipt", most_used_follows_moves),
   ]
 }

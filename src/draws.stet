@@ -1,6 +1,6 @@
 // A draw takes goods from one delivery, for one batch or for several that share them. A return
-// puts some of them back, a weighing says how much of the rest was thrown away, and a cancellation
-// strikes the draw out.
+// puts some of them back, and a weighing says how much of the rest was thrown away. A correction
+// types the draw again, and a cancellation strikes it out.
 import error
 import json { Json }
 import sql { Row }
@@ -21,6 +21,7 @@ pub fn add_routes(edit router: http.Router<Text>) {
   router.change("POST /draws", add_draw)
   router.read("GET /draws", list_draws)
   router.query("GET /draws/:id", show_draw)
+  router.change("PUT /draws/:id", correct_draw)
   router.change("POST /draws/:id/returns", add_return)
   router.change("PUT /draws/:id/trimmings", weigh_trimmings)
   router.change("DELETE /draws/:id/trimmings", withdraw_weighing)
@@ -134,28 +135,20 @@ data NewDraw is Json {
   before_count: Bool = false,
 }
 
-data NewShare is Row { draw_id: Int, receipt_id: Int, batch_id: Int, drawn_kg: Kg }
-
 fn add_draw(cook: Cook, edit tx: Tx, new: NewDraw) -> Created<Draw> {
-  sharing = tx.all<Batch>(
-    "select * from {batches.all()} listed where id = any({new.batch_ids}) order by id"
-  )
-  error.check(sharing.size == new.batch_ids.size, "Each batch has to exist, and be named once.")
-
+  sharing = find_batches(edit tx, new.batch_ids)
   books = access.receipts_to_draw_on(cook)
   locked = receipts.lock(edit tx, books, new.receipt_id)
   receipt = error.check_field("receipt_id", locked, "isn't a receipt")
-  lot = if new.before_count {
+  after = if new.before_count {
     receipt.lot.after_late_draw(new.kg, moves(edit tx, receipt.id, before_count: false))
-      else fail error.conflict("That's more than is lost.", code: "more_than_lost")
   } else {
     receipt.lot.after_draw(new.kg)
-      else fail error.conflict("That's more than is on the shelf.", code: "not_on_shelf")
   }
 
-  receipt.save_lot(edit tx, books, lot)
+  receipt.save_lot(edit tx, books, after else fail too_heavy(new.before_count))
 
-  parts = shares.split(new.kg, needs(edit tx, sharing, receipt.ingredient_id))
+  held = share_out(edit tx, new.kg, sharing, receipt.ingredient_id)
   id = row.required(tx.execute_one<Int>("""
     insert into {access.draws_to_write(cook)} (receipt_id, kg, recorded_by, place)
     values ({receipt.id}, {new.kg}, {cook.account_id},
@@ -163,19 +156,36 @@ fn add_draw(cook: Cook, edit tx: Tx, new: NewDraw) -> Created<Draw> {
         else nextval('next_place') end)
     returning id
     """))
-  _ = tx.insert_all(
-    access.shares_to_write(cook),
-    List.filled_by(sharing.size, at => {
-      NewShare {
-        draw_id: id,
-        receipt_id: receipt.id,
-        batch_id: sharing[at].id,
-        drawn_kg: parts[at],
-      }
-    }),
-  )
-
+  add_shares(edit tx, cook, id, receipt.id, held)
   Created(load(edit tx, id))
+}
+
+fn too_heavy(is_before_count: Bool) -> error.Error {
+  if is_before_count {
+    error.conflict("That's more than is lost.", code: "more_than_lost")
+  } else {
+    error.conflict("That's more than is on the shelf.", code: "not_on_shelf")
+  }
+}
+
+fn find_batches(edit tx: Tx, ids: BatchIds) -> List<Batch> {
+  found = tx.all<Batch>("select * from {batches.all()} listed where id = any({ids}) order by id")
+  error.check(found.size == ids.size, "Each batch has to exist, and be named once.")
+  found
+}
+
+data StoredShare is Row { draw_id: Int, receipt_id: Int, share: Share }
+
+fn add_shares(edit tx: Tx, cook: Cook, draw_id: Int, receipt_id: Int, held: [Share]) {
+  rows = held.map(share => StoredShare { draw_id, receipt_id, share })
+  _ = tx.insert_all(access.shares_to_write(cook), rows)
+}
+
+fn share_out(edit tx: Tx, kg: PositiveWeight, sharing: [Batch], ingredient_id: Int) -> List<Share> {
+  parts = shares.split(kg, needs(edit tx, sharing, ingredient_id))
+  List.filled_by(sharing.size, at => {
+    Share { batch_id: sharing[at].id, drawn_kg: parts[at], returned_kg: 0, trimmed_kg: none }
+  })
 }
 
 // How much of the ingredient each batch needs, compared with the others. If it's in none of their
@@ -202,23 +212,17 @@ fn needs(edit tx: Tx, sharing: [Batch], ingredient_id: Int) -> List<Int> {
 
 // ## Returning
 
-// With no batch named, the return is credited to all that share the draw.
-data NewReturn is Json { kg: PositiveWeight, batch_id: Int? = none }
+data Return is Json, Row { kg: PositiveWeight, batch_id: Int? = none }
 
-fn add_return(cook: Cook, edit tx: Tx, id: Int, new: NewReturn) -> Created<Draw> {
+fn add_return(cook: Cook, edit tx: Tx, id: Int, new: Return) -> Created<Draw> {
   books = access.receipts_to_draw_on(cook)
   (receipt, draw) = lock_standing(edit tx, books, id)
+  error.check(
+    new.batch_id is none or draw.shares.any(share => new.batch_id == share.batch_id),
+    "That batch has no share in this draw.",
+  )
 
-  credited = draw.shares.filter(share => { new.batch_id is none or new.batch_id == share.batch_id })
-  error.check(not credited.is_empty(), "That batch has no share in this draw.")
-  parts = apportion(credited, new.kg)
-    else fail error.conflict("That's more than is still out.", code: "more_than_drawn")
-
-  left = draw.shares.map(share => {
-    at = credited.find(share) else return share
-    Share { ..share, returned_kg: share.returned_kg + parts[at] }
-  })
-
+  left = with_return(draw.shares, new) else fail more_than_drawn()
   trimmed = with_trimmings(left, draw.trimmed_kg)
     else fail error.conflict("That would leave less than was trimmed.", code: "already_trimmed")
   draw.save_shares(edit tx, cook, trimmed)
@@ -231,6 +235,26 @@ fn add_return(cook: Cook, edit tx: Tx, id: Int, new: NewReturn) -> Created<Draw>
     """)
 
   Created(load(edit tx, id))
+}
+
+fn more_than_drawn() -> error.Error {
+  error.conflict("That's more than is still out.", code: "more_than_drawn")
+}
+
+// Credits a return to the batch that it names, or if that's none of these, to them all. Returns
+// none if they hold less than that.
+fn with_return(held: [Share], returned: Return) -> List<Share>? {
+  named = held.find_where(share => returned.batch_id == share.batch_id)
+  (from, to) = if named is some(at) { (at, at + 1) } else { (0, held.size) }
+  parts = try apportion(held[from..to], returned.kg)
+
+  var left = copy held
+  for at, part in parts {
+    share = held[from + at]
+    left[from + at] = Share { ..share, returned_kg: share.returned_kg + part }
+  }
+
+  left
 }
 
 // How much of a return, or of the trimmings, falls on each share, in proportion to what it keeps.
@@ -276,15 +300,17 @@ fn withdraw_weighing(cook: Cook, edit tx: Tx, id: Int) -> Draw {
 // This leaves the delivery's books alone, but needs its lock to take turns with returns.
 fn set_trimmings(edit tx: Tx, cook: Cook, id: Int, kg: Weight?) -> Draw {
   (_, draw) = lock_standing(edit tx, access.receipts_to_draw_on(cook), id)
-  trimmed = with_trimmings(draw.shares, kg)
-    else fail error.conflict("That's more than the draw keeps.", code: "more_than_kept")
-
+  trimmed = with_trimmings(draw.shares, kg) else fail more_than_kept()
   draw.save_shares(edit tx, cook, trimmed)
   tx.must_change("""
     update {access.draws_to_write(cook)} set trimmed_kg = {kg}, weighed_by = {cook.account_id}
     where id = {id}
     """)
   Draw { ..draw, trimmed_kg: kg, shares: trimmed }
+}
+
+fn more_than_kept() -> error.Error {
+  error.conflict("That's more than the draw keeps.", code: "more_than_kept")
 }
 
 // The same shares, each with its part of these trimmings in place of any that it had. Returns none
@@ -310,6 +336,40 @@ fn with_trimmings(held: [Share], trimmed: Weight?) -> List<Share>? {
   kg = trimmed else return held.map(share => Share { ..share, trimmed_kg: none })
   parts = try apportion(held, kg)
   List.filled_by(held.size, at => Share { ..held[at], trimmed_kg: Weight(parts[at]) })
+}
+
+// ## Correcting
+
+data Correction is Json { kg: PositiveWeight, batch_ids: BatchIds }
+
+fn correct_draw(cook: Cook, edit tx: Tx, id: Int, right: Correction) -> Draw {
+  books = access.receipts_to_draw_on(cook)
+  (receipt, draw) = lock_standing(edit tx, books, id)
+  sharing = find_batches(edit tx, right.batch_ids)
+  before_count = moves(edit tx, receipt.id, before_count: true)
+  since_count = moves(edit tx, receipt.id, before_count: false)
+  lot = receipt.lot.after_redraw(id, right.kg, before_count, since_count) else {
+    if right.kg < draw.kg { fail more_than_drawn() }
+    fail too_heavy(before_count.any(move => move.draw_id == id))
+  }
+
+  // Each return still names the batch that it did, since a later correction may bring that back.
+  returns = tx.all<Return>("select * from {access.returns()} where draw_id = {id} order by place")
+  var held = share_out(edit tx, right.kg, sharing, receipt.ingredient_id)
+  for returned in returns {
+    held = with_return(held, returned) else fail more_than_drawn()
+  }
+
+  trimmed = with_trimmings(held, draw.trimmed_kg) else fail more_than_kept()
+
+  receipt.save_lot(edit tx, books, lot)
+  tx.must_change("""
+    update {access.draws_to_write(cook)} set kg = {right.kg}, corrected_by = {cook.account_id}
+    where id = {id}
+    """)
+  tx.execute("delete from {access.shares_to_write(cook)} where draw_id = {id}")
+  add_shares(edit tx, cook, id, receipt.id, trimmed)
+  Draw { ..draw, kg: right.kg, shares: trimmed }
 }
 
 // ## Cancelling

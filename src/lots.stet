@@ -5,8 +5,8 @@ import sql { Row }
 import ./amounts { Cost, Kg, PositiveWeight, Usd, Weight }
 import ./shares
 
-// Once draws are mended, those before the last count and those since may each have had all of it.
-type Peak = Kg where 0 <= it <= 200_000
+// A draw is mended by the books as they are now, so any number may have had all of it out at once.
+type Peak = Kg where it >= 0
 
 pub type Lot {
   pub readonly kg: PositiveWeight,
@@ -138,6 +138,35 @@ fn taken_by(draw_id: Int, moves: [Move]) -> Kg {
   claim result.units == grams_out(moves) - grams_out(without(draw_id, moves))
 
   moves.filter(move => move.draw_id == draw_id).sum(move => move.kg)
+}
+
+// As if that draw had been of `kg` in the first place. The last count still saw what it saw, so
+// weight that's added before it comes out of the loss, and weight that's added since, off the
+// shelf.
+pub fn Lot.after_redraw(
+  self,
+  draw_id: Int,
+  kg: PositiveWeight,
+  before_count: [Move],
+  since_count: [Move],
+) -> Lot? {
+  (before, since) = (retype(draw_id, kg, before_count), retype(draw_id, kg, since_count))
+  added_before = before.sum(move => move.kg) - before_count.sum(move => move.kg)
+  added_since = since.sum(move => move.kg) - since_count.sum(move => move.kg)
+  used = @used + added_before + added_since
+  if added_before > @lost or added_since > @on_shelf() or used < 0 { return none }
+
+  found = @found.map(weight => Weight(weight + added_before))
+  most_used = used + still_returned(before + since)
+  Lot { ..self, used, most_used, found, lost: max(@kg - (found else @kg), 0) }
+}
+
+fn retype(draw_id: Int, kg: Kg, moves: [Move]) -> List<Move> {
+  moves.map(move => if move.draw_id == draw_id and move.kg > 0 {
+    Move { draw_id, kg }
+  } else {
+    move
+  })
 }
 
 // ## Charges

@@ -65,6 +65,7 @@ const restricted: List<(Text, Text, Role?)> = [
   ("POST", "/batches", :cook),
   ("PUT", "/batches/1", :cook),
   ("POST", "/draws", :cook),
+  ("PUT", "/draws/1", :cook),
   ("POST", "/draws/1/returns", :cook),
   ("PUT", "/draws/1/trimmings", :cook),
   ("DELETE", "/draws/1/trimmings", :cook),
@@ -116,6 +117,7 @@ fn work_a_day(_name: Str) -> Customer {
   _ = plant.weigh(draw, 0.5)
   _ = plant.put_back(draw, 0.1, both[0])
   _ = plant.count(carrots, 1)
+  _ = plant.correct_draw(draw, 3.1, both)
   _ = plant.cancel(plant.draw_late(carrots, 0.25, both).int_at("id"))
   plant.pack(both[1], 2)
   _ = controller().put("/settings", `{"required_batches":1}`)

@@ -428,3 +428,18 @@ test "however often draws are corrected, the books are those of draws that were 
     }
   })
 }
+
+test "corrected draws may have had any number of the heaviest deliveries out at once" {
+  with_delivery(plant => {
+    _ = plant.buyer.put("/receipts/{carrots}", factory.delivery(carrot, 100_000, 100, 1))
+    for _ in 1..=12 { _ = plant.draw(carrots, 1, [a]) }
+    for draw in 1..=12 {
+      expect plant.correct_draw(draw, 99_000, [a]).status() == 200
+      expect plant.put_back(draw, 99_000).status() == 201
+    }
+
+    expect plant.draw(carrots, 10_000, [b]).status() == 201
+    _ = plant.count(carrots, 0)
+    expect cost_and_loss(b) == (10, 0) and loss_not_charged() == 90
+  })
+}

@@ -342,6 +342,45 @@ test "a return names its batch again once that's back in the draw" {
   })
 }
 
+test "cooks who correct their draws at once don't add more than is on the shelf" {
+  with_delivery(plant => {
+    for _ in 0..4 { _ = plant.draw(carrots, 10, [a]) }
+    statuses = tasks.map_index(4, at => plant.correct_draw(at + 1, 35, [a, b]).status())
+    expect statuses.sorted() == [200, 200, 409, 409]
+    expect used_lost_and_on_shelf() == (90, 0, 10)
+  })
+}
+
+test "a correction, a return, a weighing and a count at once act as one after the other" {
+  set_time_limit(5m)
+  with_delivery(plant => {
+    draw = plant.draw(carrots, 50, [a]).int_at("id")
+    replies = simulate(only: [], () => tasks.map_index(4, at => match at {
+      0 => plant.correct_draw(draw, 60, [a, b])
+      1 => plant.put_back(draw, 20, a)
+      2 => plant.weigh(draw, 8)
+      else => plant.count(carrots, 30)
+    }))
+
+    expect replies.map(reply => reply.status()) == [200, 201, 200, 201]
+    expect shares_in(plant.cook.get("/draws/{draw}")) == [(a, 30, 20, 2), (b, 30, 0, 6)]
+    is_returned_since = kg_at(replies[3], "used_kg") >= 50
+    expect used_lost_and_on_shelf() == if is_returned_since { (40, 10, 50) } else { (40, 30, 30) }
+  })
+}
+
+test "a correction that is retried under its key is made whole, whatever fails" {
+  set_time_limit(5m)
+  with_delivery(plant => {
+    draw = plant.draw(carrots, 60, [a]).int_at("id")
+    _ = plant.put_back(draw, 10)
+    retrying = Factory { ..plant, cook: plant.cook.with_header("idempotency-key", "a slip") }
+    _ = simulate(() => retrying.correct_draw(draw, 80, [b]))
+    expect shares_in(retrying.correct_draw(draw, 80, [b])) == [(b, 80, 10, none)]
+    expect used_lost_and_on_shelf() == (70, 0, 30)
+  })
+}
+
 // What was entered for one delivery. A return has its draw's position among the delivery's draws.
 type Entry = drew(Int) | put_back(Int, Kg, Int?) | counted(Kg)
 

@@ -122,6 +122,25 @@ def race_trimmings(supplier, ingredient):
             assert part <= own and abs(part - sum(parts) * own / sum(kept)) < Decimal("0.001")
 
 
+def race_corrections(supplier, ingredient):
+    """Corrections of a shared draw race returns of 1 kg, which each name one of its batches."""
+    soup = add_soup("corrected", [ingredient], 1, 1, 1)
+    batches = [add("/batches", soup_id=soup, made_on=DAY, planned_tubs=1) for _ in range(2)]
+    receipt = receive(supplier, ingredient, 200, 200)
+    draw = add("/draws", receipt_id=receipt, kg=100, batch_ids=batches)
+
+    def act(n):
+        if n % 4 < 2:
+            return send("PUT", f"/draws/{draw}", {"kg": 100 + n, "batch_ids": batches}, n % 2)
+        return send("POST", f"/draws/{draw}/returns", {"kg": 1, "batch_id": batches[0]}, n % 2)
+
+    with ThreadPoolExecutor(20) as pool:
+        assert sorted(status for status, _ in pool.map(act, range(80))) == [200] * 40 + [201] * 40
+    last = call("GET", f"/draws/{draw}")
+    assert [share["returned_kg"] for share in last["shares"]] == [40, 0]
+    assert call("GET", f"/receipts/{receipt}")["on_shelf_kg"] == 200 - last["kg"] + 40
+
+
 def race_total(supplier, ingredient):
     """Three pages of batches share a delivery, whose cost keeps changing as they're added up."""
     soup = add_soup("totaled", [ingredient], 1, 1, 1)
@@ -192,7 +211,9 @@ def largest(suppliers, ingredients):
     assert call("GET", f"/batches/{batches[1]}/cost")["ingredients"][1]["good_kg"] == Decimal("9999.99")
     rows = call("GET", "/supplier-yields")["items"]
     assert [row["judged_on"] for row in rows].count("trimmings") == 200
-    call("POST", f"/draws/{draw}/returns", {"kg": 1000})
+    shown = call("POST", f"/draws/{draw}/returns", {"kg": 1000})
+    call("PUT", f"/draws/{draw}", {"kg": 2000.1, "batch_ids": batches[:1]})
+    assert call("PUT", f"/draws/{draw}", {"kg": 100_000, "batch_ids": batches}) == shown
     call("DELETE", f"/draws/{draw}/trimmings")
 
 
@@ -235,6 +256,7 @@ try:
     race(suppliers[0], ingredients[0])
     race_trimmings(suppliers[0], ingredients[0])
     largest(suppliers, ingredients)
+    race_corrections(suppliers[0], ingredients[0])
     most_tubs(suppliers[0], ingredients[0])
     race_total(suppliers[0], ingredients[0])
     most_batches(ingredients[0])

@@ -3,20 +3,20 @@
 ## Open questions
 These are the places where the owner might want another answer.
 
-- **Should the figures per 100 tubs add up, or each be the nearest cent?** They can't always do both. With $1 of `price` and $1 of `yield` over 300 tubs, the nearest cents are 0.33 and 0.33, and `difference` is 0.67. Rule 1 wins, so `price` shows 0.34, which is still within a cent of exact. The alternative is to round each alone, and let them be a cent or two out.
+- **Should a corrected draw have to fit the shelf as it was at the time?** The ticket limits added weight by what's lost, or on the shelf, now. So a draw of 50 kg that returned 40 can be corrected to 130 kg of a 100 kg delivery, though a new draw of that would be refused. No more is ever kept than the delivery has. The alternative is to replay the delivery, and refuse any moment that was overdrawn, which could refuse a true correction until other slips are mended.
 
 ## Rules that must always hold
 1. Price, proportions, yield and storeroom loss add up to actual cost less expected cost, to the cent. That goes for totals, and per 100 tubs, too.
-2. What I return unused is never charged to my batch.
+2. What I return unused is never charged to my batch. Rule 10's exception applies.
 3. A supplier is flagged only after the required number of finished batches has used its goods, and a cancelled draw is no use of them.
 4. No gram and no cent of a delivery is charged twice, or goes missing from the books.
-5. Nobody draws more than is on the shelf, or than was lost for a late draw, or returns more than they hold, even at the same moment as someone else.
+5. Nobody draws more than is on the shelf, or than was lost for a late draw, or returns more than they hold, even at the same moment as someone else. The same limits go for the weight that a correction adds.
 6. A batch is compared with the recipe that was in force on the day it was made.
 7. People record only what belongs to their job.
 8. Correcting a receipt never puts back on the shelf what a count didn't see, or forgets a return.
 9. An account has one token at most, and one that's been replaced no longer works.
-10. A draw that's entered late, or entered and cancelled, leaves every cost as if the right draws had been entered on time.
-11. Neither changes what the last count saw, or charges a batch for goods that were returned unused.
+10. A corrected draw leaves every cost as if it had been typed rightly, however often it's corrected. A draw that's entered late, or entered and cancelled, leaves every cost as if the right draws had been entered on time, with one exception. Draws have no time, so one that's entered late, or cancelled and entered again, is taken to use returned goods first, even if it really came before their return.
+11. Mending a draw never changes what the last count saw. Nor, but for that exception, does it charge a batch for goods that were returned unused.
 12. Weighing only moves money between proportions and yield. It never changes expected cost, actual cost, price, storeroom loss or the shelf.
 13. The batches' parts add up to the draw's trimmings, and none is more than its batch keeps, even when a return and a weighing arrive together.
 14. Neither another ingredient, nor how many tubs a finished batch made, changes a supplier's weighed figures.
@@ -36,12 +36,14 @@ These are the places where the owner might want another answer.
 - A shared draw is assigned by what each batch's recipe calls for at its planned number of tubs. A cook who knows the real split records a draw for each batch.
 - A shared draw of an ingredient that's in none of the batches' recipes goes by planned tubs. If it's in only some, the draw is refused.
 - Each batch's need of a shared draw is rounded up to a milligram before they're compared.
-- A draw's shares are fixed when it's made. Correcting a recipe, a batch or a receipt doesn't move them.
+- A draw's shares are fixed until the draw itself is corrected. Correcting a recipe, a batch or a receipt doesn't move them.
 - A return that names no batch is credited to the draw's batches in proportion to what each still holds.
 - Draws, returns and counts have no time. They're taken in the order entered, except for a draw with `before_count`. For those from before draws could be cancelled, that goes by when each request began, which can misplace two of different kinds that were sent at the same moment.
 - A draw with `before_count` is limited only by `lost_kg`, and not by what an earlier count left on the shelf. A return from it is an ordinary one, which puts goods on the shelf.
 - What a cancelled draw held at the last count becomes loss, and what it took since goes back on the shelf. A cancellation can't be undone.
 - A cancellation is judged by the shelf as it would be now. So one that's refused, because a later draw relied on it, may be allowed after a new count, and that later draw stands.
+- A return keeps the batch that it named through every correction, so it's credited to that batch again if a later correction brings it back.
+- A correction that's wrong in several ways is refused for the first of these: a cancelled draw, an unknown batch, its weight, a recipe that lacks the ingredient, a return, the trimmings.
 - A weighing of 0 kg isn't the same as none. It says that nothing was thrown away, so where the recipe expects trimmings, the good weight is more than was kept.
 - The parts of a draw's trimmings are whole grams, and costs and suppliers go by those. An odd gram goes to the batch that's closest to earning it, and in a tie to the lowest id.
 - Good weight goes by the `trim_percent` of each batch's own recipe. It's rounded once for each ingredient of a batch, and the batch's total weight is the sum of those `good_kg`. A supplier's figures don't round it to the gram.

@@ -3,7 +3,7 @@ import sql
 import server/db { Schema }
 import server/scenarios { anonymous }
 import server/test_db
-import ./factory { controller, delivery, test_keys }
+import ./factory { controller, delivery, hire_crew, test_keys }
 import ./main as server
 
 with scenarios
@@ -50,16 +50,19 @@ test "a token that was stored for the admin ends, and nobody else's does" {
   })
 }
 
-// Of 100 kg, batch 1 drew 60 and returned 30, and a count saw 50. Batch 2 drew 20, drew 10 and
-// returned 5. The request for the 10 kg began first of all, and waited for the lock.
-const before_places: Sql = """
+const two_batches: Sql = """
   insert into ingredient (name) values ('carrot');
   insert into supplier (name) values ('Dale Farm');
   insert into soup (name) values ('carrot soup');
   insert into recipe (soup_id, effective_from, tubs) values (1, '2027-01-01', 100);
   insert into recipe_line values (1, 1, 100, 1);
   insert into batch (soup_id, made_on, planned_tubs, tubs, recorded_by)
-    select 1, '2027-02-01', 100, 100, 1 from generate_series(1, 2);
+    select 1, '2027-02-01', 100, 100, 1 from generate_series(1, 2)
+  """
+
+// Of 100 kg, batch 1 drew 60 and returned 30, and a count saw 50. Batch 2 drew 20, drew 10 and
+// returned 5. The request for the 10 kg began first of all, and waited for the lock.
+const before_places: Sql = """
   do $$ begin
     insert into receipt
       (supplier_id, ingredient_id, received_on, kg, cost, used, most_used, found, lost, recorded_by)
@@ -76,7 +79,7 @@ const before_places: Sql = """
   """
 
 fn with_old_draws(scene: fn()) {
-  test_db.run(server.main, Migrations.steps[..20], inserts: [before_places], scene)
+  test_db.run(server.main, Migrations.steps[..20], inserts: [two_batches, before_places], scene)
 }
 
 test "older draws, returns and counts are put in order, before any new one" {
@@ -148,7 +151,8 @@ const wrong_books: Sql = """
   """
 
 test "books that an earlier build got wrong are mended from where they stand" {
-  test_db.run(server.main, Migrations.steps[..20], inserts: [before_places, wrong_books], () => {
+  inserts = [two_batches, before_places, wrong_books]
+  test_db.run(server.main, Migrations.steps[..20], inserts: inserts, () => {
     expect figures() == ["55.000", "10.000", "35.000", "33.33", "27.78"]
     expect controller().post("/draws/3/cancel", "").status() == 200
     expect figures() == ["45.000", "10.000", "45.000", "33.33", "16.67"]
@@ -157,5 +161,80 @@ test "books that an earlier build got wrong are mended from where they stand" {
     late = `{"receipt_id":1,"kg":10,"batch_ids":[1],"before_count":true}`
     expect controller().post("/draws", late).status() == 201
     expect figures() == ["55.000", "0.000", "45.000", "40.00", "15.00"]
+  })
+}
+
+// ## Books from before `found` was stored
+
+// 80 kg were entered as 100. Batch 1 drew 50, a count saw 50, it returned 20, and the receipt was
+// put right.
+const lightened_after_count: Sql = """
+  do $$ begin
+    insert into receipt
+      (supplier_id, ingredient_id, received_on, kg, cost, used, most_used, lost, recorded_by)
+      values (1, 1, '2027-02-01', 80, 80, 30, 50, 0, 1);
+    insert into draw values (default, 1, 50, 1, '2027-02-01 09:01Z');
+    insert into share values (1, 1, 1, 50, 20);
+    insert into stock_count values (default, 1, 50, 1, '2027-02-01 09:02Z');
+    insert into draw_return values (default, 1, null, 20, 1, '2027-02-01 09:03Z');
+  end $$
+  """
+
+// 10 kg were entered as 100. Batch 1 drew 100, a count saw 0, it returned 90, and the receipt was
+// put right.
+const far_lighter_after_count: Sql = """
+  do $$ begin
+    insert into receipt
+      (supplier_id, ingredient_id, received_on, kg, cost, used, most_used, lost, recorded_by)
+      values (1, 1, '2027-02-01', 10, 10, 10, 100, 0, 1);
+    insert into draw values (default, 1, 100, 1, '2027-02-01 09:01Z');
+    insert into share values (1, 1, 1, 100, 90);
+    insert into stock_count values (default, 1, 0, 1, '2027-02-01 09:02Z');
+    insert into draw_return values (default, 1, null, 90, 1, '2027-02-01 09:03Z');
+  end $$
+  """
+
+fn with_early_books(books: Sql, scene: fn()) {
+  test_db.run(server.main, Migrations.steps[..17], inserts: [two_batches, books], scene)
+}
+
+test "an old draw is cancelled and entered again, and the shelf keeps what was counted" {
+  with_early_books(lightened_after_count, () => {
+    plant = hire_crew()
+    expect figures() == ["30.000", "0.000", "50.000", "30.00", "0.00"]
+    expect plant.cancel(1).status() == 200
+    expect figures() == ["0.000", "30.000", "50.000", "0.00", "0.00"]
+    expect plant.draw_late(1, 30, [1]).status() == 201
+    expect figures() == ["30.000", "0.000", "50.000", "30.00", "0.00"]
+  })
+}
+
+test "an old draw is corrected, and the shelf keeps what was counted" {
+  with_early_books(lightened_after_count, () => {
+    expect hire_crew().correct_draw(1, 30, [2]).status() == 200
+    expect figures() == ["10.000", "0.000", "70.000", "0.00", "10.00"]
+  })
+}
+
+test "an old draw can be cancelled, though it held more at the count than its delivery now weighs" {
+  with_early_books(far_lighter_after_count, () => {
+    expect hire_crew().cancel(1).status() == 200
+    expect figures() == ["0.000", "10.000", "0.000", "0.00", "0.00"]
+  })
+}
+
+// A later build took 10 kg as all that the count found. So it wrongly showed 90 kg as lost, when
+// the receipt was made 100 kg again.
+const reweighed_since: Sql = "update receipt set kg = 100, found = 10, lost = 90"
+
+test "where the books are already wrong about a count, a cancellation waits for another" {
+  inserts = [two_batches, far_lighter_after_count, reweighed_since]
+  test_db.run(server.main, Migrations.steps[..20], inserts: inserts, () => {
+    plant = hire_crew()
+    expect figures() == ["10.000", "90.000", "0.000", "1.00", "0.00"]
+    reply = plant.cancel(1)
+    expect reply.status() == 409 and reply.text_at("code") == "not_on_shelf"
+    expect plant.count(1, 90).status() == 201 and plant.cancel(1).status() == 200
+    expect figures() == ["0.000", "10.000", "90.000", "0.00", "0.00"]
   })
 }

@@ -1,10 +1,12 @@
 import keys { KeyChecks }
+import random
 import sql
 import server/db { Schema }
-import server/scenarios { anonymous }
+import server/scenarios { Reply, anonymous, becomes_true, start }
 import server/test_db
-import ./factory { controller, delivery, hire_crew, test_keys }
+import ./factory { Factory, carrot, controller, delivery, hire_crew, test_keys }
 import ./main as server
+import ./amounts { Kg }
 
 with scenarios
 with Keys, KeyChecks = test_keys()
@@ -236,5 +238,179 @@ test "where the books are already wrong about a count, a cancellation waits for 
     expect reply.status() == 409 and reply.text_at("code") == "not_on_shelf"
     expect plant.count(1, 90).status() == 201 and plant.cancel(1).status() == 200
     expect figures() == ["0.000", "10.000", "90.000", "0.00", "0.00"]
+  })
+}
+
+// ## Any books of the first two builds
+
+// In kilograms. A draw is known by its position among its delivery's, and is batch 1's.
+type Entry = draw(Int) | put_back(Int, Int) | count(Int) | reweigh(Int)
+
+// A delivery that cost $100, and was first entered as 100 kg.
+data Early {
+  kg: Int = 100,
+  most_used: Int = 0,
+  lost: Int = 0,
+  held: List<Int> = [],
+  entries: List<Entry> = [],
+}
+
+// Those builds' rules. The very first also cut `most_used` down to a corrected weight.
+fn Early.enter(edit self, entry: Entry, is_first_build: Bool) {
+  used = @held.sum()
+  match entry {
+    :draw(kg) => {
+      if used + kg + @lost > @kg { return }
+      @held.push(kg)
+      @most_used = max(@most_used, used + kg)
+    }
+    :put_back(at, kg) => {
+      if at >= @held.size or kg > @held[at] { return }
+      @held[at] -= kg
+    }
+    :count(kg) => {
+      if used + kg > @kg { return }
+      @lost = @kg - used - kg
+    }
+    :reweigh(kg) => {
+      if kg < used { return }
+      if @lost > 0 { @lost = max(@lost + kg - @kg, 0) }
+      if is_first_build { @most_used = min(@most_used, kg) }
+      @kg = kg
+    }
+  }
+
+  @entries.push(entry)
+}
+
+fn any_entry(edit rng: random.Rng) -> Entry {
+  match rng.below(9) {
+    0..=1 => :draw(10 + 10 * rng.below(8))
+    2..=4 => :put_back(rng.below(2), 10 + 10 * rng.below(5))
+    5 => :count(10 * rng.below(7))
+    else => :reweigh(10 + 10 * rng.below(11))
+  }
+}
+
+// Writes the rows that the build would have, and returns the receipt's id.
+fn Early.store(self) -> Int {
+  db.transaction(tx => {
+    id = tx.execute_one<Int>("""
+      insert into receipt
+        (supplier_id, ingredient_id, received_on, kg, cost, used, most_used, lost, recorded_by)
+      values (1, 1, '2027-02-01', {Kg(@kg)}, 100, {Kg(@held.sum())}, {Kg(@most_used)}, {Kg(@lost)}, 1)
+      returning id
+      """)
+      else panic("it was added")
+
+    var draws = List<Int>()
+    for second, entry in @entries {
+      at = Moment.from_seconds(second)
+      match entry {
+        :draw(kg) => {
+          draw = tx.execute_one<Int>(
+            "insert into draw values (default, {id}, {Kg(kg)}, 1, {at}) returning id"
+          ) else panic("it was added")
+          tx.execute(
+            "insert into share values ({draw}, {id}, 1, {Kg(kg)}, {Kg(kg - @held[draws.size])})"
+          )
+          draws.push(draw)
+        }
+        :put_back(from, kg) => tx.execute(
+          "insert into draw_return values (default, {draws[from]}, null, {Kg(kg)}, 1, {at})"
+        )
+        :count(kg) =>
+          tx.execute("insert into stock_count values (default, {id}, {Kg(kg)}, 1, {at})")
+        :reweigh(_) => {}
+      }
+    }
+
+    id
+  })
+}
+
+// The shelf and the batch's share of the loss are what that build showed.
+fn Early.check_figures(self, plant: Factory, receipt: Int) {
+  used = @held.sum()
+  expect plant.on_shelf(receipt) == Kg(@kg - used - @lost)
+  if used == 0 { return }
+
+  shown = plant.cook.get("/receipts/{receipt}/trace").json_at("links.0.storeroom_loss").to_float()
+  loss = F64(100 * min(@lost, max(@kg - @most_used, 0)) * used) / F64(@kg * (@kg - @lost))
+  expect shown is some(usd) and (usd - loss).abs() < 0.02
+}
+
+fn Factory.draw_id(self, receipt: Int, at: Int) -> Int {
+  draws = @cook.get("/draws?receipt_id={receipt}")
+  if at < draws.int_at("items.size") { draws.int_at("items.{at}.id") } else { 0 }
+}
+
+fn Factory.enter(self, receipt: Int, entry: Entry) -> Reply {
+  match entry {
+    :draw(kg) => @draw(receipt, Kg(kg), [1])
+    :put_back(at, kg) => @put_back(@draw_id(receipt, at), Kg(kg))
+    :count(kg) => @count(receipt, Kg(kg))
+    :reweigh(kg) => @buyer.put("/receipts/{receipt}", delivery(carrot, Kg(kg), 100, 1))
+  }
+}
+
+// Mends a draw, or enters something else. The same seed does the same.
+fn Factory.carry_on(self, receipt: Int, seed: u64) -> Int {
+  var rng = random.new(seed)
+  (at, kg) = (rng.below(2), Kg(10 + 10 * rng.below(6)))
+  reply = match rng.below(5) {
+    0 => @cancel(@draw_id(receipt, at))
+    1 => @correct_draw(@draw_id(receipt, at), kg, [2])
+    2 => @draw_late(receipt, kg, [2])
+    else => @enter(receipt, any_entry(edit rng))
+  }
+
+  reply.status()
+}
+
+test "upgrading changes no figure, and books that were right go on as if they'd been begun today" {
+  set_time_limit(5m)
+  (is_first_build, seed) = (each(true, false), u64(each(0..2)))
+  var rng = random.new(seed), stored = List<(Int, Early)>()
+  test_db.run(server.main, Migrations.steps[..17], autostart: false, inserts: [two_batches], () => {
+    with db.Pool = db.new_pool(), db.Db = test_db.of_scene() {
+      for _ in 0..30 {
+        var early = Early {}
+        for _ in 0..12 { early.enter(any_entry(edit rng), is_first_build) }
+        stored.push((early.store(), early))
+      }
+    }
+
+    start([])
+    expect becomes_true(1m, () => anonymous().get("/healthz").end is :status(200))
+    plant = hire_crew()
+    var right = 0
+    for (upgraded, early) in stored {
+      early.check_figures(plant, upgraded)
+      fresh = plant.receive(carrot, 100, 100)
+      was_right = early.entries.all(entry => plant.enter(fresh, entry).status() is 200 | 201)
+        and plant.books_of(upgraded) == plant.books_of(fresh)
+      if was_right { right += 1 }
+
+      for _ in 0..5 {
+        step = u64(rng.below(1_000_000))
+        status = plant.carry_on(upgraded, step)
+        expect status is 200 | 201 | 404 | 409
+        if was_right {
+          expect status == plant.carry_on(fresh, step)
+          expect plant.books_of(upgraded) == plant.books_of(fresh)
+        }
+      }
+
+      // The books' idea of what was returned only shows once it's lost.
+      if not was_right { continue }
+      for receipt in [upgraded, fresh] {
+        for entry in [Entry.reweigh(200), :count(0)] { _ = plant.enter(receipt, entry) }
+      }
+
+      expect plant.books_of(upgraded) == plant.books_of(fresh)
+    }
+
+    expect 10 <= right < stored.size
   })
 }

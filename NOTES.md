@@ -16,7 +16,7 @@ These are the places where the owner might want another answer.
 8. Correcting a receipt never puts back on the shelf what a count didn't see, or forgets a return.
 9. An account has one token at most, and one that's been replaced no longer works.
 10. A corrected draw leaves every cost as if it had been typed rightly, however often it's corrected. A draw that's entered late, or entered and cancelled, leaves every cost as if the right draws had been entered on time, with one exception. Draws have no time, so one that's entered late, or cancelled and entered again, is taken to use returned goods first, even if it really came before their return.
-11. Mending a draw never changes what the last count saw. Nor, but for that exception, does it charge a batch for goods that were returned unused.
+11. Mending a draw, however old, never changes what the last count saw. Nor, but for that exception, does it charge a batch for goods that were returned unused.
 12. Weighing only moves money between proportions and yield. It never changes expected cost, actual cost, price, storeroom loss or the shelf.
 13. The batches' parts add up to the draw's trimmings, and none is more than its batch keeps, even when a return and a weighing arrive together.
 14. Neither another ingredient, nor how many tubs a finished batch made, changes a supplier's weighed figures.
@@ -27,7 +27,8 @@ These are the places where the owner might want another answer.
 - There's one factory and one currency, and every ingredient is weighed in kilograms. Packaging and labor aren't costed.
 - Everyone who's signed in can see prices, on receipts, recipes and traces.
 - The books never close. A late draw, return, count, weighing, correction or cancellation restates the batches that it touches, even finished ones.
-- Upgrading changes no figure or flag, and books that earlier builds got wrong aren't repaired. Mending a draw goes on from them as they stand, though it may bring back a return that they forgot.
+- Upgrading changes no figure or flag. A delivery whose shelf and charges were right then goes on as if it had been begun today.
+- Books that earlier builds got wrong aren't repaired. Mending a draw goes on from them as they stand, though it may bring back a return that they forgot. Counting again puts their shelf right, and until then a cancellation may get `not_on_shelf`.
 - A batch is finished once its tubs are counted, even at zero. A recount replaces the count.
 - A supplier, ingredient or soup can't be renamed or merged, and names are compared exactly, so "Dale" and "dale" are two suppliers.
 - A recipe is never edited or removed. A new one with the same date replaces it, and one that's backdated restates the batches that it covers.

@@ -335,5 +335,39 @@ pub Migrations is db.Schema {
     db_rules.drop("returns_are_remembered_when_mended"),
     db.step("widen_most_used", "alter table receipt alter most_used type numeric(18, 3)"),
     db_rules.on_update("returns_are_still_remembered", "receipt", most_used_follows_moves),
+    // When a receipt was made lighter, the first builds lost track of what its count had found, and
+    // the very first of its returns too. This takes both from the counts, draws and returns, but
+    // only where that changes no shelf and no batch's cost. No count finds more than a Weight.
+    db.step(
+      "recall_counts_and_returns",
+      """
+        with last_count as (
+          select distinct on (receipt_id) receipt_id, kg, place from stock_count
+          order by receipt_id, place desc
+        ), move as (
+          select receipt_id, kg, place, sum(kg) over (partition by receipt_id order by place) as used
+          from (
+            select receipt_id, kg, place from draw where not cancelled
+            union all select receipt_id, -draw_return.kg, draw_return.place
+              from draw_return join draw on draw.id = draw_id where not cancelled) every_row
+        ), recalled as (
+          select receipt.id, greatest(receipt.most_used, max(move.used)) as most_used,
+            last_count.kg + coalesce(sum(move.kg) filter (where move.place <= last_count.place), 0)
+              as found
+          from receipt
+            left join last_count on last_count.receipt_id = receipt.id
+            left join move on move.receipt_id = receipt.id
+          group by receipt.id, last_count.kg
+        )
+        update receipt set found = recalled.found, most_used = recalled.most_used from recalled
+        where recalled.id = receipt.id
+          and (recalled.found, recalled.most_used) is distinct from (receipt.found, receipt.most_used)
+          and coalesce(recalled.found, kg) <= 100000
+          and lost = greatest(kg - coalesce(recalled.found, kg), 0)
+          and (used = 0 or cost = 0
+            or least(lost, greatest(kg - recalled.most_used, 0))
+              = least(lost, greatest(kg - receipt.most_used, 0)))
+        """,
+    ),
   ]
 }

@@ -125,8 +125,8 @@ pub fn Lot.after_cancel(self, draw_id: Int, before_count: [Move], since_count: [
   held_at_count: Weight = taken_by(draw_id, before_count)
   held: Weight = held_at_count + taken_by(draw_id, since_count)
   used = @used - held
+  if @found is some(weight) and used > weight - held_at_count { return none }
   found = @found.map(weight => Weight(weight - held_at_count))
-  if used > (found else @kg) { return none }
 
   // It can only fall. Where an earlier build forgot a return, the moves would raise it.
   others = (before_count + since_count).filter(move => move.draw_id != draw_id)

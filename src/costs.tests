@@ -320,7 +320,7 @@ test "a total leaves out an unfinished batch, and has the costs of one that made
   })
 }
 
-test "a total has no loss that no batch bears, and nothing of a cancelled draw" {
+test "a total's cost has no loss that no batch bears, and nothing of a cancelled draw" {
   with_server(() => {
     plant = open_factory()
     batch = plant.start_batch()
@@ -338,6 +338,36 @@ test "a total has no loss that no batch bears, and nothing of a cancelled draw" 
     expect rows_of(total()) == rows_of(before) + [(parsnip, 10, 10, 20, 0)]
     _ = plant.cancel(draw)
     expect total().body == before.body
+  })
+}
+
+fn loss_not_charged(query: Str = "") -> Text { total(query).json_at("loss_not_charged") }
+
+test "a total shows the loss that no batch bears, of the deliveries received in its days" {
+  with_server(() => {
+    plant = open_factory()
+    _ = add_recipe(carrot_soup, "2027-01-01", [(carrot, 100, 1)])
+    for day in ["2027-01-04", "2027-02-01"] {
+      _ = plant.buyer.post("/receipts", delivery(carrot, 100, 100, dale_farm, day))
+    }
+
+    for _ in 0..2 { plant.pack(plant.start_batch(made_on: "2027-01-05"), 100) }
+    _ = plant.put_back(plant.draw(1, 100, [1]).int_at("id"), 90)
+    _ = plant.draw(1, 10, [2])
+    _ = plant.count(1, 0)
+    _ = plant.count(2, 70)
+
+    expect loss_not_charged() == "110.00"
+    expect total().json_at("cost.actual") == "20.00"
+    expect total().json_at("cost.storeroom_loss") == "0.00"
+    expect total("?to=2027-01-04").int_at("batches") == 0
+    expect loss_not_charged("?to=2027-01-04") == "80.00"
+    expect loss_not_charged("?from=2027-02-01") == "30.00"
+    expect loss_not_charged("?from=2027-02-02") == "0.00"
+    expect loss_not_charged("?soup_id={carrot_soup}") == "null"
+
+    _ = plant.draw(2, 70, [plant.start_batch()])
+    expect loss_not_charged() == "80.00"
   })
 }
 

@@ -47,7 +47,7 @@ type Actions = List<Action> where it.size <= 30
 type Event = took(draw: Int, kg: F64) | gave_back(draw: Int, kg: F64) | saw(F64)
 
 // The events are in the order that they happened, whenever they were entered.
-data Sack { ingredient: Int, supplier: Int, kg: F64, cost: F64, events: List<Event> = [] }
+data Sack { ingredient: Int, supplier: Int, day: Int, kg: F64, cost: F64, events: List<Event> = [] }
 
 data Line is json.Json { ingredient_id: Int, kg: F64, price_per_kg: F64, trim_percent: F64 }
 data Formula { tubs: Int, lines: List<Line> }
@@ -380,7 +380,8 @@ fn Books.count(edit self, plant: Factory, sack: Int, kg: Int) {
 
 fn Sack.invoice(self) -> Text {
   kg = Kg.from_float(@kg, :half_up) else panic("it's small")
-  delivery(@ingredient, kg, Usd.from_float(@cost, :half_up) else panic("it's small"), @supplier)
+  cost = Usd.from_float(@cost, :half_up) else panic("it's small")
+  delivery(@ingredient, kg, cost, @supplier, days[@day])
 }
 
 fn Books.correct(edit self, plant: Factory, at: Int, right: Sack) {
@@ -466,10 +467,10 @@ fn open_books(plant: Factory) -> Books {
   }
 
   books.sacks = [
-    Sack { ingredient: carrot, supplier: dale_farm, kg: 47, cost: 50 },
-    Sack { ingredient: carrot, supplier: bargain_veg, kg: 61, cost: 43.21 },
-    Sack { ingredient: cream, supplier: dale_farm, kg: 30, cost: 130 },
-    Sack { ingredient: parsnip, supplier: bargain_veg, kg: 70, cost: 55.55 },
+    Sack { ingredient: carrot, supplier: dale_farm, day: 1, kg: 47, cost: 50 },
+    Sack { ingredient: carrot, supplier: bargain_veg, day: 2, kg: 61, cost: 43.21 },
+    Sack { ingredient: cream, supplier: dale_farm, day: 0, kg: 30, cost: 130 },
+    Sack { ingredient: parsnip, supplier: bargain_veg, day: 3, kg: 70, cost: 55.55 },
   ]
   for sack in books.sacks {
     expect plant.buyer.post("/receipts", sack.invoice()).status() == 201
@@ -597,6 +598,22 @@ fn Books.check_total(self, query: Str, batches: [Int]) {
 
   expect (total.json_at("per_100_tubs") == "null") == (tubs == 0)
   if tubs > 0 { check_per_100(total, tubs) }
+}
+
+// Whatever the deliveries of those days cost is charged to a batch, on the shelf, or in the total's
+// loss.
+fn Books.check_total_loss(self, plant: Factory, query: Str, from: Int, to: Int) {
+  var left = 0.0
+  for at, sack in @sacks {
+    if not (from <= sack.day <= to) { continue }
+    trace = plant.cook.get("/receipts/{at + 1}/trace")
+    left += sack.cost - number(trace, "on_shelf")
+    for link in 0..trace.int_at("links.size") {
+      left -= number(trace, "links.{link}.goods") + number(trace, "links.{link}.storeroom_loss")
+    }
+  }
+
+  expect is_near(number(controller().get("/costs/total{query}"), "loss_not_charged"), left, dust)
 }
 
 fn row_of(report: Reply, ingredient: Int) -> Text? {
@@ -787,6 +804,8 @@ fn Books.check(self, plant: Factory) -> List<Finding> {
   query = "?soup_id={carrot_soup}&from={days[2]}"
   @check_total("", picks)
   @check_total(query, chosen)
+  @check_total_loss(plant, "", 0, 3)
+  @check_total_loss(plant, "?from={days[1]}&to={days[2]}", 1, 2)
   @check_suppliers(plant, "", picks) + @check_suppliers(plant, query, chosen)
 }
 

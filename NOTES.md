@@ -20,7 +20,7 @@ These are the places where the owner might want another answer.
 12. Weighing only moves money between proportions and yield. It never changes expected cost, actual cost, price, storeroom loss or the shelf.
 13. The batches' parts add up to the draw's trimmings, and none is more than its batch keeps, even when a return and a weighing arrive together.
 14. Neither another ingredient, nor how many tubs a finished batch made, changes a supplier's weighed figures.
-15. The totals are exactly what I'd get by adding up the batches' own costs, however many there are.
+15. The totals are exactly what I'd get by adding up the batches' own costs, however many there are. Their `loss_not_charged` is what I'd get by adding up the deliveries' traces.
 16. Each figure per 100 tubs is within a cent of exact.
 
 ## Other rules
@@ -52,11 +52,11 @@ These are the places where the owner might want another answer.
 - Per 100 tubs, each figure is the nearest cent, with a half going away from zero, whenever those add up. If they don't, `difference` is `actual` less `expected`, and each odd cent goes to the cause that it leaves closest to exact, or in a tie to the first in the reply. `yield_from_trim` is always the nearest cent, so it can be a cent from `yield` even when their totals are equal.
 - A count replaces the last one. It can't be more than was received and not used, so correct the receipt first.
 - A delivery's loss is spread over the part of it that survived, so each batch bears it in proportion to the weight that it used. A batch that used little of a delivery that then rotted can bear a lot. If no batch used the delivery, none is charged.
-- Goods that are returned and then lost are written off. We take it that cooks use returned goods first, and that goods which were never drawn go missing first. So once a whole delivery has been drawn and partly returned, no later loss of it shows in any batch, only in the delivery's trace.
-- The part of a loss that falls on goods still on the shelf waits for the batches that draw them.
+- Goods that are returned and then lost are written off. We take it that cooks use returned goods first, and that goods which were never drawn go missing first. So once a whole delivery has been drawn and partly returned, no later loss of it shows in any batch, only in the `loss_not_charged` of the delivery's trace and of totals.
+- The part of a loss that falls on goods still on the shelf waits for the batches that draw them, and is in `loss_not_charged` until then. Loss that an unfinished batch bears is in no total until it's finished.
 - Once a delivery has been counted, correcting its weight changes its loss, even if the count found nothing missing. The shelf only shrinks while the weight is too low for it. Before any count, a correction changes the shelf. The weight can't go below what has been used.
 - The odd cents of a delivery fall by batch id, so a late draw or return can move one between batches. An odd cent shows as `price`, even on goods bought at the recipe's price.
-- A receipt's date is only a record. A batch may draw on a delivery that's dated after it.
+- A receipt's date only says which totals have its `loss_not_charged`, whenever the loss was found. A batch may draw on a delivery that's dated after it.
 - Three batches are required before a supplier is flagged, until the controller sets another number. They're counted for each ingredient.
 - On `tubs`, a poor yield counts against every supplier in the batch. If bad carrots cost a fifth of the tubs, a cream supplier a little under the recipe's price can be flagged. A recipe that's loosened to suit a poor supplier clears it.
 - A supplier's figures cover what finished batches kept, of ingredients that their recipes have, within the report's filter. They leave out storeroom loss. That goes for `weighed` too, so a weighing counts once its batch is finished.

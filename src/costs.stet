@@ -6,9 +6,10 @@ import server/db { Page, PageRequest, Tx }
 import server/http
 import server/verbs { Verbs }
 import ./access { Controller }
-import ./amounts { Tubs }
+import ./amounts { Day, Tubs, Usd }
 import ./batches { Batch }
 import ./catalog { Paging }
+import ./receipts { Receipt }
 import ./recipes
 import ./totals { Figures, IngredientTotal, Totals }
 import ./tracing { Link }
@@ -46,6 +47,7 @@ data Total {
   batches: Int,
   tubs: Int,
   cost: Figures,
+  loss_not_charged: Usd?,  // None for one soup, since a delivery belongs to no soup.
   ingredients: List<IngredientTotal>,
   per_100_tubs: Figures?,
 }
@@ -65,8 +67,27 @@ fn show_total(_: Controller, edit tx: Tx, filter: batches.Filter) -> Total {
     batches: sum.batches,
     tubs: sum.tubs,
     cost: sum.cost,
+    loss_not_charged: if filter.soup_id is none {
+      add_up_loss(edit tx, filter.from, filter.to)
+    } else {
+      none
+    },
     ingredients: sum.ingredients(),
     per_100_tubs: sum.per_100_tubs(),
+  }
+}
+
+// The loss that no batch bears, of the deliveries that were received in those days.
+fn add_up_loss(edit tx: Tx, from: Day?, to: Day?) -> Usd {
+  var rows = access.receipts().where("lost > 0")
+  if from is some(day) { rows = rows.where("received_on >= {day}") }
+  if to is some(day) { rows = rows.where("received_on <= {day}") }
+
+  var sum: Usd = 0, after: Text? = none
+  loop {
+    page = tx.page<Receipt>(rows, "id", PageRequest { after, limit: 100 })
+    sum += page.items.sum(receipt => receipt.lot.balance().loss_not_charged)
+    after = page.next else return sum
   }
 }
 

@@ -91,7 +91,13 @@ pub fn allow_trimming(trim_percent: TrimPercent, from: Str = "2027-01-01") {
   expect controller().post("/recipes", body.finish()).status() == 201
 }
 
-pub fn delivery(ingredient_id: Int, kg: Kg, cost: Usd, supplier_id: Int, day: Str = "2027-02-01") -> Text {
+pub fn delivery(
+  ingredient_id: Int,
+  kg: Kg,
+  cost: Usd,
+  supplier_id: Int,
+  day: Str = "2027-02-01",
+) -> Text {
   json.object()
     .put("supplier_id", supplier_id)
     .put("ingredient_id", ingredient_id)

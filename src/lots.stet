@@ -221,6 +221,7 @@ pub fn Lot.balance(self) -> Balance {
       + result.loss_not_charged
     == @cost
   claim result.on_shelf >= 0 and result.loss_not_charged >= 0
+  claim if @lost == 0 { result.loss_not_charged == 0 }
   claim result.charged == @charge(0, @used)
 
   // The shelf is valued at the delivery's price, to within a cent.

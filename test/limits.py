@@ -240,6 +240,16 @@ def most_batches(ingredient):
     check_total(soup, [cost] * 100_000)
 
 
+def most_loss(supplier, ingredient):
+    """100,000 of the dearest deliveries are lost whole. They too go straight to the database."""
+    insert = f"""
+        insert into receipt (supplier_id, ingredient_id, received_on, kg, cost, found, lost, recorded_by)
+        select {supplier}, {ingredient}, '2028-01-01', 100000, 10000000, 0, 100000, 1
+        from generate_series(1, 100000)"""
+    subprocess.check_call(["psql", "-Xq", "-c", insert, os.environ["DATABASE_URL"]])
+    assert call("GET", "/costs/total?from=2028-01-01")["loss_not_charged"] == 10**12
+
+
 servers = [
     subprocess.Popen(
         [os.environ["PROGRAM"]],
@@ -260,6 +270,7 @@ try:
     most_tubs(suppliers[0], ingredients[0])
     race_total(suppliers[0], ingredients[0])
     most_batches(ingredients[0])
+    most_loss(suppliers[0], ingredients[0])
 finally:
     for server in servers:
         server.terminate()

@@ -414,3 +414,77 @@ test "goods that were all thrown away have no cost per tub, and are flagged" {
       == Alternative { supplier_id: none, price_per_kg: 1, cost_per_tub: none, saving: 216 }
   })
 }
+
+// ## Which rival is named
+
+// Each flagged supplier, with the rival that's named and the saving.
+fn Factory.referrals(self) -> List<(Int, Int?, Usd)> {
+  @yields().filter_map(row => {
+    row.beaten_by.map(better => (row.supplier_id, better.supplier_id, better.saving))
+  })
+}
+
+// The recipe is 100 kg of carrots at $1 for 100 tubs.
+fn with_five_suppliers(scene: fn(Factory)) {
+  with_server(() => {
+    plant = open_factory()
+    _ = add_recipe(carrot_soup, "2027-01-01", [(carrot, 100, 1)])
+    for name in ["third", "fourth", "fifth"] { _ = add_named("/suppliers", name) }
+    scene(plant)
+  })
+}
+
+test "the rival that's cheapest for the same tubs is named, on tubs and on trimmings" {
+  with_five_suppliers(plant => {
+    for at, (cost, tubs) in [(90, 70), (95, 75), (100, 100), (100, 100), (110, 100)] {
+      for _ in 0..3 {
+        plant.make(plant.receive(carrot, 100, Usd(cost), at + 1), 100, tubs)
+      }
+    }
+
+    expect plant.flags() == [true, true, false, false, false]
+    expect plant.referrals() == [(1, 3, 60), (2, 3, 60)]
+
+    for at, kg in [30, 25, 0, 0, 0] { plant.weigh_each([1, 2, 3].map(nth => 3 * at + nth), Kg(kg)) }
+    expect plant.yields().all(row => row.judged_on is :trimmings)
+    expect plant.flags() == [true, true, false, false, false]
+    expect plant.referrals() == [(1, 3, 60), (2, 3, 60)]
+  })
+}
+
+// A kilogram costs two thirds of a dollar, so the rivals' totals are rounded opposite ways.
+test "of rivals that tie, the lowest id is named, but a gram less for the same tubs wins" {
+  with_five_suppliers(plant => {
+    _ = controller().put("/settings", `{"required_batches":1}`)
+    plant.make(plant.receive(carrot, 100, 60, 1), 100, 60)
+    plant.make(plant.receive(carrot, 300, 200, 2), 100, 100)
+    plant.make(plant.receive(carrot, 300, 200, 3), 200, 200)
+    expect plant.referrals() == [(1, 2, 20)]
+
+    _ = plant.put_back(3, 0.001)
+    expect plant.referrals() == [(1, 3, 20)]
+  })
+}
+
+test "a rival of a few grams isn't named over one that would save more" {
+  with_five_suppliers(plant => {
+    _ = controller().put("/settings", `{"required_batches":1}`)
+    for at, (cost, kg, trimmed) in [(90, 100_000, 30), (102, 3, 0), (100, 100_000, 0)] {
+      plant.make(plant.receive(carrot, 100, Usd(cost), at + 1), Kg.units(kg), 100)
+      plant.weigh_each([at + 1], Kg(trimmed))
+    }
+
+    expect plant.referrals() == [(1, 3, 20)]
+  })
+}
+
+test "a supplier that made no tubs is still sent to the best rival" {
+  with_five_suppliers(plant => {
+    _ = controller().put("/settings", `{"required_batches":1}`)
+    for at, (cost, tubs) in [(90, 0), (95, 75), (100, 100)] {
+      plant.make(plant.receive(carrot, 100, Usd(cost), at + 1), 100, tubs)
+    }
+
+    expect plant.referrals() == [(1, 3, 90), (2, 3, 20)]
+  })
+}

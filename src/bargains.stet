@@ -6,7 +6,7 @@
 // The totals arrive rounded, so each may be off by one in its last place. A supplier gets the
 // benefit of that doubt, or a tie could be flagged.
 import sql { Row }
-import ./amounts { Rate }
+import ./amounts { Rate, Usd }
 
 pub type FineKg = Decimal(6)
 pub type FineUsd = Decimal(4)
@@ -38,6 +38,25 @@ pub fn flag(own: Tally, all: [Tally], required_batches: Int) -> Benchmark? {
     all.has(other)
       and is_rival(other, own, required_batches)
       and is_false_economy(own.performance, other.performance)
+  }
+
+  // No rival that beats it would save more than the one that's named, or is cheaper for the same
+  // tubs by more than rounding could explain. One with a lower id is worse in one of those ways.
+  spec mine = own.performance
+  claim if result is some(:rival(named)) {
+    every other in all {
+      if is_rival(other, own, required_batches) and is_false_economy(mine, other.performance) {
+        mine.saving_from(other.performance) <= mine.saving_from(named.performance)
+          and not is_dearer(named.performance, other.performance)
+          and (other.supplier_id >= named.supplier_id
+            or mine.saving_from(other.performance) < mine.saving_from(named.performance)
+            or all.any(third => {
+              is_rival(third, own, required_batches)
+                and is_false_economy(mine, third.performance)
+                and is_dearer(other.performance, third.performance)
+            }))
+      }
+    }
   }
 
   // None is missed.
@@ -80,9 +99,13 @@ spec fn is_rival(other: Tally, own: Tally, required_batches: Int) -> Bool {
 spec fn is_cheap(tally: Tally) -> Bool { tally.performance.price_per_kg < tally.standard_price }
 
 spec fn is_false_economy(cheap: Performance, dear: Performance) -> Bool {
-  cheap.price_per_kg < dear.price_per_kg
-    and (cheap.cost.units - 1) * (dear.allowed_kg.units - 1)
-      > (dear.cost.units + 1) * (cheap.allowed_kg.units + 1)
+  cheap.price_per_kg < dear.price_per_kg and is_dearer(cheap, dear)
+}
+
+// For the same tubs, whichever way the totals were rounded.
+spec fn is_dearer(worse: Performance, better: Performance) -> Bool {
+  (worse.cost.units - 1) * (better.allowed_kg.units - 1)
+    > (better.cost.units + 1) * (worse.allowed_kg.units + 1)
 }
 
 fn Tally.loses_to_recipes(self) -> Bool {
@@ -95,6 +118,18 @@ fn Performance.loses_to(self, other: Performance) -> Bool {
   other_at_most = (i128(other.cost.units) + 1) * (i128(@allowed_kg.units) + 1)
   @price_per_kg < other.price_per_kg and own_at_least > other_at_most
 }
+
+// What the same tubs would have cost from a rival that beats it.
+pub fn Performance.cost_from(self, rival: Performance) -> FineUsd {
+  rival.cost.mul_div(@allowed_kg.units, rival.allowed_kg.units, :half_up)
+    else panic("the better one made tubs, and for less than this one did")
+}
+
+pub fn Performance.saving_at(self, cost: FineUsd) -> Usd {
+  Usd.from_decimal(@cost - cost, :half_up) else panic("fewer places always fit")
+}
+
+fn Performance.saving_from(self, rival: Performance) -> Usd { @saving_at(@cost_from(rival)) }
 
 // A supplier that's flagged alone stays flagged, however many other cheap ones there are.
 pub proof fn cheap_suppliers_hide_nobody(own: Tally, all: [Tally], required_batches: Int) {

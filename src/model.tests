@@ -748,6 +748,10 @@ fn Books.check_flag(self, report: Reply, row: Str, own: Record, all: [Record]) -
   cost = rival.map(other => other.cost * own.allowed_kg / other.allowed_kg) else own.tubs_by_recipe
   expect is_near(number(report, "{row}.beaten_by.price_per_kg"), price, 0.000_001)
   expect is_near(number(report, "{row}.beaten_by.saving"), own.cost - cost, 0.01)
+  for other in rivals.filter(each => own.loses_to(each, 1.51)) {
+    expect cost <= other.cost * own.allowed_kg / other.allowed_kg + 0.01
+  }
+
   if rival is none { :beaten_by_recipes } else { :beaten_by_rival }
 }
 

@@ -303,19 +303,15 @@ fn Supply.alternative(self, better: Benchmark) -> Alternative {
   own = @tally.performance
   (supplier_id, price_per_kg, cost): (Int?, Rate, FineUsd) = match better {
     :recipes => (none, @tally.standard_price, @tally.standard_cost)
-    :rival(rival) => {
-      other = rival.performance
-      for_same_tubs = other.cost.mul_div(own.allowed_kg.units, other.allowed_kg.units, :half_up)
-        else panic("the better one made tubs, and for less than this one did")
-      (rival.supplier_id, other.price_per_kg, for_same_tubs)
-    }
+    :rival(rival) =>
+      (rival.supplier_id, rival.performance.price_per_kg, own.cost_from(rival.performance))
   }
 
   Alternative {
     supplier_id,
     price_per_kg,
     cost_per_tub: @per_tub(cost),
-    saving: Usd.from_decimal(own.cost - cost, :half_up) else panic("fewer places always fit"),
+    saving: own.saving_at(cost),
   }
 }
 

@@ -22,6 +22,7 @@ These are the places where the owner might want another answer.
 14. Neither another ingredient, nor how many tubs a finished batch made, changes a supplier's weighed figures.
 15. The totals are exactly what I'd get by adding up the batches' own costs, however many there are. Their `loss_not_charged` is what I'd get by adding up the deliveries' traces.
 16. Each figure per 100 tubs is within a cent of exact.
+17. No rival that beats a supplier would save more than the one that's named.
 
 ## Other rules
 - There's one factory and one currency, and every ingredient is weighed in kilograms. Packaging and labor aren't costed.
@@ -65,5 +66,6 @@ These are the places where the owner might want another answer.
 - A supplier that's judged on `trimmings` is still a rival, by its row's own figures, of those that are judged on `tubs`.
 - A supplier's rivals are the other suppliers of that ingredient with the required batches. One that no rival beats is compared with the recipes, each batch by its own. But it's cleared if some rival charges at least the recipes' price for that rival's own goods, since the waste may then be the factory's.
 - A tie is never flagged. Prices are compared as the report shows them, to four places. A supplier has to be dearer per tub even with each total moved in its favor by a hundredth of a cent, or a milligram.
+- Rivals tie if they'd save the same, to the cent, and that allowance for rounding could explain the gap between them. A supplier that made no tubs would save the same with any rival, and is sent to the one whose own tubs were cheapest.
 - The figures in `beaten_by` come from rounded totals, so they're rough for a supplier that made less than a tub.
 - Outside `weighed`, a supplier's yield is the weight that the recipes allow for the tubs, over the weight used. So a cook's change of proportions moves it, and a ruined batch counts against all its suppliers. Suppliers of one ingredient in one batch share its tubs by weight.

@@ -5,6 +5,8 @@
 //
 // The totals arrive rounded, so each may be off by one in its last place. A supplier gets the
 // benefit of that doubt, or a tie could be flagged.
+part best_rival
+
 import sql { Row }
 import ./amounts { Rate, Usd }
 
@@ -40,24 +42,12 @@ pub fn flag(own: Tally, all: [Tally], required_batches: Int) -> Benchmark? {
       and is_false_economy(own.performance, other.performance)
   }
 
-  // No rival that beats it would save more than the one that's named, or is cheaper for the same
-  // tubs by more than rounding could explain. One with a lower id is worse in one of those ways.
-  spec mine = own.performance
-  claim if result is some(:rival(named)) {
-    every other in all {
-      if is_rival(other, own, required_batches) and is_false_economy(mine, other.performance) {
-        mine.saving_from(other.performance) <= mine.saving_from(named.performance)
-          and not is_dearer(named.performance, other.performance)
-          and (other.supplier_id >= named.supplier_id
-            or mine.saving_from(other.performance) < mine.saving_from(named.performance)
-            or all.any(third => {
-              is_rival(third, own, required_batches)
-                and is_false_economy(mine, third.performance)
-                and is_dearer(other.performance, third.performance)
-            }))
-      }
-    }
-  }
+  // Of all the rivals that beat it, the best is named.
+  spec beating = all.filter(
+    other => is_rival(other, own, required_batches)
+      and is_false_economy(own.performance, other.performance)
+  )
+  claim if result is some(:rival(named)) { is_best(own.performance, named, beating) }
 
   // None is missed.
   claim every other in all {
@@ -83,9 +73,10 @@ pub fn flag(own: Tally, all: [Tally], required_batches: Int) -> Benchmark? {
     other.supplier_id != own.supplier_id and other.batches >= required_batches
   })
 
-  if rivals.first_where(other => own.performance.loses_to(other.performance)) is some(better) {
-    return :rival(better)
-  }
+  better = rivals.filter(other => own.performance.loses_to(other.performance))
+  prove every other in beating { better.has(other) }
+  prove every other in better { beating.has(other) }
+  if own.performance.best_of(better) is some(best) { return :rival(best) }
 
   // If goods at the full price did no better, the waste may be the factory's own.
   if rivals.any(other => other.performance.price_per_kg >= other.standard_price) { return none }
@@ -104,6 +95,7 @@ spec fn is_false_economy(cheap: Performance, dear: Performance) -> Bool {
 
 // For the same tubs, whichever way the totals were rounded.
 spec fn is_dearer(worse: Performance, better: Performance) -> Bool {
+  opaque
   (worse.cost.units - 1) * (better.allowed_kg.units - 1)
     > (better.cost.units + 1) * (worse.allowed_kg.units + 1)
 }
@@ -112,24 +104,18 @@ fn Tally.loses_to_recipes(self) -> Bool {
   @performance.price_per_kg < @standard_price and (@performance.cost - @standard_cost).units > 2
 }
 
-// It multiplies across, since goods that made no tubs have nothing to divide by.
 fn Performance.loses_to(self, other: Performance) -> Bool {
+  @price_per_kg < other.price_per_kg and @is_dearer_than(other)
+}
+
+// It multiplies across, since goods that made no tubs have nothing to divide by.
+fn Performance.is_dearer_than(self, other: Performance) -> Bool {
+  claim result == is_dearer(self, other)
+
   own_at_least = (i128(@cost.units) - 1) * (other.allowed_kg.units - 1)
   other_at_most = (i128(other.cost.units) + 1) * (i128(@allowed_kg.units) + 1)
-  @price_per_kg < other.price_per_kg and own_at_least > other_at_most
+  own_at_least > other_at_most
 }
-
-// What the same tubs would have cost from a rival that beats it.
-pub fn Performance.cost_from(self, rival: Performance) -> FineUsd {
-  rival.cost.mul_div(@allowed_kg.units, rival.allowed_kg.units, :half_up)
-    else panic("the better one made tubs, and for less than this one did")
-}
-
-pub fn Performance.saving_at(self, cost: FineUsd) -> Usd {
-  Usd.from_decimal(@cost - cost, :half_up) else panic("fewer places always fit")
-}
-
-fn Performance.saving_from(self, rival: Performance) -> Usd { @saving_at(@cost_from(rival)) }
 
 // A supplier that's flagged alone stays flagged, however many other cheap ones there are.
 pub proof fn cheap_suppliers_hide_nobody(own: Tally, all: [Tally], required_batches: Int) {

@@ -23,10 +23,12 @@ These are the places where the owner might want another answer.
 15. The totals are exactly what I'd get by adding up the batches' own costs, however many there are. Their `loss_not_charged` is what I'd get by adding up the deliveries' traces.
 16. Each figure per 100 tubs is within a cent of exact.
 17. No rival that beats a supplier would save more than the one that's named.
+18. Nothing that I send in a query, or in a write's body, is silently ignored, except by `/healthz`. A request that's refused changes nothing.
 
 ## Other rules
 - There's one factory and one currency, and every ingredient is weighed in kilograms. Packaging and labor aren't costed.
 - Everyone who's signed in can see prices, on receipts, recipes and traces.
+- An unknown query parameter gets 400 even if it's empty, or the caller's job doesn't allow the route. A stranger still gets 401.
 - The books never close. A late draw, return, count, weighing, correction or cancellation restates the batches that it touches, even finished ones.
 - Upgrading changes no figure or flag. A delivery whose shelf and charges were right then goes on as if it had been begun today.
 - Books that earlier builds got wrong aren't repaired. Mending a draw goes on from them as they stand, though it may bring back a return that they forgot. Counting again puts their shelf right, and until then a cancellation may get `not_on_shelf`.

@@ -9,6 +9,7 @@ import server/row
 import server/verbs { Verbs }
 import ./access { Controller, Role }
 import ./catalog { Added, Name, Paging }
+import ./inputs { NoBody }
 
 pub fn add_routes(edit router: http.Router<Text>) {
   router.change("POST /accounts", add_account)
@@ -34,7 +35,7 @@ fn list_accounts(controller: Controller, paging: Paging) -> Page<Account> {
 }
 
 // The account's last token stops working. `must_change` fails with 404 if no row matches.
-fn replace_token(controller: Controller, edit tx: Tx, id: Int) -> http.Response {
+fn replace_token(controller: Controller, edit tx: Tx, id: Int, _: NoBody) -> http.Response {
   if id == access.admin_id {
     fail error.conflict(
       "To replace the admin's token, change ADMIN_TOKEN and restart.",

@@ -12,6 +12,7 @@ import ./access { Cook, Employee, Receipts, Writable }
 import ./amounts { Kg, PositiveWeight, Weight }
 import ./batches { Batch }
 import ./catalog { Paging }
+import ./inputs { NoBody }
 import ./lots { Move }
 import ./receipts { Receipt }
 import ./recipes
@@ -293,7 +294,7 @@ fn weigh_trimmings(cook: Cook, edit tx: Tx, id: Int, weighing: Weighing) -> Draw
   set_trimmings(edit tx, cook, id, weighing.kg)
 }
 
-fn withdraw_weighing(cook: Cook, edit tx: Tx, id: Int) -> Draw {
+fn withdraw_weighing(cook: Cook, edit tx: Tx, id: Int, _: NoBody) -> Draw {
   set_trimmings(edit tx, cook, id, none)
 }
 
@@ -374,7 +375,7 @@ fn correct_draw(cook: Cook, edit tx: Tx, id: Int, right: Correction) -> Draw {
 
 // ## Cancelling
 
-fn cancel_draw(cook: Cook, edit tx: Tx, id: Int) -> Draw {
+fn cancel_draw(cook: Cook, edit tx: Tx, id: Int, _: NoBody) -> Draw {
   books = access.receipts_to_draw_on(cook)
   (receipt, draw) = lock_standing(edit tx, books, id)
   before_count = moves(edit tx, receipt.id, before_count: true)

@@ -15,6 +15,7 @@ import ./catalog
 import ./costs
 import ./database
 import ./draws
+import ./inputs
 import ./receipts
 import ./recipes
 import ./suppliers
@@ -61,6 +62,7 @@ pub fn main() {
         request => access.sign_in(request, admin_token),
         http.json_errors,
         add_routes,
+        order: inputs.KnownQueriesOnly {},
       )
     }
   })

@@ -1,6 +1,6 @@
-// What holds of a delivery's books after any run of draws, returns, counts, corrections, late draws
-// and cancellations. New books agree with an empty story, and each of those keeps them in agreement
-// with what really happened. The rest follows from that.
+// What holds of a delivery's books after any run of draws, returns, counts, late draws,
+// cancellations, and corrections of it or its draws. New books agree with an empty story, and each
+// of those keeps them in agreement with what really happened. The rest follows from that.
 part of lots
 
 // What happened to a delivery, in the order that it did. It knows nothing of the books.
@@ -120,6 +120,35 @@ proof fn cancelling_raises_no_peak(draw_id: Int, moves: [Move]) {
   claim grams_out(rest) + grams_returned(rest) <= grams_out(moves) + grams_returned(moves)
 
   if moves.size > 0 { cancelling_raises_no_peak(draw_id, moves[..moves.size - 1]) }
+}
+
+// The same moves in the same order, but that draw took `kg`. Its returns are as they were.
+pub spec fn retyped(draw_id: Int, kg: Kg, moves: [Move]) -> [Move] {
+  moves.map(move => if move.draw_id == draw_id and move.kg > 0 {
+    Move { draw_id, kg }
+  } else {
+    move
+  })
+}
+
+pub proof fn a_corrected_draw_is_as_if_typed_so(
+  story: Story,
+  lot: Lot,
+  draw_id: Int,
+  kg: PositiveWeight,
+) {
+  require story.agrees_with(lot)
+  require story.moves().size <= Size.max_items()
+
+  spec right = Story {
+    before_count: retyped(draw_id, kg, story.before_count),
+    count: story.count,
+    since_count: retyped(draw_id, kg, story.since_count),
+  }
+
+  claim if lot.after_redraw(draw_id, kg, story.before_count, story.since_count) is some(after) {
+    right.agrees_with(after)
+  }
 }
 
 // ## What follows

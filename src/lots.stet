@@ -150,6 +150,15 @@ pub fn Lot.after_redraw(
   before_count: [Move],
   since_count: [Move],
 ) -> Lot? {
+  // It's refused just when that's more than there is, or would leave less than nothing used.
+  spec more_before = grams_out(retyped(draw_id, kg, before_count)) - grams_out(before_count)
+  spec more_since = grams_out(retyped(draw_id, kg, since_count)) - grams_out(since_count)
+  claim (result is none)
+    == (more_before > @lost.units
+      or more_since > @kg.units - @used.units - @lost.units
+      or @used.units + more_before + more_since < 0)
+  claim if result is some(after) { after.kg == @kg and after.cost == @cost }
+
   (before, since) = (retype(draw_id, kg, before_count), retype(draw_id, kg, since_count))
   added_before = before.sum(move => move.kg) - before_count.sum(move => move.kg)
   added_since = since.sum(move => move.kg) - since_count.sum(move => move.kg)
@@ -162,6 +171,8 @@ pub fn Lot.after_redraw(
 }
 
 fn retype(draw_id: Int, kg: Kg, moves: [Move]) -> List<Move> {
+  claim result == retyped(draw_id, kg, moves)
+
   moves.map(move => if move.draw_id == draw_id and move.kg > 0 {
     Move { draw_id, kg }
   } else {

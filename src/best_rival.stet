@@ -62,9 +62,22 @@ fn cheapest(rivals: [Tally]) -> Tally? {
 
   if rivals.is_empty() { return none }
   proof one_is_cheapest(rivals)
-  rivals
-    .filter(rival => not rivals.any(other => rival.performance.is_dearer_than(other.performance)))
-    .min_by(rival => rival.supplier_id)
+  var found: Tally? = none
+  for at, rival in rivals {
+    invariant if found is some(named) { rivals.has(named) and is_unbeaten(named, rivals) }
+    invariant every other in rivals[..at] {
+      (found is some(named) and named.supplier_id <= other.supplier_id)
+        or not is_unbeaten(other, rivals)
+    }
+
+    // They come in order of id, so this saves comparing all that tie with each other.
+    if found is some(named) and named.supplier_id <= rival.supplier_id { continue }
+    if not rivals.any(other => rival.performance.is_dearer_than(other.performance)) {
+      found = rival
+    }
+  }
+
+  found
 }
 
 spec fn is_unbeaten(rival: Tally, rivals: [Tally]) -> Bool {

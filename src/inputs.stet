@@ -39,7 +39,7 @@ pub KnownQueriesOnly is http.Order<Text> {
 data NoFields is Json {}
 
 // The input of a write that takes no body. It may still be sent `{}`.
-pub type NoBody = http.Body where is_empty(it.bytes), "must be empty"
+pub type NoBody = http.Body where is_empty(it.bytes)
 
 fn is_empty(body: [u8]) -> Bool {
   if body.is_empty() { return true }

@@ -231,6 +231,19 @@ def most_tubs(supplier, ingredient):
     assert (row["beaten_by"]["cost_per_tub"], row["beaten_by"]["saving"]) == (0, 99_000_000)
 
 
+def most_rivals(ingredient):
+    """Each of 500 cheap suppliers is beaten by 500 others, who all tie."""
+    soup = add_soup("contested", [ingredient], 100, 100, 1)
+    call("PUT", "/settings", {"required_batches": 1})
+    for cost, tubs in [(90, 50), (100, 100)]:
+        for batch in add_finished_batches(soup, 500, tubs):
+            receipt = receive(add("/suppliers", name=f"supplier {batch}"), ingredient, 100, cost)
+            add("/draws", receipt_id=receipt, kg=100, batch_ids=[batch])
+    rows = call("GET", f"/supplier-yields?soup_id={soup}")["items"]
+    named = [row["beaten_by"]["supplier_id"] for row in rows if row["flagged"]]
+    assert named == [rows[500]["supplier_id"]] * 500
+
+
 def most_batches(ingredient):
     """Each should cost $10**12, so together they're more cents than 64 bits hold."""
     soup = add_soup("dearest", [ingredient], 1, 100, 10_000)
@@ -269,6 +282,7 @@ try:
     race_corrections(suppliers[0], ingredients[0])
     most_tubs(suppliers[0], ingredients[0])
     race_total(suppliers[0], ingredients[0])
+    most_rivals(ingredients[0])
     most_batches(ingredients[0])
     most_loss(suppliers[0], ingredients[0])
 finally:

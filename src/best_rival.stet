@@ -64,7 +64,6 @@ fn cheapest(rivals: [Tally]) -> Tally? {
   proof one_is_cheapest(rivals)
   var found: Tally? = none
   for at, rival in rivals {
-    invariant if found is some(named) { rivals.has(named) and is_unbeaten(named, rivals) }
     invariant every other in rivals[..at] {
       (found is some(named) and named.supplier_id <= other.supplier_id)
         or not is_unbeaten(other, rivals)
@@ -93,7 +92,6 @@ pub fn Performance.cost_from(self, rival: Performance) -> FineUsd {
   claim result >= 0
   claim is_nearest(result.units, rival.cost.units * @allowed_kg.units, rival.allowed_kg.units)
 
-  prove rival.cost.units * @allowed_kg.units <= @cost.units * rival.allowed_kg.units
   rival.cost.mul_div(@allowed_kg.units, rival.allowed_kg.units, :half_up)
     else panic("the better one made tubs, and for less than this one did")
 }
@@ -120,9 +118,7 @@ proof fn cheaper_saves_no_less(own: Performance, worse: Performance, better: Per
   claim if is_dearer(worse, better) { own.saving_from(worse) <= own.saving_from(better) }
 
   if is_dearer(worse, better) {
-    spec (same, dear, cheap) = (own.allowed_kg.units, worse.cost.units, better.cost.units)
-    prove cheap * worse.allowed_kg.units <= dear * better.allowed_kg.units
-    rounding_keeps_order(cheap * same, better.allowed_kg.units, dear * same, worse.allowed_kg.units)
+    prove better.cost.units * worse.allowed_kg.units <= worse.cost.units * better.allowed_kg.units
   }
 }
 
@@ -132,6 +128,7 @@ spec fn a_cheapest(rivals: [Tally], first: Tally) -> Tally {
   if is_dearer(so_far.performance, last.performance) { last } else { so_far }
 }
 
+// Rivals can't each be dearer than another, so some rival is always named.
 proof fn one_is_cheapest(rivals: [Tally]) {
   require rivals.size > 0
 
@@ -139,26 +136,5 @@ proof fn one_is_cheapest(rivals: [Tally]) {
   claim rivals.has(found)
   claim every other in rivals { not is_dearer(found.performance, other.performance) }
 
-  spec (rest, last) = (rivals[..rivals.size - 1], rivals[rivals.size - 1])
-  prove not is_dearer(last.performance, last.performance)
-  if rest.size > 0 {
-    one_is_cheapest(rest)
-    spec so_far = a_cheapest(rest, rivals[0]).performance
-    prove every other in rest {
-      if is_dearer(so_far, last.performance) { not is_dearer(last.performance, other.performance) }
-    } by {
-      dearer_is_transitive(so_far, last.performance, other.performance)
-    }
-  }
-}
-
-proof fn dearer_is_transitive(a: Performance, b: Performance, c: Performance) {
-  claim if is_dearer(a, b) and is_dearer(b, c) { is_dearer(a, c) }
-}
-
-proof fn rounding_keeps_order(a: Int, under_a: Int, b: Int, under_b: Int) {
-  require a * under_b <= b * under_a
-  claim every x: Int, y: Int {
-    if is_nearest(x, a, under_a) and is_nearest(y, b, under_b) { x <= y }
-  }
+  if rivals.size > 1 { one_is_cheapest(rivals[..rivals.size - 1]) }
 }

@@ -120,6 +120,21 @@ test "what is returned stays free when a receipt is mistyped, and then put right
   })
 }
 
+test "a batch that's counted before its draws shows as a saving, and can't be unfinished" {
+  with_server(() => {
+    plant = open_factory()
+    _ = add_recipe(carrot_soup, "2027-01-01", [(carrot, 100, 1)])
+    batch = plant.start_batch()
+    plant.pack(batch, 100)
+    expect (cost_of(batch).actual, cost_of(batch).yield) == (0, -100)
+    expect controller().get("/costs/total").json_at("cost.yield") == "-100.00"
+    expect plant.packer.put("/batches/{batch}/tubs", `{"tubs":null}`).status() == 400
+
+    _ = plant.draw(plant.receive(carrot, 100, 100), 100, [batch])
+    expect (cost_of(batch).difference, cost_of(batch).yield) == (0, 0)
+  })
+}
+
 // ## Trimmings
 
 const carrot_draw = 1
@@ -368,6 +383,22 @@ test "a total shows the loss that no batch bears, of the deliveries received in 
 
     _ = plant.draw(2, 70, [plant.start_batch()])
     expect loss_not_charged() == "80.00"
+  })
+}
+
+test "the loss that an unfinished batch bears is in no total until it's finished" {
+  with_server(() => {
+    plant = open_factory()
+    _ = add_recipe(carrot_soup, "2027-01-01", [(carrot, 100, 1)])
+    (carrots, batch) = (plant.receive(carrot, 100, 100), plant.start_batch())
+    _ = plant.draw(carrots, 40, [batch])
+    _ = plant.count(carrots, 40)
+    expect total().int_at("batches") == 0 and total().json_at("cost.storeroom_loss") == "0.00"
+    expect loss_not_charged() == "10.00"
+
+    plant.pack(batch, 100)
+    expect total().int_at("batches") == 1 and total().json_at("cost.storeroom_loss") == "10.00"
+    expect loss_not_charged() == "10.00"
   })
 }
 

@@ -35,6 +35,23 @@ test "a misspelt filter is refused, and a list still takes its own" {
   })
 }
 
+test "an unknown parameter is refused ahead of the caller's job, except on the controller's routes" {
+  with_batch(plant => {
+    expect plant.packer.get("/supplier-yields").status() == 403
+    expect plant.packer.get("/supplier-yields?x=1").status() == 400
+    expect plant.packer.get("/costs?x=1").status() == 403
+  })
+}
+
+test "an empty filter counts as not given, but a limit out of range or a repeat is refused" {
+  with_batch(_ => {
+    expect controller().get("/costs/total?from=").body == controller().get("/costs/total").body
+    for query in ["limit=0", "limit=101", "from=2027-01-01&from=2027-01-01"] {
+      expect controller().get("/batches?{query}").status() == 400
+    }
+  })
+}
+
 test "a draw with a query is refused, and isn't made" {
   with_batch(plant => {
     body = `{"receipt_id":1,"kg":1,"batch_ids":[1]}`

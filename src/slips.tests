@@ -7,7 +7,8 @@ import server/scenarios { Reply }
 import ./amounts { Kg, Usd }
 import ./draws { Share }
 import ./factory {
-  Factory, add_recipe, carrot, carrot_soup, controller, open_factory, test_keys, with_server,
+  Factory, add_named, add_recipe, carrot, carrot_soup, controller, cream, open_factory, test_keys,
+  with_server,
 }
 
 with scenarios
@@ -323,6 +324,66 @@ test "a correction shares a draw by today's plans, and a refused one changes not
 
     _ = plant.cancel(draw)
     expect is_conflict(plant.correct_draw(draw, 200, [a, b]), "cancelled")
+  })
+}
+
+test "a correction is judged by the shelf as it is now, and not as it was at the time" {
+  with_delivery(plant => {
+    draw = plant.draw(carrots, 50, [a]).int_at("id")
+    _ = plant.put_back(draw, 40)
+    expect is_conflict(plant.correct_draw(draw, 140.001, [a]), "not_on_shelf")
+    expect plant.correct_draw(draw, 130, [a]).status() == 200
+    expect used_lost_and_on_shelf() == (90, 0, 10)
+
+    _ = plant.count(carrots, 0)
+    expect cost_and_loss(a) == (90, 0) and loss_not_charged() == 10
+  })
+}
+
+test "weight that's added comes out of the loss before the count, and off the shelf after it" {
+  with_delivery(plant => {
+    _ = plant.count(carrots, 70)
+    before = plant.draw_late(carrots, 20, [a]).int_at("id")
+    after = plant.draw(carrots, 10, [b]).int_at("id")
+    expect is_conflict(plant.correct_draw(before, 30.001, [a]), "more_than_lost")
+    expect is_conflict(plant.correct_draw(after, 70.001, [b]), "not_on_shelf")
+    expect plant.correct_draw(before, 30, [a]).status() == 200
+    expect plant.correct_draw(after, 70, [b]).status() == 200
+    expect used_lost_and_on_shelf() == (100, 0, 0)
+  })
+}
+
+test "a correction that's wrong in several ways is refused for the first" {
+  with_delivery(plant => {
+    bisque = add_named("/soups", "bisque")
+    _ = add_recipe(bisque, "2027-01-01", [(cream, 100, 1)])
+    c = plant.start_batch(soup_id: bisque)
+    draw = plant.draw(carrots, 50, [a]).int_at("id")
+    _ = plant.put_back(draw, 20)
+    _ = plant.weigh(draw, 25)
+    _ = plant.draw(carrots, 30, [b])
+
+    expect plant.correct_draw(draw, 200, [a, 99]).status() == 400
+    expect is_conflict(plant.correct_draw(draw, 200, [a, c]), "not_on_shelf")
+    expect is_conflict(plant.correct_draw(draw, 10, [a, c]), "not_in_every_recipe")
+    expect is_conflict(plant.correct_draw(draw, 10, [a]), "more_than_drawn")
+    expect is_conflict(plant.correct_draw(draw, 44.999, [a]), "more_than_kept")
+    expect plant.correct_draw(draw, 45, [a]).status() == 200
+
+    _ = plant.cancel(draw)
+    expect is_conflict(plant.correct_draw(draw, 200, [a, 99]), "cancelled")
+  })
+}
+
+test "a weight that would leave less than nothing used is refused ahead of the recipes" {
+  with_delivery(plant => {
+    bisque = add_named("/soups", "bisque")
+    _ = add_recipe(bisque, "2027-01-01", [(cream, 100, 1)])
+    both = [a, plant.start_batch(soup_id: bisque)]
+    draw = plant.draw(carrots, 50, [a]).int_at("id")
+    _ = plant.put_back(draw, 20)
+    expect is_conflict(plant.correct_draw(draw, 19.999, both), "more_than_drawn")
+    expect is_conflict(plant.correct_draw(draw, 20, both), "not_in_every_recipe")
   })
 }
 

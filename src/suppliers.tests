@@ -388,6 +388,38 @@ test "a tie on trimmings isn't flagged, but one gram more of them is" {
   })
 }
 
+test "a rival's substitute flags a good supplier, until that supplier's draws are weighed" {
+  with_server(() => {
+    plant = open_factory()
+    _ = add_recipe(carrot_soup, "2027-01-01", [(carrot, 100, 1)])
+    for _ in 0..3 { plant.make(plant.receive(carrot, 100, 95), 100, 100) }
+    for batch in 4..=6 {
+      plant.make(plant.receive(carrot, 100, 100, bargain_veg), 50, 100)
+      _ = plant.draw(plant.receive(parsnip, 100, 100, bargain_veg), 50, [batch])
+    }
+
+    expect plant.verdicts() == [(:tubs, 135), (:tubs, none)]
+    expect plant.yields()[0].beaten_by?.supplier_id == bargain_veg
+    plant.weigh_each([1, 2, 3], 0)
+    expect plant.verdicts() == [(:trimmings, none), (:tubs, none)]
+  })
+}
+
+// The same goods cost $0.50005 a tub either way, by way of thirds of a dollar.
+test "a cost per tub that ends in a half can round down, unless it's of weighed goods" {
+  with_server(() => {
+    plant = open_factory()
+    _ = add_recipe(carrot_soup, "2027-01-01", [(carrot, 100, 1)])
+    thirds = plant.receive(carrot, 300, 100)
+    for _ in 0..3 { plant.make(thirds, 100, 100) }
+    plant.make(plant.receive(carrot, 100, 100.02), 100, 100)
+    plant.weigh_each([1, 2, 3, 4], 0)
+
+    shown = plant.yields()[0]
+    expect (shown.cost_per_tub, shown.weighed?.cost_per_tub) == (0.5, 0.5001)
+  })
+}
+
 test "a weighed cost per tub that ends in a half rounds up, though its tubs never come out even" {
   with_server(() => {
     plant = open_factory()

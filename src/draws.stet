@@ -80,9 +80,9 @@ fn load(edit tx: Tx, id: Int) -> Draw {
 }
 
 // Locks a draw's delivery, and only then reads the draw, which someone may just have cancelled.
-fn lock_standing(edit tx: Tx, books: Writable<Receipts>, id: Int) -> (Receipt, Draw) {
+fn lock_standing(edit tx: Tx, receipt_rows: Writable<Receipts>, id: Int) -> (Receipt, Draw) {
   receipt_id = error.found(tx.find<Heading>(access.draws(), id)).receipt_id
-  receipt = row.required(receipts.lock(edit tx, books, receipt_id))
+  receipt = row.required(receipts.lock(edit tx, receipt_rows, receipt_id))
   draw = load(edit tx, id)
   if draw.cancelled {
     fail error.conflict("That draw has been cancelled.", code: "cancelled")
@@ -138,8 +138,8 @@ data NewDraw is Json {
 
 fn add_draw(cook: Cook, edit tx: Tx, new: NewDraw) -> Created<Draw> {
   sharing = find_batches(edit tx, new.batch_ids)
-  books = access.receipts_to_draw_on(cook)
-  locked = receipts.lock(edit tx, books, new.receipt_id)
+  receipt_rows = access.receipts_to_draw_on(cook)
+  locked = receipts.lock(edit tx, receipt_rows, new.receipt_id)
   receipt = error.check_field("receipt_id", locked, "isn't a receipt")
   after = if new.before_count {
     receipt.lot.after_late_draw(new.kg, moves(edit tx, receipt.id, before_count: false))
@@ -147,7 +147,7 @@ fn add_draw(cook: Cook, edit tx: Tx, new: NewDraw) -> Created<Draw> {
     receipt.lot.after_draw(new.kg)
   }
 
-  receipt.save_lot(edit tx, books, after else fail too_heavy(new.before_count))
+  receipt.save_lot(edit tx, receipt_rows, after else fail too_heavy(new.before_count))
 
   held = share_out(edit tx, new.kg, sharing, receipt.ingredient_id)
   id = row.required(tx.execute_one<Int>("""
@@ -216,8 +216,8 @@ fn needs(edit tx: Tx, sharing: [Batch], ingredient_id: Int) -> List<Int> {
 data Return is Json, Row { kg: PositiveWeight, batch_id: Int? = none }
 
 fn add_return(cook: Cook, edit tx: Tx, id: Int, new: Return) -> Created<Draw> {
-  books = access.receipts_to_draw_on(cook)
-  (receipt, draw) = lock_standing(edit tx, books, id)
+  receipt_rows = access.receipts_to_draw_on(cook)
+  (receipt, draw) = lock_standing(edit tx, receipt_rows, id)
   error.check(
     new.batch_id is none or draw.shares.any(share => new.batch_id == share.batch_id),
     "That batch has no share in this draw.",
@@ -229,7 +229,7 @@ fn add_return(cook: Cook, edit tx: Tx, id: Int, new: Return) -> Created<Draw> {
   draw.save_shares(edit tx, cook, trimmed)
 
   lot = receipt.lot.after_return(new.kg) else panic("a receipt's used weight includes this draw's")
-  receipt.save_lot(edit tx, books, lot)
+  receipt.save_lot(edit tx, receipt_rows, lot)
   tx.execute("""
     insert into {access.returns_to_write(cook)} (draw_id, batch_id, kg, recorded_by)
     values ({id}, {new.batch_id}, {new.kg}, {cook.account_id})
@@ -341,15 +341,15 @@ fn with_trimmings(held: [Share], trimmed: Weight?) -> List<Share>? {
 
 // ## Correcting
 
-data Correction is Json { kg: PositiveWeight, batch_ids: BatchIds }
+data DrawCorrection is Json { kg: PositiveWeight, batch_ids: BatchIds }
 
-fn correct_draw(cook: Cook, edit tx: Tx, id: Int, right: Correction) -> Draw {
-  books = access.receipts_to_draw_on(cook)
-  (receipt, draw) = lock_standing(edit tx, books, id)
+fn correct_draw(cook: Cook, edit tx: Tx, id: Int, right: DrawCorrection) -> Draw {
+  receipt_rows = access.receipts_to_draw_on(cook)
+  (receipt, draw) = lock_standing(edit tx, receipt_rows, id)
   sharing = find_batches(edit tx, right.batch_ids)
   before_count = moves(edit tx, receipt.id, before_count: true)
   since_count = moves(edit tx, receipt.id, before_count: false)
-  lot = receipt.lot.after_redraw(id, right.kg, before_count, since_count) else {
+  lot = receipt.lot.after_draw_correction(id, right.kg, before_count, since_count) else {
     if right.kg < draw.kg { fail more_than_drawn() }
     fail too_heavy(before_count.any(move => move.draw_id == id))
   }
@@ -363,7 +363,7 @@ fn correct_draw(cook: Cook, edit tx: Tx, id: Int, right: Correction) -> Draw {
 
   trimmed = with_trimmings(held, draw.trimmed_kg) else fail more_than_kept()
 
-  receipt.save_lot(edit tx, books, lot)
+  receipt.save_lot(edit tx, receipt_rows, lot)
   tx.must_change("""
     update {access.draws_to_write(cook)} set kg = {right.kg}, corrected_by = {cook.account_id}
     where id = {id}
@@ -376,8 +376,8 @@ fn correct_draw(cook: Cook, edit tx: Tx, id: Int, right: Correction) -> Draw {
 // ## Cancelling
 
 fn cancel_draw(cook: Cook, edit tx: Tx, id: Int, _: NoBody) -> Draw {
-  books = access.receipts_to_draw_on(cook)
-  (receipt, draw) = lock_standing(edit tx, books, id)
+  receipt_rows = access.receipts_to_draw_on(cook)
+  (receipt, draw) = lock_standing(edit tx, receipt_rows, id)
   before_count = moves(edit tx, receipt.id, before_count: true)
   since_count = moves(edit tx, receipt.id, before_count: false)
   lot = receipt.lot.after_cancel(id, before_count, since_count) else fail error.conflict(
@@ -385,7 +385,7 @@ fn cancel_draw(cook: Cook, edit tx: Tx, id: Int, _: NoBody) -> Draw {
     code: "not_on_shelf",
   )
 
-  receipt.save_lot(edit tx, books, lot)
+  receipt.save_lot(edit tx, receipt_rows, lot)
   tx.must_change("""
     update {access.draws_to_write(cook)} set cancelled = true, cancelled_by = {cook.account_id}
     where id = {id}

@@ -57,9 +57,14 @@ pub proof fn counts_are_remembered(story: Story, lot: Lot, seen: Weight) {
   }
 }
 
-pub proof fn corrections_forget_nothing(story: Story, lot: Lot, kg: PositiveWeight, cost: Cost) {
+pub proof fn receipt_corrections_forget_nothing(
+  story: Story,
+  lot: Lot,
+  kg: PositiveWeight,
+  cost: Cost,
+) {
   require story.agrees_with(lot)
-  claim if lot.after_correction(kg, cost) is some(after) { story.agrees_with(after) }
+  claim if lot.after_receipt_correction(kg, cost) is some(after) { story.agrees_with(after) }
 }
 
 pub proof fn a_late_draw_is_as_if_on_time(
@@ -146,7 +151,8 @@ pub proof fn a_corrected_draw_is_as_if_typed_so(
     since_count: retyped(draw_id, kg, story.since_count),
   }
 
-  claim if lot.after_redraw(draw_id, kg, story.before_count, story.since_count) is some(after) {
+  claim if lot.after_draw_correction(draw_id, kg, story.before_count, story.since_count)
+      is some(after) {
     right.agrees_with(after)
   }
 }

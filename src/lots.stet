@@ -64,7 +64,7 @@ pub fn Lot.after_count(self, counted: Weight) -> Lot? {
 
 // After a count the shelf is known, so a change of weight is a change of loss. `most_used` and
 // `found` stay, since this weight may be a slip too, and the next one mustn't forget either.
-pub fn Lot.after_correction(self, kg: PositiveWeight, cost: Cost) -> Lot? {
+pub fn Lot.after_receipt_correction(self, kg: PositiveWeight, cost: Cost) -> Lot? {
   claim (result is not none) == (@used <= kg)
   claim if result is some(after) {
     after.kg == kg and after.cost == cost and after.used == @used and after.most_used == @most_used
@@ -143,7 +143,7 @@ fn taken_by(draw_id: Int, moves: [Move]) -> Kg {
 // As if that draw had been of `kg` in the first place. The last count still saw what it saw, so
 // weight that's added before it comes out of the loss, and weight that's added since, off the
 // shelf.
-pub fn Lot.after_redraw(
+pub fn Lot.after_draw_correction(
   self,
   draw_id: Int,
   kg: PositiveWeight,
@@ -265,16 +265,16 @@ pub proof fn a_return_undoes_its_draw(
 }
 
 // A slip that's put right leaves no mark on the books.
-pub proof fn only_the_last_correction_counts(
+pub proof fn only_the_last_receipt_correction_counts(
   lot: Lot,
   slip_kg: PositiveWeight,
   slip_cost: Cost,
   kg: PositiveWeight,
   cost: Cost,
 ) {
-  claim if lot.after_correction(slip_kg, slip_cost) is some(slipped) {
-    slipped.after_correction(kg, cost) == lot.after_correction(kg, cost)
-      and slipped.after_correction(lot.kg, lot.cost) == lot
+  claim if lot.after_receipt_correction(slip_kg, slip_cost) is some(slipped) {
+    slipped.after_receipt_correction(kg, cost) == lot.after_receipt_correction(kg, cost)
+      and slipped.after_receipt_correction(lot.kg, lot.cost) == lot
   }
 }
 

@@ -35,9 +35,10 @@ test "goods that turn up again are no longer charged" {
 
 test "a corrected weight changes the loss once there's been a count, and until then the shelf" {
   counted = delivery(60, 0, 30)
-  expect counted.after_correction(110, 200).map(lot => (lot.lost, lot.on_shelf())) == (20, 30)
-  expect counted.after_correction(95, 200).map(lot => (lot.lost, lot.on_shelf())) == (5, 30)
-  expect counted.after_correction(80, 200).map(lot => (lot.lost, lot.on_shelf())) == (0, 20)
-  expect counted.after_correction(59.999, 200) is none
-  expect Lot.new(10, 200).after_correction(100, 200) == Lot.new(100, 200)
+  expect counted.after_receipt_correction(110, 200).map(lot => (lot.lost, lot.on_shelf()))
+    == (20, 30)
+  expect counted.after_receipt_correction(95, 200).map(lot => (lot.lost, lot.on_shelf())) == (5, 30)
+  expect counted.after_receipt_correction(80, 200).map(lot => (lot.lost, lot.on_shelf())) == (0, 20)
+  expect counted.after_receipt_correction(59.999, 200) is none
+  expect Lot.new(10, 200).after_receipt_correction(100, 200) == Lot.new(100, 200)
 }

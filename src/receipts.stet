@@ -28,12 +28,12 @@ pub data Receipt is Row {
 }
 
 // Every change to a delivery or its draws takes this lock first, and reads the rest afterward.
-pub fn lock(edit tx: Tx, books: Writable<Receipts>, id: Int) -> Receipt? {
-  tx.find_for_update<Receipt>(books, id)
+pub fn lock(edit tx: Tx, receipt_rows: Writable<Receipts>, id: Int) -> Receipt? {
+  tx.find_for_update<Receipt>(receipt_rows, id)
 }
 
-pub fn Receipt.save_lot(self, edit tx: Tx, books: Writable<Receipts>, lot: Lot) {
-  tx.save(books, self, Receipt { ..self, lot })
+pub fn Receipt.save_lot(self, edit tx: Tx, receipt_rows: Writable<Receipts>, lot: Lot) {
+  tx.save(receipt_rows, self, Receipt { ..self, lot })
 }
 
 data ReceiptView is Json {
@@ -91,10 +91,10 @@ fn add_receipt(buyer: Buyer, edit tx: Tx, new: Delivery) -> Created<Added> {
 
 // For a slip, or an invoice that differs. The batches that used the delivery are restated.
 fn correct_receipt(buyer: Buyer, edit tx: Tx, id: Int, right: Delivery) -> ReceiptView {
-  books = access.receipts_to_write(buyer)
-  receipt = error.found(lock(edit tx, books, id))
+  receipt_rows = access.receipts_to_write(buyer)
+  receipt = error.found(lock(edit tx, receipt_rows, id))
   right.check_references(edit tx)
-  lot = receipt.lot.after_correction(right.kg, right.cost)
+  lot = receipt.lot.after_receipt_correction(right.kg, right.cost)
     else fail error.conflict("More than that has been used.", code: "already_used")
 
   corrected = Receipt {
@@ -105,7 +105,7 @@ fn correct_receipt(buyer: Buyer, edit tx: Tx, id: Int, right: Delivery) -> Recei
     lot,
   }
 
-  tx.save(books, receipt, corrected)
+  tx.save(receipt_rows, receipt, corrected)
   corrected.view()
 }
 
@@ -132,12 +132,12 @@ fn show_receipt(_: Employee, edit tx: Tx, id: Int) -> ReceiptView {
 data Count is Json { kg: Weight }
 
 fn add_count(buyer: Buyer, edit tx: Tx, id: Int, count: Count) -> Created<ReceiptView> {
-  books = access.receipts_to_write(buyer)
-  receipt = error.found(lock(edit tx, books, id))
+  receipt_rows = access.receipts_to_write(buyer)
+  receipt = error.found(lock(edit tx, receipt_rows, id))
   lot = receipt.lot.after_count(count.kg)
     else fail error.conflict("That's more than was received and not used.", code: "over_receipt")
 
-  receipt.save_lot(edit tx, books, lot)
+  receipt.save_lot(edit tx, receipt_rows, lot)
   tx.execute("""
     insert into {access.counts_to_write(buyer)} (receipt_id, kg, recorded_by)
     values ({id}, {count.kg}, {buyer.account_id})

@@ -71,7 +71,7 @@ fn Racer.after(self, lot: Lot) -> Lot? {
     :put_back => lot.after_return(30)
     :draw => lot.after_draw(45)
     :count => lot.after_count(20)
-    :correction => lot.after_correction(70, 90)
+    :correction => lot.after_receipt_correction(70, 90)
   }
 }
 

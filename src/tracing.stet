@@ -10,7 +10,7 @@ import ./amounts { Kg, Usd, Weight }
 import ./batches
 import ./lots { Charge }
 import ./receipts { Receipt }
-import ./variance { Usage, Weighing }
+import ./variance { Usage, WeighedPart }
 
 pub fn add_routes(edit router: http.Router<Text>) {
   router.query("GET /batches/:id/trace", trace_batch)
@@ -22,14 +22,14 @@ pub data Link is Row {
   batch_id: Int,
   kept: Weight,
   kept_before: Weight,
-  weighing: Weighing,
+  weighed: WeighedPart,
   receipt: Receipt,
 }
 
 fn Link.charge(self) -> Charge { @receipt.lot.charge(@kept_before, @kept) }
 
 pub fn Link.usage(self) -> Usage {
-  Usage { ingredient_id: @receipt.ingredient_id, kg: @kept, weighing: @weighing, charge: @charge() }
+  Usage { ingredient_id: @receipt.ingredient_id, kg: @kept, weighed: @weighed, charge: @charge() }
 }
 
 // A batch that returned all that it drew from a delivery has no link to it.

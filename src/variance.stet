@@ -23,10 +23,10 @@ pub fn Standard.line_for(self, ingredient_id: Int) -> Line? {
 }
 
 // How much of what a batch kept is from draws that were weighed, and its part of their trimmings.
-pub data Weighing is Row { weighed_kg: Kg = 0, trimmed_kg: Kg = 0 }
+pub data WeighedPart is Row { weighed_kg: Kg = 0, trimmed_kg: Kg = 0 }
 
 // What a batch kept of one delivery.
-pub data Usage { ingredient_id: Int, kg: Kg, weighing: Weighing = Weighing {}, charge: Charge }
+pub data Usage { ingredient_id: Int, kg: Kg, weighed: WeighedPart = WeighedPart {}, charge: Charge }
 
 // A positive cause made the batch dearer, and a negative one saved money.
 pub type Breakdown {
@@ -132,8 +132,8 @@ fn by_ingredient(lines: [Line], usages: [Usage]) -> Map<Int, Used> {
 
     edit total = totals.get_or_insert(usage.ingredient_id, Used {})
     total.kg += usage.kg
-    total.weighed_kg += usage.weighing.weighed_kg
-    total.trimmed_kg += usage.weighing.trimmed_kg
+    total.weighed_kg += usage.weighed.weighed_kg
+    total.trimmed_kg += usage.weighed.trimmed_kg
     total.goods += usage.charge.goods
     total.storeroom_loss += usage.charge.storeroom_loss
   }
@@ -297,8 +297,8 @@ spec fn is_right(
     and is_good_weight(
       row.good_kg,
       row.used_kg,
-      own.sum(usage => usage.weighing.weighed_kg),
-      own.sum(usage => usage.weighing.trimmed_kg),
+      own.sum(usage => usage.weighed.weighed_kg),
+      own.sum(usage => usage.weighed.trimmed_kg),
       listed,
     )
     and cost.actual - cost.storeroom_loss == own.sum(usage => usage.charge.goods)
@@ -316,8 +316,8 @@ spec fn is_right(
 spec fn is_total_of(used: Used, id: Int, usages: [Usage]) -> Bool {
   own = usages.filter(usage => usage.ingredient_id == id)
   used.kg == own.sum(usage => usage.kg)
-    and used.weighed_kg == own.sum(usage => usage.weighing.weighed_kg)
-    and used.trimmed_kg == own.sum(usage => usage.weighing.trimmed_kg)
+    and used.weighed_kg == own.sum(usage => usage.weighed.weighed_kg)
+    and used.trimmed_kg == own.sum(usage => usage.weighed.trimmed_kg)
     and used.goods == own.sum(usage => usage.charge.goods)
     and used.storeroom_loss == own.sum(usage => usage.charge.storeroom_loss)
 }
@@ -390,7 +390,7 @@ pub proof fn weighing_only_moves_money(
 
 spec fn differ_only_in_weighing(one: [Usage], other: [Usage]) -> Bool {
   one.size == other.size
-    and every at, usage in one { other[at] == Usage { ..usage, weighing: other[at].weighing } }
+    and every at, usage in one { other[at] == Usage { ..usage, weighed: other[at].weighed } }
 }
 
 spec fn is_same_money(a: Breakdown, b: Breakdown) -> Bool {

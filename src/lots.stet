@@ -28,6 +28,9 @@ pub fn Lot.new(kg: PositiveWeight, cost: Cost) -> Lot {
 
 pub fn Lot.on_shelf(self) -> Kg { @kg - @used - @lost }
 
+// What's lost of a delivery that weighs `kg`. Until a count, nothing is.
+fn not_found(kg: Kg, found: Weight?) -> Kg { max(kg - (found else kg), 0) }
+
 // ## Movements
 // Each returns none if the books don't allow it.
 
@@ -73,7 +76,7 @@ pub fn Lot.after_receipt_correction(self, kg: PositiveWeight, cost: Cost) -> Lot
   claim if result is some(after) { after.found == @found }
 
   if kg < @used { return none }
-  Lot { ..self, kg, cost, lost: max(kg - (@found else kg), 0) }
+  Lot { ..self, kg, cost, lost: not_found(kg, @found) }
 }
 
 // ## Mending a draw
@@ -131,7 +134,7 @@ pub fn Lot.after_cancel(self, draw_id: Int, before_count: [Move], since_count: [
   // It can only fall. Where an earlier build forgot a return, the moves would raise it.
   others = (before_count + since_count).filter(move => move.draw_id != draw_id)
   most_used = min(@most_used, used + still_returned(others))
-  Lot { ..self, used, most_used, found, lost: max(@kg - (found else @kg), 0) }
+  Lot { ..self, used, most_used, found, lost: not_found(@kg, found) }
 }
 
 fn taken_by(draw_id: Int, moves: [Move]) -> Kg {
@@ -167,7 +170,7 @@ pub fn Lot.after_draw_correction(
 
   found = @found.map(weight => Weight(weight + added_before))
   most_used = used + still_returned(before + since)
-  Lot { ..self, used, most_used, found, lost: max(@kg - (found else @kg), 0) }
+  Lot { ..self, used, most_used, found, lost: not_found(@kg, found) }
 }
 
 fn retype(draw_id: Int, kg: Kg, moves: [Move]) -> List<Move> {

@@ -180,6 +180,25 @@ pub proof fn returned_goods_stay_free(story: Story, lot: Lot) {
   only_used_and_untouched_goods_are_charged(lot, min(lot.most_used, lot.kg) - lot.used)
 }
 
+// Any books at all agree with some story, so that covers a return and then a count.
+pub proof fn returned_goods_are_free_even_if_lost(lot: Lot, returned: Weight, counted: Weight) {
+  claim if lot.after_return(returned) is some(back) and back.after_count(counted) is some(after) {
+    charged = after.charge(0, after.used)
+    paid = charged.goods.units + charged.storeroom_loss.units
+    (paid - 1) * lot.kg.units < lot.cost.units * (lot.kg.units - returned.units)
+  }
+
+  if lot.after_return(returned) is some(back) and back.after_count(counted) is some(after) {
+    spec drawn = Move { draw_id: 1, kg: after.most_used }
+    spec put_back = Move { draw_id: 1, kg: Kg(after.used) - Kg(after.most_used) }
+    spec story = Story { before_count: [drawn, put_back], count: counted.units, since_count: [] }
+    prove story.agrees_with(after)
+    returned_goods_stay_free(story, after)
+    prove max(after.kg.units - grams_returned(story.moves()), after.used.units)
+      <= lot.kg.units - returned.units
+  }
+}
+
 // No paperwork puts goods on the shelf that a count didn't see, or hides ones that it did. The
 // shelf only has less while the receipt is too light for them. Until a count, nothing is lost.
 pub proof fn the_last_count_stands(story: Story, lot: Lot) {

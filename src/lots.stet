@@ -281,20 +281,6 @@ pub proof fn only_the_last_receipt_correction_counts(
   }
 }
 
-// Whatever a later count finds, the batches pay for none of what was returned, but for a cent of
-// rounding.
-pub proof fn returned_goods_are_free_even_if_lost(lot: Lot, returned: Weight, counted: Weight) {
-  claim if lot.after_return(returned) is some(back) and back.after_count(counted) is some(after) {
-    charged = after.charge(0, after.used)
-    paid = charged.goods.units + charged.storeroom_loss.units
-    (paid - 1) * lot.kg.units < lot.cost.units * (lot.kg.units - returned.units)
-  }
-
-  if lot.after_return(returned) is some(back) and back.after_count(counted) is some(after) {
-    only_used_and_untouched_goods_are_charged(after, returned)
-  }
-}
-
 proof fn only_used_and_untouched_goods_are_charged(lot: Lot, returned: Weight) {
   require returned <= min(lot.most_used, lot.kg) - lot.used
 

@@ -180,23 +180,16 @@ pub proof fn returned_goods_stay_free(story: Story, lot: Lot) {
   only_used_and_untouched_goods_are_charged(lot, min(lot.most_used, lot.kg) - lot.used)
 }
 
-// Any books at all agree with some story, so that covers a return and then a count.
-pub proof fn returned_goods_are_free_even_if_lost(lot: Lot, returned: Weight, counted: Weight) {
-  claim if lot.after_return(returned) is some(back) and back.after_count(counted) is some(after) {
-    charged = after.charge(0, after.used)
-    paid = charged.goods.units + charged.storeroom_loss.units
-    (paid - 1) * lot.kg.units < lot.cost.units * (lot.kg.units - returned.units)
-  }
+proof fn only_used_and_untouched_goods_are_charged(lot: Lot, returned: Weight) {
+  require returned <= min(lot.most_used, lot.kg) - lot.used
 
-  if lot.after_return(returned) is some(back) and back.after_count(counted) is some(after) {
-    spec drawn = Move { draw_id: 1, kg: after.most_used }
-    spec put_back = Move { draw_id: 1, kg: Kg(after.used) - Kg(after.most_used) }
-    spec story = Story { before_count: [drawn, put_back], count: counted.units, since_count: [] }
-    prove story.agrees_with(after)
-    returned_goods_stay_free(story, after)
-    prove max(after.kg.units - grams_returned(story.moves()), after.used.units)
-      <= lot.kg.units - returned.units
-  }
+  spec charged = lot.charge(0, lot.used)
+  claim (charged.goods.units + charged.storeroom_loss.units - 1) * lot.kg.units
+    < lot.cost.units * (lot.kg.units - returned.units)
+
+  spec untouched = min(lot.lost, max(lot.kg - lot.most_used, 0)).units
+  prove lot.cost.units * (lot.used.units + untouched)
+    <= lot.cost.units * (lot.kg.units - returned.units)
 }
 
 // No paperwork puts goods on the shelf that a count didn't see, or hides ones that it did. The

@@ -281,18 +281,6 @@ pub proof fn only_the_last_receipt_correction_counts(
   }
 }
 
-proof fn only_used_and_untouched_goods_are_charged(lot: Lot, returned: Weight) {
-  require returned <= min(lot.most_used, lot.kg) - lot.used
-
-  spec charged = lot.charge(0, lot.used)
-  claim (charged.goods.units + charged.storeroom_loss.units - 1) * lot.kg.units
-    < lot.cost.units * (lot.kg.units - returned.units)
-
-  spec untouched = min(lot.lost, max(lot.kg - lot.most_used, 0)).units
-  prove lot.cost.units * (lot.used.units + untouched)
-    <= lot.cost.units * (lot.kg.units - returned.units)
-}
-
 // The batches so far and the next one pay together what one batch would for all of it. So however
 // many there are, their charges come to the balance's.
 pub proof fn charges_add_up(lot: Lot, before: Weight, own: Weight) {

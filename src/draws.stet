@@ -13,7 +13,7 @@ import ./amounts { Kg, PositiveWeight, Weight }
 import ./batches { Batch }
 import ./catalog { Paging }
 import ./inputs { NoBody }
-import ./lots { Move }
+import ./lots { Move, Moves, Refusal }
 import ./receipts { Receipt }
 import ./recipes
 import ./shares
@@ -103,9 +103,15 @@ fn Draw.save_shares(self, edit tx: Tx, cook: Cook, new: [Share]) {
   }
 }
 
-// A delivery's draws and returns on one side of its last count, in the order that they happened. If
-// it was never counted, none is before the count.
-fn moves(edit tx: Tx, receipt_id: Int, before_count: Bool) -> List<Move> {
+fn load_moves(edit tx: Tx, receipt_id: Int) -> Moves {
+  Moves {
+    before_count: moves_on_one_side(edit tx, receipt_id, before_count: true),
+    since_count: moves_on_one_side(edit tx, receipt_id, before_count: false),
+  }
+}
+
+// A delivery's draws and returns before or since its last count, in the order that they happened.
+fn moves_on_one_side(edit tx: Tx, receipt_id: Int, before_count: Bool) -> List<Move> {
   tx.all<Move>("""
     select draw_id, kg from (
       select id as draw_id, receipt_id, cancelled, kg, place from {access.draws()}
@@ -125,6 +131,12 @@ fn last_count(receipt_id: Int) -> sql.Rows<Place> {
   "select max(place) as place from {access.counts()} where receipt_id = {receipt_id}"
 }
 
+table conflict(refusal: Refusal) -> error.Error {
+  :more_than_lost  => error.conflict("That's more than is lost.", code: "more_than_lost")
+  :not_on_shelf    => error.conflict("That's more than is on the shelf.", code: "not_on_shelf")
+  :more_than_drawn => error.conflict("That's more than is still out.", code: "more_than_drawn")
+}
+
 // ## Drawing
 
 type BatchIds = List<Int> where 1 <= it.size <= 100, "must have 1 to 100 batches"
@@ -141,13 +153,14 @@ fn add_draw(cook: Cook, edit tx: Tx, new: NewDraw) -> Created<Draw> {
   receipt_rows = access.receipts_to_draw_on(cook)
   locked = receipts.lock(edit tx, receipt_rows, new.receipt_id)
   receipt = error.check_field("receipt_id", locked, "isn't a receipt")
-  after = if new.before_count {
-    receipt.lot.after_late_draw(new.kg, moves(edit tx, receipt.id, before_count: false))
+  lot = if new.before_count {
+    since_count = moves_on_one_side(edit tx, receipt.id, before_count: false)
+    receipt.lot.after_late_draw(new.kg, since_count) else fail conflict(:more_than_lost)
   } else {
-    receipt.lot.after_draw(new.kg)
+    receipt.lot.after_draw(new.kg) else fail conflict(:not_on_shelf)
   }
 
-  receipt.save_lot(edit tx, receipt_rows, after else fail too_heavy(new.before_count))
+  receipt.save_lot(edit tx, receipt_rows, lot)
 
   held = share_out(edit tx, new.kg, sharing, receipt.ingredient_id)
   id = row.required(tx.execute_one<Int>("""
@@ -159,14 +172,6 @@ fn add_draw(cook: Cook, edit tx: Tx, new: NewDraw) -> Created<Draw> {
     """))
   add_shares(edit tx, cook, id, receipt.id, held)
   Created(load(edit tx, id))
-}
-
-fn too_heavy(is_before_count: Bool) -> error.Error {
-  if is_before_count {
-    error.conflict("That's more than is lost.", code: "more_than_lost")
-  } else {
-    error.conflict("That's more than is on the shelf.", code: "not_on_shelf")
-  }
 }
 
 fn find_batches(edit tx: Tx, ids: BatchIds) -> List<Batch> {
@@ -223,7 +228,7 @@ fn add_return(cook: Cook, edit tx: Tx, id: Int, new: Return) -> Created<Draw> {
     "That batch has no share in this draw.",
   )
 
-  left = with_return(draw.shares, new) else fail more_than_drawn()
+  left = with_return(draw.shares, new) else fail conflict(:more_than_drawn)
   trimmed = with_trimmings(left, draw.trimmed_kg)
     else fail error.conflict("That would leave less than was trimmed.", code: "already_trimmed")
   draw.save_shares(edit tx, cook, trimmed)
@@ -236,10 +241,6 @@ fn add_return(cook: Cook, edit tx: Tx, id: Int, new: Return) -> Created<Draw> {
     """)
 
   Created(load(edit tx, id))
-}
-
-fn more_than_drawn() -> error.Error {
-  error.conflict("That's more than is still out.", code: "more_than_drawn")
 }
 
 // Credits a return to the batch that it names, or if that's none of these, to them all. Returns
@@ -347,18 +348,14 @@ fn correct_draw(cook: Cook, edit tx: Tx, id: Int, right: DrawCorrection) -> Draw
   receipt_rows = access.receipts_to_draw_on(cook)
   (receipt, draw) = lock_standing(edit tx, receipt_rows, id)
   sharing = find_batches(edit tx, right.batch_ids)
-  before_count = moves(edit tx, receipt.id, before_count: true)
-  since_count = moves(edit tx, receipt.id, before_count: false)
-  lot = receipt.lot.after_draw_correction(id, right.kg, before_count, since_count) else {
-    if right.kg < draw.kg { fail more_than_drawn() }
-    fail too_heavy(before_count.any(move => move.draw_id == id))
-  }
+  moves = load_moves(edit tx, receipt.id)
+  lot = receipt.lot.after_draw_correction(id, right.kg, moves) catch why { fail conflict(why) }
 
   // Each return still names the batch that it did, since a later correction may bring that back.
   returns = tx.all<Return>("select * from {access.returns()} where draw_id = {id} order by place")
   var held = share_out(edit tx, right.kg, sharing, receipt.ingredient_id)
   for returned in returns {
-    held = with_return(held, returned) else fail more_than_drawn()
+    held = with_return(held, returned) else fail conflict(:more_than_drawn)
   }
 
   trimmed = with_trimmings(held, draw.trimmed_kg) else fail more_than_kept()
@@ -378,9 +375,7 @@ fn correct_draw(cook: Cook, edit tx: Tx, id: Int, right: DrawCorrection) -> Draw
 fn cancel_draw(cook: Cook, edit tx: Tx, id: Int, _: NoBody) -> Draw {
   receipt_rows = access.receipts_to_draw_on(cook)
   (receipt, draw) = lock_standing(edit tx, receipt_rows, id)
-  before_count = moves(edit tx, receipt.id, before_count: true)
-  since_count = moves(edit tx, receipt.id, before_count: false)
-  lot = receipt.lot.after_cancel(id, before_count, since_count) else fail error.conflict(
+  lot = receipt.lot.after_cancel(id, load_moves(edit tx, receipt.id)) else fail error.conflict(
     "That would leave less than nothing on the shelf.",
     code: "not_on_shelf",
   )

@@ -22,6 +22,12 @@ pub spec fn grams_returned(moves: [Move]) -> Int {
 
 spec fn Story.moves(self) -> [Move] { @before_count + @since_count }
 
+pub spec fn Story.as_entered(self) -> Moves {
+  require @moves().size <= Size.max_items()
+
+  Moves { before_count: @before_count, since_count: @since_count }
+}
+
 pub spec fn Story.agrees_with(self, lot: Lot) -> Bool {
   lot.used.units == grams_out(@moves())
     and lot.most_used.units - lot.used.units == grams_returned(@moves())
@@ -111,9 +117,7 @@ pub proof fn a_cancelled_draw_is_as_if_never_entered(story: Story, lot: Lot, dra
     since_count: without(draw_id, story.since_count),
   }
 
-  claim if lot.after_cancel(draw_id, story.before_count, story.since_count) is some(after) {
-    rest.agrees_with(after)
-  }
+  claim if lot.after_cancel(draw_id, story.as_entered()) is some(after) { rest.agrees_with(after) }
 
   cancelling_raises_no_peak(draw_id, story.moves())
 }
@@ -136,6 +140,10 @@ pub spec fn retyped(draw_id: Int, kg: Kg, moves: [Move]) -> [Move] {
   })
 }
 
+pub spec fn grams_added(draw_id: Int, kg: Kg, moves: [Move]) -> Int {
+  grams_out(retyped(draw_id, kg, moves)) - grams_out(moves)
+}
+
 pub proof fn a_corrected_draw_is_as_if_typed_so(
   story: Story,
   lot: Lot,
@@ -151,8 +159,7 @@ pub proof fn a_corrected_draw_is_as_if_typed_so(
     since_count: retyped(draw_id, kg, story.since_count),
   }
 
-  claim if lot.after_draw_correction(draw_id, kg, story.before_count, story.since_count)
-      is some(after) {
+  claim if lot.after_draw_correction(draw_id, kg, story.as_entered()) returns after {
     right.agrees_with(after)
   }
 }

@@ -86,6 +86,9 @@ pub fn Lot.after_receipt_correction(self, kg: PositiveWeight, cost: Cost) -> Lot
 // A draw, or a return from one, whose `kg` is then negative.
 pub data Move is Row { draw_id: Int, kg: Kg }
 
+// A delivery's moves on each side of its last count. If it was never counted, none is before.
+pub data Moves { before_count: List<Move>, since_count: List<Move> }
+
 // How much of what these moves returned they didn't draw again.
 fn still_returned(moves: [Move]) -> Kg {
   claim result.units == grams_returned(moves)
@@ -118,21 +121,21 @@ pub fn Lot.after_late_draw(self, drawn: PositiveWeight, since_count: [Move]) -> 
 
 // As if that draw and its returns had never been entered. The last count still saw what it saw, so
 // what the draw held at the time is now lost.
-pub fn Lot.after_cancel(self, draw_id: Int, before_count: [Move], since_count: [Move]) -> Lot? {
+pub fn Lot.after_cancel(self, draw_id: Int, moves: Moves) -> Lot? {
   // It's refused just when putting back what it took since the count leaves less than nothing.
-  spec taken_since = grams_out(since_count) - grams_out(without(draw_id, since_count))
+  spec taken_since = grams_out(moves.since_count) - grams_out(without(draw_id, moves.since_count))
   claim (result is none)
     == (@found is some(weight) and weight.units - @used.units + taken_since < 0)
   claim if result is some(after) { after.kg == @kg and after.cost == @cost }
 
-  held_at_count: Weight = taken_by(draw_id, before_count)
-  held: Weight = held_at_count + taken_by(draw_id, since_count)
+  held_at_count: Weight = taken_by(draw_id, moves.before_count)
+  held: Weight = held_at_count + taken_by(draw_id, moves.since_count)
   used = @used - held
   if @found is some(weight) and used > weight - held_at_count { return none }
   found = @found.map(weight => Weight(weight - held_at_count))
 
   // It can only fall. Where an earlier build forgot a return, the moves would raise it.
-  others = (before_count + since_count).filter(move => move.draw_id != draw_id)
+  others = (moves.before_count + moves.since_count).filter(move => move.draw_id != draw_id)
   most_used = min(@most_used, used + still_returned(others))
   Lot { ..self, used, most_used, found, lost: not_found(@kg, found) }
 }
@@ -143,30 +146,34 @@ fn taken_by(draw_id: Int, moves: [Move]) -> Kg {
   moves.filter(move => move.draw_id == draw_id).sum(move => move.kg)
 }
 
+// Why a draw can't have been of some other weight.
+pub type Refusal = more_than_lost | not_on_shelf | more_than_drawn
+
 // As if that draw had been of `kg` in the first place. The last count still saw what it saw, so
 // weight that's added before it comes out of the loss, and weight that's added since, off the
 // shelf.
-pub fn Lot.after_draw_correction(
-  self,
-  draw_id: Int,
-  kg: PositiveWeight,
-  before_count: [Move],
-  since_count: [Move],
-) -> Lot? {
+pub fn Lot.after_draw_correction(self, draw_id: Int, kg: PositiveWeight, moves: Moves) -> Lot {
   // It's refused just when that's more than there is, or would leave less than nothing used.
-  spec more_before = grams_out(retyped(draw_id, kg, before_count)) - grams_out(before_count)
-  spec more_since = grams_out(retyped(draw_id, kg, since_count)) - grams_out(since_count)
-  claim (result is none)
-    == (more_before > @lost.units
-      or more_since > @kg.units - @used.units - @lost.units
-      or @used.units + more_before + more_since < 0)
-  claim if result is some(after) { after.kg == @kg and after.cost == @cost }
+  spec more_before = grams_added(draw_id, kg, moves.before_count)
+  spec more_since = grams_added(draw_id, kg, moves.since_count)
+  claim if more_before > @lost.units {
+    fails Refusal.more_than_lost
+  } else if more_since > @kg.units - @used.units - @lost.units {
+    fails Refusal.not_on_shelf
+  } else if @used.units + more_before + more_since < 0 {
+    fails Refusal.more_than_drawn
+  } else {
+    succeeds and result.kg == @kg and result.cost == @cost
+  }
 
-  (before, since) = (retype(draw_id, kg, before_count), retype(draw_id, kg, since_count))
-  added_before = before.sum(move => move.kg) - before_count.sum(move => move.kg)
-  added_since = since.sum(move => move.kg) - since_count.sum(move => move.kg)
+  before = retype(draw_id, kg, moves.before_count)
+  since = retype(draw_id, kg, moves.since_count)
+  added_before = before.sum(move => move.kg) - moves.before_count.sum(move => move.kg)
+  added_since = since.sum(move => move.kg) - moves.since_count.sum(move => move.kg)
   used = @used + added_before + added_since
-  if added_before > @lost or added_since > @on_shelf() or used < 0 { return none }
+  if added_before > @lost { fail Refusal.more_than_lost }
+  if added_since > @on_shelf() { fail Refusal.not_on_shelf }
+  if used < 0 { fail Refusal.more_than_drawn }
 
   found = @found.map(weight => Weight(weight + added_before))
   most_used = used + still_returned(before + since)

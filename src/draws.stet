@@ -12,6 +12,7 @@ import ./access { Cook, Employee, Receipts, Writable }
 import ./amounts { Kg, PositiveWeight, Weight }
 import ./batches { Batch }
 import ./catalog { Paging }
+import ./draw_shares { Return, Share, with_return, with_trimmings }
 import ./inputs { NoBody }
 import ./lots { Move, Moves, Refusal }
 import ./receipts { Receipt }
@@ -28,12 +29,6 @@ pub fn add_routes(edit router: http.Router<Text>) {
   router.change("DELETE /draws/:id/trimmings", withdraw_weighing)
   router.change("POST /draws/:id/cancel", cancel_draw)
 }
-
-// One batch's part of a draw. Here and in the draw, `trimmed_kg` is none unless it's weighed.
-pub data Share is Row { batch_id: Int, drawn_kg: Weight, returned_kg: Weight, trimmed_kg: Weight? }
-  where returned_kg <= drawn_kg
-
-pub Share is Json { writes_null = true }
 
 data Heading is Row { id: Int, receipt_id: Int, kg: Kg, trimmed_kg: Weight?, cancelled: Bool }
 Heading is Json { writes_null = true }
@@ -218,8 +213,6 @@ fn needs(edit tx: Tx, sharing: [Batch], ingredient_id: Int) -> List<Int> {
 
 // ## Returning
 
-data Return is Json, Row { kg: PositiveWeight, batch_id: Int? = none }
-
 fn add_return(cook: Cook, edit tx: Tx, id: Int, new: Return) -> Created<Draw> {
   receipt_rows = access.receipts_to_draw_on(cook)
   (receipt, draw) = lock_standing(edit tx, receipt_rows, id)
@@ -241,50 +234,6 @@ fn add_return(cook: Cook, edit tx: Tx, id: Int, new: Return) -> Created<Draw> {
     """)
 
   Created(load(edit tx, id))
-}
-
-// Credits a return to the batch that it names, or if that's none of these, to them all. Returns
-// none if they hold less than that.
-fn with_return(held: [Share], returned: Return) -> List<Share>? {
-  named = held.find_where(share => returned.batch_id == share.batch_id)
-  (from, to) = if named is some(at) { (at, at + 1) } else { (0, held.size) }
-  parts = try apportion(held[from..to], returned.kg)
-
-  var left = copy held
-  for at, part in parts {
-    share = held[from + at]
-    left[from + at] = Share { ..share, returned_kg: share.returned_kg + part }
-  }
-
-  left
-}
-
-// How much of a return, or of the trimmings, falls on each share, in proportion to what it keeps.
-fn apportion(held: [Share], kg: Weight) -> List<Kg>? {
-  spec whole = held.sum(share => share.drawn_kg.units - share.returned_kg.units)
-  claim (result is not none) == (kg.units <= whole)
-  claim if result is some(parts) {
-    parts.size == held.size and parts.sum(part => part.units) == kg.units
-  }
-
-  claim if result is some(parts) {
-    every at in 0..held.size { 0 <= parts[at] <= held[at].drawn_kg - held[at].returned_kg }
-  }
-
-  // Each part is less than a gram from its exact share.
-  claim if result is some(parts) and whole > 0 {
-    every at, share in held {
-      (parts[at].units * whole - kg.units * (share.drawn_kg - share.returned_kg).units).abs()
-        < whole
-    }
-  }
-
-  // A draw that was all returned can be weighed at 0, and has no proportions to go by.
-  if kg == 0 { return List.filled(held.size, Kg(0)) }
-
-  still_out = held.map(share => share.drawn_kg.units - share.returned_kg.units)
-  if kg.units > still_out.sum() { return none }
-  shares.split(kg, still_out)
 }
 
 // ## Weighing
@@ -313,31 +262,6 @@ fn set_trimmings(edit tx: Tx, cook: Cook, id: Int, kg: Weight?) -> Draw {
 
 fn more_than_kept() -> error.Error {
   error.conflict("That's more than the draw keeps.", code: "more_than_kept")
-}
-
-// The same shares, each with its part of these trimmings in place of any that it had. Returns none
-// if they keep less than that.
-fn with_trimmings(held: [Share], trimmed: Weight?) -> List<Share>? {
-  spec whole = held.sum(share => share.drawn_kg.units - share.returned_kg.units)
-  claim (result is none) == (trimmed is some(weighed) and weighed.units > whole)
-  claim if result is some(new) {
-    new.size == held.size and every at, share in new {
-      share == Share { ..held[at], trimmed_kg: share.trimmed_kg }
-        and (share.trimmed_kg is none) == (trimmed is none)
-    }
-  }
-
-  // The parts add up, none is more than its batch keeps, and each is within a gram of exact.
-  claim if result is some(new) and trimmed is some(weighed) {
-    new.sum(share => share.trimmed_kg?.units else 0) == weighed.units and every share in new {
-      (part, kept) = (share.trimmed_kg?.units else 0, (share.drawn_kg - share.returned_kg).units)
-      part <= kept and (whole == 0 or (part * whole - weighed.units * kept).abs() < whole)
-    }
-  }
-
-  kg = trimmed else return held.map(share => Share { ..share, trimmed_kg: none })
-  parts = try apportion(held, kg)
-  List.filled_by(held.size, at => Share { ..held[at], trimmed_kg: Weight(parts[at]) })
 }
 
 // ## Correcting

@@ -5,7 +5,7 @@ import random
 import tasks
 import server/scenarios { Reply }
 import ./amounts { Kg, Usd }
-import ./draws { Share }
+import ./draw_shares { Share }
 import ./factory {
   Factory, add_named, add_recipe, carrot, carrot_soup, controller, cream, open_factory, test_keys,
   with_server,

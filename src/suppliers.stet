@@ -9,6 +9,7 @@ import ./access { Buyer, Controller }
 import ./amounts { Kg, Percent, Rate, Usd }
 import ./bargains { Benchmark, FineUsd, Tally }
 import ./batches
+import ./draw_shares { kept_kg }
 
 pub fn add_routes(edit router: http.Router<Text>) {
   router.query("GET /supplier-yields", show_yields)
@@ -63,10 +64,10 @@ fn supplies(edit tx: Tx, filter: batches.Filter) -> List<Supply> {
         as standard_cost
     from (
       select made.recipe_id, receipt.ingredient_id, receipt.supplier_id,
-        sum(drawn_kg - returned_kg) as kg,
-        sum((drawn_kg - returned_kg) * receipt.cost / receipt.kg) as cost,
-        made.tubs * sum(drawn_kg - returned_kg)
-          / sum(sum(drawn_kg - returned_kg)) over (partition by made.id, receipt.ingredient_id)
+        sum({kept_kg}) as kg,
+        sum({kept_kg} * receipt.cost / receipt.kg) as cost,
+        made.tubs * sum({kept_kg})
+          / sum(sum({kept_kg})) over (partition by made.id, receipt.ingredient_id)
           as tubs
       from {filter.batches()} made
         join {access.shares()} on share.batch_id = made.id
@@ -99,10 +100,10 @@ fn weighed_supplies(edit tx: Tx, filter: batches.Filter) -> List<Supply> {
     from (
       select share.batch_id, receipt.ingredient_id, receipt.supplier_id,
         recipe_line.price_per_kg as recipe_price,
-        drawn_kg - returned_kg as kg,
-        (drawn_kg - returned_kg) * receipt.cost / receipt.kg as cost,
-        (drawn_kg - returned_kg - trimmed_kg) * 100 / (100 - trim_percent) as good_kg,
-        (drawn_kg - returned_kg - trimmed_kg) * 100 * recipe.tubs
+        {kept_kg} as kg,
+        {kept_kg} * receipt.cost / receipt.kg as cost,
+        ({kept_kg} - trimmed_kg) * 100 / (100 - trim_percent) as good_kg,
+        ({kept_kg} - trimmed_kg) * 100 * recipe.tubs
           / ((100 - trim_percent) * recipe_line.kg) as tubs
       from {filter.batches()} made
         join {access.shares()} on share.batch_id = made.id

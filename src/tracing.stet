@@ -8,6 +8,7 @@ import server/verbs { Verbs }
 import ./access { Employee }
 import ./amounts { Kg, Usd, Weight }
 import ./batches
+import ./draw_shares { kept_kg }
 import ./lots { Charge }
 import ./receipts { Receipt }
 import ./variance { Usage, WeighedPart }
@@ -38,8 +39,8 @@ fn links_from(receipt_ids: [Int]) -> sql.Rows<Link> {
     select receipt.*, took.batch_id, took.kept, took.weighed_kg, took.trimmed_kg,
       sum(took.kept) over (partition by receipt.id order by took.batch_id) - took.kept as kept_before
     from {access.receipts()} join (
-      select receipt_id, batch_id, sum(drawn_kg - returned_kg) as kept,
-        coalesce(sum(drawn_kg - returned_kg) filter (where trimmed_kg is not null), 0) as weighed_kg,
+      select receipt_id, batch_id, sum({kept_kg}) as kept,
+        coalesce(sum({kept_kg}) filter (where trimmed_kg is not null), 0) as weighed_kg,
         coalesce(sum(trimmed_kg), 0) as trimmed_kg
       from {access.shares()}
       where receipt_id = any({receipt_ids}) group by receipt_id, batch_id

@@ -2,6 +2,7 @@
 // puts some of them back, and a weighing says how much of the rest was thrown away. A correction
 // types the draw again, and a cancellation strikes it out.
 import error
+import format { Flat }
 import json { Json }
 import sql { Row }
 import server/db { Page, Tx }
@@ -30,23 +31,16 @@ pub fn add_routes(edit router: http.Router<Text>) {
   router.change("POST /draws/:id/cancel", cancel_draw)
 }
 
-data Heading is Row { id: Int, receipt_id: Int, kg: Kg, trimmed_kg: Weight?, cancelled: Bool }
-Heading is Json { writes_null = true }
-
-data Draw {
-  id: Int,
-  receipt_id: Int,
-  kg: Kg,
-  trimmed_kg: Weight?,
-  cancelled: Bool,
-  shares: List<Share>,
-}
-
+data Draw is Row { id: Int, receipt_id: Int, kg: Kg, trimmed_kg: Weight?, cancelled: Bool }
 Draw is Json { writes_null = true }
+
+data DrawView is Json { draw: Flat<Draw>, shares: List<Share> }
+
+fn Draw.view(self, held: [Share]) -> DrawView { DrawView { draw: Flat(self), shares: held } }
 
 data Filter is http.Query { batch_id: Int? = none, receipt_id: Int? = none }
 
-fn list_draws(_: Employee, filter: Filter, paging: Paging) -> Page<Heading> {
+fn list_draws(_: Employee, filter: Filter, paging: Paging) -> Page<Draw> {
   var rows = access.draws()
   if filter.receipt_id is some(id) { rows = rows.where("receipt_id = {id}") }
   if filter.batch_id is some(id) {
@@ -54,29 +48,22 @@ fn list_draws(_: Employee, filter: Filter, paging: Paging) -> Page<Heading> {
       rows.where("id in (select draw_id from {access.shares_as_entered()} where batch_id = {id})")
   }
 
-  db.page<Heading>(rows, "id", paging.page())
+  db.page<Draw>(rows, "id", paging.page())
 }
 
-fn show_draw(_: Employee, edit tx: Tx, id: Int) -> Draw { load(edit tx, id) }
+fn show_draw(_: Employee, edit tx: Tx, id: Int) -> DrawView { load_view(edit tx, id) }
 
-fn load(edit tx: Tx, id: Int) -> Draw {
-  heading = error.found(tx.find<Heading>(access.draws(), id))
-  held = tx.all<Share>(
-    "select * from {access.shares_as_entered()} where draw_id = {id} order by batch_id"
-  )
-  Draw {
-    id,
-    receipt_id: heading.receipt_id,
-    kg: heading.kg,
-    trimmed_kg: heading.trimmed_kg,
-    cancelled: heading.cancelled,
-    shares: held,
-  }
+fn load(edit tx: Tx, id: Int) -> Draw { error.found(tx.find<Draw>(access.draws(), id)) }
+
+fn load_shares(edit tx: Tx, id: Int) -> List<Share> {
+  tx.all<Share>("select * from {access.shares_as_entered()} where draw_id = {id} order by batch_id")
 }
+
+fn load_view(edit tx: Tx, id: Int) -> DrawView { load(edit tx, id).view(load_shares(edit tx, id)) }
 
 // Locks a draw's delivery, and only then reads the draw, which someone may just have cancelled.
 fn lock_standing(edit tx: Tx, receipt_rows: Writable<Receipts>, id: Int) -> (Receipt, Draw) {
-  receipt_id = error.found(tx.find<Heading>(access.draws(), id)).receipt_id
+  receipt_id = load(edit tx, id).receipt_id
   receipt = row.required(receipts.lock(edit tx, receipt_rows, receipt_id))
   draw = load(edit tx, id)
   if draw.cancelled {
@@ -87,13 +74,13 @@ fn lock_standing(edit tx: Tx, receipt_rows: Writable<Receipts>, id: Int) -> (Rec
 }
 
 // Writes those of a locked draw's shares that have changed.
-fn Draw.save_shares(self, edit tx: Tx, cook: Cook, new: [Share]) {
+fn save_shares(edit tx: Tx, cook: Cook, draw_id: Int, held: [Share], new: [Share]) {
   for at, share in new {
-    if share == @shares[at] { continue }
+    if share == held[at] { continue }
     tx.must_change("""
       update {access.shares_to_write(cook)}
       set returned_kg = {share.returned_kg}, trimmed_kg = {share.trimmed_kg}
-      where draw_id = {@id} and batch_id = {share.batch_id}
+      where draw_id = {draw_id} and batch_id = {share.batch_id}
       """)
   }
 }
@@ -143,7 +130,7 @@ data NewDraw is Json {
   before_count: Bool = false,
 }
 
-fn add_draw(cook: Cook, edit tx: Tx, new: NewDraw) -> Created<Draw> {
+fn add_draw(cook: Cook, edit tx: Tx, new: NewDraw) -> Created<DrawView> {
   sharing = find_batches(edit tx, new.batch_ids)
   receipt_rows = access.receipts_to_draw_on(cook)
   locked = receipts.lock(edit tx, receipt_rows, new.receipt_id)
@@ -166,7 +153,7 @@ fn add_draw(cook: Cook, edit tx: Tx, new: NewDraw) -> Created<Draw> {
     returning id
     """))
   add_shares(edit tx, cook, id, receipt.id, held)
-  Created(load(edit tx, id))
+  Created(load_view(edit tx, id))
 }
 
 fn find_batches(edit tx: Tx, ids: BatchIds) -> List<Batch> {
@@ -213,18 +200,19 @@ fn needs(edit tx: Tx, sharing: [Batch], ingredient_id: Int) -> List<Int> {
 
 // ## Returning
 
-fn add_return(cook: Cook, edit tx: Tx, id: Int, new: Return) -> Created<Draw> {
+fn add_return(cook: Cook, edit tx: Tx, id: Int, new: Return) -> Created<DrawView> {
   receipt_rows = access.receipts_to_draw_on(cook)
   (receipt, draw) = lock_standing(edit tx, receipt_rows, id)
+  held = load_shares(edit tx, id)
   error.check(
-    new.batch_id is none or draw.shares.any(share => new.batch_id == share.batch_id),
+    new.batch_id is none or held.any(share => new.batch_id == share.batch_id),
     "That batch has no share in this draw.",
   )
 
-  left = with_return(draw.shares, new) else fail conflict(:more_than_drawn)
+  left = with_return(held, new) else fail conflict(:more_than_drawn)
   trimmed = with_trimmings(left, draw.trimmed_kg)
     else fail error.conflict("That would leave less than was trimmed.", code: "already_trimmed")
-  draw.save_shares(edit tx, cook, trimmed)
+  save_shares(edit tx, cook, id, held, trimmed)
 
   lot = receipt.lot.after_return(new.kg) else panic("a receipt's used weight includes this draw's")
   receipt.save_lot(edit tx, receipt_rows, lot)
@@ -233,31 +221,32 @@ fn add_return(cook: Cook, edit tx: Tx, id: Int, new: Return) -> Created<Draw> {
     values ({id}, {new.batch_id}, {new.kg}, {cook.account_id})
     """)
 
-  Created(load(edit tx, id))
+  Created(load_view(edit tx, id))
 }
 
 // ## Weighing
 
 data Weighing is Json { kg: Weight }
 
-fn weigh_trimmings(cook: Cook, edit tx: Tx, id: Int, weighing: Weighing) -> Draw {
+fn weigh_trimmings(cook: Cook, edit tx: Tx, id: Int, weighing: Weighing) -> DrawView {
   set_trimmings(edit tx, cook, id, weighing.kg)
 }
 
-fn withdraw_weighing(cook: Cook, edit tx: Tx, id: Int, _: NoBody) -> Draw {
+fn withdraw_weighing(cook: Cook, edit tx: Tx, id: Int, _: NoBody) -> DrawView {
   set_trimmings(edit tx, cook, id, none)
 }
 
 // This leaves the delivery's books alone, but needs its lock to take turns with returns.
-fn set_trimmings(edit tx: Tx, cook: Cook, id: Int, kg: Weight?) -> Draw {
+fn set_trimmings(edit tx: Tx, cook: Cook, id: Int, kg: Weight?) -> DrawView {
   (_, draw) = lock_standing(edit tx, access.receipts_to_draw_on(cook), id)
-  trimmed = with_trimmings(draw.shares, kg) else fail more_than_kept()
-  draw.save_shares(edit tx, cook, trimmed)
+  held = load_shares(edit tx, id)
+  trimmed = with_trimmings(held, kg) else fail more_than_kept()
+  save_shares(edit tx, cook, id, held, trimmed)
   tx.must_change("""
     update {access.draws_to_write(cook)} set trimmed_kg = {kg}, weighed_by = {cook.account_id}
     where id = {id}
     """)
-  Draw { ..draw, trimmed_kg: kg, shares: trimmed }
+  Draw { ..draw, trimmed_kg: kg }.view(trimmed)
 }
 
 fn more_than_kept() -> error.Error {
@@ -268,7 +257,7 @@ fn more_than_kept() -> error.Error {
 
 data DrawCorrection is Json { kg: PositiveWeight, batch_ids: BatchIds }
 
-fn correct_draw(cook: Cook, edit tx: Tx, id: Int, right: DrawCorrection) -> Draw {
+fn correct_draw(cook: Cook, edit tx: Tx, id: Int, right: DrawCorrection) -> DrawView {
   receipt_rows = access.receipts_to_draw_on(cook)
   (receipt, draw) = lock_standing(edit tx, receipt_rows, id)
   sharing = find_batches(edit tx, right.batch_ids)
@@ -291,14 +280,15 @@ fn correct_draw(cook: Cook, edit tx: Tx, id: Int, right: DrawCorrection) -> Draw
     """)
   tx.execute("delete from {access.shares_to_write(cook)} where draw_id = {id}")
   add_shares(edit tx, cook, id, receipt.id, trimmed)
-  Draw { ..draw, kg: right.kg, shares: trimmed }
+  Draw { ..draw, kg: right.kg }.view(trimmed)
 }
 
 // ## Cancelling
 
-fn cancel_draw(cook: Cook, edit tx: Tx, id: Int, _: NoBody) -> Draw {
+fn cancel_draw(cook: Cook, edit tx: Tx, id: Int, _: NoBody) -> DrawView {
   receipt_rows = access.receipts_to_draw_on(cook)
   (receipt, draw) = lock_standing(edit tx, receipt_rows, id)
+  held = load_shares(edit tx, id)
   lot = receipt.lot.after_cancel(id, load_moves(edit tx, receipt.id)) else fail error.conflict(
     "That would leave less than nothing on the shelf.",
     code: "not_on_shelf",
@@ -309,5 +299,5 @@ fn cancel_draw(cook: Cook, edit tx: Tx, id: Int, _: NoBody) -> Draw {
     update {access.draws_to_write(cook)} set cancelled = true, cancelled_by = {cook.account_id}
     where id = {id}
     """)
-  Draw { ..draw, cancelled: true }
+  Draw { ..draw, cancelled: true }.view(held)
 }

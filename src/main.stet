@@ -18,6 +18,7 @@ import ./draws
 import ./inputs
 import ./receipts
 import ./recipes
+import ./settings as factory_settings
 import ./suppliers
 import ./tracing
 
@@ -31,6 +32,7 @@ fn add_routes(edit router: http.Router<Text>) {
   tracing.add_routes(edit router)
   costs.add_routes(edit router)
   suppliers.add_routes(edit router)
+  factory_settings.add_routes(edit router)
   router.health("/healthz", () => true)
 }
 

@@ -3,35 +3,16 @@ import json { Json }
 import sql { Row }
 import server/db { Tx }
 import server/http
-import server/row
 import server/verbs { Verbs }
-import ./access { Buyer, Controller }
+import ./access { Buyer }
 import ./amounts { Kg, Percent, Rate, Usd }
 import ./bargains { Benchmark, FineUsd, Tally }
 import ./batches
 import ./draw_shares { kept_kg }
+import ./settings
 
 pub fn add_routes(edit router: http.Router<Text>) {
   router.query("GET /supplier-yields", show_yields)
-  router.query("GET /settings", show_settings)
-  router.change("PUT /settings", change_settings)
-}
-
-// ## The required number of batches
-
-type BatchCount = Int where it >= 1
-data Settings is Json, Row { required_batches: BatchCount }
-
-fn load_settings(edit tx: Tx) -> Settings {
-  row.required(tx.one<Settings>("select * from {access.settings()}"))
-}
-
-fn show_settings(_: Buyer, edit tx: Tx) -> Settings { load_settings(edit tx) }
-
-fn change_settings(controller: Controller, edit tx: Tx, new: Settings) -> Settings {
-  stored = access.settings_to_write(controller)
-  tx.must_change("update {stored} set required_batches = {new.required_batches}")
-  new
 }
 
 // ## Adding up
@@ -170,7 +151,7 @@ fn show_yields(_: Buyer, edit tx: Tx, filter: batches.Filter) -> Report {
     }
   }
 
-  required_batches = load_settings(edit tx).required_batches
+  required_batches = settings.load(edit tx).required_batches
   by_tubs = judge(supplies(edit tx, filter), required_batches)
   by_trimmings = judge(weighed_supplies(edit tx, filter), required_batches)
   Report { required_batches, items: combine(by_tubs, by_trimmings, required_batches) }

@@ -1,102 +1,17 @@
 // What each supplier's goods really cost per tub.
 import json { Json }
-import sql { Row }
 import server/db { Tx }
 import server/http
 import server/verbs { Verbs }
 import ./access { Buyer }
 import ./amounts { Kg, Percent, Rate, Usd }
-import ./bargains { Benchmark, FineUsd, Tally }
+import ./bargains { Benchmark, FineUsd }
 import ./batches
-import ./draw_shares { kept_kg }
 import ./settings
+import ./supplier_totals { Evidence, Supply }
 
 pub fn add_routes(edit router: http.Router<Text>) {
   router.query("GET /supplier-yields", show_yields)
-}
-
-// ## Adding up
-
-data Supply is Row {
-  ingredient_id: Int,
-  used_kg: Kg,
-  // In ten-thousandths. A recipe with a gram for a million tubs can take this past an Int.
-  tub_parts: i128,
-  cost_per_tub: Rate?,
-  tally: Tally,
-}
-
-// Only what finished batches kept counts, and only of ingredients that their recipes have. Where
-// a batch mixed suppliers, they share its tubs by weight. Storeroom loss isn't held against them.
-//
-// The price is rounded twice, so that the divisions' own error can't send equal prices that end in
-// a half different ways.
-fn supplies(edit tx: Tx, filter: batches.Filter) -> List<Supply> {
-  tx.all<Supply>("""
-    select kept.ingredient_id, kept.supplier_id, count(*) as batches, sum(kept.kg) as used_kg,
-      round(sum(kept.cost), 4) as cost,
-      round(round(sum(kept.cost) / sum(kept.kg), 10), 4) as price_per_kg,
-      round(sum(kept.tubs) * 10000)::text as tub_parts,
-      case when round(sum(kept.tubs), 4) > 0 then round(sum(kept.cost) / sum(kept.tubs), 4) end
-        as cost_per_tub,
-      round(sum(kept.tubs * recipe_line.kg / recipe.tubs), 6) as allowed_kg,
-      round(sum(kept.kg * recipe_line.price_per_kg) / sum(kept.kg), 4) as standard_price,
-      round(sum(kept.tubs * recipe_line.kg * recipe_line.price_per_kg / recipe.tubs), 4)
-        as standard_cost
-    from (
-      select made.recipe_id, receipt.ingredient_id, receipt.supplier_id,
-        sum({kept_kg}) as kg,
-        sum({kept_kg} * receipt.cost / receipt.kg) as cost,
-        made.tubs * sum({kept_kg})
-          / sum(sum({kept_kg})) over (partition by made.id, receipt.ingredient_id)
-          as tubs
-      from {filter.batches()} made
-        join {access.shares()} on share.batch_id = made.id
-        join {access.receipts()} on receipt.id = share.receipt_id
-      where made.tubs is not null and drawn_kg > returned_kg
-      group by made.id, made.tubs, made.recipe_id, receipt.ingredient_id, receipt.supplier_id
-    ) kept
-      join {access.recipes()} on recipe.id = kept.recipe_id
-      join {access.recipe_lines()}
-        on recipe_line.recipe_id = recipe.id and recipe_line.ingredient_id = kept.ingredient_id
-    group by kept.ingredient_id, kept.supplier_id
-    order by kept.ingredient_id, kept.supplier_id
-    """)
-}
-
-// The same goods, but only from draws that were weighed. Their tubs are those that their good
-// weight is enough for, so nothing else in the batch matters, and its count only says that it's
-// finished.
-fn weighed_supplies(edit tx: Tx, filter: batches.Filter) -> List<Supply> {
-  tx.all<Supply>("""
-    select ingredient_id, supplier_id, count(distinct batch_id) as batches, sum(kg) as used_kg,
-      round(sum(cost), 4) as cost,
-      round(round(sum(cost) / sum(kg), 10), 4) as price_per_kg,
-      round(sum(tubs) * 10000)::text as tub_parts,
-      case when round(sum(tubs), 4) > 0 then round(round(sum(cost) / sum(tubs), 10), 4) end
-        as cost_per_tub,
-      round(sum(good_kg), 6) as allowed_kg,
-      round(sum(kg * recipe_price) / sum(kg), 4) as standard_price,
-      round(sum(good_kg * recipe_price), 4) as standard_cost
-    from (
-      select share.batch_id, receipt.ingredient_id, receipt.supplier_id,
-        recipe_line.price_per_kg as recipe_price,
-        {kept_kg} as kg,
-        {kept_kg} * receipt.cost / receipt.kg as cost,
-        ({kept_kg} - trimmed_kg) * 100 / (100 - trim_percent) as good_kg,
-        ({kept_kg} - trimmed_kg) * 100 * recipe.tubs
-          / ((100 - trim_percent) * recipe_line.kg) as tubs
-      from {filter.batches()} made
-        join {access.shares()} on share.batch_id = made.id
-        join {access.receipts()} on receipt.id = share.receipt_id
-        join {access.recipes()} on recipe.id = made.recipe_id
-        join {access.recipe_lines()}
-          on recipe_line.recipe_id = recipe.id and recipe_line.ingredient_id = receipt.ingredient_id
-      where made.tubs is not null and drawn_kg > returned_kg and trimmed_kg is not null
-    ) weighed
-    group by ingredient_id, supplier_id
-    order by ingredient_id, supplier_id
-    """)
 }
 
 // ## The report
@@ -129,8 +44,6 @@ data Weighed {
 
 Weighed is Json { writes_null = true }
 
-type Evidence = tubs | trimmings
-
 // What the same tubs would have cost from another supplier, or with no id, by the recipes.
 data Alternative { supplier_id: Int?, price_per_kg: Rate, cost_per_tub: Rate?, saving: Usd }
 Alternative is Json { writes_null = true }
@@ -152,8 +65,8 @@ fn show_yields(_: Buyer, edit tx: Tx, filter: batches.Filter) -> Report {
   }
 
   required_batches = settings.load(edit tx).required_batches
-  by_tubs = judge(supplies(edit tx, filter), required_batches)
-  by_trimmings = judge(weighed_supplies(edit tx, filter), required_batches)
+  by_tubs = judge(supplier_totals.add_up(edit tx, filter, :tubs), required_batches)
+  by_trimmings = judge(supplier_totals.add_up(edit tx, filter, :trimmings), required_batches)
   Report { required_batches, items: combine(by_tubs, by_trimmings, required_batches) }
 }
 
@@ -240,7 +153,7 @@ fn judge(all: [Supply], required_batches: Int) -> List<SupplyView> {
   by_ingredient = all.group_by(supply => supply.ingredient_id)
   all.map(supply => {
     tallies = by_ingredient[supply.ingredient_id].map(other => other.tally)
-    supply.view(bargains.flag(supply.tally, tallies, required_batches))
+    view(supply, bargains.flag(supply.tally, tallies, required_batches))
   })
 }
 
@@ -259,32 +172,35 @@ spec fn shows(item: SupplyView, supply: Supply, verdict: Benchmark?) -> Bool {
     }
 }
 
-fn Supply.view(self, better: Benchmark?) -> SupplyView {
-  claim shows(result, self, better)
+fn view(supply: Supply, better: Benchmark?) -> SupplyView {
+  claim shows(result, supply, better)
 
-  performance = @tally.performance
+  performance = supply.tally.performance
 
   // These are milligrams and grams, so a thousand to one is 100%.
-  yield_percent = Percent.from_ratio(performance.allowed_kg.units, @used_kg.units * 10, :half_up)
-    else panic("some weight was used")
+  yield_percent = Percent.from_ratio(
+    performance.allowed_kg.units,
+    supply.used_kg.units * 10,
+    :half_up,
+  ) else panic("some weight was used")
 
   SupplyView {
-    ingredient_id: @ingredient_id,
-    supplier_id: @tally.supplier_id,
-    batches: @tally.batches,
-    used_kg: @used_kg,
+    ingredient_id: supply.ingredient_id,
+    supplier_id: supply.tally.supplier_id,
+    batches: supply.tally.batches,
+    used_kg: supply.used_kg,
     price_per_kg: performance.price_per_kg,
     yield_percent,
-    cost_per_tub: @cost_per_tub,
+    cost_per_tub: supply.cost_per_tub,
     flagged: better is not none,
-    beaten_by: better.map(benchmark => @alternative(benchmark)),
+    beaten_by: better.map(benchmark => alternative(supply, benchmark)),
   }
 }
 
-fn Supply.alternative(self, better: Benchmark) -> Alternative {
-  own = @tally.performance
+fn alternative(supply: Supply, better: Benchmark) -> Alternative {
+  own = supply.tally.performance
   (supplier_id, price_per_kg, cost): (Int?, Rate, FineUsd) = match better {
-    :recipes => (none, @tally.standard_price, @tally.standard_cost)
+    :recipes => (none, supply.tally.standard_price, supply.tally.standard_cost)
     :rival(rival) =>
       (rival.supplier_id, rival.performance.price_per_kg, own.cost_from(rival.performance))
   }
@@ -292,13 +208,7 @@ fn Supply.alternative(self, better: Benchmark) -> Alternative {
   Alternative {
     supplier_id,
     price_per_kg,
-    cost_per_tub: @per_tub(cost),
+    cost_per_tub: supply.per_tub(cost),
     saving: own.saving_at(cost),
   }
-}
-
-// None if no tubs were made.
-fn Supply.per_tub(self, cost: FineUsd) -> Rate? {
-  units = try (i128(cost.units) * 10_000).div_round(@tub_parts, :half_up)
-  Rate.units(Int(units))
 }

@@ -31,17 +31,22 @@ test "a cheap supplier with a poor yield is flagged at its third batch" {
     for _ in 0..2 { _ = plant.draw(cheap, 50, [unfinished]) }
     _ = plant.put_back(plant.draw(cheap, 100, [unused]).int_at("id"), 100)
     plant.pack(unused, 100)
-    expect plant.yields().map(each => (each.batches, each.flagged)) == [(3, false), (2, false)]
+    expect plant.yields().map(each => (each.overall.value.batches, each.flagged))
+      == [(3, false), (2, false)]
 
     plant.pack(unfinished, 100)
     expect plant.yields()[1] == SupplyView {
       ingredient_id: carrot,
       supplier_id: bargain_veg,
-      batches: 3,
-      used_kg: 300,
-      price_per_kg: 0.9,
-      yield_percent: 80,
-      cost_per_tub: 0.9,
+      overall: Flat(Yield {
+        batches: 3,
+        used_kg: 300,
+        price_per_kg: 0.9,
+        yield_percent: 80,
+        cost_per_tub: 0.9,
+      }),
+      weighed: none,
+      judged_on: :tubs,
       flagged: true,
       beaten_by: Alternative {
         supplier_id: dale_farm,
@@ -82,7 +87,7 @@ test "a supplier isn't blamed for a soup that takes more, or for the storeroom" 
     }
 
     _ = plant.count(cheap, 0)
-    expect plant.yields().map(each => (each.yield_percent, each.flagged))
+    expect plant.yields().map(each => (each.overall.value.yield_percent, each.flagged))
       == [(100, false), (100, false)]
   })
 }
@@ -95,7 +100,8 @@ test "suppliers in one batch share its tubs by weight" {
     _ = plant.draw(plant.receive(carrot, 25, 20, bargain_veg), 25, [batch])
     _ = plant.draw(plant.receive(parsnip, 5, 5), 5, [batch])
     plant.pack(batch, 100)
-    expect plant.yields().map(each => (each.yield_percent, each.cost_per_tub))
+    expect plant.yields()
+        .map(each => (each.overall.value.yield_percent, each.overall.value.cost_per_tub))
       == [(80, 1), (80, 0.8)]
   })
 }
@@ -130,7 +136,7 @@ test "a tie with a rival in cost per tub isn't flagged, but one gram more is" {
     (good, cheap) = (plant.receive(carrot, 300, 200), plant.receive(carrot, 600, 200, bargain_veg))
     plant.make(good, 80, 100)
     plant.make(cheap, 80, 50)
-    expect plant.yields().map(each => (each.cost_per_tub, each.flagged))
+    expect plant.yields().map(each => (each.overall.value.cost_per_tub, each.flagged))
       == [(0.5333, false), (0.5333, false)]
 
     _ = plant.draw(cheap, 0.001, [2])
@@ -165,7 +171,7 @@ test "a tie in price isn't flagged, even halfway between two figures" {
     thirds = plant.receive(carrot, 300, 100, bargain_veg)
     for _ in 0..3 { plant.make(thirds, 100, 10) }
     plant.make(plant.receive(carrot, 100, 100.02, bargain_veg), 100, 10)
-    expect plant.yields().map(each => (each.price_per_kg, each.flagged))
+    expect plant.yields().map(each => (each.overall.value.price_per_kg, each.flagged))
       == [(0.5001, false), (0.5001, false)]
 
     _ = plant.buyer.put("/receipts/3", factory.delivery(carrot, 100, 100.01, bargain_veg))
@@ -178,7 +184,7 @@ test "the cost per tub is exact for a supplier that made only part of a tub" {
     plant = open_factory()
     plant.make(plant.receive(carrot, 17, 47.6), 17, 1)
     _ = plant.draw(plant.receive(carrot, 9, 9, bargain_veg), 2.379, [1])
-    expect plant.yields().map(each => each.cost_per_tub) == [54.2612, 19.379]
+    expect plant.yields().map(each => each.overall.value.cost_per_tub) == [54.2612, 19.379]
   })
 }
 
@@ -206,7 +212,8 @@ test "two cheap suppliers with the same poor yield are both flagged" {
     ]
 
     expect plant.cancel(1).status() == 200
-    expect plant.yields().map(each => (each.batches, each.flagged)) == [(2, false), (3, true)]
+    expect plant.yields().map(each => (each.overall.value.batches, each.flagged))
+      == [(2, false), (3, true)]
   })
 }
 
@@ -291,17 +298,11 @@ test "a good dairy is cleared of the carrots' poor yield at the third batch that
     expect plant.yields()[0].beaten_by
       == Alternative { supplier_id: none, price_per_kg: 1, cost_per_tub: 0.8, saving: 24 }
     expect plant.yields().map(each => each.weighed) == [
-      Weighed { batches: 3, used_kg: 240, price_per_kg: 0.9, yield_percent: 80, cost_per_tub: 0.9 },
-      Weighed {
-        batches: 3,
-        used_kg: 60,
-        price_per_kg: 3.8,
-        yield_percent: 100,
-        cost_per_tub: 0.76,
-      },
+      Yield { batches: 3, used_kg: 240, price_per_kg: 0.9, yield_percent: 80, cost_per_tub: 0.9 },
+      Yield { batches: 3, used_kg: 60, price_per_kg: 3.8, yield_percent: 100, cost_per_tub: 0.76 },
     ]
 
-    expect plant.yields().map(each => each.yield_percent) == [84, 84]
+    expect plant.yields().map(each => each.overall.value.yield_percent) == [84, 84]
   })
 }
 
@@ -416,7 +417,7 @@ test "a cost per tub that ends in a half can round down, unless it's of weighed 
     plant.weigh_each([1, 2, 3, 4], 0)
 
     shown = plant.yields()[0]
-    expect (shown.cost_per_tub, shown.weighed?.cost_per_tub) == (0.5, 0.5001)
+    expect (shown.overall.value.cost_per_tub, shown.weighed?.cost_per_tub) == (0.5, 0.5001)
   })
 }
 
@@ -434,13 +435,8 @@ test "goods that were all thrown away have no cost per tub, and are flagged" {
   with_poor_carrots(plant => {
     plant.weigh_each(carrot_draws, 80)
     shown = plant.yields()[0]
-    expect shown.weighed == Weighed {
-      batches: 3,
-      used_kg: 240,
-      price_per_kg: 0.9,
-      yield_percent: 0,
-      cost_per_tub: none,
-    }
+    expect shown.weighed
+      == Yield { batches: 3, used_kg: 240, price_per_kg: 0.9, yield_percent: 0, cost_per_tub: none }
 
     expect shown.beaten_by
       == Alternative { supplier_id: none, price_per_kg: 1, cost_per_tub: none, saving: 216 }

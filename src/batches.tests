@@ -1,6 +1,7 @@
 import keys { KeyChecks }
 import server/scenarios
 import ./factory { add_recipe, carrot, carrot_soup, open_factory, test_keys, with_server }
+import ./replies { is_conflict }
 
 with scenarios
 with Keys, KeyChecks = test_keys()
@@ -28,7 +29,7 @@ test "no batch is started without a recipe" {
   with_server(() => {
     cook = open_factory().cook
     early = cook.post("/batches", `{"soup_id":1,"made_on":"2026-12-31","planned_tubs":100}`)
-    expect early.status() == 409 and early.text_at("code") == "no_recipe"
+    expect is_conflict(early, "no_recipe")
     expect cook.post("/batches", `{"soup_id":9,"made_on":"2027-03-01","planned_tubs":1}`).status()
       == 400
 

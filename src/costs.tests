@@ -5,13 +5,14 @@ import ./factory {
   Factory, add_named, add_recipe, allow_trimming, carrot, carrot_soup, controller, cream, dale_farm,
   delivery, open_factory, parsnip, test_keys, with_server,
 }
+import ./replies { is_conflict, kg_at, usd_at, value_at }
 
 with scenarios
 with Keys, KeyChecks = test_keys()
 
+// A Breakdown is only read if its causes add up.
 fn cost_of(batch: Int, path: Str = "cost") -> Breakdown {
-  json.try_decode<Breakdown>(controller().get("/batches/{batch}/cost").json_at(path))
-    else panic("the causes add up, or it wouldn't decode")
+  value_at<Breakdown>(controller().get("/batches/{batch}/cost"), path)
 }
 
 fn Breakdown.causes(self) -> (Usd, Usd, Usd, Usd) {
@@ -26,7 +27,7 @@ test "an overrun is split into its four causes" {
     _ = plant.draw(carrots, 75, [batch])
     _ = plant.put_back(plant.draw(creams, 30, [batch]).int_at("id"), 5)
     _ = plant.count(carrots, 0)
-    expect controller().get("/batches/{batch}/cost").text_at("code") == "not_counted"
+    expect is_conflict(controller().get("/batches/{batch}/cost"), "not_counted")
     plant.pack(batch, 90)
 
     // Carrots were 10 cents dearer, 5 kg of them gave way to cream at $3 more, 10 tubs at $1.60
@@ -127,7 +128,7 @@ test "a batch that's counted before its draws shows as a saving, and can't be un
     batch = plant.start_batch()
     plant.pack(batch, 100)
     expect (cost_of(batch).actual, cost_of(batch).yield) == (0, -100)
-    expect controller().get("/costs/total").json_at("cost.yield") == "-100.00"
+    expect usd_at(controller().get("/costs/total"), "cost.yield") == -100
     expect plant.packer.put("/batches/{batch}/tubs", `{"tubs":null}`).status() == 400
 
     _ = plant.draw(plant.receive(carrot, 100, 100), 100, [batch])
@@ -154,9 +155,7 @@ fn with_batch(carrot_kg: Int, tubs: Int, scene: fn(Factory)) {
 fn Breakdown.moved_by_weighing(self) -> (Usd, Usd, Usd) { (@proportions, @yield, @yield_from_trim) }
 
 fn used_and_good(batch: Int, row: Int) -> (Kg, Kg) {
-  shown = json.decode<IngredientCost>(
-    controller().get("/batches/{batch}/cost").json_at("ingredients.{row}")
-  )
+  shown = value_at<IngredientCost>(controller().get("/batches/{batch}/cost"), "ingredients.{row}")
   (shown.used_kg, shown.good_kg)
 }
 
@@ -212,7 +211,7 @@ test "trimming an ingredient that the recipe lacks only lightens the batch" {
 
     _ = plant.cancel(draw)
     expect cost_of(1).causes() == (0, 0, 0, 0)
-    expect plant.cook.get("/draws/{draw}").json_at("trimmed_kg") == "5.000"
+    expect kg_at(plant.cook.get("/draws/{draw}"), "trimmed_kg") == 5
   })
 }
 
@@ -251,7 +250,7 @@ fn size_of(reply: Reply) -> (Int, Int) { (reply.int_at("batches"), reply.int_at(
 
 // In the order that they're shown.
 fn figures(reply: Reply, path: Str) -> List<Usd> {
-  cost = json.decode<Breakdown>(reply.json_at(path))
+  cost = value_at<Breakdown>(reply, path)
   [
     cost.expected,
     cost.actual,
@@ -266,7 +265,7 @@ fn figures(reply: Reply, path: Str) -> List<Usd> {
 
 // Each row's id, used and good weights, difference and storeroom loss.
 fn rows_of(reply: Reply) -> List<(Int, Kg, Kg, Usd, Usd)> {
-  json.decode<List<IngredientCost>>(reply.json_at("ingredients")).map(row => {
+  value_at<List<IngredientCost>>(reply, "ingredients").map(row => {
     (row.ingredient_id, row.used_kg, row.good_kg, row.cost.difference, row.cost.storeroom_loss)
   })
 }
@@ -349,14 +348,14 @@ test "a total's cost has no loss that no batch bears, and nothing of a cancelled
     expect rows_of(before) == [(carrot, 80, 80, 20, 20), (cream, 20, 20, 0, 0)]
 
     draw = plant.draw(plant.receive(parsnip, 10, 20), 10, [batch]).int_at("id")
-    expect total().json_at("cost.actual") == "200.00"
+    expect usd_at(total(), "cost.actual") == 200
     expect rows_of(total()) == rows_of(before) + [(parsnip, 10, 10, 20, 0)]
     _ = plant.cancel(draw)
     expect total().body == before.body
   })
 }
 
-fn loss_not_charged(query: Str = "") -> Text { total(query).json_at("loss_not_charged") }
+fn loss_not_charged(query: Str = "") -> Usd? { value_at<Usd?>(total(query), "loss_not_charged") }
 
 test "a total shows the loss that no batch bears, of the deliveries received in its days" {
   with_server(() => {
@@ -372,17 +371,17 @@ test "a total shows the loss that no batch bears, of the deliveries received in 
     _ = plant.count(1, 0)
     _ = plant.count(2, 70)
 
-    expect loss_not_charged() == "110.00"
-    expect total().json_at("cost.actual") == "20.00"
-    expect total().json_at("cost.storeroom_loss") == "0.00"
+    expect loss_not_charged() == 110
+    expect usd_at(total(), "cost.actual") == 20
+    expect usd_at(total(), "cost.storeroom_loss") == 0
     expect total("?to=2027-01-04").int_at("batches") == 0
-    expect loss_not_charged("?to=2027-01-04") == "80.00"
-    expect loss_not_charged("?from=2027-02-01") == "30.00"
-    expect loss_not_charged("?from=2027-02-02") == "0.00"
-    expect loss_not_charged("?soup_id={carrot_soup}") == "null"
+    expect loss_not_charged("?to=2027-01-04") == 80
+    expect loss_not_charged("?from=2027-02-01") == 30
+    expect loss_not_charged("?from=2027-02-02") == 0
+    expect loss_not_charged("?soup_id={carrot_soup}") is none
 
     _ = plant.draw(2, 70, [plant.start_batch()])
-    expect loss_not_charged() == "80.00"
+    expect loss_not_charged() == 80
   })
 }
 
@@ -393,12 +392,12 @@ test "the loss that an unfinished batch bears is in no total until it's finished
     (carrots, batch) = (plant.receive(carrot, 100, 100), plant.start_batch())
     _ = plant.draw(carrots, 40, [batch])
     _ = plant.count(carrots, 40)
-    expect total().int_at("batches") == 0 and total().json_at("cost.storeroom_loss") == "0.00"
-    expect loss_not_charged() == "10.00"
+    expect total().int_at("batches") == 0 and usd_at(total(), "cost.storeroom_loss") == 0
+    expect loss_not_charged() == 10
 
     plant.pack(batch, 100)
-    expect total().int_at("batches") == 1 and total().json_at("cost.storeroom_loss") == "10.00"
-    expect loss_not_charged() == "10.00"
+    expect total().int_at("batches") == 1 and usd_at(total(), "cost.storeroom_loss") == 10
+    expect loss_not_charged() == 10
   })
 }
 

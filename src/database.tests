@@ -4,9 +4,10 @@ import sql
 import server/db { Schema }
 import server/scenarios { Reply, anonymous, becomes_true, start }
 import server/test_db
+import ./amounts { Kg, Percent, Usd }
 import ./factory { Factory, carrot, controller, delivery, hire_crew, test_keys }
 import ./main as server
-import ./amounts { Kg }
+import ./replies { float_at, is_conflict, kg_at, usd_at, value_at }
 
 with scenarios
 with Keys, KeyChecks = test_keys()
@@ -20,18 +21,18 @@ const before_found: Sql = """
   insert into stock_count (receipt_id, kg, recorded_by) values (2, 100, 1), (3, 80, 1), (3, 70, 1)
   """
 
-fn shelves() -> List<Text> {
-  [1, 2, 3].map(id => controller().get("/receipts/{id}").json_at("on_shelf_kg"))
+fn shelves() -> List<Kg> {
+  [1, 2, 3].map(id => kg_at(controller().get("/receipts/{id}"), "on_shelf_kg"))
 }
 
 test "counts from before `found` was stored stand too" {
   test_db.run(server.main, Migrations.steps[..17], inserts: [before_found], () => {
-    expect shelves() == ["100.000", "100.000", "70.000"]
+    expect shelves() == [100, 100, 70]
     for id in 1..=3 {
       expect controller().put("/receipts/{id}", delivery(1, 110, 100, 1)).status() == 200
     }
 
-    expect shelves() == ["110.000", "100.000", "70.000"]
+    expect shelves() == [110, 100, 70]
   })
 }
 
@@ -100,46 +101,49 @@ test "older draws, returns and counts are put in order, before any new one" {
   })
 }
 
-fn figures() -> List<Text> {
+// What's used, lost and on the shelf of delivery 1, and then what batches 1 and 2 cost.
+fn weights_and_costs() -> (List<Kg>, List<Usd>) {
   shown = controller().get("/receipts/1")
-  ["used_kg", "lost_kg", "on_shelf_kg"].map(name => shown.json_at(name))
-    + [1, 2].map(id => controller().get("/batches/{id}/cost").json_at("cost.actual"))
+  (
+    ["used_kg", "lost_kg", "on_shelf_kg"].map(name => kg_at(shown, name)),
+    [1, 2].map(id => usd_at(controller().get("/batches/{id}/cost"), "cost.actual")),
+  )
 }
 
 test "a forgotten draw goes before a count that's older than the places" {
   with_old_draws(() => {
-    expect figures() == ["55.000", "20.000", "25.000", "37.50", "31.25"]
+    expect weights_and_costs() == ([55, 20, 25], [37.5, 31.25])
     late = `{"receipt_id":1,"kg":20,"batch_ids":[1],"before_count":true}`
     expect controller().post("/draws", late).status() == 201
 
     // 80 kg have been out at once, so 5 kg of this loss were returned.
     expect controller().post("/receipts/1/counts", `{"kg":0}`).status() == 201
-    expect figures() == ["75.000", "25.000", "0.000", "63.33", "31.67"]
+    expect weights_and_costs() == ([75, 25, 0], [63.33, 31.67])
   })
 }
 
 test "draws that are older than the places can be cancelled, on either side of the count" {
   with_old_draws(() => {
     expect controller().post("/draws/2/cancel", "").status() == 200
-    expect figures() == ["40.000", "20.000", "40.000", "37.50", "12.50"]
+    expect weights_and_costs() == ([40, 20, 40], [37.5, 12.5])
     expect controller().post("/draws/1/cancel", "").status() == 200
-    expect figures() == ["10.000", "50.000", "40.000", "0.00", "20.00"]
+    expect weights_and_costs() == ([10, 50, 40], [0, 20])
   })
 }
 
 test "draws and recipes from before trimmings are unweighed and untrimmed, and can be weighed" {
   with_old_draws(() => {
-    expect controller().get("/recipes/1").json_at("lines.0.trim_percent") == "0.0"
+    expect value_at<Percent>(controller().get("/recipes/1"), "lines.0.trim_percent") == 0
     shown = controller().get("/draws/1")
     expect shown.json_at("trimmed_kg") == "null" and shown.json_at("shares.0.trimmed_kg") == "null"
-    expect controller().get("/batches/1/cost").json_at("ingredients.0.good_kg") == "30.000"
+    expect kg_at(controller().get("/batches/1/cost"), "ingredients.0.good_kg") == 30
     expect controller().get("/supplier-yields").json_at("items.0.weighed") == "null"
 
-    before = figures()
+    before = weights_and_costs()
     expect controller().put("/draws/1/trimmings", `{"kg":30.001}`).status() == 409
     expect controller().put("/draws/1/trimmings", `{"kg":12}`).status() == 200
-    expect controller().get("/batches/1/cost").json_at("cost.yield_from_trim") == "12.00"
-    expect figures() == before
+    expect usd_at(controller().get("/batches/1/cost"), "cost.yield_from_trim") == 12
+    expect weights_and_costs() == before
   })
 }
 
@@ -155,14 +159,14 @@ const wrong_books: Sql = """
 test "books that an earlier build got wrong are mended from where they stand" {
   inserts = [two_batches, before_places, wrong_books]
   test_db.run(server.main, Migrations.steps[..20], inserts: inserts, () => {
-    expect figures() == ["55.000", "10.000", "35.000", "33.33", "27.78"]
+    expect weights_and_costs() == ([55, 10, 35], [33.33, 27.78])
     expect controller().post("/draws/3/cancel", "").status() == 200
-    expect figures() == ["45.000", "10.000", "45.000", "33.33", "16.67"]
+    expect weights_and_costs() == ([45, 10, 45], [33.33, 16.67])
     expect test_db.rows("select most_used from receipt") == [["55.000"]]
 
     late = `{"receipt_id":1,"kg":10,"batch_ids":[1],"before_count":true}`
     expect controller().post("/draws", late).status() == 201
-    expect figures() == ["55.000", "0.000", "45.000", "40.00", "15.00"]
+    expect weights_and_costs() == ([55, 0, 45], [40, 15])
   })
 }
 
@@ -203,25 +207,25 @@ fn with_early_books(books: Sql, scene: fn()) {
 test "an old draw is cancelled and entered again, and the shelf keeps what was counted" {
   with_early_books(lightened_after_count, () => {
     plant = hire_crew()
-    expect figures() == ["30.000", "0.000", "50.000", "30.00", "0.00"]
+    expect weights_and_costs() == ([30, 0, 50], [30, 0])
     expect plant.cancel(1).status() == 200
-    expect figures() == ["0.000", "30.000", "50.000", "0.00", "0.00"]
+    expect weights_and_costs() == ([0, 30, 50], [0, 0])
     expect plant.draw_late(1, 30, [1]).status() == 201
-    expect figures() == ["30.000", "0.000", "50.000", "30.00", "0.00"]
+    expect weights_and_costs() == ([30, 0, 50], [30, 0])
   })
 }
 
 test "an old draw is corrected, and the shelf keeps what was counted" {
   with_early_books(lightened_after_count, () => {
     expect hire_crew().correct_draw(1, 30, [2]).status() == 200
-    expect figures() == ["10.000", "0.000", "70.000", "0.00", "10.00"]
+    expect weights_and_costs() == ([10, 0, 70], [0, 10])
   })
 }
 
 test "an old draw can be cancelled, though it held more at the count than its delivery now weighs" {
   with_early_books(far_lighter_after_count, () => {
     expect hire_crew().cancel(1).status() == 200
-    expect figures() == ["0.000", "10.000", "0.000", "0.00", "0.00"]
+    expect weights_and_costs() == ([0, 10, 0], [0, 0])
   })
 }
 
@@ -233,11 +237,11 @@ test "where the books are already wrong about a count, a cancellation waits for 
   inserts = [two_batches, far_lighter_after_count, reweighed_since]
   test_db.run(server.main, Migrations.steps[..20], inserts: inserts, () => {
     plant = hire_crew()
-    expect figures() == ["10.000", "90.000", "0.000", "1.00", "0.00"]
+    expect weights_and_costs() == ([10, 90, 0], [1, 0])
     reply = plant.cancel(1)
-    expect reply.status() == 409 and reply.text_at("code") == "not_on_shelf"
+    expect is_conflict(reply, "not_on_shelf")
     expect plant.count(1, 90).status() == 201 and plant.cancel(1).status() == 200
-    expect figures() == ["0.000", "10.000", "90.000", "0.00", "0.00"]
+    expect weights_and_costs() == ([0, 10, 90], [0, 0])
   })
 }
 
@@ -335,9 +339,9 @@ fn Early.check_figures(self, plant: Factory, receipt: Int) {
   expect plant.on_shelf(receipt) == Kg(@kg - used - @lost)
   if used == 0 { return }
 
-  shown = plant.cook.get("/receipts/{receipt}/trace").json_at("links.0.storeroom_loss").to_float()
+  shown = float_at(plant.cook.get("/receipts/{receipt}/trace"), "links.0.storeroom_loss")
   loss = F64(100 * min(@lost, max(@kg - @most_used, 0)) * used) / F64(@kg * (@kg - @lost))
-  expect shown is some(usd) and (usd - loss).abs() < 0.02
+  expect (shown - loss).abs() < 0.02
 }
 
 fn Factory.draw_id(self, receipt: Int, at: Int) -> Int {

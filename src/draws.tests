@@ -6,15 +6,12 @@ import server/test_db
 import ./factory {
   add_named, add_recipe, carrot, cream, open_factory, parsnip, test_keys, with_server,
 }
+import ./replies { is_conflict, shares_in }
 
 with scenarios
 with Keys, KeyChecks = test_keys()
 
-fn shares_in(reply: Reply) -> List<Share> {
-  json.try_decode<List<Share>>(reply.json_at("shares")) else panic("a draw has shares")
-}
-
-fn drawn(reply: Reply) -> List<Kg> { shares_in(reply).map(share => Kg(share.drawn_kg)) }
+fn drawn(reply: Reply) -> List<Kg> { shares_in(reply).map(((_, kg, _, _)) => kg) }
 
 test "a shared draw is assigned by what each batch's recipe calls for" {
   with_server(() => {
@@ -33,7 +30,7 @@ test "a shared draw is assigned by what each batch's recipe calls for" {
     // No recipe has parsnips, and only one has cream.
     expect drawn(plant.draw(plant.receive(parsnip, 9, 9), 9, all)) == [2, 1, 6]
     creams = plant.receive(cream, 9, 9)
-    expect plant.draw(creams, 9, all).text_at("code") == "not_in_every_recipe"
+    expect is_conflict(plant.draw(creams, 9, all), "not_in_every_recipe")
     expect plant.on_shelf(creams) == 9
   })
 }
@@ -47,7 +44,7 @@ test "a draw needs known batches, and goods on the shelf" {
     expect plant.draw(carrots, 1, [batch, 99]).status() == 400
     expect plant.draw(carrots, 0, [batch]).status() == 400
     expect plant.draw(99, 1, [batch]).status() == 400
-    expect plant.draw(carrots, 10.001, [batch]).text_at("code") == "not_on_shelf"
+    expect is_conflict(plant.draw(carrots, 10.001, [batch]), "not_on_shelf")
     expect plant.draw(carrots, 10, [batch]).status() == 201
     expect plant.cook.get("/receipts?in_stock=true").int_at("items.size") == 0
   })
@@ -75,7 +72,7 @@ test "a draw that is retried under its key is made once, whatever fails" {
   })
 }
 
-fn returned(reply: Reply) -> List<Kg> { shares_in(reply).map(share => Kg(share.returned_kg)) }
+fn returned(reply: Reply) -> List<Kg> { shares_in(reply).map(((_, _, kg, _)) => kg) }
 
 test "a return is credited to the batch that it names, or else to all by what they hold" {
   with_server(() => {
@@ -85,12 +82,12 @@ test "a return is credited to the batch that it names, or else to all by what th
     draw = plant.draw(carrots, 90, [large, small]).int_at("id")
 
     expect returned(plant.put_back(draw, 9)) == [6, 3]
-    expect plant.put_back(draw, 27.001, small).text_at("code") == "more_than_drawn"
+    expect is_conflict(plant.put_back(draw, 27.001, small), "more_than_drawn")
     expect returned(plant.put_back(draw, 27, small)) == [6, 30]
     expect returned(plant.put_back(draw, 4)) == [10, 30]
     expect plant.on_shelf(carrots) == 50
 
-    expect plant.put_back(draw, 50.001).text_at("code") == "more_than_drawn"
+    expect is_conflict(plant.put_back(draw, 50.001), "more_than_drawn")
     expect plant.put_back(draw, 1, other).status() == 400
     expect plant.put_back(draw, -1).status() == 400
     expect plant.put_back(99, 1).status() == 404

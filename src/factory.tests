@@ -8,6 +8,7 @@ import ./access { Role }
 import ./amounts { Kg, PositiveWeight, Price, TrimPercent, Usd }
 import ./database
 import ./main as server
+import ./replies { kg_at }
 import ./variance { Line }
 
 const admin_token: Str = "the admin's token for tests"
@@ -142,7 +143,7 @@ pub fn Factory.correct_draw(self, draw: Int, kg: Kg, batches: [Int]) -> Reply {
 }
 
 pub fn Factory.on_shelf(self, receipt: Int) -> Kg {
-  Kg.read(@cook.get("/receipts/{receipt}").json_at("on_shelf_kg")) else panic("it's a weight")
+  kg_at(@cook.get("/receipts/{receipt}"), "on_shelf_kg")
 }
 
 // A delivery's weights and charges, without its id.

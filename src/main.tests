@@ -8,6 +8,7 @@ import ./factory {
   add_named, add_recipe, carrot, controller, cream, fill_catalog, hire, hire_crew, open_factory,
   test_keys, with_server,
 }
+import ./replies { is_conflict }
 
 with scenarios
 with Keys, KeyChecks = test_keys()
@@ -39,7 +40,7 @@ test "whoever has an account's token is shut out just when it's said to be repla
 test "the admin's token is a setting, so no route pretends to replace it" {
   with_server(() => {
     reply = hire("ann", :controller).post("/accounts/1/token", "")
-    expect reply.status() == 409 and reply.text_at("code") == "token_is_a_setting"
+    expect is_conflict(reply, "token_is_a_setting")
     expect controller().get("/accounts").status() == 200
   })
 }

@@ -9,6 +9,7 @@ import ./factory {
   Factory, add_named, bargain_veg, carrot, carrot_soup, controller, cream, dale_farm, delivery,
   open_factory, parsnip, test_keys, with_server,
 }
+import ./replies { float_at, value_at }
 
 with scenarios
 with Keys, KeyChecks = test_keys()
@@ -192,7 +193,6 @@ fn Books.loss(self, at: Int, batch: Int) -> F64 {
 }
 
 fn is_near(a: F64, b: F64, within: F64) -> Bool { (a - b).abs() <= within }
-fn number(reply: Reply, path: Str) -> F64 { reply.json_at(path).to_float() else panic("a number") }
 
 // Less than a gram, for the floats' own error.
 const dust: F64 = 0.0001
@@ -205,7 +205,7 @@ fn held_in(reply: Reply, exact: [F64], roundings: Int = 1) -> List<F64> {
   var held = List.filled(4, 0.0)
   for at in 0..reply.int_at("shares.size") {
     held[reply.int_at("shares.{at}.batch_id") - 1] =
-      number(reply, "shares.{at}.drawn_kg") - number(reply, "shares.{at}.returned_kg")
+      float_at(reply, "shares.{at}.drawn_kg") - float_at(reply, "shares.{at}.returned_kg")
   }
 
   expect picks.all(batch => is_near(held[batch], exact[batch], 0.001 * F64(roundings)))
@@ -224,10 +224,10 @@ fn trimmed_in(reply: Reply, held: [F64], kg: F64?) -> List<F64>? {
 
   var parts = List.filled(4, 0.0)
   for share in shares {
-    parts[reply.int_at("{share}.batch_id") - 1] = number(reply, "{share}.trimmed_kg")
+    parts[reply.int_at("{share}.batch_id") - 1] = float_at(reply, "{share}.trimmed_kg")
   }
 
-  expect is_near(number(reply, "trimmed_kg"), whole, dust) and is_near(parts.sum(), whole, dust)
+  expect is_near(float_at(reply, "trimmed_kg"), whole, dust) and is_near(parts.sum(), whole, dust)
   for batch in picks {
     expect parts[batch] <= held[batch] + dust
     expect whole == 0 or is_near(parts[batch], whole * held[batch] / held.sum(), 0.001)
@@ -502,8 +502,8 @@ fn Books.check_cost(self, batch: Int) {
   for row in rows { @check_ingredient(report, row, batch, tubs) }
 
   for figure in figures {
-    total = rows.sum(row => number(report, "{row}.cost.{figure}"))
-    expect is_near(number(report, "cost.{figure}"), total, dust)
+    total = rows.sum(row => float_at(report, "{row}.cost.{figure}"))
+    expect is_near(float_at(report, "cost.{figure}"), total, dust)
   }
 }
 
@@ -513,9 +513,9 @@ fn Books.check_ingredient(self, report: Reply, row: Str, batch: Int, tubs: Int) 
   id = report.int_at("{row}.ingredient_id")
   sacks = @sacks_in(batch, id)
   used = sacks.sum(sack => @kept(sack, batch))
-  loss = number(report, "{row}.cost.storeroom_loss")
-  paid = number(report, "{row}.cost.actual") - loss
-  expect is_near(number(report, "{row}.used_kg"), used, dust)
+  loss = float_at(report, "{row}.cost.storeroom_loss")
+  paid = float_at(report, "{row}.cost.actual") - loss
+  expect is_near(float_at(report, "{row}.used_kg"), used, dust)
   expect is_near(loss, sacks.sum(sack => @loss(sack, batch)), 0.02 * F64(sacks.size))
   expect is_near(
     paid,
@@ -525,7 +525,7 @@ fn Books.check_ingredient(self, report: Reply, row: Str, batch: Int, tubs: Int) 
 
   made = @formula_of(batch)
   good = @good_kg(batch, id)
-  expect is_near(number(report, "{row}.good_kg"), good, dust)
+  expect is_near(float_at(report, "{row}.good_kg"), good, dust)
   var at_standard = paid, at_good = paid, in_mix = 0.0, expected = 0.0
   if made.line(id) is some(line) {
     weight = [carrot, cream, parsnip].sum(each => @good_kg(batch, each))
@@ -535,15 +535,16 @@ fn Books.check_ingredient(self, report: Reply, row: Str, batch: Int, tubs: Int) 
     expected = F64(tubs) * line.kg / F64(made.tubs) * line.price_per_kg
   }
 
-  less_price = paid - number(report, "{row}.cost.price")
-  less_trim = less_price - number(report, "{row}.cost.yield_from_trim")
-  less_proportions = less_trim - number(report, "{row}.cost.proportions")
-  other_yield = number(report, "{row}.cost.yield") - number(report, "{row}.cost.yield_from_trim")
+  less_price = paid - float_at(report, "{row}.cost.price")
+  less_trim = less_price - float_at(report, "{row}.cost.yield_from_trim")
+  less_proportions = less_trim - float_at(report, "{row}.cost.proportions")
+  other_yield =
+    float_at(report, "{row}.cost.yield") - float_at(report, "{row}.cost.yield_from_trim")
   expect is_near(less_price, at_standard, half_cent)
   expect is_near(less_trim, at_good, half_cent)
   expect is_near(less_proportions, in_mix, half_cent)
   expect is_near(less_proportions - other_yield, expected, half_cent)
-  expect is_near(number(report, "{row}.cost.expected"), expected, half_cent)
+  expect is_near(float_at(report, "{row}.cost.expected"), expected, half_cent)
 }
 
 // Every cent of each delivery is somewhere, and each finished batch pays just what's traced to it.
@@ -551,12 +552,13 @@ fn Books.check_deliveries(self, plant: Factory) {
   var charged = List.filled(4, 0.0)
   for at, sack in @sacks {
     shown = plant.cook.get("/receipts/{at + 1}")
-    expect is_near(number(shown, "on_shelf_kg"), @on_shelf(at), dust)
-    expect is_near(number(shown, "lost_kg"), @lost(at), dust)
+    expect is_near(float_at(shown, "on_shelf_kg"), @on_shelf(at), dust)
+    expect is_near(float_at(shown, "lost_kg"), @lost(at), dust)
     trace = plant.cook.get("/receipts/{at + 1}/trace")
-    var found = number(trace, "on_shelf") + number(trace, "loss_not_charged")
+    var found = float_at(trace, "on_shelf") + float_at(trace, "loss_not_charged")
     for link in 0..trace.int_at("links.size") {
-      charge = number(trace, "links.{link}.goods") + number(trace, "links.{link}.storeroom_loss")
+      charge =
+        float_at(trace, "links.{link}.goods") + float_at(trace, "links.{link}.storeroom_loss")
       charged[trace.int_at("links.{link}.batch_id") - 1] += charge
       found += charge
     }
@@ -568,7 +570,7 @@ fn Books.check_deliveries(self, plant: Factory) {
   finished = picks.filter(batch => @batches[batch].tubs is not none)
   expect costs.int_at("items.size") == finished.size
   for at, batch in finished {
-    expect is_near(number(costs, "items.{at}.cost.actual"), charged[batch], dust)
+    expect is_near(float_at(costs, "items.{at}.cost.actual"), charged[batch], dust)
   }
 }
 
@@ -581,8 +583,8 @@ fn Books.check_total(self, query: Str, batches: [Int]) {
   tubs = reports.sum(report => report.int_at("tubs"))
   expect total.int_at("batches") == finished.size and total.int_at("tubs") == tubs
   for figure in figures {
-    sum = reports.sum(report => number(report, "cost.{figure}"))
-    expect is_near(number(total, "cost.{figure}"), sum, dust)
+    sum = reports.sum(report => float_at(report, "cost.{figure}"))
+    expect is_near(float_at(total, "cost.{figure}"), sum, dust)
   }
 
   ids = [carrot, cream, parsnip].filter(id => reports.any(each => row_of(each, id) is not none))
@@ -591,8 +593,8 @@ fn Books.check_total(self, query: Str, batches: [Int]) {
     expect total.int_at("ingredients.{at}.ingredient_id") == id
     own = reports.filter_map(report => row_of(report, id).map(row => (report, row)))
     for field in figures.map(figure => "cost.{figure}") + ["used_kg", "good_kg"] {
-      sum = own.sum(((report, row)) => number(report, "{row}.{field}"))
-      expect is_near(number(total, "ingredients.{at}.{field}"), sum, dust)
+      sum = own.sum(((report, row)) => float_at(report, "{row}.{field}"))
+      expect is_near(float_at(total, "ingredients.{at}.{field}"), sum, dust)
     }
   }
 
@@ -607,13 +609,13 @@ fn Books.check_total_loss(self, plant: Factory, query: Str, from: Int, to: Int) 
   for at, sack in @sacks {
     if not (from <= sack.day <= to) { continue }
     trace = plant.cook.get("/receipts/{at + 1}/trace")
-    left += sack.cost - number(trace, "on_shelf")
+    left += sack.cost - float_at(trace, "on_shelf")
     for link in 0..trace.int_at("links.size") {
-      left -= number(trace, "links.{link}.goods") + number(trace, "links.{link}.storeroom_loss")
+      left -= float_at(trace, "links.{link}.goods") + float_at(trace, "links.{link}.storeroom_loss")
     }
   }
 
-  expect is_near(number(controller().get("/costs/total{query}"), "loss_not_charged"), left, dust)
+  expect is_near(float_at(controller().get("/costs/total{query}"), "loss_not_charged"), left, dust)
 }
 
 fn row_of(report: Reply, ingredient: Int) -> Text? {
@@ -623,10 +625,10 @@ fn row_of(report: Reply, ingredient: Int) -> Text? {
 }
 
 fn check_per_100(total: Reply, tubs: Int) {
-  cents = figures.map(figure => (number(total, "cost.{figure}") * 100).round())
+  cents = figures.map(figure => (float_at(total, "cost.{figure}") * 100).round())
   exact = cents.map(each => each * 100 / F64(tubs))
   nearest = exact.map(each => each.round())
-  shown = figures.map(figure => (number(total, "per_100_tubs.{figure}") * 100).round())
+  shown = figures.map(figure => (float_at(total, "per_100_tubs.{figure}") * 100).round())
   for at, each in shown { expect (each - exact[at]).abs() < 1 }
   expect adds_up(shown)
   expect shown == nearest or not adds_up(nearest)
@@ -739,15 +741,15 @@ fn Books.check_flag(self, report: Reply, row: Str, own: Record, all: [Record]) -
     return :cleared
   }
 
-  named = report.json_at("{row}.beaten_by.supplier_id").to_int()
+  named = value_at<Int?>(report, "{row}.beaten_by.supplier_id")
   rival = rivals.first_where(other => named == other.supplier)
   expect if named is none { all_are_cheap and not is_beaten } else { rival is not none }
   expect own.loses_to(rival, 0.49)
 
   price = rival?.price() else own.recipe_price()
   cost = rival.map(other => other.cost * own.allowed_kg / other.allowed_kg) else own.tubs_by_recipe
-  expect is_near(number(report, "{row}.beaten_by.price_per_kg"), price, 0.000_001)
-  expect is_near(number(report, "{row}.beaten_by.saving"), own.cost - cost, 0.01)
+  expect is_near(float_at(report, "{row}.beaten_by.price_per_kg"), price, 0.000_001)
+  expect is_near(float_at(report, "{row}.beaten_by.saving"), own.cost - cost, 0.01)
   for other in rivals.filter(each => own.loses_to(each, 1.51)) {
     expect cost <= other.cost * own.allowed_kg / other.allowed_kg + 0.01
   }
@@ -757,13 +759,13 @@ fn Books.check_flag(self, report: Reply, row: Str, own: Record, all: [Record]) -
 
 fn Record.check_figures(self, report: Reply, path: Str) {
   expect report.int_at("{path}.batches") == @batches
-  expect is_near(number(report, "{path}.used_kg"), @kg, dust)
-  expect is_near(number(report, "{path}.price_per_kg"), @price(), 0.000_001)
-  expect is_near(number(report, "{path}.yield_percent"), 100 * @allowed_kg / @kg, 0.05 + dust)
+  expect is_near(float_at(report, "{path}.used_kg"), @kg, dust)
+  expect is_near(float_at(report, "{path}.price_per_kg"), @price(), 0.000_001)
+  expect is_near(float_at(report, "{path}.yield_percent"), 100 * @allowed_kg / @kg, 0.05 + dust)
   if @tubs == 0 {
     expect report.json_at("{path}.cost_per_tub") == "null"
   } else {
-    expect is_near(number(report, "{path}.cost_per_tub"), @cost / @tubs, 0.000_051)
+    expect is_near(float_at(report, "{path}.cost_per_tub"), @cost / @tubs, 0.000_051)
   }
 }
 

@@ -4,6 +4,7 @@ import server/scenarios
 import ./factory {
   Factory, bargain_veg, carrot, cream, dale_farm, delivery, open_factory, test_keys, with_server,
 }
+import ./replies { is_conflict, kg_at, usd_at }
 
 with scenarios
 with Keys, KeyChecks = test_keys()
@@ -15,7 +16,7 @@ test "a delivery goes on the shelf, where a cook can find it" {
     _ = plant.receive(cream, 20, 80, bargain_veg)
 
     shown = plant.cook.get("/receipts/{id}")
-    expect shown.json_at("on_shelf_kg") == "100.500" and shown.json_at("cost") == "99.99"
+    expect kg_at(shown, "on_shelf_kg") == 100.5 and usd_at(shown, "cost") == 99.99
     expect plant.cook.get("/receipts?ingredient_id={carrot}").int_at("items.size") == 1
     expect plant.cook.get("/receipts?supplier_id={bargain_veg}").int_at("items.0.id") == id + 1
     expect plant.cook.get("/receipts?in_stock=true").int_at("items.size") == 2
@@ -41,10 +42,10 @@ test "what a count doesn't find is lost, until it turns up again" {
     (carrots, batch) = (plant.receive(carrot, 100, 100), plant.start_batch())
     _ = plant.draw(carrots, 60, [batch])
 
-    expect plant.count(carrots, 25).json_at("lost_kg") == "15.000"
+    expect kg_at(plant.count(carrots, 25), "lost_kg") == 15
     expect plant.draw(carrots, 26, [batch]).status() == 409
-    expect plant.count(carrots, 38).json_at("lost_kg") == "2.000"
-    expect plant.count(carrots, 40.001).text_at("code") == "over_receipt"
+    expect kg_at(plant.count(carrots, 38), "lost_kg") == 2
+    expect is_conflict(plant.count(carrots, 40.001), "over_receipt")
     expect plant.count(99, 1).status() == 404
     expect plant.on_shelf(carrots) == 38
   })
@@ -126,7 +127,7 @@ test "a corrected receipt restates what its batches pay" {
     expect plant.on_shelf(carrots) == 40
 
     trace = plant.cook.get("/batches/{batch}/trace")
-    expect trace.json_at("links.0.goods") == "54.00"
+    expect usd_at(trace, "links.0.goods") == 54
     expect trace.int_at("links.0.supplier_id") == bargain_veg
   })
 }
@@ -135,8 +136,8 @@ fn Factory.reweigh(self, carrots: Int, kg: Kg, cost: Usd) {
   expect @buyer.put("/receipts/{carrots}", delivery(carrot, kg, cost, dale_farm)).status() == 200
 }
 
-fn Factory.loss_borne_by(self, batch: Int) -> Text {
-  @cook.get("/batches/{batch}/trace").json_at("links.0.storeroom_loss")
+fn Factory.loss_borne_by(self, batch: Int) -> Usd {
+  usd_at(@cook.get("/batches/{batch}/trace"), "links.0.storeroom_loss")
 }
 
 test "a loss that was counted comes back when a mistyped weight is put right" {
@@ -149,8 +150,8 @@ test "a loss that was counted comes back when a mistyped weight is put right" {
     plant.reweigh(carrots, 70, 100)
     plant.reweigh(carrots, 100, 100)
     expect plant.on_shelf(carrots) == 20
-    expect plant.loss_borne_by(batch) == "15.00"
-    expect plant.draw(carrots, 20.001, [batch]).text_at("code") == "not_on_shelf"
+    expect plant.loss_borne_by(batch) == 15
+    expect is_conflict(plant.draw(carrots, 20.001, [batch]), "not_on_shelf")
   })
 }
 
@@ -163,6 +164,6 @@ test "a heavier invoice puts nothing on a shelf that was counted empty" {
 
     plant.reweigh(carrots, 110, 110)
     expect plant.on_shelf(carrots) == 0
-    expect plant.loss_borne_by(batch) == "10.00"
+    expect plant.loss_borne_by(batch) == 10
   })
 }

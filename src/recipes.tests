@@ -1,6 +1,8 @@
 import keys { KeyChecks }
 import server/scenarios { Reply }
+import ./amounts { Percent }
 import ./factory { controller, open_factory, test_keys, with_server }
+import ./replies { value_at }
 
 with scenarios
 with Keys, KeyChecks = test_keys()
@@ -37,7 +39,7 @@ test "a line's trim_percent is 0 unless it's given, and may be as much as 90" {
       """)
       .int_at("id")
     shown = controller().get("/recipes/{id}")
-    expect [0, 1].map(at => shown.json_at("lines.{at}.trim_percent")) == ["0.0", "90.0"]
+    expect [0, 1].map(at => value_at<Percent>(shown, "lines.{at}.trim_percent")) == [0, 90]
   })
 }
 

@@ -5,11 +5,11 @@ import random
 import tasks
 import server/scenarios { Reply }
 import ./amounts { Kg, Usd }
-import ./draw_shares { Share }
 import ./factory {
   Factory, add_named, add_recipe, carrot, carrot_soup, controller, cream, open_factory, test_keys,
   with_server,
 }
+import ./replies { is_conflict, kg_at, shares_in, usd_at }
 
 with scenarios
 with Keys, KeyChecks = test_keys()
@@ -30,9 +30,6 @@ fn with_delivery(scene: fn(Factory)) {
   })
 }
 
-fn kg_at(reply: Reply, path: Str) -> Kg { json.decode<Kg>(reply.json_at(path)) }
-fn usd_at(reply: Reply, path: Str) -> Usd { json.decode<Usd>(reply.json_at(path)) }
-
 fn used_lost_and_on_shelf() -> (Kg, Kg, Kg) {
   shown = controller().get("/receipts/{carrots}")
   (kg_at(shown, "used_kg"), kg_at(shown, "lost_kg"), kg_at(shown, "on_shelf_kg"))
@@ -45,10 +42,6 @@ fn cost_and_loss(batch: Int) -> (Usd, Usd) {
 
 fn loss_not_charged() -> Usd {
   usd_at(controller().get("/receipts/{carrots}/trace"), "loss_not_charged")
-}
-
-fn is_conflict(reply: Reply, code: Str) -> Bool {
-  reply.status() == 409 and reply.text_at("code") == code
 }
 
 test "another batch doesn't pay for a forgotten draw, though the shelf was counted empty" {
@@ -248,13 +241,6 @@ test "a cancellation that is retried under its key is made once, whatever fails"
 }
 
 // ## Correcting a draw
-
-// Each share's batch, and what it drew, returned and trimmed.
-fn shares_in(reply: Reply) -> List<(Int, Kg, Kg, Kg?)> {
-  json.decode<List<Share>>(reply.json_at("shares")).map(share => {
-    (share.batch_id, Kg(share.drawn_kg), Kg(share.returned_kg), share.trimmed_kg.map(kg => Kg(kg)))
-  })
-}
 
 test "a draw that's corrected to another batch keeps its return, which stays free when it rots" {
   with_delivery(plant => {

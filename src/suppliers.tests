@@ -4,6 +4,7 @@ import ./factory {
   Factory, add_named, add_recipe, allow_trimming, bargain_veg, carrot, carrot_soup, controller,
   cream, dale_farm, open_factory, parsnip, test_keys, with_server,
 }
+import ./replies { value_at }
 
 with scenarios
 with Keys, KeyChecks = test_keys()
@@ -15,8 +16,7 @@ fn Factory.make(self, receipt: Int, kg: Kg, tubs: Int, soup_id: Int = 1) {
 }
 
 fn Factory.yields(self, query: Str = "") -> List<SupplyView> {
-  json.try_decode<Report>(@buyer.get("/supplier-yields{query}").body)?.items
-    else panic("it's a report")
+  value_at<List<SupplyView>>(@buyer.get("/supplier-yields{query}"), "items")
 }
 
 test "a cheap supplier with a poor yield is flagged at its third batch" {

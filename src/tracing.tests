@@ -1,13 +1,12 @@
 import keys { KeyChecks }
 import server/scenarios { Reply }
 import ./factory { bargain_veg, carrot, dale_farm, open_factory, test_keys, with_server }
+import ./replies { usd_at, value_at }
 
 with scenarios
 with Keys, KeyChecks = test_keys()
 
-fn links_in(reply: Reply) -> List<LinkView> {
-  json.try_decode<List<LinkView>>(reply.json_at("links")) else panic("a trace has links")
-}
+fn links_in(reply: Reply) -> List<LinkView> { value_at<List<LinkView>>(reply, "links") }
 
 test "a batch is traced to the deliveries that it kept some of" {
   with_server(() => {
@@ -41,7 +40,7 @@ test "every cent of a delivery is accounted for" {
     trace = plant.buyer.get("/receipts/{carrots}/trace")
     expect links_in(trace).map(link => (link.goods, link.storeroom_loss))
       == [(0.14, 0.05), (0.14, 0.06), (0.14, 0.06)]
-    expect trace.json_at("on_shelf") == "0.29" and trace.json_at("loss_not_charged") == "0.12"
+    expect usd_at(trace, "on_shelf") == 0.29 and usd_at(trace, "loss_not_charged") == 0.12
 
     // Seen from the batch, the odd cent falls in the same place.
     expect links_in(plant.cook.get("/batches/{all[1]}/trace")) == [links_in(trace)[1]]

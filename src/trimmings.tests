@@ -1,5 +1,4 @@
 // Weighing what's thrown away of a draw.
-import json
 import keys { KeyChecks }
 import tasks
 import server/db
@@ -7,6 +6,7 @@ import server/scenarios { Reply }
 import server/test_db
 import ./amounts { Kg }
 import ./factory { Factory, carrot, open_factory, test_keys, with_server }
+import ./replies { is_conflict, kg_at, shares_in, usd_at, value_at }
 
 with scenarios
 with Keys, KeyChecks = test_keys()
@@ -30,14 +30,8 @@ fn with_shared_draw(scene: fn(Factory)) {
 
 // The draw's, and then each share's.
 fn trimmings(reply: Reply) -> (Kg?, Kg?, Kg?) {
-  [whole, first, second] = ["", "shares.0.", "shares.1."].map(
-    within => json.decode<Kg?>(reply.json_at("{within}trimmed_kg"))
-  ) else panic("that's three")
-  (whole, first, second)
-}
-
-fn is_conflict(reply: Reply, code: Str) -> Bool {
-  reply.status() == 409 and reply.text_at("code") == code
+  [first, second] = shares_in(reply) else panic("two batches share the draw")
+  (value_at<Kg?>(reply, "trimmed_kg"), first.3, second.3)
 }
 
 test "a weighing replaces the last one, and is shown with the draw until it's withdrawn" {
@@ -50,7 +44,7 @@ test "a weighing replaces the last one, and is shown with the draw until it's wi
     weighed = plant.weigh(draw, 0.1)
     expect weighed.status() == 200 and trimmings(weighed) == (0.1, 0.067, 0.033)
     expect plant.cook.get("/draws/{draw}").body == weighed.body
-    expect plant.cook.get("/draws").json_at("items.0.trimmed_kg") == "0.100"
+    expect kg_at(plant.cook.get("/draws"), "items.0.trimmed_kg") == 0.1
     expect plant.on_shelf(carrots) == 80
 
     for _ in 0..2 {
@@ -72,7 +66,7 @@ test "batches bear the trimmings by what they keep, so a return moves the parts"
     expect trimmings(plant.put_back(draw, 20, b)) == (30, 30, 0)
 
     plant.pack(b, 50)
-    expect factory.controller().get("/batches/{b}/cost").json_at("cost.actual") == "0.00"
+    expect usd_at(factory.controller().get("/batches/{b}/cost"), "cost.actual") == 0
     expect plant.on_shelf(carrots) == 120
   })
 }

@@ -1,6 +1,8 @@
 import keys { KeyChecks }
 import server/scenarios
-import ./factory { add_recipe, carrot, carrot_soup, open_factory, test_keys, with_server }
+import ./factory {
+  add_named, add_recipe, carrot, carrot_soup, open_factory, test_keys, with_server,
+}
 import ./replies { is_conflict }
 
 with scenarios
@@ -16,7 +18,7 @@ test "a batch has the recipe in force on its day, in whatever order recipes were
     june = add_recipe(carrot_soup, "2027-06-01", [(carrot, 90, 1)])
     _mistyped = add_recipe(carrot_soup, "2027-02-01", [(carrot, 850, 1)])
     february = add_recipe(carrot_soup, "2027-02-01", [(carrot, 85, 1)])
-    _ = add_recipe(factory.add_named("/soups", "broth"), "2027-03-01", [(carrot, 5, 1)])
+    _ = add_recipe(add_named("/soups", "broth"), "2027-03-01", [(carrot, 5, 1)])
 
     expect started.map(id => plant.cook.get("/batches/{id}").int_at("recipe_id"))
       == [1, february, february, june, june]

@@ -3,7 +3,7 @@ import server/scenarios { Reply }
 import ./amounts { Kg, Usd }
 import ./factory {
   Factory, add_named, add_recipe, allow_trimming, carrot, carrot_soup, controller, cream, dale_farm,
-  delivery, open_factory, parsnip, test_keys, with_server,
+  delivery, open_factory, parsnip, test_keys, use_plain_recipe, with_server,
 }
 import ./replies { is_conflict, kg_at, usd_at, value_at }
 
@@ -112,8 +112,7 @@ test "what is returned stays free when a receipt is mistyped, and then put right
     plant.pack(batch, 100)
 
     for kg in [Kg(85), 100] {
-      expect plant.buyer.put("/receipts/{carrots}", delivery(carrot, kg, 100, dale_farm)).status()
-        == 200
+      expect plant.correct_receipt(carrots, delivery(carrot, kg, 100)).status() == 200
       expect cost_of(batch).storeroom_loss == 0
     }
 
@@ -124,7 +123,7 @@ test "what is returned stays free when a receipt is mistyped, and then put right
 test "a batch that's counted before its draws shows as a saving, and can't be unfinished" {
   with_server(() => {
     plant = open_factory()
-    _ = add_recipe(carrot_soup, "2027-01-01", [(carrot, 100, 1)])
+    use_plain_recipe()
     batch = plant.start_batch()
     plant.pack(batch, 100)
     expect (cost_of(batch).actual, cost_of(batch).yield) == (0, -100)
@@ -360,7 +359,7 @@ fn loss_not_charged(query: Str = "") -> Usd? { value_at<Usd?>(total(query), "los
 test "a total shows the loss that no batch bears, of the deliveries received in its days" {
   with_server(() => {
     plant = open_factory()
-    _ = add_recipe(carrot_soup, "2027-01-01", [(carrot, 100, 1)])
+    use_plain_recipe()
     for day in ["2027-01-04", "2027-02-01"] {
       _ = plant.buyer.post("/receipts", delivery(carrot, 100, 100, dale_farm, day))
     }
@@ -388,7 +387,7 @@ test "a total shows the loss that no batch bears, of the deliveries received in 
 test "the loss that an unfinished batch bears is in no total until it's finished" {
   with_server(() => {
     plant = open_factory()
-    _ = add_recipe(carrot_soup, "2027-01-01", [(carrot, 100, 1)])
+    use_plain_recipe()
     (carrots, batch) = (plant.receive(carrot, 100, 100), plant.start_batch())
     _ = plant.draw(carrots, 40, [batch])
     _ = plant.count(carrots, 40)

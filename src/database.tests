@@ -28,8 +28,9 @@ fn shelves() -> List<Kg> {
 test "counts from before `found` was stored stand too" {
   test_db.run(server.main, Migrations.steps[..17], inserts: [before_found], () => {
     expect shelves() == [100, 100, 70]
+    plant = hire_crew()
     for id in 1..=3 {
-      expect controller().put("/receipts/{id}", delivery(1, 110, 100, 1)).status() == 200
+      expect plant.correct_receipt(id, delivery(carrot, 110, 100)).status() == 200
     }
 
     expect shelves() == [110, 100, 70]
@@ -354,7 +355,7 @@ fn Factory.enter(self, receipt: Int, entry: Entry) -> Reply {
     :draw(kg) => @draw(receipt, Kg(kg), [1])
     :put_back(at, kg) => @put_back(@draw_id(receipt, at), Kg(kg))
     :count(kg) => @count(receipt, Kg(kg))
-    :reweigh(kg) => @buyer.put("/receipts/{receipt}", delivery(carrot, Kg(kg), 100, 1))
+    :reweigh(kg) => @correct_receipt(receipt, delivery(carrot, Kg(kg), 100))
   }
 }
 

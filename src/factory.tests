@@ -52,11 +52,13 @@ pub fn hire_crew() -> Factory {
 }
 
 // From 2027-01-01, 100 tubs of carrot soup take 80 kg of carrots at $1 and 20 kg of cream at $4.
+const usual_lines: List<(Int, PositiveWeight, Price)> = [(carrot, 80, 1), (cream, 20, 4)]
+
 pub fn fill_catalog() {
   for name in ["carrot", "cream", "parsnip"] { _ = add_named("/ingredients", name) }
   for name in ["Dale Farm", "Bargain Veg"] { _ = add_named("/suppliers", name) }
   _ = add_named("/soups", "carrot soup")
-  _ = add_recipe(carrot_soup, "2027-01-01", [(carrot, 80, 1), (cream, 20, 4)])
+  _ = add_recipe(carrot_soup, "2027-01-01", usual_lines)
 }
 
 pub fn add_named(path: Str, name: Str) -> Int {
@@ -64,7 +66,12 @@ pub fn add_named(path: Str, name: Str) -> Int {
 }
 
 // Each line is an ingredient, its weight for 100 tubs, and its price.
-pub fn add_recipe(soup_id: Int, from: Str, lines: [(Int, PositiveWeight, Price)]) -> Int {
+pub fn add_recipe(
+  soup_id: Int,
+  from: Str,
+  lines: [(Int, PositiveWeight, Price)],
+  carrot_trim_percent: TrimPercent = 0,
+) -> Int {
   body = json.object()
     .put("soup_id", soup_id)
     .put("effective_from", from)
@@ -73,30 +80,34 @@ pub fn add_recipe(soup_id: Int, from: Str, lines: [(Int, PositiveWeight, Price)]
       ingredient_id: id,
       kg,
       price_per_kg: price,
+      trim_percent: if id == carrot { carrot_trim_percent } else { 0 },
     }))
 
-  controller().post("/recipes", body.finish()).int_at("id")
+  reply = controller().post("/recipes", body.finish())
+  expect reply.status() == 201
+  reply.int_at("id")
 }
 
 // The carrot soup's recipe again, with this much of its carrots ordinarily thrown away.
 pub fn allow_trimming(trim_percent: TrimPercent, from: Str = "2027-01-01") {
-  body = json.object()
-    .put("soup_id", carrot_soup)
-    .put("effective_from", from)
-    .put("tubs", 100)
-    .put("lines", [
-      Line { ingredient_id: carrot, kg: 80, price_per_kg: 1, trim_percent },
-      Line { ingredient_id: cream, kg: 20, price_per_kg: 4 },
-    ])
-
-  expect controller().post("/recipes", body.finish()).status() == 201
+  _ = add_recipe(carrot_soup, from, usual_lines, trim_percent)
 }
 
+// The carrot soup's recipe becomes just 100 kg of carrots at $1, for 100 tubs.
+pub fn use_plain_recipe() {
+  _ = add_recipe(carrot_soup, "2027-01-01", [(carrot, 100, 1)])
+}
+
+pub fn set_required_batches(batches: Int) -> Reply {
+  controller().put("/settings", json.object().put("required_batches", batches).finish())
+}
+
+// The body of a receipt.
 pub fn delivery(
   ingredient_id: Int,
   kg: Kg,
   cost: Usd,
-  supplier_id: Int,
+  supplier_id: Int = dale_farm,
   day: Str = "2027-02-01",
 ) -> Text {
   json.object()
@@ -112,15 +123,30 @@ pub fn Factory.receive(self, ingredient: Int, kg: Kg, cost: Usd, supplier: Int =
   @buyer.post("/receipts", delivery(ingredient, kg, cost, supplier)).int_at("id")
 }
 
+pub fn Factory.correct_receipt(self, receipt: Int, right: Str) -> Reply {
+  @buyer.put("/receipts/{receipt}", right)
+}
+
+// The body of a batch.
+pub fn plan(planned_tubs: Int, made_on: Str = "2027-03-01", soup_id: Int = carrot_soup) -> Text {
+  json.object()
+    .put("soup_id", soup_id)
+    .put("made_on", made_on)
+    .put("planned_tubs", planned_tubs)
+    .finish()
+}
+
 pub fn Factory.start_batch(
   self,
   planned_tubs: Int = 100,
   made_on: Str = "2027-03-01",
   soup_id: Int = carrot_soup,
 ) -> Int {
-  body =
-    json.object().put("soup_id", soup_id).put("made_on", made_on).put("planned_tubs", planned_tubs)
-  @cook.post("/batches", body.finish()).int_at("id")
+  @cook.post("/batches", plan(planned_tubs, made_on, soup_id)).int_at("id")
+}
+
+pub fn Factory.correct_batch(self, batch: Int, right: Str) -> Reply {
+  @cook.put("/batches/{batch}", right)
 }
 
 pub fn Factory.pack(self, batch: Int, tubs: Int) {

@@ -6,7 +6,7 @@ import server/scenarios { anonymous, kill, start }
 import server/test_db
 import ./factory {
   add_named, add_recipe, carrot, controller, cream, fill_catalog, hire, hire_crew, open_factory,
-  test_keys, with_server,
+  set_required_batches, test_keys, with_server,
 }
 import ./replies { is_conflict }
 
@@ -121,7 +121,7 @@ fn work_a_day(_name: Str) -> Customer {
   _ = plant.correct_draw(draw, 3.1, both)
   _ = plant.cancel(plant.draw_late(carrots, 0.25, both).int_at("id"))
   plant.pack(both[1], 2)
-  _ = controller().put("/settings", `{"required_batches":1}`)
+  _ = set_required_batches(1)
   Customer { people: [controller(), plant.buyer, plant.cook, plant.packer] }
 }
 

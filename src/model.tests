@@ -6,8 +6,8 @@ import random
 import server/scenarios { Reply }
 import ./amounts { Kg, Usd }
 import ./factory {
-  Factory, add_named, bargain_veg, carrot, carrot_soup, controller, cream, dale_farm, delivery,
-  open_factory, parsnip, test_keys, with_server,
+  Factory, add_named, add_recipe, bargain_veg, carrot, carrot_soup, controller, cream, dale_farm,
+  delivery, open_factory, parsnip, plan, set_required_batches, test_keys, with_server,
 }
 import ./replies { float_at, value_at }
 
@@ -386,18 +386,13 @@ fn Sack.invoice(self) -> Text {
 
 fn Books.correct(edit self, plant: Factory, at: Int, right: Sack) {
   fits = @out(at) <= right.kg + dust
-  expect plant.buyer.put("/receipts/{at + 1}", right.invoice()).status()
-    == if fits { 200 } else { 409 }
+  expect plant.correct_receipt(at + 1, right.invoice()).status() == if fits { 200 } else { 409 }
   if fits { @sacks[at] = right }
 }
 
 fn Books.replan(edit self, plant: Factory, batch: Int, pot: Pot) {
-  body = json.object()
-    .put("soup_id", pot.soup)
-    .put("made_on", days[pot.day])
-    .put("planned_tubs", pot.planned)
   fits = @in_force(pot) is not none
-  expect plant.cook.put("/batches/{batch + 1}", body.finish()).status()
+  expect plant.correct_batch(batch + 1, plan(pot.planned, days[pot.day], pot.soup)).status()
     == if fits { 200 } else { 409 }
   if fits { @batches[batch] = pot }
 }
@@ -442,7 +437,7 @@ fn Books.act(edit self, plant: Factory, action: Action) {
     }
     :add_recipe(soup, day, pick) => @add_recipe(Recipe { soup, day, formula: formulas[pick] })
     :set_required(batches) => {
-      expect controller().put("/settings", "\{\"required_batches\":{batches}}").status() == 200
+      expect set_required_batches(batches).status() == 200
       @required_batches = batches
     }
   }

@@ -2,7 +2,7 @@ import keys { KeyChecks }
 import tasks
 import server/scenarios
 import ./factory {
-  Factory, bargain_veg, carrot, cream, dale_farm, delivery, open_factory, test_keys, with_server,
+  Factory, bargain_veg, carrot, cream, delivery, open_factory, test_keys, with_server,
 }
 import ./replies { is_conflict, kg_at, usd_at }
 
@@ -27,10 +27,9 @@ test "a delivery goes on the shelf, where a cook can find it" {
 test "a delivery needs a weight, a cost, and a known supplier and ingredient" {
   with_server(() => {
     buyer = open_factory().buyer
-    expect buyer.post("/receipts", delivery(carrot, 0, 1, dale_farm)).status() == 400
-    expect buyer.post("/receipts", delivery(carrot, 1, -1, dale_farm)).status() == 400
-    expect buyer.post("/receipts", delivery(99, 1, 1, dale_farm)).text_at("field")
-      == "ingredient_id"
+    expect buyer.post("/receipts", delivery(carrot, 0, 1)).status() == 400
+    expect buyer.post("/receipts", delivery(carrot, 1, -1)).status() == 400
+    expect buyer.post("/receipts", delivery(99, 1, 1)).text_at("field") == "ingredient_id"
     expect buyer.post("/receipts", delivery(carrot, 1, 1, 99)).text_at("field") == "supplier_id"
     expect buyer.get("/receipts/1").status() == 404
   })
@@ -100,7 +99,7 @@ test "a return, a draw, a count and a correction at once act as one after the ot
         :put_back => plant.put_back(draw, 30)
         :draw => plant.draw(carrots, 45, [batch])
         :count => plant.count(carrots, 20)
-        :correction => plant.buyer.put("/receipts/{carrots}", delivery(carrot, 70, 90, dale_farm))
+        :correction => plant.correct_receipt(carrots, delivery(carrot, 70, 90))
       }
 
       reply.status()
@@ -120,20 +119,15 @@ test "a corrected receipt restates what its batches pay" {
     (carrots, batch) = (plant.receive(carrot, 1000, 10), plant.start_batch())
     _ = plant.draw(carrots, 60, [batch])
 
-    path = "/receipts/{carrots}"
-    expect plant.buyer.put(path, delivery(carrot, 59, 90, dale_farm)).status() == 409
-    expect plant.buyer.put(path, delivery(carrot, 100, 90, 99)).status() == 400
-    expect plant.buyer.put(path, delivery(carrot, 100, 90, bargain_veg)).status() == 200
+    expect plant.correct_receipt(carrots, delivery(carrot, 59, 90)).status() == 409
+    expect plant.correct_receipt(carrots, delivery(carrot, 100, 90, 99)).status() == 400
+    expect plant.correct_receipt(carrots, delivery(carrot, 100, 90, bargain_veg)).status() == 200
     expect plant.on_shelf(carrots) == 40
 
     trace = plant.cook.get("/batches/{batch}/trace")
     expect usd_at(trace, "links.0.goods") == 54
     expect trace.int_at("links.0.supplier_id") == bargain_veg
   })
-}
-
-fn Factory.reweigh(self, carrots: Int, kg: Kg, cost: Usd) {
-  expect @buyer.put("/receipts/{carrots}", delivery(carrot, kg, cost, dale_farm)).status() == 200
 }
 
 fn Factory.loss_borne_by(self, batch: Int) -> Usd {
@@ -147,8 +141,8 @@ test "a loss that was counted comes back when a mistyped weight is put right" {
     _ = plant.draw(carrots, 60, [batch])
     _ = plant.count(carrots, 20)
 
-    plant.reweigh(carrots, 70, 100)
-    plant.reweigh(carrots, 100, 100)
+    expect plant.correct_receipt(carrots, delivery(carrot, 70, 100)).status() == 200
+    expect plant.correct_receipt(carrots, delivery(carrot, 100, 100)).status() == 200
     expect plant.on_shelf(carrots) == 20
     expect plant.loss_borne_by(batch) == 15
     expect is_conflict(plant.draw(carrots, 20.001, [batch]), "not_on_shelf")
@@ -162,7 +156,7 @@ test "a heavier invoice puts nothing on a shelf that was counted empty" {
     _ = plant.draw(carrots, 100, [batch])
     _ = plant.count(carrots, 0)
 
-    plant.reweigh(carrots, 110, 110)
+    expect plant.correct_receipt(carrots, delivery(carrot, 110, 110)).status() == 200
     expect plant.on_shelf(carrots) == 0
     expect plant.loss_borne_by(batch) == 10
   })

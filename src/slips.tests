@@ -1,13 +1,12 @@
 // Mending a draw that was forgotten, or mistyped.
-import json
 import keys { KeyChecks }
 import random
 import tasks
 import server/scenarios { Reply }
 import ./amounts { Kg, Usd }
 import ./factory {
-  Factory, add_named, add_recipe, carrot, carrot_soup, controller, cream, open_factory, test_keys,
-  with_server,
+  Factory, add_named, add_recipe, carrot, controller, cream, delivery, open_factory, plan,
+  test_keys, use_plain_recipe, with_server,
 }
 import ./replies { is_conflict, kg_at, shares_in, usd_at }
 
@@ -23,7 +22,7 @@ const b = 2
 fn with_delivery(scene: fn(Factory)) {
   with_server(() => {
     plant = open_factory()
-    _ = add_recipe(carrot_soup, "2027-01-01", [(carrot, 100, 1)])
+    use_plain_recipe()
     _ = plant.receive(carrot, 100, 100)
     for _ in [a, b] { plant.pack(plant.start_batch(), 100) }
     scene(plant)
@@ -182,7 +181,7 @@ test "a shared draw is cancelled whole, with its returns" {
 
 test "mended draws may have had more out at once than the heaviest delivery" {
   with_delivery(plant => {
-    _ = plant.buyer.put("/receipts/{carrots}", factory.delivery(carrot, 100_000, 100, 1))
+    _ = plant.correct_receipt(carrots, delivery(carrot, 100_000, 100))
     first = plant.draw(carrots, 100_000, [a]).int_at("id")
     _ = plant.count(carrots, 0)
     _ = plant.put_back(first, 100_000)
@@ -281,12 +280,12 @@ test "a draw whose weight is corrected keeps its place, so it doesn't use up a l
 
 test "a correction shares a draw by today's plans, and a refused one changes nothing" {
   with_delivery(plant => {
-    _ = plant.buyer.put("/receipts/{carrots}", factory.delivery(carrot, 200, 200, 1))
-    plant.replan(a, 10)
+    _ = plant.correct_receipt(carrots, delivery(carrot, 200, 200))
+    expect plant.correct_batch(a, plan(10)).status() == 200
     draw = plant.draw(carrots, 200, [a, b]).int_at("id")
     _ = plant.put_back(draw, 40, b)
     _ = plant.weigh(draw, 16)
-    plant.replan(a, 100)
+    expect plant.correct_batch(a, plan(100)).status() == 200
     expect cost_and_loss(a) == (18.18, 0)
 
     corrected = plant.correct_draw(draw, 200, [a, b])
@@ -371,12 +370,6 @@ test "a weight that would leave less than nothing used is refused ahead of the r
     expect is_conflict(plant.correct_draw(draw, 19.999, both), "more_than_drawn")
     expect is_conflict(plant.correct_draw(draw, 20, both), "not_in_every_recipe")
   })
-}
-
-fn Factory.replan(self, batch: Int, planned_tubs: Int) {
-  plan = json.object().put("soup_id", carrot_soup).put("made_on", "2027-03-01")
-  expect @cook.put("/batches/{batch}", plan.put("planned_tubs", planned_tubs).finish()).status()
-    == 200
 }
 
 test "a return names its batch again once that's back in the draw" {
@@ -496,7 +489,7 @@ test "however often draws are corrected, the books are those of draws that were 
   set_time_limit(5m)
   var rng = random.new(u64(each(0..4)))
   with_delivery(plant => {
-    plant.replan(b, 37)
+    expect plant.correct_batch(b, plan(37)).status() == 200
     _ = plant.start_batch(71)
     for _ in 0..5 {
       (mended, right) = (plant.receive(carrot, 100, 97.31), plant.receive(carrot, 100, 97.31))
@@ -517,7 +510,7 @@ test "however often draws are corrected, the books are those of draws that were 
 
 test "corrected draws may have had any number of the heaviest deliveries out at once" {
   with_delivery(plant => {
-    _ = plant.buyer.put("/receipts/{carrots}", factory.delivery(carrot, 100_000, 100, 1))
+    _ = plant.correct_receipt(carrots, delivery(carrot, 100_000, 100))
     for _ in 1..=12 { _ = plant.draw(carrots, 1, [a]) }
     for draw in 1..=12 {
       expect plant.correct_draw(draw, 99_000, [a]).status() == 200

@@ -1,8 +1,9 @@
 import keys { KeyChecks }
 import server/scenarios
 import ./factory {
-  Factory, add_named, add_recipe, allow_trimming, bargain_veg, carrot, carrot_soup, controller,
-  cream, dale_farm, open_factory, parsnip, test_keys, with_server,
+  Factory, add_named, add_recipe, allow_trimming, bargain_veg, carrot, carrot_soup, cream,
+  dale_farm, delivery, open_factory, parsnip, set_required_batches, test_keys, use_plain_recipe,
+  with_server,
 }
 import ./replies { value_at }
 
@@ -67,8 +68,8 @@ test "the controller sets the required number of batches" {
     plant.make(plant.receive(carrot, 100, 90, bargain_veg), 100, 0)
     expect not plant.yields()[0].flagged
 
-    expect controller().put("/settings", `{"required_batches":0}`).status() == 400
-    expect controller().put("/settings", `{"required_batches":1}`).status() == 200
+    expect set_required_batches(0).status() == 400
+    expect set_required_batches(1).status() == 200
     expect plant.buyer.get("/settings").int_at("required_batches") == 1
     expect plant.yields()[0].beaten_by
       == Alternative { supplier_id: none, price_per_kg: 1, cost_per_tub: none, saving: 90 }
@@ -109,7 +110,7 @@ test "suppliers in one batch share its tubs by weight" {
 test "a lone supplier is compared with what each batch's own recipe says that its tubs cost" {
   with_server(() => {
     plant = open_factory()
-    _ = controller().put("/settings", `{"required_batches":1}`)
+    _ = set_required_batches(1)
     broth = add_named("/soups", "broth")
     _ = add_recipe(broth, "2027-01-01", [(carrot, 80, 3)])
     cheap = plant.receive(carrot, 1000, 900)
@@ -132,7 +133,7 @@ fn Factory.flags(self) -> List<Bool> { @yields().map(each => each.flagged) }
 test "a tie with a rival in cost per tub isn't flagged, but one gram more is" {
   with_server(() => {
     plant = open_factory()
-    _ = controller().put("/settings", `{"required_batches":1}`)
+    _ = set_required_batches(1)
     (good, cheap) = (plant.receive(carrot, 300, 200), plant.receive(carrot, 600, 200, bargain_veg))
     plant.make(good, 80, 100)
     plant.make(cheap, 80, 50)
@@ -147,7 +148,7 @@ test "a tie with a rival in cost per tub isn't flagged, but one gram more is" {
 test "a tie with the recipe in cost per tub isn't flagged, but one gram more is" {
   with_server(() => {
     plant = open_factory()
-    _ = controller().put("/settings", `{"required_batches":1}`)
+    _ = set_required_batches(1)
     cheap = plant.receive(carrot, 600, 200)
     for _ in 0..3 { plant.make(cheap, 80, 0) }
     plant.pack(1, 100)
@@ -161,7 +162,7 @@ test "a tie with the recipe in cost per tub isn't flagged, but one gram more is"
 test "a tie in price isn't flagged, even halfway between two figures" {
   with_server(() => {
     plant = open_factory()
-    _ = controller().put("/settings", `{"required_batches":1}`)
+    _ = set_required_batches(1)
 
     // Neither is under the recipe's price, so only the other can beat it.
     _ = add_recipe(carrot_soup, "2027-01-01", [(carrot, 80, 0.5)])
@@ -174,7 +175,7 @@ test "a tie in price isn't flagged, even halfway between two figures" {
     expect plant.yields().map(each => (each.overall.value.price_per_kg, each.flagged))
       == [(0.5001, false), (0.5001, false)]
 
-    _ = plant.buyer.put("/receipts/3", factory.delivery(carrot, 100, 100.01, bargain_veg))
+    _ = plant.correct_receipt(3, delivery(carrot, 100, 100.01, bargain_veg))
     expect plant.flags() == [false, true]
   })
 }
@@ -196,7 +197,7 @@ fn Factory.make_poorly(self, supplier: Int, cost: Usd, batches: Int) {
 fn with_two_cheap_suppliers(scene: fn(Factory)) {
   with_server(() => {
     plant = open_factory()
-    _ = add_recipe(carrot_soup, "2027-01-01", [(carrot, 100, 1)])
+    use_plain_recipe()
     plant.make_poorly(dale_farm, 90, 3)
     plant.make_poorly(bargain_veg, 91, 3)
     scene(plant)
@@ -234,7 +235,7 @@ test "two cheap suppliers are cleared by a rival's price to four places" {
     for _ in 0..3 { plant.make(carrots, 100, 80) }
     expect plant.flags() == [false, false, false]
 
-    _ = plant.buyer.put("/receipts/{carrots}", factory.delivery(carrot, 1000, 999.94, hill_roots))
+    _ = plant.correct_receipt(carrots, delivery(carrot, 1000, 999.94, hill_roots))
     expect plant.flags() == [true, true, true]
   })
 }
@@ -392,7 +393,7 @@ test "a tie on trimmings isn't flagged, but one gram more of them is" {
 test "a rival's substitute flags a good supplier, until that supplier's draws are weighed" {
   with_server(() => {
     plant = open_factory()
-    _ = add_recipe(carrot_soup, "2027-01-01", [(carrot, 100, 1)])
+    use_plain_recipe()
     for _ in 0..3 { plant.make(plant.receive(carrot, 100, 95), 100, 100) }
     for batch in 4..=6 {
       plant.make(plant.receive(carrot, 100, 100, bargain_veg), 50, 100)
@@ -410,7 +411,7 @@ test "a rival's substitute flags a good supplier, until that supplier's draws ar
 test "a cost per tub that ends in a half can round down, unless it's of weighed goods" {
   with_server(() => {
     plant = open_factory()
-    _ = add_recipe(carrot_soup, "2027-01-01", [(carrot, 100, 1)])
+    use_plain_recipe()
     thirds = plant.receive(carrot, 300, 100)
     for _ in 0..3 { plant.make(thirds, 100, 100) }
     plant.make(plant.receive(carrot, 100, 100.02), 100, 100)
@@ -456,7 +457,7 @@ fn Factory.referrals(self) -> List<(Int, Int?, Usd)> {
 fn with_five_suppliers(scene: fn(Factory)) {
   with_server(() => {
     plant = open_factory()
-    _ = add_recipe(carrot_soup, "2027-01-01", [(carrot, 100, 1)])
+    use_plain_recipe()
     for name in ["third", "fourth", "fifth"] { _ = add_named("/suppliers", name) }
     scene(plant)
   })
@@ -483,7 +484,7 @@ test "the rival that's cheapest for the same tubs is named, on tubs and on trimm
 // A kilogram costs two thirds of a dollar, so the rivals' totals are rounded opposite ways.
 test "of rivals that tie, the lowest id is named, but a gram less for the same tubs wins" {
   with_five_suppliers(plant => {
-    _ = controller().put("/settings", `{"required_batches":1}`)
+    _ = set_required_batches(1)
     plant.make(plant.receive(carrot, 100, 60, 1), 100, 60)
     plant.make(plant.receive(carrot, 300, 200, 2), 100, 100)
     plant.make(plant.receive(carrot, 300, 200, 3), 200, 200)
@@ -496,7 +497,7 @@ test "of rivals that tie, the lowest id is named, but a gram less for the same t
 
 test "a rival of a few grams isn't named over one that would save more" {
   with_five_suppliers(plant => {
-    _ = controller().put("/settings", `{"required_batches":1}`)
+    _ = set_required_batches(1)
     for at, (cost, kg, trimmed) in [(90, 100_000, 30), (102, 3, 0), (100, 100_000, 0)] {
       plant.make(plant.receive(carrot, 100, Usd(cost), at + 1), Kg.units(kg), 100)
       plant.weigh_each([at + 1], Kg(trimmed))
@@ -508,7 +509,7 @@ test "a rival of a few grams isn't named over one that would save more" {
 
 test "a supplier that made no tubs is still sent to the best rival" {
   with_five_suppliers(plant => {
-    _ = controller().put("/settings", `{"required_batches":1}`)
+    _ = set_required_batches(1)
     for at, (cost, tubs) in [(90, 0), (95, 75), (100, 100)] {
       plant.make(plant.receive(carrot, 100, Usd(cost), at + 1), 100, tubs)
     }

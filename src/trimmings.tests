@@ -5,7 +5,7 @@ import server/db
 import server/scenarios { Reply }
 import server/test_db
 import ./amounts { Kg }
-import ./factory { Factory, carrot, open_factory, test_keys, with_server }
+import ./factory { Factory, carrot, controller, open_factory, test_keys, with_server }
 import ./replies { is_conflict, kg_at, shares_in, usd_at, value_at }
 
 with scenarios
@@ -66,7 +66,7 @@ test "batches bear the trimmings by what they keep, so a return moves the parts"
     expect trimmings(plant.put_back(draw, 20, b)) == (30, 30, 0)
 
     plant.pack(b, 50)
-    expect usd_at(factory.controller().get("/batches/{b}/cost"), "cost.actual") == 0
+    expect usd_at(controller().get("/batches/{b}/cost"), "cost.actual") == 0
     expect plant.on_shelf(carrots) == 120
   })
 }

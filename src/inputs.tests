@@ -9,7 +9,7 @@ with scenarios
 with Keys, KeyChecks = test_keys()
 
 // Batch 1 is finished, and has draw 1, which is weighed.
-fn with_batch(scene: fn(Factory)) {
+fn with_weighed_draw(scene: fn(Factory)) {
   with_server(() => {
     plant = open_factory()
     _ = plant.draw(plant.receive(carrot, 100, 100), 80, [plant.start_batch()])
@@ -20,7 +20,7 @@ fn with_batch(scene: fn(Factory)) {
 }
 
 test "a misspelt filter is refused, and a list still takes its own" {
-  with_batch(_ => {
+  with_weighed_draw(_ => {
     for target in [
       "/costs/total?form=2028-01-01", "/costs?From=2028-01-01", "/supplier-yields?soup=1",
       "/batches/1/cost?x=1", "/costs/total?limit=1", "/costs?soup_id=1&x", "/costs?=1",
@@ -36,7 +36,7 @@ test "a misspelt filter is refused, and a list still takes its own" {
 }
 
 test "an unknown parameter is refused ahead of the caller's job, except on the controller's routes" {
-  with_batch(plant => {
+  with_weighed_draw(plant => {
     expect plant.packer.get("/supplier-yields").status() == 403
     expect plant.packer.get("/supplier-yields?x=1").status() == 400
     expect plant.packer.get("/costs?x=1").status() == 403
@@ -44,7 +44,7 @@ test "an unknown parameter is refused ahead of the caller's job, except on the c
 }
 
 test "an empty filter counts as not given, but a limit out of range or a repeat is refused" {
-  with_batch(_ => {
+  with_weighed_draw(_ => {
     expect controller().get("/costs/total?from=").body == controller().get("/costs/total").body
     for query in ["limit=0", "limit=101", "from=2027-01-01&from=2027-01-01"] {
       expect controller().get("/batches?{query}").status() == 400
@@ -53,7 +53,7 @@ test "an empty filter counts as not given, but a limit out of range or a repeat 
 }
 
 test "a draw with a query is refused, and isn't made" {
-  with_batch(plant => {
+  with_weighed_draw(plant => {
     body = `{"receipt_id":1,"kg":1,"batch_ids":[1]}`
     expect plant.cook.post("/draws?before_count=true", body).status() == 400
     expect plant.cook.get("/draws").int_at("items.size") == 1
@@ -62,7 +62,7 @@ test "a draw with a query is refused, and isn't made" {
 
 test "a cancellation that names a batch is refused, and the draw stands" {
   empty = each("", "\{}", " \{ }\n")
-  with_batch(plant => {
+  with_weighed_draw(plant => {
     expect plant.cook.post("/draws/1/cancel", `{"batch_id":1}`).status() == 400
     expect plant.cook.get("/draws/1").json_at("cancelled") == "false"
     expect plant.cook.post("/draws/1/cancel", empty).status() == 200
@@ -130,7 +130,7 @@ const every_row: Sql = """
   """
 
 test "every read takes its own filters, and ignores nothing in its query" {
-  with_batch(_ => {
+  with_weighed_draw(_ => {
     for (method, pattern) in served_routes() {
       if method != "GET" or pattern == "/healthz" { continue }
       path = pattern.replace(":id", "1")
@@ -142,7 +142,7 @@ test "every read takes its own filters, and ignores nothing in its query" {
 }
 
 test "every write refuses a query, or a body that it doesn't take, and then changes nothing" {
-  with_batch(_ => {
+  with_weighed_draw(_ => {
     served = served_routes().filter(((method, _)) => method is not "GET" | "HEAD")
     expect served.map(((method, pattern)) => "{method} {pattern}").sorted()
       == writes.map(((route, _)) => route).sorted()

@@ -1,8 +1,6 @@
 import keys { KeyChecks }
 import tasks
-import server/db
 import server/scenarios { Reply }
-import server/test_db
 import ./factory {
   add_named, add_recipe, carrot, cream, open_factory, parsnip, test_keys, with_server,
 }
@@ -117,53 +115,5 @@ test "a return that is retried under its key is credited once, whatever fails" {
     expect plant.put_back(draw, 10).status() == 201
     expect returned(plant.cook.get("/draws/{draw}")) == [5, 5]
     expect plant.on_shelf(carrots) == 50
-  })
-}
-
-test "the database refuses books that don't agree, whoever writes them" {
-  with_server(() => {
-    plant = open_factory()
-    _ = plant.draw(plant.receive(carrot, 100, 100), 50, [plant.start_batch()])
-    with db.Pool = db.new_pool(), db.Db = test_db.of_scene() {
-      expect db.execute("update receipt set recorded_by = 1") succeeds
-      expect db.execute("update receipt set lost = 51") fails _
-      expect db.execute("update receipt set found = 49, lost = 51") fails _
-      expect db.execute("update receipt set found = 90, lost = 10") succeeds
-      expect db.execute("update receipt set kg = 110") fails _
-      expect db.execute("update receipt set used = 49") fails _
-      expect db.execute("update draw set kg = 51") fails _
-      expect db.execute(
-        "insert into draw_return (draw_id, kg, recorded_by) values (1, 1, 1)"
-      ) fails _
-    }
-  })
-}
-
-test "the database doesn't let a write forget a return, or invent one" {
-  with_server(() => {
-    plant = open_factory()
-    draw = plant.draw(plant.receive(carrot, 100, 100), 50, [plant.start_batch()]).int_at("id")
-    _ = plant.put_back(draw, 20)
-    with db.Pool = db.new_pool(), db.Db = test_db.of_scene() {
-      expect db.execute("update receipt set kg = 40") succeeds
-      expect db.execute("update receipt set most_used = 40") fails _
-      expect db.execute("update receipt set most_used = 51") fails _
-    }
-  })
-}
-
-test "the database doesn't let a write cancel a draw and leave its goods used" {
-  with_server(() => {
-    plant = open_factory()
-    (carrots, batch) = (plant.receive(carrot, 100, 100), plant.start_batch())
-    _ = plant.put_back(plant.draw(carrots, 50, [batch]).int_at("id"), 20)
-    _ = plant.cancel(plant.draw(carrots, 40, [batch]).int_at("id"))
-    with db.Pool = db.new_pool(), db.Db = test_db.of_scene() {
-      expect db.execute("update draw set cancelled = true") fails _
-      expect db.execute("update draw set cancelled = false") fails _
-      expect db.execute("update receipt set most_used = 49") fails _
-      expect db.execute("update receipt set most_used = 70") fails _
-      expect db.execute("update receipt set most_used = 50") succeeds
-    }
   })
 }

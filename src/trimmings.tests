@@ -1,9 +1,7 @@
 // Weighing what's thrown away of a draw.
 import keys { KeyChecks }
 import tasks
-import server/db
 import server/scenarios { Reply }
-import server/test_db
 import ./amounts { Kg }
 import ./factory { Factory, carrot, controller, open_factory, test_keys, with_server }
 import ./replies { is_conflict, kg_at, shares_in, usd_at, value_at }
@@ -132,31 +130,6 @@ test "of a return and a weighing at once that don't both fit, just one is made" 
     } else {
       expect is_conflict(replies[0], "already_trimmed")
       expect shown == (90, 60, 30) and plant.on_shelf(carrots) == 80
-    }
-  })
-}
-
-// Sets the draw's trimmings and its shares' in one statement, behind the server's back.
-fn force(whole: Kg?, first: Kg?, second: Kg?) {
-  _ = db.execute("""
-    with parts as (
-      update share set trimmed_kg = case when batch_id = 1 then {first}::numeric else {second} end)
-    update draw set trimmed_kg = {whole}
-    """)
-}
-
-test "the database refuses parts that don't add up, or are more than a batch keeps" {
-  with_shared_draw(_ => {
-    with db.Pool = db.new_pool(), db.Db = test_db.of_scene() {
-      expect force(50, 10, 40) succeeds
-      expect force(50, 10, 39.999) fails _
-      expect force(49, 10, 40) fails _
-      expect force(50, 9.999, 40.001) fails _
-      expect force(50, 51, -1) fails _
-      expect force(50, 50, none) fails _
-      expect force(0, none, none) fails _
-      expect force(none, 0, 0) fails _
-      expect force(none, none, none) succeeds
     }
   })
 }

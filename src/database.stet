@@ -1,4 +1,28 @@
-// The tables.
+// The tables, as the steps that made them. Later steps replace some of the earlier rules, so here
+// are the ones that hold today, besides keys and each column's own range. A test in
+// database_rules.tests fails if this list and the database name different rules.
+//
+// A receipt
+// - not_overdrawn: what's used and what's lost come to no more than its weight.
+// - loss_follows_count: `lost` is its weight less `found`, or 0 if that's less or it's uncounted.
+// - receipt_agrees_with_standing_draws: `used` is what the shares of its uncancelled draws keep.
+// - receipt_check: `most_used` is at least `used`.
+// - returns_are_still_remembered: `most_used` only rises with `used`, or moves toward what the
+//   draws and returns show. It began as returns_are_remembered, was loosened for mended draws as
+//   returns_are_remembered_when_mended, and was added again unchanged when the column was widened.
+//
+// A draw
+// - draw_is_all_assigned: its shares add up to its weight.
+// - returns_are_all_credited: its shares' returned weights add up to its returns.
+// - trimmings_are_all_borne: its shares' trimmings add up to its own, or none of them has any.
+//
+// A share
+// - share_check: it has returned no more than it drew.
+// - trims_what_it_keeps: its trimmings are no more than it keeps.
+//
+// An account
+// - admin_has_no_stored_token: account 1 signs in only by ADMIN_TOKEN.
+
 import server/db
 import server/db_rules
 import server/idempotency_sql

@@ -1,5 +1,6 @@
 // What the database refuses, even of a write that doesn't come through the server.
 import keys { KeyChecks }
+import sql
 import server/db
 import server/scenarios
 import server/test_db
@@ -8,6 +9,22 @@ import ./factory { carrot, open_factory, test_keys, with_server }
 
 with scenarios
 with Keys, KeyChecks = test_keys()
+
+const database_source: Str = embed "database.stet"
+
+// The checks that compare columns, and the function that server/db_rules makes for each rule.
+const rules_in_force: Sql = """
+  select conname::text from pg_constraint where contype = 'c' and cardinality(conkey) > 1
+  union all select substring(proname from '^st_rule_(.*)') from pg_proc where proname ~ '^st_rule_'
+  """
+
+test "the top of database.stet lists just the rules that hold today" {
+  listed =
+    database_source.lines().filter_map(line => Text((try line.strip_prefix("// - ")).cut(':').0))
+  with_server(() => {
+    expect test_db.rows(rules_in_force).filter_map(row => row[0]).sorted() == listed.sorted()
+  })
+}
 
 test "the database refuses books that don't agree, whoever writes them" {
   with_server(() => {

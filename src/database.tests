@@ -1,3 +1,4 @@
+// Upgrades databases that earlier builds wrote.
 import keys { KeyChecks }
 import random
 import sql
@@ -11,6 +12,27 @@ import ./replies { float_at, is_conflict, kg_at, usd_at, value_at }
 
 with scenarios
 with Keys, KeyChecks = test_keys()
+
+// Each old build had every step before the first one that has these words.
+table OldBuild     | first_lacked: Str {
+  without_found    | "add column found"  // The first two builds.
+  with_admin_token | "add constraint admin_has_no_stored_token"
+  without_places   | "create sequence next_place"
+}
+
+// Starts today's server on that build's tables, with these rows in them.
+fn upgrade_from(build: OldBuild, inserts: [Sql], autostart: Bool = true, scene: fn()) {
+  statements = Migrations.steps.map(step => step.statement().with_placeholders())
+  lacked = statements.find_where(text => text.contains(build.first_lacked))
+    else panic("a step that has run is never edited")
+  test_db.run(
+    server.main,
+    Migrations.steps[..lacked],
+    autostart: autostart,
+    inserts: inserts,
+    scene,
+  )
+}
 
 // One delivery was never counted, one was all there, and one was 30 kg short.
 const before_found: Sql = """
@@ -26,7 +48,7 @@ fn shelves() -> List<Kg> {
 }
 
 test "counts from before `found` was stored stand too" {
-  test_db.run(server.main, Migrations.steps[..17], inserts: [before_found], () => {
+  upgrade_from(:without_found, [before_found], () => {
     expect shelves() == [100, 100, 70]
     plant = hire_crew()
     for id in 1..=3 {
@@ -47,7 +69,7 @@ fn status_with(token: Str) -> Int {
 }
 
 test "a token that was stored for the admin ends, and nobody else's does" {
-  test_db.run(server.main, Migrations.steps[..19], inserts: [stored_tokens], () => {
+  upgrade_from(:with_admin_token, [stored_tokens], () => {
     expect status_with("for the admin") == 401
     expect status_with("for ann") == 200
     expect controller().get("/soups").status() == 200
@@ -83,7 +105,7 @@ const before_places: Sql = """
   """
 
 fn with_old_draws(scene: fn()) {
-  test_db.run(server.main, Migrations.steps[..20], inserts: [two_batches, before_places], scene)
+  upgrade_from(:without_places, [two_batches, before_places], scene)
 }
 
 test "older draws, returns and counts are put in order, before any new one" {
@@ -158,8 +180,7 @@ const wrong_books: Sql = """
   """
 
 test "books that an earlier build got wrong are mended from where they stand" {
-  inserts = [two_batches, before_places, wrong_books]
-  test_db.run(server.main, Migrations.steps[..20], inserts: inserts, () => {
+  upgrade_from(:without_places, [two_batches, before_places, wrong_books], () => {
     expect weights_and_costs() == ([55, 10, 35], [33.33, 27.78])
     expect controller().post("/draws/3/cancel", "").status() == 200
     expect weights_and_costs() == ([45, 10, 45], [33.33, 16.67])
@@ -202,7 +223,7 @@ const far_lighter_after_count: Sql = """
   """
 
 fn with_early_books(books: Sql, scene: fn()) {
-  test_db.run(server.main, Migrations.steps[..17], inserts: [two_batches, books], scene)
+  upgrade_from(:without_found, [two_batches, books], scene)
 }
 
 test "an old draw is cancelled and entered again, and the shelf keeps what was counted" {
@@ -232,11 +253,10 @@ test "an old draw can be cancelled, though it held more at the count than its de
 
 // A later build took 10 kg as all that the count found. So it wrongly showed 90 kg as lost, when
 // the receipt was made 100 kg again.
-const reweighed_since: Sql = "update receipt set kg = 100, found = 10, lost = 90"
+const made_heavier_since: Sql = "update receipt set kg = 100, found = 10, lost = 90"
 
 test "where the books are already wrong about a count, a cancellation waits for another" {
-  inserts = [two_batches, far_lighter_after_count, reweighed_since]
-  test_db.run(server.main, Migrations.steps[..20], inserts: inserts, () => {
+  upgrade_from(:without_places, [two_batches, far_lighter_after_count, made_heavier_since], () => {
     plant = hire_crew()
     expect weights_and_costs() == ([10, 90, 0], [1, 0])
     reply = plant.cancel(1)
@@ -249,7 +269,7 @@ test "where the books are already wrong about a count, a cancellation waits for 
 // ## Any books of the first two builds
 
 // In kilograms. A draw is known by its position among its delivery's, and is batch 1's.
-type Entry = draw(Int) | put_back(Int, Int) | count(Int) | reweigh(Int)
+type Entry = draw(Int) | put_back(Int, Int) | count(Int) | correct_weight(Int)
 
 // A delivery that cost $100, and was first entered as 100 kg.
 data Early {
@@ -277,7 +297,7 @@ fn Early.enter(edit self, entry: Entry, is_first_build: Bool) {
       if used + kg > @kg { return }
       @lost = @kg - used - kg
     }
-    :reweigh(kg) => {
+    :correct_weight(kg) => {
       if kg < used { return }
       if @lost > 0 { @lost = max(@lost + kg - @kg, 0) }
       if is_first_build { @most_used = min(@most_used, kg) }
@@ -293,7 +313,7 @@ fn any_entry(edit rng: random.Rng) -> Entry {
     0..=1 => :draw(10 + 10 * rng.below(8))
     2..=4 => :put_back(rng.below(2), 10 + 10 * rng.below(5))
     5 => :count(10 * rng.below(7))
-    else => :reweigh(10 + 10 * rng.below(11))
+    else => :correct_weight(10 + 10 * rng.below(11))
   }
 }
 
@@ -326,7 +346,7 @@ fn Early.store(self) -> Int {
         )
         :count(kg) =>
           tx.execute("insert into stock_count values (default, {id}, {Kg(kg)}, 1, {at})")
-        :reweigh(_) => {}
+        :correct_weight(_) => {}
       }
     }
 
@@ -355,7 +375,7 @@ fn Factory.enter(self, receipt: Int, entry: Entry) -> Reply {
     :draw(kg) => @draw(receipt, Kg(kg), [1])
     :put_back(at, kg) => @put_back(@draw_id(receipt, at), Kg(kg))
     :count(kg) => @count(receipt, Kg(kg))
-    :reweigh(kg) => @correct_receipt(receipt, delivery(carrot, Kg(kg), 100))
+    :correct_weight(kg) => @correct_receipt(receipt, delivery(carrot, Kg(kg), 100))
   }
 }
 
@@ -377,7 +397,7 @@ test "upgrading changes no figure, and books that were right go on as if they'd 
   set_time_limit(5m)
   (is_first_build, seed) = (each(true, false), u64(each(0..2)))
   var rng = random.new(seed), stored = List<(Int, Early)>()
-  test_db.run(server.main, Migrations.steps[..17], autostart: false, inserts: [two_batches], () => {
+  upgrade_from(:without_found, [two_batches], autostart: false, () => {
     with db.Pool = db.new_pool(), db.Db = test_db.of_scene() {
       for _ in 0..30 {
         var early = Early {}
@@ -410,7 +430,7 @@ test "upgrading changes no figure, and books that were right go on as if they'd 
       // The books' idea of what was returned only shows once it's lost.
       if not was_right { continue }
       for receipt in [upgraded, fresh] {
-        for entry in [Entry.reweigh(200), :count(0)] { _ = plant.enter(receipt, entry) }
+        for entry in [Entry.correct_weight(200), :count(0)] { _ = plant.enter(receipt, entry) }
       }
 
       expect plant.books_of(upgraded) == plant.books_of(fresh)

@@ -14,7 +14,7 @@ import ./replies { float_at, value_at }
 with scenarios
 with Keys, KeyChecks = test_keys()
 
-// One of four sacks, batches, days or formulas.
+// One of four receipts, batches, days or formulas, or of the latest four draws, newest first.
 type Pick = Int where 0 <= it <= 3
 type Amount = Int where 1 <= it <= 25
 type Trimmed = Int where 0 <= it <= 25
@@ -29,44 +29,59 @@ type Action =
   | late_draw(Pick, Amount, Pick?)    // For one batch, or all of them.
   | put_back(Pick, Amount, Pick?)
   | cancel(Pick)
-  | redraw(Pick, Amount, Sharing)
+  | correct_draw(Pick, Amount, Sharing)
   | weigh(Pick, Trimmed?)  // With no weight, it's withdrawn.
   | count(Pick, Amount?)
-  | reweigh(Pick, Amount)
-  | reprice(Pick, Amount)
-  | relabel(Pick, OneOfThree, OneOfThree)
-  | replan(Pick, Soup, Pick, Amount)
+  | correct_weight(Pick, Amount)  // These three correct a receipt. Amounts are in fives.
+  | correct_cost(Pick, Amount)
+  | correct_labels(Pick, OneOfThree, OneOfThree)  // Its ingredient and supplier.
+  | correct_batch(Pick, Soup, Pick, Amount)
   | pack(Pick, Amount?)
   | add_recipe(Soup, Pick, Pick)
   | set_required(OneOfThree)
 
 type Actions = List<Action> where it.size <= 30
 
-// ## The books
+// ## The model
 
 // What left the storeroom, came back to it, or was seen in it.
 type Event = took(draw: Int, kg: F64) | gave_back(draw: Int, kg: F64) | saw(F64)
 
-// The events are in the order that they happened, whenever they were entered.
-data Sack { ingredient: Int, supplier: Int, day: Int, kg: F64, cost: F64, events: List<Event> = [] }
+// A delivery. Its events are in the order that they happened, whenever they were entered.
+data Receipt {
+  ingredient: Int,
+  supplier: Int,
+  day: Int,
+  kg: F64,
+  cost: F64,
+  events: List<Event> = [],
+}
 
 data Line is json.Json { ingredient_id: Int, kg: F64, price_per_kg: F64, trim_percent: F64 }
-data Formula { tubs: Int, lines: List<Line> }
-data Recipe { soup: Int, day: Int, formula: Formula }
-data Pot { soup: Int, day: Int, planned: Int, tubs: Int? = none }
 
+// What a recipe says, apart from its soup and day: these lines make this many tubs.
+data Formula { tubs: Int, lines: List<Line> }
+
+data Recipe { soup: Int, day: Int, formula: Formula }
+
+// It's unfinished until it has `tubs`.
+data Batch { soup: Int, day: Int, planned: Int, tubs: Int? = none }
+
+// A draw. `held` and `trimmed` have a weight for each of the four batches.
 data Drawn {
-  sack: Int,
+  receipt: Int,
   held: List<F64>,
   returns: List<(F64, Pick?)> = [],  // Each with the batch that it named.
   trimmed: List<F64>? = none,
   is_cancelled: Bool = false,
 }
 
-data Books {
+// The whole factory. It knows a receipt, batch or draw by its position, which is one less than its
+// id, and a day by its position in `days`.
+data Model {
   recipes: List<Recipe>,
-  sacks: List<Sack> = [],
-  batches: List<Pot> = [],
+  receipts: List<Receipt> = [],
+  batches: List<Batch> = [],
   draws: List<Drawn> = [],
   required_batches: Int = 3,
 }
@@ -96,9 +111,9 @@ const formulas: List<Formula> = [
 ]
 
 // The last to be entered, of those with the latest day that has come.
-fn Books.in_force(self, pot: Pot) -> Formula? {
-  for day in reverse 0..=pot.day {
-    if @recipes.last_where(each => each.soup == pot.soup and each.day == day) is some(recipe) {
+fn Model.in_force(self, batch: Batch) -> Formula? {
+  for day in reverse 0..=batch.day {
+    if @recipes.last_where(each => each.soup == batch.soup and each.day == day) is some(recipe) {
       return recipe.formula
     }
   }
@@ -106,7 +121,7 @@ fn Books.in_force(self, pot: Pot) -> Formula? {
   none
 }
 
-fn Books.formula_of(self, batch: Int) -> Formula {
+fn Model.formula_of(self, batch: Int) -> Formula {
   @in_force(@batches[batch]) else panic("a batch always has a recipe")
 }
 
@@ -114,15 +129,15 @@ fn Formula.line(self, ingredient: Int) -> Line? {
   @lines.first_where(line => line.ingredient_id == ingredient)
 }
 
-fn Books.kg_per_tub(self, batch: Int, ingredient: Int) -> F64? {
+fn Model.kg_per_tub(self, batch: Int, ingredient: Int) -> F64? {
   made = @formula_of(batch)
   (try made.line(ingredient)).kg / F64(made.tubs)
 }
 
-fn Sack.price(self) -> F64 { @cost / @kg }
+fn Receipt.price(self) -> F64 { @cost / @kg }
 
 // Put back, and not drawn again.
-fn Sack.returned(self) -> F64 {
+fn Receipt.returned(self) -> F64 {
   var returned = 0.0
   for event in @events {
     returned = match event {
@@ -136,7 +151,7 @@ fn Sack.returned(self) -> F64 {
 }
 
 // What the last count saw, less what has left the storeroom since.
-fn Sack.seen(self) -> F64? {
+fn Receipt.seen(self) -> F64? {
   var seen: F64? = none
   for event in @events {
     seen = match event {
@@ -149,47 +164,51 @@ fn Sack.seen(self) -> F64? {
   seen
 }
 
-fn Books.kept(self, sack: Int, batch: Int) -> F64 {
-  @draws.filter(each => each.sack == sack).sum(each => each.held[batch])
+fn Model.kept(self, receipt: Int, batch: Int) -> F64 {
+  @draws.filter(each => each.receipt == receipt).sum(each => each.held[batch])
 }
 
-fn Books.out(self, sack: Int) -> F64 { picks.sum(batch => @kept(sack, batch)) }
-fn Books.not_used(self, sack: Int) -> F64 { @sacks[sack].kg - @out(sack) }
+fn Model.out(self, receipt: Int) -> F64 { picks.sum(batch => @kept(receipt, batch)) }
+fn Model.not_used(self, receipt: Int) -> F64 { @receipts[receipt].kg - @out(receipt) }
 
-fn Books.on_shelf(self, sack: Int) -> F64 {
-  min(@sacks[sack].seen() else @not_used(sack), @not_used(sack))
+fn Model.on_shelf(self, receipt: Int) -> F64 {
+  min(@receipts[receipt].seen() else @not_used(receipt), @not_used(receipt))
 }
 
-fn Books.lost(self, sack: Int) -> F64 { @not_used(sack) - @on_shelf(sack) }
+fn Model.lost(self, receipt: Int) -> F64 { @not_used(receipt) - @on_shelf(receipt) }
 
-// The sacks of an ingredient that a batch kept some of.
-fn Books.sacks_in(self, batch: Int, ingredient: Int) -> List<Int> {
-  picks.filter(sack => @sacks[sack].ingredient == ingredient and @kept(sack, batch) > dust)
+// The receipts of an ingredient that a batch kept some of.
+fn Model.receipts_in(self, batch: Int, ingredient: Int) -> List<Int> {
+  picks.filter(
+    receipt => @receipts[receipt].ingredient == ingredient and @kept(receipt, batch) > dust
+  )
 }
 
 // The draws of an ingredient that a batch kept some of.
-fn Books.draws_in(self, batch: Int, ingredient: Int) -> List<Drawn> {
-  @draws.filter(each => @sacks[each.sack].ingredient == ingredient and each.held[batch] > dust)
+fn Model.draws_in(self, batch: Int, ingredient: Int) -> List<Drawn> {
+  @draws.filter(
+    each => @receipts[each.receipt].ingredient == ingredient and each.held[batch] > dust
+  )
 }
 
-fn Books.good_weight(self, draw: Drawn, batch: Int) -> F64 {
+fn Model.good_weight(self, draw: Drawn, batch: Int) -> F64 {
   trimmed = draw.trimmed else return draw.held[batch]
-  percent = @formula_of(batch).line(@sacks[draw.sack].ingredient)?.trim_percent else 0.0
+  percent = @formula_of(batch).line(@receipts[draw.receipt].ingredient)?.trim_percent else 0.0
   left = draw.held[batch] - trimmed[batch]
   if left < dust { 0 } else { left / (1 - percent / 100) }
 }
 
 // To the nearest gram, with a half rounded up in spite of the floats' error.
-fn Books.good_kg(self, batch: Int, ingredient: Int) -> F64 {
+fn Model.good_kg(self, batch: Int, ingredient: Int) -> F64 {
   exact = @draws_in(batch, ingredient).sum(draw => @good_weight(draw, batch))
   (exact * 1000 + 0.000_001).round() / 1000
 }
 
-fn Books.loss(self, at: Int, batch: Int) -> F64 {
-  sack = @sacks[at]
+fn Model.loss(self, at: Int, batch: Int) -> F64 {
+  receipt = @receipts[at]
   lost = @lost(at)
-  never_drawn = max(@not_used(at) - sack.returned(), 0.0)
-  min(lost, never_drawn) * sack.price() * @kept(at, batch) / (sack.kg - lost)
+  never_drawn = max(@not_used(at) - receipt.returned(), 0.0)
+  min(lost, never_drawn) * receipt.price() * @kept(at, batch) / (receipt.kg - lost)
 }
 
 fn is_near(a: F64, b: F64, within: F64) -> Bool { (a - b).abs() <= within }
@@ -237,8 +256,8 @@ fn trimmed_in(reply: Reply, held: [F64], kg: F64?) -> List<F64>? {
 }
 
 // Each batch's exact share of a draw. None if only some of their recipes have the ingredient.
-fn Books.share_out(self, sack: Int, kg: Int, batches: [Int]) -> List<F64>? {
-  needs = batches.map(batch => @kg_per_tub(batch, @sacks[sack].ingredient))
+fn Model.share_out(self, receipt: Int, kg: Int, batches: [Int]) -> List<F64>? {
+  needs = batches.map(batch => @kg_per_tub(batch, @receipts[receipt].ingredient))
   if needs.any(need => need is none) and needs.any(need => need is not none) { return none }
 
   var weights = List.filled(4, 0.0)
@@ -249,34 +268,34 @@ fn Books.share_out(self, sack: Int, kg: Int, batches: [Int]) -> List<F64>? {
   weights.map(weight => F64(kg) * weight / weights.sum())
 }
 
-fn Books.draw(
+fn Model.draw(
   edit self,
   plant: Factory,
-  sack: Int,
+  receipt: Int,
   kg: Int,
   batches: [Int],
   is_late: Bool = false,
 ) {
   ids = batches.map(batch => batch + 1)
   reply = if is_late {
-    plant.draw_late(sack + 1, Kg(kg), ids)
+    plant.draw_late(receipt + 1, Kg(kg), ids)
   } else {
-    plant.draw(sack + 1, Kg(kg), ids)
+    plant.draw(receipt + 1, Kg(kg), ids)
   }
 
-  available = if is_late { @lost(sack) } else { @on_shelf(sack) }
-  shared = if F64(kg) <= available + dust { @share_out(sack, kg, batches) } else { none }
+  available = if is_late { @lost(receipt) } else { @on_shelf(receipt) }
+  shared = if F64(kg) <= available + dust { @share_out(receipt, kg, batches) } else { none }
   expect reply.status() == if shared is none { 409 } else { 201 }
   exact = shared else return
 
-  @draws.push(Drawn { sack, held: held_in(reply, exact) })
-  edit events = @sacks[sack].events
+  @draws.push(Drawn { receipt, held: held_in(reply, exact) })
+  edit events = @receipts[receipt].events
   last_count = events.find_last_where(event => event is :saw(_))
   at = if is_late { last_count else panic("only a count finds a loss") } else { events.size }
   events.insert(at, :took(@draws.size - 1, F64(kg)))
 }
 
-fn Books.put_back(edit self, plant: Factory, draw: Int, kg: Int, named: Pick?) {
+fn Model.put_back(edit self, plant: Factory, draw: Int, kg: Int, named: Pick?) {
   reply = plant.put_back(draw + 1, Kg(kg), named.map(batch => batch + 1))
   held = copy @draws[draw].held
   open = picks.map(batch => if named is none or named == batch { held[batch] } else { 0.0 })
@@ -289,10 +308,10 @@ fn Books.put_back(edit self, plant: Factory, draw: Int, kg: Int, named: Pick?) {
   @draws[draw].held = held_in(reply, exact)
   @draws[draw].trimmed = trimmed_in(reply, @draws[draw].held, trimmed)
   @draws[draw].returns.push((F64(kg), named))
-  @sacks[@draws[draw].sack].events.push(:gave_back(draw, F64(kg)))
+  @receipts[@draws[draw].receipt].events.push(:gave_back(draw, F64(kg)))
 }
 
-fn Books.weigh(edit self, plant: Factory, draw: Int, kg: Trimmed?) {
+fn Model.weigh(edit self, plant: Factory, draw: Int, kg: Trimmed?) {
   reply = if kg is some(whole) {
     plant.weigh(draw + 1, Kg(whole))
   } else {
@@ -308,22 +327,22 @@ fn Books.weigh(edit self, plant: Factory, draw: Int, kg: Trimmed?) {
 }
 
 // It's struck out with its returns, and whatever else was entered stays.
-fn Books.cancel(edit self, plant: Factory, draw: Int) {
-  sack = @draws[draw].sack
+fn Model.cancel(edit self, plant: Factory, draw: Int) {
+  receipt = @draws[draw].receipt
   var after = copy self
-  after.draws[draw] = Drawn { sack, held: List.filled(4, 0.0), is_cancelled: true }
-  after.sacks[sack].events.retain(event => match event {
+  after.draws[draw] = Drawn { receipt, held: List.filled(4, 0.0), is_cancelled: true }
+  after.receipts[receipt].events.retain(event => match event {
     :took(from, _) | :gave_back(from, _) => from != draw
     :saw(_) => true
   })
 
-  fits = not @draws[draw].is_cancelled and after.on_shelf(sack) >= -dust
+  fits = not @draws[draw].is_cancelled and after.on_shelf(receipt) >= -dust
   expect plant.cancel(draw + 1).status() == if fits { 200 } else { 409 }
   if fits { self = after }
 }
 
 // It's typed again where it stands among the events, and its returns are made again.
-fn Books.redraw(edit self, plant: Factory, draw: Int, kg: Int, batches: [Int]) {
+fn Model.correct_draw(edit self, plant: Factory, draw: Int, kg: Int, batches: [Int]) {
   reply = plant.correct_draw(draw + 1, Kg(kg), batches.map(batch => batch + 1))
   outcome = if reply.status() == 409 { reply.text_at("code") } else { "{reply.status()}" }
   was = copy @draws[draw]
@@ -332,16 +351,17 @@ fn Books.redraw(edit self, plant: Factory, draw: Int, kg: Int, batches: [Int]) {
     return
   }
 
-  events = copy @sacks[was.sack].events
+  events = copy @receipts[was.receipt].events
   at = events.find_where(event => event is :took(from, _) and from == draw) else panic("it stands")
   :took(_, typed) = events[at] else panic("that's the draw")
   is_counted = events[at..].any(event => event is :saw(_))
-  if F64(kg) - typed > (if is_counted { @lost(was.sack) } else { @on_shelf(was.sack) }) + dust {
+  if F64(kg) - typed
+      > (if is_counted { @lost(was.receipt) } else { @on_shelf(was.receipt) }) + dust {
     expect outcome == if is_counted { "more_than_lost" } else { "not_on_shelf" }
     return
   }
 
-  var exact = @share_out(was.sack, kg, batches) else {
+  var exact = @share_out(was.receipt, kg, batches) else {
     expect outcome == "not_in_every_recipe"
     return
   }
@@ -369,35 +389,35 @@ fn Books.redraw(edit self, plant: Factory, draw: Int, kg: Int, batches: [Int]) {
 
   held = held_in(reply, exact, roundings: was.returns.size + 1)
   @draws[draw] = Drawn { ..was, held, trimmed: trimmed_in(reply, held, trimmed) }
-  @sacks[was.sack].events[at] = :took(draw, F64(kg))
+  @receipts[was.receipt].events[at] = :took(draw, F64(kg))
 }
 
-fn Books.count(edit self, plant: Factory, sack: Int, kg: Int) {
-  fits = F64(kg) <= @not_used(sack) + dust
-  expect plant.count(sack + 1, Kg(kg)).status() == if fits { 201 } else { 409 }
-  if fits { @sacks[sack].events.push(:saw(F64(kg))) }
+fn Model.count(edit self, plant: Factory, receipt: Int, kg: Int) {
+  fits = F64(kg) <= @not_used(receipt) + dust
+  expect plant.count(receipt + 1, Kg(kg)).status() == if fits { 201 } else { 409 }
+  if fits { @receipts[receipt].events.push(:saw(F64(kg))) }
 }
 
-fn Sack.invoice(self) -> Text {
+fn Receipt.invoice(self) -> Text {
   kg = Kg.from_float(@kg, :half_up) else panic("it's small")
   cost = Usd.from_float(@cost, :half_up) else panic("it's small")
   delivery(@ingredient, kg, cost, @supplier, days[@day])
 }
 
-fn Books.correct(edit self, plant: Factory, at: Int, right: Sack) {
+fn Model.correct_receipt(edit self, plant: Factory, at: Int, right: Receipt) {
   fits = @out(at) <= right.kg + dust
   expect plant.correct_receipt(at + 1, right.invoice()).status() == if fits { 200 } else { 409 }
-  if fits { @sacks[at] = right }
+  if fits { @receipts[at] = right }
 }
 
-fn Books.replan(edit self, plant: Factory, batch: Int, pot: Pot) {
-  fits = @in_force(pot) is not none
-  expect plant.correct_batch(batch + 1, plan(pot.planned, days[pot.day], pot.soup)).status()
+fn Model.correct_batch(edit self, plant: Factory, batch: Int, right: Batch) {
+  fits = @in_force(right) is not none
+  expect plant.correct_batch(batch + 1, plan(right.planned, days[right.day], right.soup)).status()
     == if fits { 200 } else { 409 }
-  if fits { @batches[batch] = pot }
+  if fits { @batches[batch] = right }
 }
 
-fn Books.add_recipe(edit self, recipe: Recipe) {
+fn Model.add_recipe(edit self, recipe: Recipe) {
   body = json.object()
     .put("soup_id", recipe.soup)
     .put("effective_from", days[recipe.day])
@@ -407,30 +427,32 @@ fn Books.add_recipe(edit self, recipe: Recipe) {
   @recipes.push(recipe)
 }
 
-fn Books.act(edit self, plant: Factory, action: Action) {
+fn Model.act(edit self, plant: Factory, action: Action) {
   match action {
-    :draw(sack, kg, batch) => @draw(plant, sack, kg, [batch])
-    :shared_draw(sack, kg, but) => @draw(plant, sack, kg, picks.filter(batch => but != batch))
-    :late_draw(sack, kg, only) =>
-      @draw(plant, sack, kg, picks.filter(batch => only is none or only == batch), is_late: true)
+    :draw(receipt, kg, batch) => @draw(plant, receipt, kg, [batch])
+    :shared_draw(receipt, kg, but) => @draw(plant, receipt, kg, picks.filter(batch => but != batch))
+    :late_draw(receipt, kg, only) =>
+      @draw(plant, receipt, kg, picks.filter(batch => only is none or only == batch), is_late: true)
     :put_back(age, kg, batch) => if age < @draws.size {
       @put_back(plant, @draws.size - 1 - age, kg, batch)
     }
     :cancel(age) => if age < @draws.size { @cancel(plant, @draws.size - 1 - age) }
-    :redraw(age, kg, sharing) => if age < @draws.size {
-      @redraw(plant, @draws.size - 1 - age, kg, match sharing {
+    :correct_draw(age, kg, sharing) => if age < @draws.size {
+      @correct_draw(plant, @draws.size - 1 - age, kg, match sharing {
         :only(batch) => [batch]
         :all_but(but) => picks.filter(batch => but != batch)
       })
     }
     :weigh(age, kg) => if age < @draws.size { @weigh(plant, @draws.size - 1 - age, kg) }
-    :count(sack, kg) => @count(plant, sack, kg else 0)
-    :reweigh(at, fives) => @correct(plant, at, Sack { ..@sacks[at], kg: F64(5 * fives) })
-    :reprice(at, fives) => @correct(plant, at, Sack { ..@sacks[at], cost: F64(5 * fives) })
-    :relabel(at, ingredient, supplier) =>
-      @correct(plant, at, Sack { ..@sacks[at], ingredient, supplier })
-    :replan(at, soup, day, planned) =>
-      @replan(plant, at, Pot { ..@batches[at], soup, day, planned })
+    :count(receipt, kg) => @count(plant, receipt, kg else 0)
+    :correct_weight(at, fives) =>
+      @correct_receipt(plant, at, Receipt { ..@receipts[at], kg: F64(5 * fives) })
+    :correct_cost(at, fives) =>
+      @correct_receipt(plant, at, Receipt { ..@receipts[at], cost: F64(5 * fives) })
+    :correct_labels(at, ingredient, supplier) =>
+      @correct_receipt(plant, at, Receipt { ..@receipts[at], ingredient, supplier })
+    :correct_batch(at, soup, day, planned) =>
+      @correct_batch(plant, at, Batch { ..@batches[at], soup, day, planned })
     :pack(batch, tubs) => {
       plant.pack(batch + 1, tubs else 0)
       @batches[batch].tubs = tubs else 0
@@ -443,79 +465,79 @@ fn Books.act(edit self, plant: Factory, action: Action) {
   }
 }
 
-// Three finished batches and an unfinished one, and four sacks that nobody has drawn on.
-fn open_books(plant: Factory) -> Books {
+// Three finished batches and an unfinished one, and four receipts that nobody has drawn on.
+fn open_model(plant: Factory) -> Model {
   _ = add_named("/soups", "broth")
   _ = add_named("/suppliers", "Hill Roots")
-  var books = Books { recipes: [Recipe { soup: carrot_soup, day: 1, formula: formulas[0] }] }
-  books.add_recipe(Recipe { soup: broth, day: 2, formula: formulas[1] })
+  var model = Model { recipes: [Recipe { soup: carrot_soup, day: 1, formula: formulas[0] }] }
+  model.add_recipe(Recipe { soup: broth, day: 2, formula: formulas[1] })
 
-  books.batches = [
-    Pot { soup: carrot_soup, day: 1, planned: 10, tubs: 9 },
-    Pot { soup: carrot_soup, day: 2, planned: 20, tubs: 21 },
-    Pot { soup: carrot_soup, day: 3, planned: 40, tubs: 33 },
-    Pot { soup: broth, day: 2, planned: 15 },
+  model.batches = [
+    Batch { soup: carrot_soup, day: 1, planned: 10, tubs: 9 },
+    Batch { soup: carrot_soup, day: 2, planned: 20, tubs: 21 },
+    Batch { soup: carrot_soup, day: 3, planned: 40, tubs: 33 },
+    Batch { soup: broth, day: 2, planned: 15 },
   ]
-  for pot in books.batches {
-    id = plant.start_batch(pot.planned, days[pot.day], pot.soup)
-    if pot.tubs is some(tubs) { plant.pack(id, tubs) }
+  for batch in model.batches {
+    id = plant.start_batch(batch.planned, days[batch.day], batch.soup)
+    if batch.tubs is some(tubs) { plant.pack(id, tubs) }
   }
 
-  books.sacks = [
-    Sack { ingredient: carrot, supplier: dale_farm, day: 1, kg: 47, cost: 50 },
-    Sack { ingredient: carrot, supplier: bargain_veg, day: 2, kg: 61, cost: 43.21 },
-    Sack { ingredient: cream, supplier: dale_farm, day: 0, kg: 30, cost: 130 },
-    Sack { ingredient: parsnip, supplier: bargain_veg, day: 3, kg: 70, cost: 55.55 },
+  model.receipts = [
+    Receipt { ingredient: carrot, supplier: dale_farm, day: 1, kg: 47, cost: 50 },
+    Receipt { ingredient: carrot, supplier: bargain_veg, day: 2, kg: 61, cost: 43.21 },
+    Receipt { ingredient: cream, supplier: dale_farm, day: 0, kg: 30, cost: 130 },
+    Receipt { ingredient: parsnip, supplier: bargain_veg, day: 3, kg: 70, cost: 55.55 },
   ]
-  for sack in books.sacks {
-    expect plant.buyer.post("/receipts", sack.invoice()).status() == 201
+  for receipt in model.receipts {
+    expect plant.buyer.post("/receipts", receipt.invoice()).status() == 201
   }
 
-  books
+  model
 }
 
 // ## The reports
 
 const half_cent: F64 = 0.005 + 0.000_001
 
-const figures: List<Text> = [
+const cost_fields: List<Text> = [
   "expected", "actual", "difference", "price", "proportions", "yield", "yield_from_trim",
   "storeroom_loss",
 ]
 
-fn Books.check_cost(self, batch: Int) {
+fn Model.check_cost(self, batch: Int) {
   report = controller().get("/batches/{batch + 1}/cost")
   expect report.status() == if @batches[batch].tubs is none { 409 } else { 200 }
   tubs = @batches[batch].tubs else return
 
   made = @formula_of(batch)
   ids = [carrot, cream, parsnip].filter(
-    id => made.line(id) is not none or not @sacks_in(batch, id).is_empty()
+    id => made.line(id) is not none or not @receipts_in(batch, id).is_empty()
   )
   rows = List.filled_by(report.int_at("ingredients.size"), at => "ingredients.{at}")
   expect rows.map(row => report.int_at("{row}.ingredient_id")).sorted() == ids
   for row in rows { @check_ingredient(report, row, batch, tubs) }
 
-  for figure in figures {
-    total = rows.sum(row => float_at(report, "{row}.cost.{figure}"))
-    expect is_near(float_at(report, "cost.{figure}"), total, dust)
+  for field in cost_fields {
+    total = rows.sum(row => float_at(report, "{row}.cost.{field}"))
+    expect is_near(float_at(report, "cost.{field}"), total, dust)
   }
 }
 
-// Each sack is off by under a cent for its goods and two for its loss, and each valuation by half
-// a cent.
-fn Books.check_ingredient(self, report: Reply, row: Str, batch: Int, tubs: Int) {
+// Each receipt is off by under a cent for its goods and two for its loss, and each valuation by
+// half a cent.
+fn Model.check_ingredient(self, report: Reply, row: Str, batch: Int, tubs: Int) {
   id = report.int_at("{row}.ingredient_id")
-  sacks = @sacks_in(batch, id)
-  used = sacks.sum(sack => @kept(sack, batch))
+  receipts = @receipts_in(batch, id)
+  used = receipts.sum(receipt => @kept(receipt, batch))
   loss = float_at(report, "{row}.cost.storeroom_loss")
   paid = float_at(report, "{row}.cost.actual") - loss
   expect is_near(float_at(report, "{row}.used_kg"), used, dust)
-  expect is_near(loss, sacks.sum(sack => @loss(sack, batch)), 0.02 * F64(sacks.size))
+  expect is_near(loss, receipts.sum(receipt => @loss(receipt, batch)), 0.02 * F64(receipts.size))
   expect is_near(
     paid,
-    sacks.sum(sack => @kept(sack, batch) * @sacks[sack].price()),
-    0.01 * F64(sacks.size),
+    receipts.sum(receipt => @kept(receipt, batch) * @receipts[receipt].price()),
+    0.01 * F64(receipts.size),
   )
 
   made = @formula_of(batch)
@@ -543,9 +565,9 @@ fn Books.check_ingredient(self, report: Reply, row: Str, batch: Int, tubs: Int) 
 }
 
 // Every cent of each delivery is somewhere, and each finished batch pays just what's traced to it.
-fn Books.check_deliveries(self, plant: Factory) {
+fn Model.check_deliveries(self, plant: Factory) {
   var charged = List.filled(4, 0.0)
-  for at, sack in @sacks {
+  for at, receipt in @receipts {
     shown = plant.cook.get("/receipts/{at + 1}")
     expect is_near(float_at(shown, "on_shelf_kg"), @on_shelf(at), dust)
     expect is_near(float_at(shown, "lost_kg"), @lost(at), dust)
@@ -558,7 +580,7 @@ fn Books.check_deliveries(self, plant: Factory) {
       found += charge
     }
 
-    expect is_near(found, sack.cost, dust)
+    expect is_near(found, receipt.cost, dust)
   }
 
   costs = controller().get("/costs")
@@ -571,15 +593,15 @@ fn Books.check_deliveries(self, plant: Factory) {
 
 // Adds up the batches' own reports, as the controller would by hand. `batches` are those that the
 // query lets through.
-fn Books.check_total(self, query: Str, batches: [Int]) {
+fn Model.check_total(self, query: Str, batches: [Int]) {
   total = controller().get("/costs/total{query}")
   finished = batches.filter(batch => @batches[batch].tubs is not none)
   reports = finished.map(batch => controller().get("/batches/{batch + 1}/cost"))
   tubs = reports.sum(report => report.int_at("tubs"))
   expect total.int_at("batches") == finished.size and total.int_at("tubs") == tubs
-  for figure in figures {
-    sum = reports.sum(report => float_at(report, "cost.{figure}"))
-    expect is_near(float_at(total, "cost.{figure}"), sum, dust)
+  for field in cost_fields {
+    sum = reports.sum(report => float_at(report, "cost.{field}"))
+    expect is_near(float_at(total, "cost.{field}"), sum, dust)
   }
 
   ids = [carrot, cream, parsnip].filter(id => reports.any(each => row_of(each, id) is not none))
@@ -587,7 +609,7 @@ fn Books.check_total(self, query: Str, batches: [Int]) {
   for at, id in ids {
     expect total.int_at("ingredients.{at}.ingredient_id") == id
     own = reports.filter_map(report => row_of(report, id).map(row => (report, row)))
-    for field in figures.map(figure => "cost.{figure}") + ["used_kg", "good_kg"] {
+    for field in cost_fields.map(name => "cost.{name}") + ["used_kg", "good_kg"] {
       sum = own.sum(((report, row)) => float_at(report, "{row}.{field}"))
       expect is_near(float_at(total, "ingredients.{at}.{field}"), sum, dust)
     }
@@ -599,12 +621,12 @@ fn Books.check_total(self, query: Str, batches: [Int]) {
 
 // Whatever the deliveries of those days cost is charged to a batch, on the shelf, or in the total's
 // loss.
-fn Books.check_total_loss(self, plant: Factory, query: Str, from: Int, to: Int) {
+fn Model.check_total_loss(self, plant: Factory, query: Str, from: Int, to: Int) {
   var left = 0.0
-  for at, sack in @sacks {
-    if not (from <= sack.day <= to) { continue }
+  for at, receipt in @receipts {
+    if not (from <= receipt.day <= to) { continue }
     trace = plant.cook.get("/receipts/{at + 1}/trace")
-    left += sack.cost - float_at(trace, "on_shelf")
+    left += receipt.cost - float_at(trace, "on_shelf")
     for link in 0..trace.int_at("links.size") {
       left -= float_at(trace, "links.{link}.goods") + float_at(trace, "links.{link}.storeroom_loss")
     }
@@ -620,10 +642,10 @@ fn row_of(report: Reply, ingredient: Int) -> Text? {
 }
 
 fn check_per_100(total: Reply, tubs: Int) {
-  cents = figures.map(figure => (float_at(total, "cost.{figure}") * 100).round())
+  cents = cost_fields.map(field => (float_at(total, "cost.{field}") * 100).round())
   exact = cents.map(each => each * 100 / F64(tubs))
   nearest = exact.map(each => each.round())
-  shown = figures.map(figure => (float_at(total, "per_100_tubs.{figure}") * 100).round())
+  shown = cost_fields.map(field => (float_at(total, "per_100_tubs.{field}") * 100).round())
   for at, each in shown { expect (each - exact[at]).abs() < 1 }
   expect adds_up(shown)
   expect shown == nearest or not adds_up(nearest)
@@ -647,21 +669,21 @@ data Record {
   tubs_by_recipe: F64 = 0,   // What they price these tubs at.
 }
 
-fn Books.record(self, ingredient: Int, supplier: Int, batches: [Int]) -> Record {
+fn Model.record(self, ingredient: Int, supplier: Int, batches: [Int]) -> Record {
   var record = Record { ingredient, supplier }
   for batch in batches {
     packed = @batches[batch].tubs else continue
     line = @formula_of(batch).line(ingredient) else continue
     kg_per_tub = @kg_per_tub(batch, ingredient) else continue
-    alike = @sacks_in(batch, ingredient)
-    own = alike.filter(sack => @sacks[sack].supplier == supplier)
+    alike = @receipts_in(batch, ingredient)
+    own = alike.filter(receipt => @receipts[receipt].supplier == supplier)
     if own.is_empty() { continue }
 
-    kg = own.sum(sack => @kept(sack, batch))
-    tubs = F64(packed) * kg / alike.sum(sack => @kept(sack, batch))
+    kg = own.sum(receipt => @kept(receipt, batch))
+    tubs = F64(packed) * kg / alike.sum(receipt => @kept(receipt, batch))
     record.batches += 1
     record.kg += kg
-    record.cost += own.sum(sack => @kept(sack, batch) * @sacks[sack].price())
+    record.cost += own.sum(receipt => @kept(receipt, batch) * @receipts[receipt].price())
     record.tubs += tubs
     record.allowed_kg += tubs * kg_per_tub
     record.goods_by_recipe += kg * line.price_per_kg
@@ -672,20 +694,20 @@ fn Books.record(self, ingredient: Int, supplier: Int, batches: [Int]) -> Record 
 }
 
 // The same for its weighed draws alone, with the tubs that their good weight is enough for.
-fn Books.weighed_record(self, ingredient: Int, supplier: Int, batches: [Int]) -> Record {
+fn Model.weighed_record(self, ingredient: Int, supplier: Int, batches: [Int]) -> Record {
   var record = Record { ingredient, supplier }
   for batch in batches.filter(each => @batches[each].tubs is not none) {
     line = @formula_of(batch).line(ingredient) else continue
     kg_per_tub = @kg_per_tub(batch, ingredient) else continue
     own = @draws_in(batch, ingredient)
-      .filter(draw => draw.trimmed is not none and @sacks[draw.sack].supplier == supplier)
+      .filter(draw => draw.trimmed is not none and @receipts[draw.receipt].supplier == supplier)
     if own.is_empty() { continue }
 
     kg = own.sum(draw => draw.held[batch])
     good = own.sum(draw => @good_weight(draw, batch))
     record.batches += 1
     record.kg += kg
-    record.cost += own.sum(draw => draw.held[batch] * @sacks[draw.sack].price())
+    record.cost += own.sum(draw => draw.held[batch] * @receipts[draw.receipt].price())
     record.tubs += good / kg_per_tub
     record.allowed_kg += good
     record.goods_by_recipe += kg * line.price_per_kg
@@ -714,7 +736,7 @@ type Verdict = too_few_batches | cleared | beaten_by_rival | beaten_by_recipes
 
 // The server allows a doubt of one, on totals that it has rounded by up to a half. So it has to
 // flag a supplier that loses with more than one and a half, and can't one that needs under a half.
-fn Books.check_flag(self, report: Reply, row: Str, own: Record, all: [Record]) -> Verdict {
+fn Model.check_flag(self, report: Reply, row: Str, own: Record, all: [Record]) -> Verdict {
   is_flagged = report.json_at("{row}.flagged") == "true"
   expect is_flagged == (report.json_at("{row}.beaten_by") != "null")
   if own.batches < @required_batches {
@@ -767,7 +789,7 @@ fn Record.check_figures(self, report: Reply, path: Str) {
 data Finding { is_on_trimmings: Bool, verdict: Verdict }
 
 // `batches` are those that the query lets through.
-fn Books.check_suppliers(self, plant: Factory, query: Str, batches: [Int]) -> List<Finding> {
+fn Model.check_suppliers(self, plant: Factory, query: Str, batches: [Int]) -> List<Finding> {
   report = plant.buyer.get("/supplier-yields{query}")
   records = [carrot, cream, parsnip]
     .flat_map(ingredient => [1, 2, 3].map(supplier => @record(ingredient, supplier, batches)))
@@ -797,7 +819,7 @@ fn Books.check_suppliers(self, plant: Factory, query: Str, batches: [Int]) -> Li
   findings
 }
 
-fn Books.check(self, plant: Factory) -> List<Finding> {
+fn Model.check(self, plant: Factory) -> List<Finding> {
   for batch in picks { @check_cost(batch) }
   @check_deliveries(plant)
 
@@ -814,9 +836,9 @@ test "the server agrees with the model" (actions: Actions) {
   set_time_limit(5m)
   with_server(() => {
     plant = open_factory()
-    var books = open_books(plant)
-    for action in actions { books.act(plant, action) }
-    _ = books.check(plant)
+    var model = open_model(plant)
+    for action in actions { model.act(plant, action) }
+    _ = model.check(plant)
   })
 }
 
@@ -832,10 +854,10 @@ fn next_action(edit rng: random.Rng) -> Action {
     3..=4 => :shared_draw(first, amount, maybe)
     5..=7 => :put_back(first, few, maybe)
     8 => :count(first, amount)
-    9..=10 => :reweigh(first, amount)
-    11 => :reprice(first, amount)
-    12 => :relabel(first, OneOfThree(1 + rng.below(3)), OneOfThree(1 + rng.below(3)))
-    13 => :replan(first, soup, second, amount)
+    9..=10 => :correct_weight(first, amount)
+    11 => :correct_cost(first, amount)
+    12 => :correct_labels(first, OneOfThree(1 + rng.below(3)), OneOfThree(1 + rng.below(3)))
+    13 => :correct_batch(first, soup, second, amount)
     14 => :pack(first, if maybe == 0 { none } else { amount })
     15 => :set_required(OneOfThree(1 + rng.below(3)))
     else => :add_recipe(soup, first, second)
@@ -844,10 +866,10 @@ fn next_action(edit rng: random.Rng) -> Action {
 
 // A late draw needs a loss, so this counts more often too.
 fn next_action_with_slips(edit rng: random.Rng) -> Action {
-  (sack, few) = (Pick(rng.below(4)), Amount(1 + rng.below(6)))
+  (receipt, few) = (Pick(rng.below(4)), Amount(1 + rng.below(6)))
   match rng.below(10) {
-    0 => :count(sack, Amount(1 + rng.below(25)))
-    1..=2 => :late_draw(sack, few, if rng.below(2) == 0 { Pick(rng.below(4)) } else { none })
+    0 => :count(receipt, Amount(1 + rng.below(25)))
+    1..=2 => :late_draw(receipt, few, if rng.below(2) == 0 { Pick(rng.below(4)) } else { none })
     3 => :cancel(Pick(rng.below(4)))
     else => next_action(edit rng)
   }
@@ -868,10 +890,10 @@ fn work_a_long_day(seed: u64, next: fn(edit random.Rng) -> Action) -> List<Findi
   var rng = random.new(seed), findings = List<Finding>()
   with_server(() => {
     plant = open_factory()
-    var books = open_books(plant)
+    var model = open_model(plant)
     for _ in 0..12 {
-      for _ in 0..5 { books.act(plant, next(edit rng)) }
-      findings += books.check(plant)
+      for _ in 0..5 { model.act(plant, next(edit rng)) }
+      findings += model.check(plant)
     }
   })
 
@@ -900,26 +922,27 @@ test "the server agrees with the model all through long days with weighings" {
   expect findings.count(each => each.is_on_trimmings) >= 10
 }
 
-// Those days seldom come back to one sack often enough to count it, and then reweigh it both ways.
-test "the server agrees with the model as one delivery is counted and reweighed" {
+// Those days seldom come back to one delivery often enough to count it, and then correct its weight
+// both ways.
+test "the server agrees with the model as one delivery is counted and its weight is corrected" {
   set_time_limit(5m)
   var rng = random.new(u64(each(0..4)))
   with_server(() => {
     plant = open_factory()
-    var books = open_books(plant)
+    var model = open_model(plant)
     for _ in 0..40 {
       (batch, few) = (Pick(rng.below(4)), Amount(1 + rng.below(6)))
-      books.act(plant, match rng.below(6) {
+      model.act(plant, match rng.below(6) {
         0 => :draw(0, few, batch)
         1 => :put_back(0, 1, none)
         2 => :count(0, Amount(1 + rng.below(25)))
-        else => :reweigh(0, Amount(1 + rng.below(10)))
+        else => :correct_weight(0, Amount(1 + rng.below(10)))
       })
 
-      books.check_deliveries(plant)
+      model.check_deliveries(plant)
     }
 
-    _ = books.check(plant)
+    _ = model.check(plant)
   })
 }
 
@@ -928,10 +951,10 @@ test "the server agrees with the model as one delivery's draws are mended" {
   var rng = random.new(u64(each(0..12)))
   with_server(() => {
     plant = open_factory()
-    var books = open_books(plant)
+    var model = open_model(plant)
     for _ in 0..25 {
       (batch, amount) = (Pick(rng.below(4)), Amount(1 + rng.below(12)))
-      books.act(plant, match rng.below(10) {
+      model.act(plant, match rng.below(10) {
         0..=1 => :draw(0, amount, batch)
         2..=4 => :put_back(Pick(rng.below(2)), Amount(1 + rng.below(6)), none)
         5 => :count(0, Amount(1 + rng.below(25)))
@@ -939,12 +962,12 @@ test "the server agrees with the model as one delivery's draws are mended" {
         else => :late_draw(0, amount, if batch == 0 { none } else { batch })
       })
 
-      books.check_deliveries(plant)
+      model.check_deliveries(plant)
     }
 
     // The books' idea of what was returned only shows once it's lost.
-    books.act(plant, :count(0, none))
-    _ = books.check(plant)
+    model.act(plant, :count(0, none))
+    _ = model.check(plant)
   })
 }
 
@@ -953,30 +976,30 @@ test "the server agrees with the model as one delivery's draws are corrected" {
   var rng = random.new(u64(each(0..10)))
   with_server(() => {
     plant = open_factory()
-    var books = open_books(plant)
+    var model = open_model(plant)
     for _ in 0..40 {
       (age, batch) = (Pick(rng.below(3)), Pick(rng.below(4)))
       (amount, few) = (Amount(1 + rng.below(20)), Amount(1 + rng.below(4)))
       maybe: Pick? = if rng.below(2) == 0 { batch } else { none }
-      books.act(plant, match rng.below(20) {
+      model.act(plant, match rng.below(20) {
         0..=1 => :draw(0, amount, batch)
         2 => :shared_draw(0, amount, maybe)
         3 => :late_draw(0, few, maybe)
         4..=8 => :put_back(age, few, maybe)
         9 => :count(0, amount)
         10 => :weigh(age, Trimmed(few))
-        11 => :reweigh(0, Amount(1 + rng.below(10)))
-        12 => :replan(batch, Soup(1 + rng.below(2)), 2, amount)
+        11 => :correct_weight(0, Amount(1 + rng.below(10)))
+        12 => :correct_batch(batch, Soup(1 + rng.below(2)), 2, amount)
         13 => :cancel(age)
-        14..=16 => :redraw(age, amount, :only(batch))
-        else => :redraw(age, amount, :all_but(maybe))
+        14..=16 => :correct_draw(age, amount, :only(batch))
+        else => :correct_draw(age, amount, :all_but(maybe))
       })
 
-      books.check_deliveries(plant)
+      model.check_deliveries(plant)
     }
 
-    books.act(plant, :count(0, none))
-    _ = books.check(plant)
+    model.act(plant, :count(0, none))
+    _ = model.check(plant)
   })
 }
 
@@ -986,18 +1009,18 @@ test "the server agrees with the model as three suppliers' prices and yields cha
   var rng = random.new(u64(each(0..2)))
   with_server(() => {
     plant = open_factory()
-    var books = open_books(plant)
-    books.act(plant, :set_required(1))
+    var model = open_model(plant)
+    model.act(plant, :set_required(1))
     for at in 0..3 {
-      books.act(plant, :relabel(Pick(at), carrot, OneOfThree(at + 1)))
-      books.act(plant, :draw(Pick(at), 20, Pick(at)))
+      model.act(plant, :correct_labels(Pick(at), carrot, OneOfThree(at + 1)))
+      model.act(plant, :draw(Pick(at), 20, Pick(at)))
     }
 
     for _ in 0..30 {
       at = Pick(rng.below(3))
-      books.act(plant, :reprice(at, Amount(4 + rng.below(6))))
-      books.act(plant, :pack(at, Amount(10 + rng.below(10))))
-      _ = books.check_suppliers(plant, "", picks)
+      model.act(plant, :correct_cost(at, Amount(4 + rng.below(6))))
+      model.act(plant, :pack(at, Amount(10 + rng.below(10))))
+      _ = model.check_suppliers(plant, "", picks)
     }
   })
 }
@@ -1007,19 +1030,19 @@ test "the server agrees with the model as three suppliers' trimmings change, rea
   var rng = random.new(0), findings = List<Finding>()
   with_server(() => {
     plant = open_factory()
-    var books = open_books(plant)
-    books.act(plant, :set_required(1))
-    books.act(plant, :add_recipe(carrot_soup, 3, 1))
+    var model = open_model(plant)
+    model.act(plant, :set_required(1))
+    model.act(plant, :add_recipe(carrot_soup, 3, 1))
     for at in 0..3 {
-      books.act(plant, :relabel(Pick(at), carrot, OneOfThree(at + 1)))
-      books.act(plant, :draw(Pick(at), 20, Pick(at)))
+      model.act(plant, :correct_labels(Pick(at), carrot, OneOfThree(at + 1)))
+      model.act(plant, :draw(Pick(at), 20, Pick(at)))
     }
 
     for _ in 0..80 {
       (at, kg) = (Pick(rng.below(3)), Trimmed(rng.below(12)))
-      books.act(plant, :reprice(at, Amount(4 + rng.below(6))))
-      books.act(plant, :weigh(Pick(rng.below(3)), if rng.below(5) == 0 { none } else { kg }))
-      findings += books.check_suppliers(plant, "", picks)
+      model.act(plant, :correct_cost(at, Amount(4 + rng.below(6))))
+      model.act(plant, :weigh(Pick(rng.below(3)), if rng.below(5) == 0 { none } else { kg }))
+      findings += model.check_suppliers(plant, "", picks)
     }
   })
 

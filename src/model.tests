@@ -12,27 +12,39 @@ import ./model/supplier_checks { Finding, Verdict, check_suppliers }
 with scenarios
 with Keys, KeyChecks = test_keys()
 
-// Every report. Returns the finding on each row of the supplier reports.
-fn check_all(model: Model, plant: Factory) -> List<Finding> {
-  for batch in picks { check_cost(model, batch) }
-  check_deliveries(model, plant)
+// The server, and the model that follows it.
+data Trial { plant: Factory, model: Model }
 
-  chosen = picks.filter(at => model.batches[at].soup == carrot_soup and model.batches[at].day >= 2)
+fn with_trial(scene: fn(edit Trial)) {
+  with_server(() => {
+    plant = open_factory()
+    var trial = Trial { plant, model: open_model(plant) }
+    scene(edit trial)
+  })
+}
+
+fn Trial.act(edit self, action: Action) { act(edit @model, @plant, action) }
+
+// Every report. Returns the finding on each row of the supplier reports.
+fn Trial.check(self) -> List<Finding> {
+  for batch in picks { check_cost(@model, batch) }
+  check_deliveries(@model, @plant)
+
+  chosen =
+    picks.filter(at => @model.batches[at].soup == carrot_soup and @model.batches[at].day >= 2)
   query = "?soup_id={carrot_soup}&from={days[2]}"
-  check_total(model, "", picks)
-  check_total(model, query, chosen)
-  check_total_loss(model, plant, "", 0, 3)
-  check_total_loss(model, plant, "?from={days[1]}&to={days[2]}", 1, 2)
-  check_suppliers(model, plant, "", picks) + check_suppliers(model, plant, query, chosen)
+  check_total(@model, "", picks)
+  check_total(@model, query, chosen)
+  check_total_loss(@model, @plant, "", 0, 3)
+  check_total_loss(@model, @plant, "?from={days[1]}&to={days[2]}", 1, 2)
+  check_suppliers(@model, @plant, "", picks) + check_suppliers(@model, @plant, query, chosen)
 }
 
 test "the server agrees with the model" (actions: Actions) {
   set_time_limit(5m)
-  with_server(() => {
-    plant = open_factory()
-    var model = open_model(plant)
-    for action in actions { act(edit model, plant, action) }
-    _ = check_all(model, plant)
+  with_trial(trial => {
+    for action in actions { trial.act(action) }
+    _ = trial.check()
   })
 }
 
@@ -82,12 +94,10 @@ fn next_action_with_weighings(edit rng: random.Rng) -> Action {
 // Returns the finding on each row of each supplier report.
 fn work_a_long_day(seed: u64, next: fn(edit random.Rng) -> Action) -> List<Finding> {
   var rng = random.new(seed), findings = List<Finding>()
-  with_server(() => {
-    plant = open_factory()
-    var model = open_model(plant)
+  with_trial(trial => {
     for _ in 0..12 {
-      for _ in 0..5 { act(edit model, plant, next(edit rng)) }
-      findings += check_all(model, plant)
+      for _ in 0..5 { trial.act(next(edit rng)) }
+      findings += trial.check()
     }
   })
 
@@ -116,105 +126,100 @@ test "the server agrees with the model all through long days with weighings" {
   expect findings.count(each => each.is_on_trimmings) >= 10
 }
 
-// Those days seldom come back to one delivery often enough to count it, and then correct its weight
-// both ways.
+// ## One delivery
+// Those days seldom come back to one delivery often enough to count it, and then mend it both ways.
+
+// Takes this many actions on the first delivery, and checks the deliveries after each.
+fn Trial.work_one_delivery(edit self, seed: Int, steps: Int, next: fn(edit random.Rng) -> Action) {
+  var rng = random.new(u64(seed))
+  for _ in 0..steps {
+    @act(next(edit rng))
+    check_deliveries(@model, @plant)
+  }
+
+  _ = @check()
+
+  // The books' idea of what was returned only shows once it's lost.
+  @act(:count(0, none))
+  _ = @check()
+}
+
 test "the server agrees with the model as one delivery is counted and its weight is corrected" {
   set_time_limit(5m)
-  var rng = random.new(u64(each(0..4)))
-  with_server(() => {
-    plant = open_factory()
-    var model = open_model(plant)
-    for _ in 0..40 {
-      (batch, few) = (Pick(rng.below(4)), Amount(1 + rng.below(6)))
-      act(edit model, plant, match rng.below(6) {
-        0 => :draw(0, few, batch)
-        1 => :put_back(0, 1, none)
-        2 => :count(0, Amount(1 + rng.below(25)))
-        else => :correct_weight(0, Amount(1 + rng.below(10)))
-      })
-
-      check_deliveries(model, plant)
+  seed = each(0..4)
+  with_trial(trial => trial.work_one_delivery(seed, 40, rng => {
+    (batch, few) = (Pick(rng.below(4)), Amount(1 + rng.below(6)))
+    match rng.below(6) {
+      0 => :draw(0, few, batch)
+      1 => :put_back(0, 1, none)
+      2 => :count(0, Amount(1 + rng.below(25)))
+      else => :correct_weight(0, Amount(1 + rng.below(10)))
     }
-
-    _ = check_all(model, plant)
-  })
+  }))
 }
 
 test "the server agrees with the model as one delivery's draws are mended" {
   set_time_limit(5m)
-  var rng = random.new(u64(each(0..12)))
-  with_server(() => {
-    plant = open_factory()
-    var model = open_model(plant)
-    for _ in 0..25 {
-      (batch, amount) = (Pick(rng.below(4)), Amount(1 + rng.below(12)))
-      act(edit model, plant, match rng.below(10) {
-        0..=1 => :draw(0, amount, batch)
-        2..=4 => :put_back(Pick(rng.below(2)), Amount(1 + rng.below(6)), none)
-        5 => :count(0, Amount(1 + rng.below(25)))
-        6..=7 => :cancel(Pick(rng.below(4)))
-        else => :late_draw(0, amount, if batch == 0 { none } else { batch })
-      })
-
-      check_deliveries(model, plant)
+  seed = each(0..12)
+  with_trial(trial => trial.work_one_delivery(seed, 25, rng => {
+    (batch, amount) = (Pick(rng.below(4)), Amount(1 + rng.below(12)))
+    match rng.below(10) {
+      0..=1 => :draw(0, amount, batch)
+      2..=4 => :put_back(Pick(rng.below(2)), Amount(1 + rng.below(6)), none)
+      5 => :count(0, Amount(1 + rng.below(25)))
+      6..=7 => :cancel(Pick(rng.below(4)))
+      else => :late_draw(0, amount, if batch == 0 { none } else { batch })
     }
-
-    // The books' idea of what was returned only shows once it's lost.
-    act(edit model, plant, :count(0, none))
-    _ = check_all(model, plant)
-  })
+  }))
 }
 
 test "the server agrees with the model as one delivery's draws are corrected" {
   set_time_limit(5m)
-  var rng = random.new(u64(each(0..10)))
-  with_server(() => {
-    plant = open_factory()
-    var model = open_model(plant)
-    for _ in 0..40 {
-      (age, batch) = (Pick(rng.below(3)), Pick(rng.below(4)))
-      (amount, few) = (Amount(1 + rng.below(20)), Amount(1 + rng.below(4)))
-      maybe: Pick? = if rng.below(2) == 0 { batch } else { none }
-      act(edit model, plant, match rng.below(20) {
-        0..=1 => :draw(0, amount, batch)
-        2 => :shared_draw(0, amount, maybe)
-        3 => :late_draw(0, few, maybe)
-        4..=8 => :put_back(age, few, maybe)
-        9 => :count(0, amount)
-        10 => :weigh(age, Trimmed(few))
-        11 => :correct_weight(0, Amount(1 + rng.below(10)))
-        12 => :correct_batch(batch, Soup(1 + rng.below(2)), 2, amount)
-        13 => :cancel(age)
-        14..=16 => :correct_draw(age, amount, :only(batch))
-        else => :correct_draw(age, amount, :all_but(maybe))
-      })
+  seed = each(0..10)
+  with_trial(trial => trial.work_one_delivery(seed, 40, rng => {
+    (age, batch) = (Pick(rng.below(3)), Pick(rng.below(4)))
+    (amount, few) = (Amount(1 + rng.below(20)), Amount(1 + rng.below(4)))
+    maybe: Pick? = if rng.below(2) == 0 { batch } else { none }
+    match rng.below(20) {
+      0..=1 => :draw(0, amount, batch)
+      2 => :shared_draw(0, amount, maybe)
+      3 => :late_draw(0, few, maybe)
+      4..=8 => :put_back(age, few, maybe)
+      9 => :count(0, amount)
+      10 => :weigh(age, Trimmed(few))
+      11 => :correct_weight(0, Amount(1 + rng.below(10)))
+      12 => :correct_batch(batch, Soup(1 + rng.below(2)), 2, amount)
+      13 => :cancel(age)
+      14..=16 => :correct_draw(age, amount, :only(batch))
+      else => :correct_draw(age, amount, :all_but(maybe))
+    }
+  }))
+}
 
-      check_deliveries(model, plant)
+// ## Three suppliers
+// Each has a batch to itself, at prices on both sides of the recipe's.
+
+fn with_three_suppliers(scene: fn(edit Trial)) {
+  with_trial(trial => {
+    trial.act(:set_required(1))
+    for at in 0..3 {
+      trial.act(:correct_labels(Pick(at), carrot, OneOfThree(at + 1)))
+      trial.act(:draw(Pick(at), 20, Pick(at)))
     }
 
-    act(edit model, plant, :count(0, none))
-    _ = check_all(model, plant)
+    scene(edit trial)
   })
 }
 
-// Each supplier has a batch to itself, at prices on both sides of the recipe's.
 test "the server agrees with the model as three suppliers' prices and yields change" {
   set_time_limit(5m)
   var rng = random.new(u64(each(0..2)))
-  with_server(() => {
-    plant = open_factory()
-    var model = open_model(plant)
-    act(edit model, plant, :set_required(1))
-    for at in 0..3 {
-      act(edit model, plant, :correct_labels(Pick(at), carrot, OneOfThree(at + 1)))
-      act(edit model, plant, :draw(Pick(at), 20, Pick(at)))
-    }
-
+  with_three_suppliers(trial => {
     for _ in 0..30 {
       at = Pick(rng.below(3))
-      act(edit model, plant, :correct_cost(at, Amount(4 + rng.below(6))))
-      act(edit model, plant, :pack(at, Amount(10 + rng.below(10))))
-      _ = check_suppliers(model, plant, "", picks)
+      trial.act(:correct_cost(at, Amount(4 + rng.below(6))))
+      trial.act(:pack(at, Amount(10 + rng.below(10))))
+      _ = check_suppliers(trial.model, trial.plant, "", picks)
     }
   })
 }
@@ -222,21 +227,13 @@ test "the server agrees with the model as three suppliers' prices and yields cha
 test "the server agrees with the model as three suppliers' trimmings change, reaching every verdict" {
   set_time_limit(5m)
   var rng = random.new(0), findings = List<Finding>()
-  with_server(() => {
-    plant = open_factory()
-    var model = open_model(plant)
-    act(edit model, plant, :set_required(1))
-    act(edit model, plant, :add_recipe(carrot_soup, 3, 1))
-    for at in 0..3 {
-      act(edit model, plant, :correct_labels(Pick(at), carrot, OneOfThree(at + 1)))
-      act(edit model, plant, :draw(Pick(at), 20, Pick(at)))
-    }
-
+  with_three_suppliers(trial => {
+    trial.act(:add_recipe(carrot_soup, 3, 1))
     for _ in 0..80 {
       (at, kg) = (Pick(rng.below(3)), Trimmed(rng.below(12)))
-      act(edit model, plant, :correct_cost(at, Amount(4 + rng.below(6))))
-      act(edit model, plant, :weigh(Pick(rng.below(3)), if rng.below(5) == 0 { none } else { kg }))
-      findings += check_suppliers(model, plant, "", picks)
+      trial.act(:correct_cost(at, Amount(4 + rng.below(6))))
+      trial.act(:weigh(Pick(rng.below(3)), if rng.below(5) == 0 { none } else { kg }))
+      findings += check_suppliers(trial.model, trial.plant, "", picks)
     }
   })
 

@@ -48,55 +48,70 @@ test "the server agrees with the model" (actions: Actions) {
   })
 }
 
-// Generated lists are mostly short. This leans toward draws and returns, so the rest have something
+// ## Long days
+// Generated lists are mostly short. These lean toward draws and returns, so the rest have something
 // to restate.
-fn next_action(edit rng: random.Rng) -> Action {
+
+// How often each kind of action comes up, on each kind of day. A late draw needs a loss, so days
+// that have those count more often too. It takes many draws and packings for a rival to beat a
+// supplier, which the ordinary days have to reach.
+table Kind       | ordinary: Int | with_slips: Int | with_weighings: Int {
+  draw           | 7             | 3               | 3
+  shared_draw    | 2             | 2               | 2
+  late_draw      | 0             | 6               | 2
+  put_back       | 3             | 3               | 3
+  cancel         | 0             | 3               | 1
+  correct_draw   | 2             | 3               | 2
+  weigh          | 0             | 0               | 8
+  withdraw       | 0             | 0               | 3
+  count          | 1             | 4               | 2
+  correct_weight | 2             | 2               | 2
+  correct_cost   | 1             | 1               | 1
+  correct_labels | 1             | 1               | 1
+  correct_batch  | 1             | 1               | 1
+  pack           | 2             | 1               | 1
+  add_recipe     | 1             | 1               | 1
+  set_required   | 2             | 1               | 1
+}
+
+fn any_action(kind: Kind, edit rng: random.Rng) -> Action {
   (first, second) = (Pick(rng.below(4)), Pick(rng.below(4)))
   (amount, few) = (Amount(1 + rng.below(25)), Amount(1 + rng.below(6)))
   (soup, maybe): (Soup, Pick?) =
     (Soup(1 + rng.below(2)), if rng.below(2) == 0 { second } else { none })
-  match rng.below(17) {
-    0..=2 => :draw(first, amount, second)
-    3..=4 => :shared_draw(first, amount, maybe)
-    5..=7 => :put_back(first, few, maybe)
-    8 => :count(first, amount)
-    9..=10 => :correct_weight(first, amount)
-    11 => :correct_cost(first, amount)
-    12 => :correct_labels(first, OneOfThree(1 + rng.below(3)), OneOfThree(1 + rng.below(3)))
-    13 => :correct_batch(first, soup, second, amount)
-    14 => :pack(first, if maybe == 0 { none } else { amount })
-    15 => :set_required(OneOfThree(1 + rng.below(3)))
-    else => :add_recipe(soup, first, second)
-  }
-}
-
-// A late draw needs a loss, so this counts more often too.
-fn next_action_with_slips(edit rng: random.Rng) -> Action {
-  (receipt, few) = (Pick(rng.below(4)), Amount(1 + rng.below(6)))
-  match rng.below(10) {
-    0 => :count(receipt, Amount(1 + rng.below(25)))
-    1..=2 => :late_draw(receipt, few, if rng.below(2) == 0 { Pick(rng.below(4)) } else { none })
-    3 => :cancel(Pick(rng.below(4)))
-    else => next_action(edit rng)
-  }
-}
-
-fn next_action_with_weighings(edit rng: random.Rng) -> Action {
-  age = Pick(rng.below(4))
-  match rng.below(12) {
-    0 => :weigh(age, none)
-    1..=3 => :weigh(age, Trimmed(rng.below(8)))
-    4..=7 => next_action(edit rng)
-    else => next_action_with_slips(edit rng)
+  match kind {
+    :draw => :draw(first, amount, second)
+    :shared_draw => :shared_draw(first, amount, maybe)
+    :late_draw => :late_draw(first, few, maybe)
+    :put_back => :put_back(first, few, maybe)
+    :cancel => :cancel(first)
+    :correct_draw =>
+      :correct_draw(first, amount, if rng.below(2) == 0 { :only(second) } else { :all_but(maybe) })
+    :weigh => :weigh(first, Trimmed(rng.below(8)))
+    :withdraw => :weigh(first, none)
+    :count => :count(first, amount)
+    :correct_weight => :correct_weight(first, amount)
+    :correct_cost => :correct_cost(first, amount)
+    :correct_labels =>
+      :correct_labels(first, OneOfThree(1 + rng.below(3)), OneOfThree(1 + rng.below(3)))
+    :correct_batch => :correct_batch(first, soup, second, amount)
+    :pack => :pack(first, if maybe == 0 { none } else { amount })
+    :add_recipe => :add_recipe(soup, first, second)
+    :set_required => :set_required(OneOfThree(1 + rng.below(3)))
   }
 }
 
 // Returns the finding on each row of each supplier report.
-fn work_a_long_day(seed: u64, next: fn(edit random.Rng) -> Action) -> List<Finding> {
+fn work_a_long_day(seed: u64, how_often: fn(Kind) -> Int) -> List<Finding> {
+  kinds = Kind.all.flat_map(kind => List.filled(how_often(kind), kind))
   var rng = random.new(seed), findings = List<Finding>()
   with_trial(trial => {
     for _ in 0..12 {
-      for _ in 0..5 { trial.act(next(edit rng)) }
+      for _ in 0..8 {
+        kind = kinds[rng.below(kinds.size)]
+        trial.act(any_action(kind, edit rng))
+      }
+
       findings += trial.check()
     }
   })
@@ -107,20 +122,23 @@ fn work_a_long_day(seed: u64, next: fn(edit random.Rng) -> Action) -> List<Findi
 test "the server agrees with the model all through long days, which reach every verdict" {
   set_time_limit(5m)
   var findings = List<Finding>()
-  for seed in 0..12 { findings += work_a_long_day(u64(seed), next_action) }
+  for seed in 0..12 {
+    findings += work_a_long_day(u64(seed), kind => kind.ordinary)
+  }
+
   for verdict in Verdict.all { expect findings.count(each => each.verdict == verdict) >= 10 }
 }
 
 test "the server agrees with the model all through long days with slips to mend" {
   set_time_limit(5m)
-  _ = work_a_long_day(u64(each(0..4)), next_action_with_slips)
+  _ = work_a_long_day(u64(each(0..4)), kind => kind.with_slips)
 }
 
 test "the server agrees with the model all through long days with weighings" {
   set_time_limit(5m)
   var findings = List<Finding>()
   for seed in 0..8 {
-    findings += work_a_long_day(u64(seed), next_action_with_weighings)
+    findings += work_a_long_day(u64(seed), kind => kind.with_weighings)
   }
 
   expect findings.count(each => each.is_on_trimmings) >= 10

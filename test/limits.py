@@ -1,75 +1,12 @@
 #!/usr/bin/env python3
 """Runs two copies of the built server on one database. Races cooks across both, and sends the
 largest requests that the limits allow."""
-import json
-import os
-import subprocess
-import time
-import urllib.error
-import urllib.request
 from concurrent.futures import ThreadPoolExecutor
 from decimal import Decimal
 
-TOKEN = "a token for this test only"
-PORTS = [int(os.environ["PORT"]), int(os.environ["PORT"]) + 1]
+from harness import DAY, add, add_finished_batches, add_soup, call, check_total, receive, send, two_servers
+
 CAUSES = ["price", "proportions", "yield", "storeroom_loss"]
-DAY = "2027-03-01"
-
-
-def send(method, path, body=None, copy=0):
-    request = urllib.request.Request(
-        f"http://127.0.0.1:{PORTS[copy]}{path}",
-        method=method,
-        data=None if body is None else json.dumps(body).encode(),
-        headers={"authorization": f"Bearer {TOKEN}", "content-type": "application/json"},
-    )
-    try:
-        with urllib.request.urlopen(request, timeout=60) as reply:
-            return reply.status, json.load(reply, parse_float=Decimal)
-    except urllib.error.HTTPError as refusal:
-        return refusal.code, refusal.read()
-
-
-def call(method, path, body=None):
-    status, reply = send(method, path, body)
-    assert status in (200, 201), (method, path, status, reply)
-    return reply
-
-
-def add(path, **fields):
-    return call("POST", path, fields)["id"]
-
-
-def wait_until_up(copy):
-    for _ in range(600):
-        try:
-            return send("GET", "/settings", copy=copy)
-        except OSError:
-            time.sleep(0.1)
-    raise SystemExit("the server didn't start")
-
-
-def add_soup(name, ingredients, tubs, kg, price, trim_percent=0):
-    soup = add("/soups", name=name)
-    line = {"kg": kg, "price_per_kg": price, "trim_percent": trim_percent}
-    lines = [{"ingredient_id": each, **line} for each in ingredients]
-    add("/recipes", soup_id=soup, effective_from=DAY, tubs=tubs, lines=lines)
-    return soup
-
-
-def receive(supplier, ingredient, kg, cost):
-    return add(
-        "/receipts", supplier_id=supplier, ingredient_id=ingredient, received_on=DAY, kg=kg, cost=cost
-    )
-
-
-def add_finished_batches(soup, count, tubs):
-    """This goes straight to the database, since two requests for each would take minutes."""
-    insert = f"""
-        insert into batch (soup_id, made_on, planned_tubs, recorded_by, tubs, counted_by)
-        select {soup}, '{DAY}', 1, 1, {tubs}, 1 from generate_series(1, {count}) returning id"""
-    ids = subprocess.check_output(["psql", "-XAtq", "-c", insert, os.environ["DATABASE_URL"]])
-    return [int(each) for each in ids.split()]
 
 
 def race(supplier, ingredient):
@@ -161,15 +98,6 @@ def race_total(supplier, ingredient):
     assert seen.result() == {300, 600}
 
 
-def check_total(soup, costs):
-    total = call("GET", f"/costs/total?soup_id={soup}")
-    assert total["batches"] == len(costs)
-    for name, figure in total["cost"].items():
-        assert figure == sum(cost[name] for cost in costs)
-        assert figure == sum(row["cost"][name] for row in total["ingredients"])
-        assert abs(total["per_100_tubs"][name] - figure * 100 / total["tubs"]) < Decimal("0.01")
-
-
 def largest(suppliers, ingredients):
     """200 lines, each drawn for 100 batches at once, with every number at its limit."""
     soup = add_soup("largest", ingredients, 200_000, 100_000, 10_000, trim_percent=90)
@@ -231,49 +159,10 @@ def most_tubs(supplier, ingredient):
     assert (row["beaten_by"]["cost_per_tub"], row["beaten_by"]["saving"]) == (0, 99_000_000)
 
 
-def most_rivals(ingredient):
-    """Each of 500 cheap suppliers is beaten by 500 others, who all tie."""
-    soup = add_soup("contested", [ingredient], 100, 100, 1)
-    call("PUT", "/settings", {"required_batches": 1})
-    for cost, tubs in [(90, 50), (100, 100)]:
-        for batch in add_finished_batches(soup, 500, tubs):
-            receipt = receive(add("/suppliers", name=f"supplier {batch}"), ingredient, 100, cost)
-            add("/draws", receipt_id=receipt, kg=100, batch_ids=[batch])
-    rows = call("GET", f"/supplier-yields?soup_id={soup}")["items"]
-    named = [row["beaten_by"]["supplier_id"] for row in rows if row["flagged"]]
-    assert named == [rows[500]["supplier_id"]] * 500
-
-
-def most_batches(ingredient):
-    """Each should cost $10**12, so together they're more cents than 64 bits hold."""
-    soup = add_soup("dearest", [ingredient], 1, 100, 10_000)
-    first = add_finished_batches(soup, 100_000, tubs=1_000_000)[0]
-    cost = call("GET", f"/batches/{first}/cost")["cost"]
-    assert cost["expected"] == 10**12
-    check_total(soup, [cost] * 100_000)
-
-
-def most_loss(supplier, ingredient):
-    """100,000 of the dearest deliveries are lost whole. They too go straight to the database."""
-    insert = f"""
-        insert into receipt (supplier_id, ingredient_id, received_on, kg, cost, found, lost, recorded_by)
-        select {supplier}, {ingredient}, '2028-01-01', 100000, 10000000, 0, 100000, 1
-        from generate_series(1, 100000)"""
-    subprocess.check_call(["psql", "-Xq", "-c", insert, os.environ["DATABASE_URL"]])
-    assert call("GET", "/costs/total?from=2028-01-01")["loss_not_charged"] == 10**12
-
-
-servers = [
-    subprocess.Popen(
-        [os.environ["PROGRAM"]],
-        env={**os.environ, "PORT": str(port), "ADMIN_TOKEN": TOKEN},
-        stderr=open(f"server-{port}.log", "w"),
-    )
-    for port in PORTS
-]
-try:
-    for copy in range(2):
-        wait_until_up(copy)
+# These share one database, and each has a soup of its own, so they may come in any order. But
+# `largest` counts the rows of the whole supplier report, so the rest keep to one of its suppliers
+# and ingredients. What needs more of those goes in many_rows.py.
+with two_servers():
     suppliers = [add("/suppliers", name=name) for name in ["Dale Farm", "Bargain Veg"]]
     ingredients = [add("/ingredients", name=f"ingredient {n}") for n in range(200)]
     race(suppliers[0], ingredients[0])
@@ -282,10 +171,3 @@ try:
     race_corrections(suppliers[0], ingredients[0])
     most_tubs(suppliers[0], ingredients[0])
     race_total(suppliers[0], ingredients[0])
-    most_rivals(ingredients[0])
-    most_batches(ingredients[0])
-    most_loss(suppliers[0], ingredients[0])
-finally:
-    for server in servers:
-        server.terminate()
-        server.wait()

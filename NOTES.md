@@ -40,14 +40,18 @@
 - Draws, returns and counts are taken in the order entered, except for a draw with `before_count`. For those from before draws could be cancelled, that goes by when each request began, which can misplace two of different kinds that were sent at the same moment.
 
 ### Mending a draw
-- A draw with `before_count` is limited only by `lost_kg`, and not by what an earlier count left on the shelf. A return from it puts goods on the shelf.
-- A correction isn't judged by the shelf as it was at the time. So a draw of 50 kg that returned 40 can be corrected to 130 kg of a 100 kg delivery.
-- A return keeps the batch that it named through every correction, so it's credited to that batch again if a later correction brings it back.
+- A draw with `before_count` goes just before the delivery's last count. It's limited only by `lost_kg`, and not by what an earlier count left on the shelf. A return from it puts goods on the shelf.
+- A corrected draw keeps its delivery, returns, trimmings and place in the order. It's checked and shared as a new draw would be, so correcting it to the same `kg` and `batch_ids` shares it by the batches' plans as they now are.
+- Weight that a correction adds comes out of `lost_kg` if the draw is before the last count, and otherwise off the shelf. It isn't judged by the shelf as it was at the time. So a draw of 50 kg that returned 40 can be corrected to 130 kg of a 100 kg delivery.
+- A correction credits the draw's returns again, in order. One whose batch isn't in the draw counts as naming none, until a later correction brings that batch back.
 - A correction that's wrong in several ways is refused for the first of these: a cancelled draw, an unknown batch, its weight, a recipe that lacks the ingredient, a return, the trimmings.
+- A shared draw is cancelled whole. A cancelled draw is still shown as it was entered, with its trimmings and with `cancelled` true, but counts in no figure, trace or flag.
 - What a cancelled draw held at the last count becomes loss, and what it took since goes back on the shelf. A cancellation can't be undone.
 - A cancellation is judged by the shelf as it would be now. So one that's refused, because a later draw relied on it, may be allowed after a new count, and that later draw stands.
 
 ### Trimmings
+- Trimmings are weighed for a whole draw, and a weighing replaces the last one. A draw and its shares show them as `trimmed_kg`, which is null unless it's weighed.
+- The batches bear the trimmings in proportion to what each now keeps, so a return moves the parts.
 - A weighing of 0 kg isn't the same as none. It says that nothing was thrown away, so where the recipe expects trimmings, the good weight is more than was kept.
 - The parts of a draw's trimmings are whole grams, and costs and suppliers go by those. An odd gram goes to the batch that's closest to earning it, and in a tie to the lowest id.
 - Good weight goes by the `trim_percent` of each batch's own recipe. It's rounded once for each ingredient of a batch, and the batch's total weight is the sum of those `good_kg`. A supplier's figures don't round it to the gram.
@@ -62,6 +66,8 @@
 - A receipt's date only says which totals have its `loss_not_charged`, whenever the loss was found. A batch may draw on a delivery that's dated after it.
 
 ### Totals
+- A total has the costs of a batch that made 0 tubs, and lists its ingredients in order of id. Its `per_100_tubs` is null if no tubs were made.
+- A total's `loss_not_charged` covers deliveries whether or not they were drawn on. With `soup_id` it's null, since a delivery belongs to no soup.
 - A total is of the books at one moment, even if they're being changed as it's added up. It may take up to 30 minutes, where other requests get 30 seconds.
 - Per 100 tubs, each figure is the nearest cent, with a half going away from zero, whenever those add up. If they don't, `difference` is `actual` less `expected`, and each odd cent goes to the cause that it leaves closest to exact, or in a tie to the first in the reply. `yield_from_trim` is always the nearest cent, so it can be a cent from `yield` even when their totals are equal.
 
@@ -70,10 +76,13 @@
 - A supplier's figures cover what finished batches kept, of ingredients that their recipes have, within the report's filter. They leave out storeroom loss. That goes for `weighed` too, so a weighing counts once its batch is finished.
 - Outside `weighed`, a supplier's yield is the weight that the recipes allow for the tubs, over the weight used. Suppliers of one ingredient in one batch share its tubs by weight.
 - So on `tubs`, a cook's change of proportions moves the yield, and a poor yield counts against every supplier in the batch. If bad carrots cost a fifth of the tubs, a cream supplier a little under the recipe's price can be flagged. A recipe that's loosened to suit a poor supplier clears it.
-- A batch counts as weighed once it keeps any of a weighed draw of the supplier's goods, however small, and one shared draw can make three. Once the required batches are weighed, the unweighed ones have no say in the flag, even if they're newer and worse.
-- On `trimmings`, ordinary peelings count against a supplier unless the recipe's `trim_percent` allows for them.
+- Tubs are compared by how much of the ingredient their recipes allow, so the flag needn't follow `cost_per_tub` where two suppliers' goods went into different recipes.
+- A row's `weighed` is null if none of its goods were weighed. Otherwise it has the row's five figures for the weighed draws alone. There the yield is good weight over weight kept, and the tubs are those that the good weight is enough for, by each batch's recipe.
+- A batch counts as weighed once it keeps any of a weighed draw of the supplier's goods, however small, and one shared draw can make three. Once the required batches are weighed, the unweighed ones have no say in the flag, even if they're newer and worse. To leave old weighings out, pass `from`, which goes by the day that each batch was made.
+- On `trimmings`, a rival needs the required weighed batches too, and `saving` covers only the weighed goods. Ordinary peelings count against a supplier unless the recipe's `trim_percent` allows for them.
 - A supplier's rivals are the other suppliers of that ingredient with the required batches. One that's judged on `trimmings` is still a rival, by its row's own figures, of those that are judged on `tubs`.
 - A supplier that no rival beats is compared with the recipes, each batch by its own. But it's cleared if some rival charges at least the recipes' price for that rival's own goods, since the waste may then be the factory's.
 - A tie is never flagged. Prices are compared as the report shows them, to four places. A supplier has to be dearer per tub even with each total moved in its favor by a hundredth of a cent, or a milligram.
-- Rivals tie if they'd save the same, to the cent, and that allowance for rounding could explain the gap between them. A supplier that made no tubs would save the same with any rival, and is sent to the one whose own tubs were cheapest.
+- The rival that's named is the cheapest for the same tubs, and in a tie the lowest id. Rivals tie if they'd save the same, to the cent, and that allowance for rounding could explain the gap between them. A supplier that made no tubs would save the same with any rival, and is sent to the one whose own tubs were cheapest.
 - The figures in `beaten_by` come from rounded totals, so they're rough for a supplier that made less than a tub.
+- A row's `cost_per_tub` that's exactly halfway between two figures can round down. In `weighed` it rounds up.

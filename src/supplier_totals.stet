@@ -93,27 +93,27 @@ fn counted_goods(filter: batches.Filter) -> sql.Rows<Goods> {
     """
 }
 
+const good_kg: Sql = "(({kept_kg} - trimmed_kg) * 100 / (100 - trim_percent))"
+
 // The same goods, but only from draws that were weighed. Their tubs are those that their good
 // weight is enough for, so nothing else in the batch matters, and its count only says that it's
 // finished.
 fn weighed_goods(filter: batches.Filter) -> sql.Rows<Goods> {
   """
-    select weighed.*, allowed_kg * recipe_price as standard_cost
-    from (
-      select share.batch_id, receipt.ingredient_id, receipt.supplier_id,
-        {kept_kg} as kg,
-        {kept_kg} * receipt.cost / receipt.kg as cost,
-        ({kept_kg} - trimmed_kg) * 100 * recipe.tubs / ((100 - trim_percent) * recipe_line.kg)
-          as tubs,
-        ({kept_kg} - trimmed_kg) * 100 / (100 - trim_percent) as allowed_kg,
-        recipe_line.price_per_kg as recipe_price
-      from {filter.batches()} made
-        join {access.shares()} on share.batch_id = made.id
-        join {access.receipts()} on receipt.id = share.receipt_id
-        join {access.recipes()} on recipe.id = made.recipe_id
-        join {access.recipe_lines()}
-          on recipe_line.recipe_id = recipe.id and recipe_line.ingredient_id = receipt.ingredient_id
-      where made.tubs is not null and drawn_kg > returned_kg and trimmed_kg is not null
-    ) weighed
+    select share.batch_id, receipt.ingredient_id, receipt.supplier_id,
+      {kept_kg} as kg,
+      {kept_kg} * receipt.cost / receipt.kg as cost,
+      ({kept_kg} - trimmed_kg) * 100 * recipe.tubs / ((100 - trim_percent) * recipe_line.kg)
+        as tubs,
+      {good_kg} as allowed_kg,
+      recipe_line.price_per_kg as recipe_price,
+      {good_kg} * recipe_line.price_per_kg as standard_cost
+    from {filter.batches()} made
+      join {access.shares()} on share.batch_id = made.id
+      join {access.receipts()} on receipt.id = share.receipt_id
+      join {access.recipes()} on recipe.id = made.recipe_id
+      join {access.recipe_lines()}
+        on recipe_line.recipe_id = recipe.id and recipe_line.ingredient_id = receipt.ingredient_id
+    where made.tubs is not null and drawn_kg > returned_kg and trimmed_kg is not null
     """
 }
